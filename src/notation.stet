@@ -1,0 +1,264 @@
+// Reads what one part has written on its staves, bar by bar. Anything that might change what's
+// sung, and isn't understood, makes that staff's bar unclear.
+import ./meter { Meter, Ticks }
+import ./obstacle { Obstacle }
+import ./pitch { Pitch, Transposition }
+import ./tree { Element }
+
+pub data Tone { pitch: Pitch, ties_back: Bool = false, ties_forward: Bool = false }
+
+// A note, a chord, or with no tones a printed rest.
+pub data Event { start: Ticks, end: Ticks, tones: List<Tone> }
+
+// What MusicXML calls a voice: one run of stems on a staff. It may hold chords for two singers.
+pub data Layer {
+  id: Text,
+  events: List<Event> = [],
+  end: Ticks = 0,  // This includes hidden rests, which aren't events.
+  is_bar_rest: Bool = false,
+  has_up_stem: Bool = false,
+  has_down_stem: Bool = false,
+}
+
+pub data StaffBar { layers: List<Layer> = [], obstacle: Obstacle? = none }
+
+pub data PartBar { number: Text, is_implicit: Bool, meter: Meter?, staves: List<StaffBar> }
+
+// What carries over from one bar to the next on a staff. A transposition of none is unreadable.
+data StaffState { transposition: Transposition? = Transposition {}, is_shorthand: Bool = false }
+
+// Where the latest note went, since a chord note or a <forward> continues it.
+data Latest { staff: Size, layer: Size }
+
+type Reader {
+  states: List<StaffState>,
+  divisions: Int? = none,
+  meter: Meter? = none,
+  staves: List<StaffBar> = [],
+  cursor: Ticks = 0,
+  latest: Latest? = none,
+}
+
+pub fn staff_count(part: Element) -> Int {
+  var count = 1
+  for measure in part.children {
+    for element in measure.children {
+      if element.text_of("staves") is some(text) and text.to_int() is some(declared) {
+        count = max(count, declared)
+      }
+    }
+  }
+
+  count
+}
+
+pub fn read_part(part: Element, staves: Size) -> List<PartBar> {
+  var reader = Reader { states: List.filled(staves, StaffState {}) }, bars = List<PartBar>()
+  for measure in part.children {
+    if measure.tag == "measure" { bars.push(reader.read_bar(measure, bars.size)) }
+  }
+
+  bars
+}
+
+fn Reader.read_bar(edit self, measure: Element, index: Size) -> PartBar {
+  @staves = List.filled(@states.size, StaffBar {})
+  @cursor = 0
+  @latest = none
+  for element in measure.children {
+    @read(element) catch obstacle {
+      for edit staff in @staves { staff.block(obstacle) }
+    }
+  }
+
+  for at, state in @states {
+    if state.is_shorthand { @staves[at].block(:shorthand) }
+  }
+
+  PartBar {
+    number: if measure.attribute("number") is some(number) { number } else { "{index + 1}" },
+    is_implicit: measure.attribute("implicit") == "yes",
+    meter: @meter,
+    staves: replace(edit @staves, []),
+  }
+}
+
+fn StaffBar.block(edit self, obstacle: Obstacle) {
+  if @obstacle is none { @obstacle = obstacle }
+}
+
+// A failure spoils the bar on all of the part's staves.
+fn Reader.read(edit self, element: Element) {
+  match element.tag {
+    "note" => @read_note(element)
+    "attributes" => @read_attributes(element)
+    "backup" => {
+      @cursor = Ticks.of(@cursor - @length_of(element)) else fail Obstacle.overlap
+      @latest = none
+    }
+    "forward" => {
+      @cursor = Ticks.of(@cursor + @length_of(element)) else fail Obstacle.bad_length
+      if @latest is some(latest) {
+        edit layer = @staves[latest.staff].layers[latest.layer]
+        if (element.text_of("voice") else layer.id[..]) == layer.id { layer.end = @cursor }
+      }
+    }
+    // These don't change the notes.
+    "barline" | "direction" | "sound" | "print" | "harmony" | "figured-bass" | "grouping" | "link"
+      | "bookmark" | "listening" => {}
+    else => fail Obstacle.unknown_markup
+  }
+}
+
+// MusicXML's numbers are decimals, and some programs write 1 as 1.0.
+fn whole_number(text: Str?) -> Int? {
+  (whole, fraction) = (try text).cut('.')
+  if (fraction else "").trim_chars("0").is_empty() { whole.to_int() } else { none }
+}
+
+fn number_or_zero(element: Element, tag: Str) -> Int? {
+  whole_number(element.text_of(tag) else "0")
+}
+
+fn Reader.length_of(self, element: Element) -> Ticks {
+  duration = whole_number(element.text_of("duration")) else fail Obstacle.bad_length
+  divisions = @divisions else fail Obstacle.bad_length
+  meter.to_ticks(duration, divisions) else fail Obstacle.bad_length
+}
+
+fn Reader.read_attributes(edit self, attributes: Element) {
+  if attributes.has("divisions") { @divisions = whole_number(attributes.text_of("divisions")) }
+  for element in attributes.children {
+    if element.tag is not ("transpose" | "measure-style") { continue }
+    for at, edit state in @states {
+      if element.attribute("number") is some(staff) and staff.to_int() != at + 1 { continue }
+      if element.tag == "transpose" { state.transposition = read_transposition(element) }
+      for style in element.children {
+        if style.tag is "measure-repeat" | "beat-repeat" | "slash" {
+          state.is_shorthand = style.attribute("type") != "stop"
+          if state.is_shorthand or @cursor > 0 { @staves[at].block(:shorthand) }
+        }
+      }
+    }
+  }
+
+  meters = attributes.children.filter(element => element.tag == "time").map(read_meter)
+  if meters.first() is some(first) {
+    @meter = if meters.all(other => other == first) { first } else { none }
+    if @cursor > 0 { fail Obstacle.mid_bar_meter }
+  }
+}
+
+fn read_meter(time: Element) -> Meter? {
+  if time.children.count(child => child.tag == "beats") != 1 { return none }
+  Meter.parse(try time.text_of("beats"), try time.text_of("beat-type"))
+}
+
+fn read_transposition(transpose: Element) -> Transposition? {
+  octaves = Int(try i8.of(try number_or_zero(transpose, "octave-change")))
+  steps = try i8.of(try number_or_zero(transpose, "diatonic"))
+  semitones = try i8.of(try whole_number(transpose.text_of("chromatic")))
+
+  // Without <diatonic>, only whole octaves say how the notes are spelled.
+  if transpose.has("double") or (not transpose.has("diatonic") and semitones % 12 != 0) {
+    return none
+  }
+
+  spelled_steps = if transpose.has("diatonic") { Int(steps) } else { Int(semitones) / 12 * 7 }
+  Transposition {
+    steps: i16(spelled_steps + octaves * 7),
+    semitones: i16(semitones + octaves * 12),
+  }
+}
+
+fn Reader.read_note(edit self, note: Element) {
+  number = (note.text_of("staff") else "1").to_int() else fail Obstacle.unknown_markup
+  if not (1 <= number <= @staves.size) { fail Obstacle.unknown_markup }
+  staff = number - 1
+  if note.has("grace") { return @staves[staff].block(:grace) }
+
+  length = @length_of(note)
+  if length == 0 { fail Obstacle.bad_length }
+  latest = if note.has("chord") {
+    @continue_chord(staff, length)
+  } else {
+    @start_event(note, staff, length)
+  }
+
+  if note.has("rest") { return }
+  tone = read_tone(note, @states[staff].transposition) catch obstacle {
+    return @staves[staff].block(obstacle)
+  }
+
+  edit layer = @staves[staff].layers[latest.layer]
+  layer.events[layer.events.size - 1].tones.push(tone)
+  if note.text_of("stem") == "up" { layer.has_up_stem = true }
+  if note.text_of("stem") == "down" { layer.has_down_stem = true }
+}
+
+fn Reader.continue_chord(self, staff: Size, length: Ticks) -> Latest {
+  latest = @latest else fail Obstacle.uneven_chord
+  if latest.staff != staff { fail Obstacle.cross_staff }
+  event = @staves[staff].layers[latest.layer].events.last() else fail Obstacle.uneven_chord
+  if event.end != @cursor or event.end - event.start != length or event.tones.is_empty() {
+    fail Obstacle.uneven_chord
+  }
+
+  latest
+}
+
+fn Reader.start_event(edit self, note: Element, staff: Size, length: Ticks) -> Latest {
+  start = @cursor
+  @cursor = Ticks.of(start + length) else fail Obstacle.bad_length
+  id = note.text_of("voice") else "1"
+  if @latest is some(latest) and latest.staff != staff {
+    if @staves[latest.staff].layers[latest.layer].id == id { fail Obstacle.cross_staff }
+  }
+
+  edit layers = @staves[staff].layers
+  at = layers.find_where(layer => layer.id == id) else layers.size
+  if at == layers.size { layers.push(Layer { id }) }
+  edit layer = layers[at]
+  if start < layer.end { fail Obstacle.overlap }
+  layer.is_bar_rest = start == 0 and note.child("rest")?.attribute("measure") == "yes"
+  layer.end = @cursor
+  if not (note.has("rest") and note.attribute("print-object") == "no") {
+    layer.events.push(Event { start, end: @cursor, tones: [] })
+  }
+
+  latest = Latest { staff, layer: at }
+  @latest = latest
+  latest
+}
+
+fn read_tone(note: Element, transposition: Transposition?) -> Tone {
+  if note.has("unpitched") { fail Obstacle.unpitched }
+  if note.has("cue") { fail Obstacle.cue }
+  if note.attribute("time-only") is not none { fail Obstacle.some_passes }
+
+  written = read_pitch(note) else fail Obstacle.bad_pitch
+  by = transposition else fail Obstacle.bad_transpose
+  var tone = Tone { pitch: written.transposed(by) else fail Obstacle.bad_transpose }
+  for child in note.children {
+    if child.tag == "tie" { tone.add_tie(child) }
+    if child.tag != "notations" { continue }
+    for mark in child.children {
+      if mark.tag == "tied" { tone.add_tie(mark) }
+      if mark.tag is "glissando" | "slide" { fail Obstacle.ornament }
+      if mark.tag == "ornaments" and not mark.children.is_empty() { fail Obstacle.ornament }
+    }
+  }
+
+  tone
+}
+
+fn read_pitch(note: Element) -> Pitch? {
+  written = try note.child("pitch")
+  octave = try whole_number(written.text_of("octave"))
+  Pitch.spelled(try written.text_of("step"), try number_or_zero(written, "alter"), octave)
+}
+
+fn Tone.add_tie(edit self, tie: Element) {
+  if tie.attribute("type") == "start" { @ties_forward = true }
+  if tie.attribute("type") == "stop" { @ties_back = true }
+}

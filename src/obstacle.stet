@@ -1,0 +1,18 @@
+// Why a voice's notes in a bar couldn't be checked.
+
+pub table Obstacle | reason: Str {
+  bad_length       | "a length is missing or can't be read"
+  bad_pitch        | "a pitch is missing, microtonal or can't be read"
+  bad_transpose    | "the transposition can't be read"
+  unpitched        | "it has spoken or unpitched notes"
+  grace            | "it has grace notes"
+  ornament         | "it has an ornament or a slide"
+  cue              | "it has cue notes"
+  some_passes      | "it has notes that are sung only some of the times"
+  shorthand        | "it's written as slashes or a repeat-bar sign"
+  uneven_chord     | "a chord's notes don't belong together"
+  overlap          | "its notes overlap, or start before the bar does"
+  cross_staff      | "a voice moves to another staff"
+  mid_bar_meter    | "the time signature changes inside the bar"
+  unknown_markup   | "it has markup that this program doesn't know"
+}

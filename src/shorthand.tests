@@ -1,0 +1,114 @@
+// Builds MusicXML trees for tests, from a shorthand such as "C4 D4:2 r | C4+E4~ ~C4+E4:3".
+//
+// `|` ends a bar. A note or chord lasts a quarter note, or as many as follow its colon. `r` is a
+// rest, `R` a whole-bar rest and `_` a <forward>. `&` goes back to the start of the bar for
+// another layer, and `&&` for the next staff. `~` is a tie, and 3/4 is a time signature. Anything
+// between backticks is XML, which goes in the bar, or in the note if it's attached to one.
+import scan
+import ./tree { Element }
+
+// Parses the little XML that tests need, with attributes in single quotes.
+pub fn xml(text: Str) -> List<Element> {
+  var input = scan.new(text)
+  elements(edit input)
+}
+
+fn elements(edit input: scan.Scanner) -> List<Element> {
+  var found = List<Element>()
+  while not input.rest.starts_with("</") and input.eat("<") {
+    var element = Element { tag: input.eat_until_one_of(ascii_set(" />")) }
+    while input.eat(" ") {
+      name = input.eat_until('=')
+      _ = input.eat("='")
+      element.attributes.push((name, input.eat_until('\'')))
+      _ = input.eat("'")
+    }
+
+    if not input.eat("/>") {
+      _ = input.eat(">")
+      element.text = input.eat_until('<')
+      element.children = elements(edit input)
+      if not input.eat("</{element.tag}>") { panic("the test's XML isn't closed") }
+    }
+
+    found.push(element)
+  }
+
+  found
+}
+
+const divisions = 12
+
+fn duration(quarters: Str) -> Text {
+  count = quarters.to_float() else panic("not a length")
+  "<duration>{(count * F64(divisions)).round()}</duration>"
+}
+
+fn pitch(name: Str) -> Text {
+  alter = name.count("#") - name.count("b")
+  octave = name[name.size - 1..]
+  "<pitch><step>{name[..1]}</step><alter>{alter}</alter><octave>{octave}</octave></pitch>"
+}
+
+fn notes(chord: Str, common: Str) -> Text {
+  if chord == "r" { return "<note><rest/>{common}</note>" }
+  if chord == "R" { return "<note><rest measure='yes'/>{common}</note>" }
+  if chord == "_" { return "<forward>{common}</forward>" }
+
+  var text = ""
+  for at, tone in chord.split('+').list() {
+    text.add("<note>{if at > 0 { "<chord/>" } else { "" }}{pitch(tone.trim_chars("~"))}{common}")
+    if tone.starts_with("~") { text.add("<tie type='stop'/>") }
+    if tone.ends_with("~") { text.add("<tie type='start'/>") }
+    text.add("</note>")
+  }
+
+  text
+}
+
+fn measure_body(bar: Str) -> Text {
+  var text = "", input = scan.new(bar), voice = 1, staff = 1, elapsed = 0.0
+  while input.skip_to_token() is not none {
+    word = input.eat_until_one_of(ascii_set(" `"))
+    extra = if input.eat("`") { input.eat_until('`') } else { "" }
+    _ = input.eat("`")
+    if word.is_empty() {
+      text.add(extra)
+    } else if word is "&" | "&&" {
+      text.add("<backup>{duration("{elapsed}")}</backup>")
+      elapsed = 0.0
+      voice += 1
+      if word == "&&" { staff += 1 }
+    } else if word.cut('/') is (beats, some(unit)) {
+      text.add("<attributes><time><beats>{beats}</beats><beat-type>{unit}</beat-type></time>")
+      text.add("</attributes>")
+    } else {
+      (chord, length) = word.cut(':')
+      quarters = length else "1"
+      elapsed += quarters.to_float() else panic("not a length")
+      text.add(
+        notes(chord, "{duration(quarters)}<voice>{voice}</voice><staff>{staff}</staff>{extra}")
+      )
+    }
+  }
+
+  text
+}
+
+// A part in 4/4, unless it says otherwise. Its bars are numbered from 1.
+pub fn part(id: Str, music: Str) -> Element {
+  staves = if music.contains("&&") { 2 } else { 1 }
+  var text = ""
+  for at, bar in "4/4 {music}".split('|').list() {
+    text.add("<measure number='{at + 1}'>")
+    if at == 0 {
+      text.add(
+        "<attributes><divisions>{divisions}</divisions><staves>{staves}</staves></attributes>"
+      )
+    }
+
+    text.add("{measure_body(bar)}</measure>")
+  }
+
+  Element { tag: "part", attributes: [("id", id)], children: xml(text) }
+}
