@@ -15,4 +15,7 @@ pub table Obstacle | reason: Str {
   cross_staff      | "a voice moves to another staff"
   mid_bar_meter    | "the time signature changes inside the bar"
   unknown_markup   | "it has markup that this program doesn't know"
+  empty            | "it has no notes or rests"
+  crowded          | "its staff has more than two voices at once"
+  unwritten        | "only the other voice on its staff is written"
 }

@@ -1,0 +1,125 @@
+// Separates the two voices that may share a staff, whether they have stems of their own or are
+// written as chords.
+import ./meter { Ticks }
+import ./notation { Event, Layer, StaffBar, Tone }
+import ./obstacle { Obstacle }
+
+// `is_shared` means that it's one written note, which both voices on the staff sing.
+pub data Note { start: Ticks, end: Ticks, tone: Tone, is_shared: Bool = false }
+
+// What one voice sings in one bar. The notes are in order, and the gaps between them are rests.
+pub data Line { notes: List<Note> = [], length: Ticks, is_bar_rest: Bool = false }
+
+pub type Cell = clear(Line) | unclear(Obstacle)
+
+pub data Pair { upper: Cell, lower: Cell }
+
+// Who sings a note that has nothing else written against it.
+pub type LoneNotes = both | own_voice
+
+fn is_chord(event: Event) -> Bool { event.tones.size > 1 }
+
+pub fn is_divided(bar: StaffBar) -> Bool {
+  bar.layers.count(layer => not layer.events.is_empty()) > 1
+    or bar.layers.any(layer => layer.events.any(is_chord))
+}
+
+// MusicXML's voices are nearly always numbers, so 2 goes before 10.
+fn rank(layer: Layer) -> (Int, Text) { (layer.id.size, layer.id) }
+
+pub fn separate(bars: [StaffBar], lone_notes: LoneNotes) -> List<Pair> {
+  top = bars.flat_map(bar => bar.layers.map(rank)).min()
+  bars.map(bar => {
+    separate_bar(bar, lone_notes, top) catch obstacle {
+      Pair { upper: :unclear(obstacle), lower: :unclear(obstacle) }
+    }
+  })
+}
+
+// `top` is the rank of the layer that usually has the upper voice.
+fn separate_bar(bar: StaffBar, lone_notes: LoneNotes, top: (Int, Text)?) -> Pair {
+  if bar.obstacle is some(obstacle) { fail obstacle }
+  longest = bar.layers.map(layer => layer.end).max() else fail Obstacle.empty
+  printed = bar.layers.filter(layer => not layer.events.is_empty()).sorted_by(rank)
+  match printed {
+    [] => Pair { upper: :clear(Line { length: longest }), lower: :clear(Line { length: longest }) }
+    [only] => {
+      absent = Layer { ..only, events: [] }
+      if top == rank(only) {
+        divide(only, absent, lone_notes)
+      } else {
+        divide(absent, only, lone_notes)
+      }
+    }
+    [first, second] => {
+      // Singers go by the stems, whatever the layers are called.
+      is_reversed = first.has_down_stem
+        and not first.has_up_stem
+        and second.has_up_stem
+        and not second.has_down_stem
+      if is_reversed {
+        divide(second, first, lone_notes)
+      } else {
+        divide(first, second, lone_notes)
+      }
+    }
+    else => fail Obstacle.crowded
+  }
+}
+
+fn divide(upper: Layer, lower: Layer, lone_notes: LoneNotes) -> Pair {
+  Pair {
+    upper: voice_in(upper, lower, :upper, lone_notes),
+    lower: voice_in(lower, upper, :lower, lone_notes),
+  }
+}
+
+type Side = upper | lower
+
+// What one voice sings: its own layer, and its share of the other wherever its own has a gap.
+fn voice_in(own: Layer, other: Layer, side: Side, lone_notes: LoneNotes) -> Cell {
+  var line = Line { length: own.end, is_bar_rest: own.is_bar_rest }
+  shares_own = shares_lone_notes(own, lone_notes)
+  for event in own.events {
+    is_alone = not sounds_during(other, event)
+    if event.tones.size > (if is_alone { 2 } else { 1 }) { return :unclear(:crowded) }
+    line.add(event, side, is_alone and shares_own)
+  }
+
+  shares_other = shares_lone_notes(other, lone_notes)
+  for event in other.events {
+    is_alone = not sounds_during(own, event)
+    if event.tones.size > (if is_alone { 2 } else { 1 }) { return :unclear(:crowded) }
+    if not is_alone or event.tones.is_empty() { continue }
+
+    // A layer that just stops early is a bar that doesn't add up, unless chords carry it on.
+    if is_chord(event) and event.start >= own.end { line.length = other.end }
+    if event.start >= line.length { continue }
+    if not shares_other { return :unclear(:unwritten) }
+    line.add(event, side, true)
+  }
+
+  line.notes.sort_by(note => note.start)
+  :clear(line)
+}
+
+// Among chords, a single note is a unison. Elsewhere the other voice might be resting.
+fn shares_lone_notes(layer: Layer, lone_notes: LoneNotes) -> Bool {
+  lone_notes is :both or layer.events.any(is_chord)
+}
+
+fn sounds_during(layer: Layer, event: Event) -> Bool {
+  next = layer.events.partition_point(other => other.end <= event.start)
+  layer.events.get(next) is some(other) and other.start < event.end
+}
+
+fn Line.add(edit self, event: Event, side: Side, is_shared: Bool) {
+  tones = event.tones.sorted_by(tone => tone.pitch.height())
+  tone = (if side is :upper { tones.last() } else { tones.first() }) else return
+  @notes.push(Note {
+    start: event.start,
+    end: event.end,
+    tone,
+    is_shared: is_shared and not is_chord(event),
+  })
+}
