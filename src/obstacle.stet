@@ -18,4 +18,6 @@ pub table Obstacle | reason: Str {
   empty            | "it has no notes or rests"
   crowded          | "its staff has more than two voices at once"
   unwritten        | "only the other voice on its staff is written"
+  misaligned       | "its part doesn't have as many bars as the others"
+  mixed_meters     | "the parts have time signatures of different lengths"
 }

@@ -112,3 +112,14 @@ pub fn part(id: Str, music: Str) -> Element {
 
   Element { tag: "part", attributes: [("id", id)], children: xml(text) }
 }
+
+// A score, from each part's name and music.
+pub fn score(parts: [(Str, Str)]) -> Element {
+  var list = Element { tag: "part-list" }, bodies = List<Element>()
+  for at, (name, music) in parts {
+    list.children += xml("<score-part id='P{at}'><part-name>{name}</part-name></score-part>")
+    bodies.push(part("P{at}", music))
+  }
+
+  Element { tag: "score-partwise", children: [list] + bodies }
+}

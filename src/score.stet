@@ -1,0 +1,216 @@
+// A score as a grid, with a cell for each voice in each bar.
+import printf
+import unicode
+import ./meter { Meter }
+import ./notation { PartBar }
+import ./section { Section }
+import ./staff { Cell }
+import ./tree { Element }
+
+// Every pair of voices is compared in every bar, so these keep a small file from taking hours.
+const max_staves = 64
+const max_bars = 10_000
+
+// `label` is the bar's number, made unique. An unnumbered bar isn't counted in the printed score.
+pub data Bar { label: Text, meter: Meter?, is_unnumbered: Bool }
+
+pub data Voice {
+  name: Text,
+  undivided_name: Text,  // For the notes that both halves of a divided section sing.
+  section: Section?,
+  staff: Size,
+  cells: List<Cell>,
+}
+
+pub data Score { bars: List<Bar>, voices: List<Voice>, accompaniment: List<Text> }
+
+// What the user says of a part: the voices that sing it, as a name would list them, or nobody.
+pub data Casting { part: Text, voices: Text? }
+
+pub type ScoreError = not_partwise | no_voices | too_many_staves | too_many_bars | no_part(Text)
+
+pub fn ScoreError.message(self) -> Text {
+  match self {
+    :not_partwise => "it isn't a partwise MusicXML score"
+    :no_voices => "it has no bars for voices. If a part is sung, say so with --voices"
+    :too_many_staves => "it has more than {max_staves} vocal staves"
+    :too_many_bars => "it has more than {max_bars.with_commas()} bars"
+    :no_part(name) => "it has no part called {name}"
+  }
+}
+
+data Part { name: Text, staves: Size, bars: List<PartBar> }
+
+// Names go into one-line reports, and come from a file that anyone may have written.
+pub fn tidy(name: Str) -> Text { printf.replace_control_chars(name.words().list().join(" ")) }
+
+pub fn is_same_name(one: Str, other: Str) -> Bool {
+  unicode.lower(tidy(one)) == unicode.lower(tidy(other))
+}
+
+pub fn read(root: Element, castings: [Casting]) -> Score {
+  if root.tag != "score-partwise" { fail ScoreError.not_partwise }
+  (parts, accompaniment) = read_parts(root, castings)
+
+  // Parts of another length can't be lined up with the rest, since any bar may be the missing one.
+  usual = parts.max_by(part => {
+    (parts.count(other => other.bars.size == part.bars.size), part.bars.size)
+  }) else fail ScoreError.no_voices
+
+  bar_count = usual.bars.size
+  if bar_count == 0 { fail ScoreError.no_voices }
+
+  var voices = List<Voice>()
+  for part in parts { add_voices(edit voices, part, bar_count) }
+  var bars = List<Bar>(), labels = Names {}
+  for at, written in usual.bars {
+    meters =
+      parts.filter_map(part => if part.bars.size == bar_count { part.bars[at].meter } else { none })
+    if meters.any(other => other.bar != meters[0].bar) {
+      for edit voice in voices { voice.cells[at] = :unclear(:mixed_meters) }
+    }
+
+    bars.push(Bar {
+      label: labels.unique(tidy(written.number)),
+      meter: meters.first(),
+      is_unnumbered: written.is_implicit
+        or (at > 0 and usual.bars[at - 1].number == written.number),
+    })
+  }
+
+  Score { bars, voices, accompaniment }
+}
+
+// Returns the parts that are sung, and the names of the rest.
+fn read_parts(root: Element, castings: [Casting]) -> (List<Part>, List<Text>) {
+  names = part_names(root)
+  var parts = List<Part>()
+  var accompaniment = List<Text>()
+  var unused = copy castings
+  var staves_left = max_staves
+  for element in root.children {
+    if element.tag != "part" { continue }
+    id = element.attribute("id") else "Part"
+    printed_name =
+      tidy(if names.get(id) is some(name) and not name.is_empty() { name[..] } else { id })
+    applies =
+      castings.filter(casting => is_same_name(casting.part, printed_name) or casting.part == id)
+    unused.retain(casting => not applies.has(casting))
+
+    name = sung_name(element, printed_name, applies.last()) else {
+      accompaniment.push(printed_name)
+      continue
+    }
+
+    staves = notation.staff_count(element)
+    if staves > staves_left { fail ScoreError.too_many_staves }
+    if element.children.size > max_bars { fail ScoreError.too_many_bars }
+    staves_left -= staves
+    parts.push(Part { name, staves, bars: notation.read_part(element, staves) })
+  }
+
+  if unused.first() is some(casting) { fail ScoreError.no_part(casting.part) }
+  (parts, accompaniment)
+}
+
+fn part_names(root: Element) -> Map<Text, Text> {
+  var names = Map<Text, Text>()
+  list = root.child("part-list") else return names
+  for entry in list.children {
+    if entry.attribute("id") is some(id) and entry.text_of("part-name") is some(name) {
+      names[id] = name
+    }
+  }
+
+  names
+}
+
+// Returns none if nobody sings the part. Words under an instrument's notes mean that it's sung.
+fn sung_name(part: Element, printed_name: Str, casting: Casting?) -> Text? {
+  if casting is some(chosen) { return tidy(try chosen.voices) }
+  has_lyrics = part.children.any(measure => measure.children.any(note => note.has("lyric")))
+  if section.is_instrument(printed_name) and not has_lyrics { none } else { printed_name }
+}
+
+// The sections on one of a part's staves: one, two, or none if its name doesn't say.
+fn sections_on(part: Part, index: Size) -> List<Section> {
+  sections = section.sections_in(part.name)
+  if sections.size == 2 * part.staves { return copy sections[2 * index..2 * index + 2] }
+  if sections.size == part.staves { return [sections[index]] }
+  if sections.size == 1 { sections } else { [] }
+}
+
+fn add_voices(edit voices: List<Voice>, part: Part, bar_count: Size) {
+  for index in 0..part.staves {
+    bars = part.bars.map(bar => bar.staves[index])
+    sections = sections_on(part, index)
+    is_divided = bars.any(staff.is_divided)
+    pairs = if part.bars.size == bar_count {
+      staff.separate(bars, if sections.size == 1 or not is_divided { :both } else { :own_voice })
+    } else {
+      List.filled(bar_count, staff.Pair {
+        upper: :unclear(:misaligned),
+        lower: :unclear(:misaligned),
+      })
+    }
+
+    var names = Names {
+      taken: Set.of(voices.flat_map(voice => [voice.name, voice.undivided_name])),
+    }
+
+    staff_number = voices.size
+    for at, name in voice_names(part, index, sections, is_divided, edit names) {
+      voices.push(Voice {
+        name: name.0,
+        undivided_name: name.1,
+        section: sections.get(at) else sections.first(),
+        staff: staff_number,
+        cells: pairs.map(pair => if at == 0 { pair.upper } else { pair.lower }),
+      })
+    }
+  }
+}
+
+// The name and the undivided name of each voice on a staff.
+fn voice_names(
+  part: Part,
+  index: Size,
+  sections: [Section],
+  is_divided: Bool,
+  edit names: Names,
+) -> List<(Text, Text)> {
+  if sections.size == 2 {
+    return sections.map(section => {
+      name = names.unique(section.title)
+      (name, name)
+    })
+  }
+
+  whole = names.unique(
+    if part.staves == 1 {
+      part.name
+    } else if sections is [section] {
+      section.title
+    } else {
+      "{part.name} staff {index + 1}"
+    }
+  )
+
+  if not is_divided { return [(whole, whole)] }
+  [(names.unique("{whole} upper"), whole), (names.unique("{whole} lower"), whole)]
+}
+
+// A line of the report has to point at one place, so a repeated name gets a number.
+type Names { taken: Set<Text> = Set(), counts: Map<Text, Int> = Map() }
+
+fn Names.unique(edit self, name: Str) -> Text {
+  var candidate: Text = name
+  while @taken.has(candidate) {
+    edit count = @counts.get_or_insert(name, 1)
+    count += 1
+    candidate = "{name} ({count})"
+  }
+
+  @taken.add(candidate)
+  candidate
+}

@@ -1,0 +1,55 @@
+import ./shorthand
+
+fn names(parts: [(Str, Str)], castings: [Casting] = []) -> Text {
+  read(shorthand.score(parts), castings).voices.map(voice => voice.name).join(", ")
+}
+
+const closed = "C5 & E4 && G3 & C3"
+
+test "voices are named after their parts" {
+  expect names([("Soprano 1", "C5"), ("Alto", "E4")]) == "Soprano 1, Alto"
+  expect names([("S/A", "E4+C5"), ("Men", "G3 & C3")]) == "Soprano, Alto, Tenor, Bass"
+  expect names([("SATB", closed)]) == "Soprano, Alto, Tenor, Bass"
+  expect names([("TTBB", closed)]) == "Tenor, Tenor (2), Bass, Bass (2)"
+  expect names([("Alto", "E4 | C4+E4")]) == "Alto upper, Alto lower"
+  expect names([("Choir", "C5 && C3")]) == "Choir staff 1, Choir staff 2"
+  expect names([("", "C5")]) == "P0"
+}
+
+test "an instrument is left out, unless it has words" {
+  score = read(shorthand.score([("Alto", "E4"), ("Piano", closed)]), [])
+  expect score.voices.size == 1 and score.accompaniment == ["Piano"]
+  expect names([("Piano", "C5`<lyric/>`")]) == "Piano"
+}
+
+test "the user can say who sings a part" {
+  parts = [("Piano", closed), ("Kazoo", "C5")]
+  castings = [Casting { part: "piano", voices: "SATB" }, Casting { part: "P1", voices: none }]
+  expect names(parts, castings) == "Soprano, Alto, Tenor, Bass"
+  expect names(parts, [Casting { part: "Choir", voices: "SA" }]) fails :no_part("Choir")
+}
+
+test "a part that has lost a bar can't be lined up" {
+  score = read(shorthand.score([("S", "C5 | D5"), ("A", "E4"), ("T", "G3 | G3")]), [])
+  expect score.voices[1].cells == [:unclear(:misaligned), :unclear(:misaligned)]
+  expect score.voices[0].cells.all(cell => cell is :clear(_))
+}
+
+test "bars of different lengths can't be compared" {
+  score = read(shorthand.score([("S", "3/4 C5:3"), ("A", "E4:4")]), [])
+  expect score.voices.all(voice => voice.cells == [:unclear(:mixed_meters)])
+}
+
+test "bars with the same number are told apart" {
+  var root = shorthand.score([("S", "C5 | D5 | E5")])
+  for edit measure in root.children[1].children { measure.attributes = [("number", "7")] }
+  expect read(root, []).bars.map(bar => bar.label) == ["7", "7 (2)", "7 (3)"]
+}
+
+test "what isn't a choral score is refused" {
+  expect read(Element { tag: "score-timewise" }, []) fails :not_partwise
+  expect names([]) fails :no_voices
+  expect names([("Organ", "C4")]) fails :no_voices
+  expect names(List.filled(65, ("S", "C5"))) fails :too_many_staves
+  expect names([("S", "|".repeat(10_000))]) fails :too_many_bars
+}
