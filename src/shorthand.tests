@@ -4,6 +4,9 @@
 // rest, `R` a whole-bar rest and `_` a <forward>. `&` goes back to the start of the bar for
 // another layer, and `&&` for the next staff. `~` is a tie, and 3/4 is a time signature. Anything
 // between backticks is XML, which goes in the bar, or in the note if it's attached to one.
+//
+// `(` and `)` are repeat signs, `)3` is sung three times, and `[1,2` starts an ending. `=` is a
+// double barline, and `.` a final one.
 import scan
 import ./tree { Element }
 
@@ -66,6 +69,24 @@ fn notes(chord: Str, common: Str) -> Text {
   text
 }
 
+fn barline(word: Str) -> Text? {
+  if word.strip_prefix("[") is some(numbers) {
+    return "<barline location='left'><ending type='start' number='{numbers}'/></barline>"
+  }
+
+  if word.strip_prefix(")") is some(count) {
+    times = if count.is_empty() { "" } else { " times='{count}'" }
+    return "<barline><bar-style>light-heavy</bar-style><repeat direction='backward'{times}/></barline>"
+  }
+
+  match word {
+    "(" => "<barline location='left'><repeat direction='forward'/></barline>"
+    "=" => "<barline><bar-style>light-light</bar-style></barline>"
+    "." => "<barline><bar-style>light-heavy</bar-style></barline>"
+    else => none
+  }
+}
+
 fn measure_body(bar: Str) -> Text {
   var text = "", input = scan.new(bar), voice = 1, staff = 1, elapsed = 0.0
   while input.skip_to_token() is not none {
@@ -74,6 +95,8 @@ fn measure_body(bar: Str) -> Text {
     _ = input.eat("`")
     if word.is_empty() {
       text.add(extra)
+    } else if barline(word) is some(sign) {
+      text.add(sign)
     } else if word is "&" | "&&" {
       text.add("<backup>{duration("{elapsed}")}</backup>")
       elapsed = 0.0

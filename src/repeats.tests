@@ -1,0 +1,59 @@
+import ./shorthand
+import ./signs
+
+// The bar numbers in sung order, with a slash at each cut, and then the doubts.
+pub fn show(route: Route) -> Text {
+  var words = List<Text>()
+  for step, bar in route.bars {
+    words.push("{bar + 1}")
+    if route.cuts.has(bar) and route.bars.get(step + 1) is some(next) and next > bar {
+      words.push("/")
+    }
+  }
+
+  (words + route.doubts.map(doubt => "{doubt.confusion.name}@{doubt.bar + 1}")).join(" ")
+}
+
+pub fn signs_in(music: Str) -> List<Signs> {
+  signs.read(shorthand.score([("Soprano", music)]), music.count("|") + 1)
+}
+
+fn order(music: Str) -> Text { show(unfold(signs_in(music)).route) }
+
+test order {
+  "| |"                           => "1 2 3"
+  "| ) |"                         => "1 2 1 2 3"
+  "| ( | )3 |"                    => "1 2 3 2 3 2 3 4"
+  "( ) | ( )"                     => "1 1 2 2"
+  "( | [1 ) | [2 |"               => "1 2 1 3 4"
+  "| [1 | ) |"                    => "1 2 3 1 4"
+  "( | [1,2 ) | [3"               => "1 2 1 2 1 3"
+  "( | [1,3 ) | [2 ) | [4"        => "1 2 1 3 1 2 1 4"
+  "( | [1 ) | [2 ( | )"           => "1 2 1 3 4 3 4"
+  "( | [1 ) | [2 | ( | [1 ) | [2" => "1 2 1 3 4 5 4 6"
+  "`<barline><repeat direction='forward'/></barline>` | )" => "1 2 2"
+}
+
+test "signs that make no sense are doubted, and the rest are still followed" {
+  expect order("( |") == "1 2 unclosed_repeat@1"
+  expect order(") | ) |") == "1 1 2 / 3 unopened_repeat@2"
+  expect order("( | ( ) | )") == "1 2 2 3 unclosed_repeat@1 unopened_repeat@3"
+  expect order("| [1 | [2") == "1 2 / 3 stray_ending@2 stray_ending@3"
+  expect order("| [1 ) | [3") == "1 2 / 3 stray_ending@2 unopened_repeat@2 stray_ending@3"
+  expect order(")1000000 | ( )") == "1 / 2 2 unclear_repeat@1 unopened_repeat@1"
+  expect order(". | )") == "1 / 2 early_final_bar@1 unopened_repeat@2"
+  expect order("| `<barline location='middle'><repeat direction='forward'/></barline>` | )")
+    == "1 2 3 unclear_repeat@2 unopened_repeat@3"
+}
+
+test "after a jump, only the last ending is sung" {
+  expect unfold(signs_in("( | [1 ) | [2 | ( )")).after_jump == [0, 2, 3]
+  expect unfold(
+    signs_in("`<barline><repeat direction='backward' after-jump='yes'/></barline>`")
+  ).after_jump == [0, 0]
+}
+
+test "a sign in any part counts" {
+  root = shorthand.score([("Soprano", "|"), ("Piano", "| )")])
+  expect unfold(signs.read(root, 2)).route.bars == [0, 1, 0, 1]
+}

@@ -1,0 +1,58 @@
+// The order in which the bars are sung.
+
+pub table Confusion | reason: Str {
+  unclear_repeat    | "a repeat sign or an ending here can't be read"
+  unclosed_repeat   | "the repeat that starts here is never closed"
+  unopened_repeat   | "there's no telling where this repeat goes back to"
+  stray_ending      | "this ending doesn't fit a repeat"
+  early_final_bar   | "there's no telling whether the choir sings on past this final barline"
+}
+
+// A place where the choir may go somewhere that the route doesn't.
+pub data Doubt { bar: Size, confusion: Confusion }
+
+pub data Route {
+  bars: List<Size> = [],
+  cuts: Set<Size> = Set(),  // The choir may not really go on from these bars to the next.
+  doubts: List<Doubt> = [],
+}
+
+pub fn Route.doubt(edit self, bar: Size, confusion: Confusion) {
+  @doubts.push(Doubt { bar, confusion })
+}
+
+// Whether `next`, which comes after `bar` on the route, is certainly sung straight after it.
+fn Route.is_sure(self, bar: Size, next: Size) -> Bool { next <= bar or not @cuts.has(bar) }
+
+// One way of arriving at a bar. `from` is none at the start, and after a cut.
+pub data Arrival { bar: Size, from: Size? }
+
+pub fn Arrival.is_jump(self) -> Bool { @from is some(from) and from + 1 != @bar }
+
+fn Route.arrival(self, step: Size) -> Arrival {
+  bar = @bars[step]
+  is_joined = step > 0 and @is_sure(@bars[step - 1], bar)
+  Arrival { bar, from: if is_joined { @bars[step - 1] } else { none } }
+}
+
+// Every fault lies within a bar or across one barline. So checking each different arrival once
+// checks the whole performance, however often it repeats.
+pub fn Route.arrivals(self) -> Set<Arrival> {
+  // Every step of the route is there, whichever way it goes, unless it's been cut.
+  claim every step in 1..@bars.size {
+    if not @cuts.has(@bars[step - 1]) or @bars[step] <= @bars[step - 1] {
+      result.has(Arrival { bar: @bars[step], from: @bars[step - 1] })
+    }
+  }
+
+  // Two bars are joined only if one is sung straight after the other.
+  claim every arrival in result {
+    if arrival.from is some(from) {
+      any step in 1..@bars.size { @bars[step - 1] == from and @bars[step] == arrival.bar }
+    }
+  }
+
+  var found = Set<Arrival>()
+  for step in 0..@bars.size { found.add(@arrival(step)) }
+  found
+}
