@@ -66,7 +66,10 @@ pub fn unfold(signs: [Signs]) -> Unfolded {
       }
 
       start = :unknown
-    } else if here.has_final_bar and at + 1 < signs.size {
+    } else if here.has_final_bar
+        and at + 1 < signs.size
+        and not here.has_fine
+        and here.jump is none {
       unfolded.route.doubt(at, :early_final_bar)
       unfolded.route.cuts.add(at)
       if start is :top { start = :unknown }

@@ -1,36 +1,24 @@
 import ./shorthand
 import ./signs
 
-// The bar numbers in sung order, with a slash at each cut, and then the doubts.
-pub fn show(route: Route) -> Text {
-  var words = List<Text>()
-  for step, bar in route.bars {
-    words.push("{bar + 1}")
-    if route.cuts.has(bar) and route.bars.get(step + 1) is some(next) and next > bar {
-      words.push("/")
-    }
-  }
-
-  (words + route.doubts.map(doubt => "{doubt.confusion.name}@{doubt.bar + 1}")).join(" ")
-}
-
-pub fn signs_in(music: Str) -> List<Signs> {
+fn signs_in(music: Str) -> List<Signs> {
   signs.read(shorthand.score([("Soprano", music)]), music.count("|") + 1)
 }
 
-fn order(music: Str) -> Text { show(unfold(signs_in(music)).route) }
+fn order(music: Str) -> Text { shorthand.show_route(unfold(signs_in(music)).route) }
 
 test order {
-  "| |"                           => "1 2 3"
-  "| ) |"                         => "1 2 1 2 3"
-  "| ( | )3 |"                    => "1 2 3 2 3 2 3 4"
-  "( ) | ( )"                     => "1 1 2 2"
-  "( | [1 ) | [2 |"               => "1 2 1 3 4"
-  "| [1 | ) |"                    => "1 2 3 1 4"
-  "( | [1,2 ) | [3"               => "1 2 1 2 1 3"
-  "( | [1,3 ) | [2 ) | [4"        => "1 2 1 3 1 2 1 4"
-  "( | [1 ) | [2 ( | )"           => "1 2 1 3 4 3 4"
-  "( | [1 ) | [2 | ( | [1 ) | [2" => "1 2 1 3 4 5 4 6"
+  "| `<sound forward-repeat='yes'/>` )" => "1 2 2"
+  "| |"                                 => "1 2 3"
+  "| ) |"                               => "1 2 1 2 3"
+  "| ( | )3 |"                          => "1 2 3 2 3 2 3 4"
+  "( ) | ( )"                           => "1 1 2 2"
+  "( | [1 ) | [2 |"                     => "1 2 1 3 4"
+  "| [1 | ) |"                          => "1 2 3 1 4"
+  "( | [1,2 ) | [3"                     => "1 2 1 2 1 3"
+  "( | [1,3 ) | [2 ) | [4"              => "1 2 1 3 1 2 1 4"
+  "( | [1 ) | [2 ( | )"                 => "1 2 1 3 4 3 4"
+  "( | [1 ) | [2 | ( | [1 ) | [2"       => "1 2 1 3 4 5 4 6"
   "`<barline><repeat direction='forward'/></barline>` | )" => "1 2 2"
 }
 

@@ -6,6 +6,12 @@ pub table Confusion | reason: Str {
   unopened_repeat   | "there's no telling where this repeat goes back to"
   stray_ending      | "this ending doesn't fit a repeat"
   early_final_bar   | "there's no telling whether the choir sings on past this final barline"
+  unclear_direction | "a direction here may change what's sung, and can't be followed"
+  no_segno          | "there's no telling which segno this jump goes back to"
+  no_exit           | "there's no telling where this jump's Fine or To Coda is"
+  no_coda           | "there's no telling which coda this jump leads to"
+  tangled_jump      | "this jump is tangled with an ending or with other jumps"
+  unused_sign       | "no jump that was understood uses the segno, coda or Fine here"
 }
 
 // A place where the choir may go somewhere that the route doesn't.

@@ -6,8 +6,10 @@
 // between backticks is XML, which goes in the bar, or in the note if it's attached to one.
 //
 // `(` and `)` are repeat signs, `)3` is sung three times, and `[1,2` starts an ending. `=` is a
-// double barline, and `.` a final one.
+// double barline, and `.` a final one. `!` starts a direction, as in `!D.C._al_Fine`, and `$` and
+// `@` are the segno and coda symbols.
 import scan
+import ./route { Route }
 import ./tree { Element }
 
 // Parses the little XML that tests need, with attributes in single quotes.
@@ -69,7 +71,15 @@ fn notes(chord: Str, common: Str) -> Text {
   text
 }
 
-fn barline(word: Str) -> Text? {
+fn direction(content: Str) -> Text {
+  "<direction><direction-type>{content}</direction-type></direction>"
+}
+
+fn sign_for(word: Str) -> Text? {
+  if word.strip_prefix("!") is some(words) {
+    return direction("<words>{words.replace("_", " ")}</words>")
+  }
+
   if word.strip_prefix("[") is some(numbers) {
     return "<barline location='left'><ending type='start' number='{numbers}'/></barline>"
   }
@@ -81,6 +91,8 @@ fn barline(word: Str) -> Text? {
 
   match word {
     "(" => "<barline location='left'><repeat direction='forward'/></barline>"
+    "$" => direction("<segno/>")
+    "@" => direction("<coda/>")
     "=" => "<barline><bar-style>light-light</bar-style></barline>"
     "." => "<barline><bar-style>light-heavy</bar-style></barline>"
     else => none
@@ -95,7 +107,7 @@ fn measure_body(bar: Str) -> Text {
     _ = input.eat("`")
     if word.is_empty() {
       text.add(extra)
-    } else if barline(word) is some(sign) {
+    } else if sign_for(word) is some(sign) {
       text.add(sign)
     } else if word is "&" | "&&" {
       text.add("<backup>{duration("{elapsed}")}</backup>")
@@ -145,4 +157,17 @@ pub fn score(parts: [(Str, Str)]) -> Element {
   }
 
   Element { tag: "score-partwise", children: [list] + bodies }
+}
+
+// The bar numbers in sung order, with a slash at each cut, and then the doubts.
+pub fn show_route(route: Route) -> Text {
+  var words = List<Text>()
+  for step, bar in route.bars {
+    words.push("{bar + 1}")
+    if route.cuts.has(bar) and route.bars.get(step + 1) is some(next) and next > bar {
+      words.push("/")
+    }
+  }
+
+  (words + route.doubts.map(doubt => "{doubt.confusion.name}@{doubt.bar + 1}")).join(" ")
 }

@@ -1,5 +1,6 @@
 // Reads the signs that decide the order of the bars. They're often written in only one part, so
 // those of all the parts are put together.
+import ./directions { Direction, Jump }
 import ./tree { Element }
 
 // A repeat that claims more passes than this is more likely a slip than a litany.
@@ -14,6 +15,17 @@ pub data Signs {
   has_unclear_repeat: Bool = false,
   has_double_bar: Bool = false,
   has_final_bar: Bool = false,
+
+  // The choir arrives at these as the bar starts.
+  segno: Text? = none,
+  coda: Text? = none,
+
+  // It acts on these as the bar ends.
+  jump: Jump? = none,
+  to_coda: Text? = none,
+  has_fine: Bool = false,
+
+  has_unclear_direction: Bool = false,
 }
 
 pub fn read(root: Element, bar_count: Size) -> List<Signs> {
@@ -34,9 +46,75 @@ pub fn read(root: Element, bar_count: Size) -> List<Signs> {
 }
 
 fn read_bar(edit signs: List<Signs>, at: Size, measure: Element) {
+  var cursor = 0, last_onset = 0, end = 0, found = List<(Int, Direction)>()
   for element in measure.children {
     if element.tag == "barline" { read_barline(edit signs, at, element) }
+    if element.tag is "direction" | "sound" | "barline" {
+      sound = element.child("sound") else element
+      if sound.attribute("forward-repeat") == "yes" { signs[at].opens_repeat = true }
+      time = if element.attribute("location") == "left" { 0 } else { cursor }
+      for direction in directions.read(element) { found.push((time, direction)) }
+    }
+
+    if element.has("chord") { continue }
+    duration = duration_of(element) else continue
+    if element.tag == "note" { last_onset = max(last_onset, cursor) }
+    if element.tag is "note" | "forward" { cursor += duration }
+    if element.tag == "backup" { cursor -= duration }
+    end = max(end, cursor)
   }
+
+  for (time, direction) in found {
+    place = if time <= 0 {
+      Place.start
+    } else if time >= end {
+      :end
+    } else if time >= last_onset {
+      :last_note
+    } else {
+      :middle
+    }
+
+    add_direction(edit signs, at, direction, place)
+  }
+}
+
+// In the part's own divisions, which is enough to say where in its bar a direction stands.
+fn duration_of(element: Element) -> u32? {
+  u32.of(try (try element.text_of("duration")).cut('.').0.to_int())
+}
+
+type Place = start | middle | last_note | end
+
+// A sign that the choir leaves from is often attached to the start of its bar, or its last note.
+fn add_direction(edit signs: List<Signs>, at: Size, direction: Direction, place: Place) {
+  can_leave = place is not :middle
+  arrival = if place is :end { at + 1 } else { at }
+  can_arrive = place is :start | :end and arrival < signs.size
+  match direction {
+    :fine => signs[at].has_fine = true
+    :jump(jump) if can_leave => signs[at].add_jump(jump)
+    :to_coda(name) if can_leave => add_name(edit signs[at].to_coda, name)
+    :segno(name) if can_arrive => add_name(edit signs[arrival].segno, name)
+    :coda(name) if can_arrive => add_name(edit signs[arrival].coda, name)
+    :coda_symbol if place is :start => add_name(edit signs[at].coda, "")
+    :coda_symbol if can_leave => add_name(edit signs[at].to_coda, "")
+    else => signs[at].has_unclear_direction = true
+  }
+}
+
+fn add_name(edit known: Text?, name: Str) {
+  if known is none or not name.is_empty() { known = name }
+}
+
+// One jump may be written several times: in each part, or as words and for playback.
+fn Signs.add_jump(edit self, jump: Jump) {
+  var merged = @jump else jump
+  if (merged.target is :top) != (jump.target is :top) { @has_unclear_direction = true }
+  if merged.target == :segno("") { merged.target = jump.target }
+  if merged.until is :unsaid { merged.until = jump.until }
+  if jump.with_repeats { merged.with_repeats = true }
+  @jump = merged
 }
 
 fn read_barline(edit signs: List<Signs>, at: Size, barline: Element) {

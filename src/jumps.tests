@@ -1,0 +1,42 @@
+import ./shorthand
+import ./signs
+
+fn order(music: Str) -> Text {
+  route = unfold(signs.read(shorthand.score([("Soprano", music)]), music.count("|") + 1))
+  shorthand.show_route(route)
+}
+
+test order {
+  "| !D.C."                                => "1 2 1 2"
+  "| !Fine . | !D.C._al_Fine ."            => "1 2 3 1 2"
+  "| $ | !Fine | !Dal_Segno"               => "1 2 3 4 2 3"
+  "| $ | !To_Coda | !D.S._al_Coda | @ |"   => "1 2 3 4 2 3 5 6"
+  "C4:4 @ | !D.C._al_Coda | @"             => "1 2 1 3"
+  "C4:4 $ | | !D.S."                       => "1 2 3 2 3"
+  "( | ) !Fine | ( | ) !D.C."              => "1 2 1 2 3 4 3 4 1 2"
+  "( | [1 ) | [2 !Fine | !D.C."            => "1 2 1 3 4 1 3"
+  "( | ) !Fine | !D.C._con_rep."           => "1 2 1 2 3 1 2 1 2"
+  "( | $ ) | !D.S."                        => "1 2 1 2 3 2 3"
+  "!To_Coda | !D.C. | @ | $ !Fine | !D.S." => "1 2 1 3 4 5 4"
+  "!rit._al_fine | !Fine"                  => "1 2"
+}
+
+test "playback settings say which segno is meant" {
+  segnos = "`<sound segno='a'/>` | `<sound segno='b'/>` |"
+  expect order("{segnos} `<sound dalsegno='b'/>`") == "1 2 3 2 3 unused_sign@1"
+  expect order("`<sound tocoda='x'/>` | `<sound dacapo='yes'/>` | `<sound coda='y'/>`") == "1 2 1 3"
+}
+
+test "a jump that can't be followed is doubted, and the bars around it aren't joined" {
+  expect order("| !D.S. |") == "1 2 / 3 no_segno@2"
+  expect order("| !D.C._al_Fine") == "1 2 no_exit@2"
+  expect order("| !D.C. | @") == "1 2 / 3 no_exit@2 unused_sign@3"
+  expect order("!To_Coda | !D.C._al_Coda |") == "1 2 / 3 no_coda@2 unused_sign@1"
+  expect order("$ | $ | !D.S.") == "1 2 3 no_segno@3 unused_sign@1 unused_sign@2"
+  expect order("| [1 !Fine ) | [2 | !D.C.") == "1 2 1 3 4 tangled_jump@4 unused_sign@2"
+  expect order("!D.C. | !D.C.") == "1 1 2 tangled_jump@2"
+  expect order("C4 !D.C. C4 C4 |") == "1 / 2 unclear_direction@1"
+  expect order("!go_to_bar_9 |") == "1 / 2 unclear_direction@1"
+  expect order("`<sound dacapo='yes' time-only='2'/>` |") == "1 / 2 unclear_direction@1"
+  expect order("!Fine | !von_vorn") == "1 / 2 unused_sign@1"
+}
