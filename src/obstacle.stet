@@ -20,4 +20,5 @@ pub table Obstacle | reason: Str {
   unwritten        | "only the other voice on its staff is written"
   misaligned       | "its part doesn't have as many bars as the others"
   mixed_meters     | "the parts have time signatures of different lengths"
+  wrong_length     | "its notes can't be lined up until the bar adds up"
 }

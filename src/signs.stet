@@ -28,6 +28,15 @@ pub data Signs {
   has_unclear_direction: Bool = false,
 }
 
+// Whether a sign sets this bar apart from the next, so that a bar could be split there.
+pub fn has_sign_after(signs: [Signs], at: Size) -> Bool {
+  here = signs[at]
+  if here.closes_repeat is not none or here.has_double_bar or here.has_final_bar { return true }
+  if here.jump is not none or here.to_coda is not none or here.has_fine { return true }
+  next = signs.get(at + 1) else return true
+  next.opens_repeat or next.ending is not none or next.segno is not none or next.coda is not none
+}
+
 pub fn read(root: Element, bar_count: Size) -> List<Signs> {
   var signs = List.filled(bar_count, Signs {})
   for part in root.children {

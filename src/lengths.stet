@@ -1,0 +1,221 @@
+// Checks that the bars add up, allowing for pickups and for bars that are split in two.
+import ./finding { Finding, Findings, Gap }
+import ./meter { Ticks, in_beats }
+import ./route { Route }
+import ./score { Score }
+import ./signs { Signs, has_sign_after }
+import ./staff { Line }
+
+// Why a written bar has the length that it has. A pickup starts late, and so does the second half
+// of a split bar. The first half ends early.
+type Role = whole | starts_late | ends_early | unknown | wrong
+
+// The lengths of the bars that could make up the rest of this one. An unknown one is none.
+data Neighbors { may_be_pickup: Bool = false, before: List<Ticks?> = [], after: List<Ticks?> = [] }
+
+fn role_of(length: Ticks, full: Ticks, neighbors: Neighbors) -> Role {
+  // Neither a pickup nor either half of a split bar is a mistake.
+  claim if length < full and neighbors.may_be_pickup { result is :starts_late }
+  claim every other in neighbors.before + neighbors.after {
+    if length < full and other is some(rest) and length + rest == full { result is not :wrong }
+  }
+
+  // There's no excuse for a long bar, or for a short one in the middle of a phrase.
+  claim if length > full or (length < full and neighbors == Neighbors {}) { result is :wrong }
+  claim (result is :whole) == (length == full)
+
+  if length == full { return :whole }
+  if length > full { return :wrong }
+  if neighbors.may_be_pickup or neighbors.before.has(full - length) { return :starts_late }
+  if neighbors.after.has(full - length) { return :ends_early }
+  if neighbors.before.has(none) or neighbors.after.has(none) { :unknown } else { :wrong }
+}
+
+// `offset` is the part of the bar that has gone by when its first note starts.
+pub data Timing { length: Ticks? = none, offset: Int = 0 }
+
+// Returns each bar's timing. A voice that disagrees with it is left out of the other checks.
+pub fn check(
+  edit score: Score,
+  signs: [Signs],
+  route: Route,
+  edit findings: Findings,
+) -> List<Timing> {
+  lengths = List.filled_by(score.bars.size, bar => usual_length(score, bar))
+  roles = roles_of(score, signs, route, lengths)
+  is_sung = Set.of(route.bars)
+  var timings = List.filled(score.bars.size, Timing {})
+  for bar, role in roles {
+    if is_sung.has(bar) and lengths[bar] is some(usual) {
+      timings[bar] = check_bar(edit score, bar, usual, role, edit findings)
+    }
+  }
+
+  for arrival in route.arrivals() {
+    if arrival.is_jump() and arrival.from is some(from) {
+      if check_jump(score, lengths, roles, from, arrival.bar) is some(finding) {
+        findings.found.add(finding)
+      }
+    }
+  }
+
+  timings
+}
+
+fn lines_in(score: Score, bar: Size) -> List<read Line> {
+  var lines = List<read Line>()
+  for voice in score.voices {
+    if voice.cells[bar] is :clear(line) { lines.push(line) }
+  }
+
+  lines
+}
+
+// The length that most voices give a bar. A whole-bar rest fits any, so it counts only if there's
+// nothing else.
+fn usual_length(score: Score, bar: Size) -> Ticks? {
+  lines = lines_in(score, bar)
+  full = score.bars[bar].meter?.bar
+  lengths = lines.filter(line => not line.is_bar_rest).map(line => line.length)
+  if lengths.is_empty() {
+    longest = try lines.map(line => line.length).max()
+    return min(longest, full else longest)
+  }
+
+  lengths.max_by(length => (lengths.count(other => other == length), full == length, length))
+}
+
+fn roles_of(score: Score, signs: [Signs], route: Route, lengths: [Ticks?]) -> List<Role> {
+  var all_neighbors = neighbors_of(score, signs, route, lengths)
+  var roles = List<Role>(), first_pickup: Ticks? = none, latest_pickup: Ticks? = none
+  for bar, edit neighbors in all_neighbors {
+    // The last bar of a piece or a section may leave out the beats of its pickup.
+    ends_section = bar + 1 == signs.size
+      or route.bars.last() == bar
+      or signs[bar].has_double_bar
+      or (signs[bar].has_final_bar and signs[bar].closes_repeat is none)
+    if ends_section {
+      if first_pickup is not none or lengths[0] is none { neighbors.after.push(first_pickup) }
+      if latest_pickup is not none { neighbors.after.push(latest_pickup) }
+    }
+
+    role = if lengths[bar] is some(length) and score.bars[bar].meter is some(time) {
+      role_of(length, time.bar, neighbors)
+    } else {
+      Role.unknown
+    }
+
+    if role is :starts_late { latest_pickup = lengths[bar] }
+    if bar == 0 { first_pickup = latest_pickup }
+    roles.push(role)
+  }
+
+  roles
+}
+
+fn neighbors_of(score: Score, signs: [Signs], route: Route, lengths: [Ticks?]) -> List<Neighbors> {
+  var neighbors = List.filled_by(signs.size, bar => Neighbors {
+    may_be_pickup: bar == 0 or (score.bars[bar].is_unnumbered and has_sign_after(signs, bar - 1)),
+  })
+
+  for arrival in route.arrivals() {
+    from = arrival.from else continue
+    if arrival.is_jump() or has_sign_after(signs, from) or score.bars[arrival.bar].is_unnumbered {
+      neighbors[from].after.push(lengths[arrival.bar])
+      neighbors[arrival.bar].before.push(lengths[from])
+    }
+  }
+
+  // Where the route is in doubt, the other half might be anywhere.
+  for bar in route.cuts {
+    neighbors[bar].after.push(none)
+    if edit neighbors.get(bar + 1) is some(next) { next.before.push(none) }
+  }
+
+  for doubt in route.doubts {
+    if doubt.confusion is :unclosed_repeat | :unused_sign { neighbors[doubt.bar].before.push(none) }
+  }
+
+  neighbors
+}
+
+fn check_bar(
+  edit score: Score,
+  bar: Size,
+  usual: Ticks,
+  role: Role,
+  edit findings: Findings,
+) -> Timing {
+  time = score.bars[bar].meter
+  full = time?.bar else usual
+  if role is :unknown {
+    reason = if time is none {
+      "the bar's length can't be judged without a time signature"
+    } else {
+      "the bar is short, and may be completed by one that wasn't understood"
+    }
+
+    findings.gaps.push(Gap { bar, reason })
+  }
+
+  is_unanimous = lines_in(score, bar).all(line => line.is_bar_rest or line.length == usual)
+  expected = if role is :wrong { full } else { usual }
+  if role is :wrong and is_unanimous {
+    // The voices still line up with each other, so their notes can be checked.
+    names = score.voices.filter(voice => voice.cells[bar] is :clear(_)).map(voice => voice.name)
+    voices = if names.size == score.voices.size and names.size > 1 {
+      "all voices"
+    } else {
+      names.join(" and ")
+    }
+
+    findings.found.add(wrong_length(bar, voices, usual, expected, time))
+    return Timing { length: usual }
+  }
+
+  for edit voice in score.voices {
+    if voice.cells[bar] is :clear(line) and not line.is_bar_rest and line.length != expected {
+      findings.found.add(wrong_length(bar, voice.name, line.length, expected, time))
+      voice.cells[bar] = :unclear(:wrong_length)
+    }
+  }
+
+  Timing { length: expected, offset: if role is :starts_late { full - usual } else { 0 } }
+}
+
+fn beats(length: Int, time: meter.Meter?) -> Text {
+  count = in_beats(length, time)
+  if count == "1" { "1 beat" } else { "{count} beats" }
+}
+
+fn wrong_length(
+  bar: Size,
+  voices: Str,
+  length: Ticks,
+  expected: Ticks,
+  time: meter.Meter?,
+) -> Finding {
+  detail = "the bar has {beats(length, time)}, not {in_beats(expected, time)}"
+  Finding { bar, time: min(length, expected), kind: :length, voices, detail }
+}
+
+// Bars that add up as they're written may not when the choir jumps from one to the other.
+fn check_jump(score: Score, lengths: [Ticks?], roles: [Role], from: Size, to: Size) -> Finding? {
+  if roles[from] is :unknown | :wrong or roles[to] is :unknown | :wrong { return none }
+  time = try score.bars[from].meter
+  left = try lengths[from]
+  has_pickup = roles[to] is :starts_late
+  is_cut_short = roles[from] is :ends_early
+  total = (if is_cut_short { left } else { time.bar })
+    + if has_pickup { try lengths[to] } else { 0 }
+  if total == time.bar { return none }
+
+  // Two halves that don't fit are a fault. One half by itself is often meant, as between verses.
+  Finding {
+    bar: from,
+    time: left,
+    kind: if has_pickup and is_cut_short { :length } else { :remark },
+    voices: "all voices",
+    detail: "the jump to bar {score.bars[to].label} makes a bar of {beats(total, time)}, not {in_beats(time.bar, time)}",
+  }
+}

@@ -1,0 +1,77 @@
+import ./jumps
+import ./score
+import ./shorthand
+import ./signs
+import ./tree { Element }
+
+fn results(root: Element) -> Text {
+  var grid = score.read(root, []), findings = Findings {}
+  marks = signs.read(root, grid.bars.size)
+  _ = check(edit grid, marks, jumps.unfold(marks), edit findings)
+  lines =
+    findings.found.map(found => "{found.kind.name} {found.bar + 1} {found.voices}: {found.detail}")
+  (lines + findings.gaps.map(gap => "gap {gap.bar + 1}")).join("; ")
+}
+
+fn solo(music: Str) -> Text { results(shorthand.score([("S", music)])) }
+
+fn duet(upper: Str, lower: Str) -> Text { results(shorthand.score([("S", upper), ("A", lower)])) }
+
+test "pickups and split bars aren't mistakes" {
+  music = each(
+    "r | r:4 | r:4",
+    "r | r:4 | r:3",
+    "r | r:4 | r:3 ) | ( r | r:4 | r:3 )",
+    "r | ( r:4 | [1 r:4 ) | [2 r:3",
+    "r | r:3 !Fine | r | r:3 !D.C.",
+    "r:4 | r:3 | ( r | r:4 | [1 r:3 ) | [2 r:4",
+    "r:4 | r:2 = | r:2",
+    "6/8 r:0.5 | r:3 | r:2.5",
+  )
+  expect solo(music) == ""
+}
+
+test solo {
+  "r:4 | r:3 | r:4"       => "length 2 S: the bar has 3 beats, not 4"
+  "r:5"                   => "length 1 S: the bar has 5 beats, not 4"
+  "r:4 | r:3"             => "length 2 S: the bar has 3 beats, not 4"
+  "r | r:4 | r:2"         => "length 3 S: the bar has 2 beats, not 4"
+  "r | r:3 | r:4"         => "length 2 S: the bar has 3 beats, not 4"
+  "r:4 | r:3 ) | r:4"     => "length 2 S: the bar has 3 beats, not 4"
+  "6/8 r:3 | r:2.5 | r:3" => "length 2 S: the bar has 5 beats, not 6"
+}
+
+test "two short bars make one only across a sign, or if the second isn't numbered" {
+  var root = shorthand.score([("S", "r:4 | r:3 | r")])
+  expect results(root).count("length") == 2
+  root.children[1].children[2].attributes.push(("implicit", "yes"))
+  expect results(root) == ""
+}
+
+test "a first ending doesn't complete the second" {
+  expect solo("r:4 | [1 r:3 ) | [2 r | r:4").count("length") == 2
+}
+
+test "a jump that joins two halves that don't fit is a fault" {
+  expect solo("r | r:4 | r:2 ) | r:2")
+    == "length 3 all voices: the jump to bar 1 makes a bar of 3 beats, not 4"
+}
+
+test "a jump that leaves one half by itself is only remarked on" {
+  expect solo("r:4 | r:2 ) | r:2")
+    == "remark 2 all voices: the jump to bar 1 makes a bar of 2 beats, not 4"
+  expect solo("r | r:4 )") == "remark 2 all voices: the jump to bar 1 makes a bar of 5 beats, not 4"
+}
+
+test "the voice that's wrong is the one that's named" {
+  expect duet("r:4 | r:4", "r:4 | r:3") == "length 2 A: the bar has 3 beats, not 4"
+  expect duet("r:3 | r:4", "r:4 | r:4") == "length 1 S: the bar has 3 beats, not 4"
+  expect duet("r:4 | r", "r:4 | r") == "length 2 all voices: the bar has 1 beat, not 4"
+  expect duet("r | r:4", "R:4 | R:4") == ""
+}
+
+test "a length that can't be judged is unchecked, and not blamed" {
+  expect solo("`<attributes><time><senza-misura/></time></attributes>` r:7") == "gap 1"
+  expect solo("r:4 | r:3 = | C4`<cue/>`") == "gap 2"
+  expect solo("r | r:3 !D.S. | r:4") == "gap 2"
+}
