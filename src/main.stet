@@ -3,22 +3,90 @@ import cli
 import grants
 import io
 import system
-import ./tree
+import ./intended
+import ./pitch { Range }
+import ./report
+import ./review { NoSuchVoice, OwnRange, Settings }
+import ./score { Casting, ScoreError }
+import ./tree { TreeError }
 
-// Checks the voices of a choral score.
+// Checks the voices of a choral score. Exits with 0 if all is well, 1 if there are faults, 3 if
+// there are none but something is unchecked, and 2 if the score can't be read.
 data Options {
-  folder: cli.File,  // the score folder, which is all that the XML parser can read
-  score: Text,       // the name of a .musicxml, .xml or .mxl file in it
+  folder: cli.File,     // the score folder, which is all that the XML parser can read
+  score: Text,          // the name of a .musicxml, .xml or .mxl file in it
+  intended: cli.File?,  // the report's lines for parallels that are meant
+  ranges: List<Text>,   // what a voice or a section can sing, as in Alto=F3-E5
+  voices: List<Text>,   // who sings a part, as in Choir=SATB
+  skip: List<Text>,     // a part that isn't sung
 }
 
-Options is cli.Cli { folder as "FOLDER", score as "SCORE" }
+Options is cli.Cli {
+  folder as "FOLDER",
+  score as "SCORE",
+  ranges as "--range VOICE=LOW-HIGH",
+  voices as "--voices PART=VOICES",
+  skip as "--skip PART"
+}
+
+type Failure { message: Text }
+
+fn read_range(text: Str) -> OwnRange? {
+  (voice, range) = text.cut_last('=')
+  OwnRange { voice, range: try Range.parse(try range) }
+}
+
+fn read_settings(options: Options) -> Settings {
+  var settings = Settings {}
+  for text in options.ranges {
+    range = read_range(text)
+      else fail Failure { message: "--range {text}: expected something like Alto=F3-E5" }
+    settings.ranges.push(range)
+  }
+
+  for text in options.voices {
+    (part, voices) = text.cut_last('=')
+    if (voices else "").is_blank() {
+      fail Failure { message: "--voices {text}: expected something like Choir=SATB" }
+    }
+
+    settings.castings.push(Casting { part, voices })
+  }
+
+  for part in options.skip { settings.castings.push(Casting { part, voices: none }) }
+  settings
+}
+
+fn run(options: Options) -> u8 {
+  settings = read_settings(options)
+  var result = review.of(
+    tree.load(grants.readable(options.folder.path()), options.score),
+    settings,
+  ) catch e {
+    reason = match e {
+      TreeError(error) => error.message()
+      ScoreError(error) => error.message()
+      NoSuchVoice(voice) => "it has no voice called {voice.name}"
+    }
+
+    fail Failure { message: "{options.score}: {reason}" }
+  }
+
+  if options.intended is some(file) {
+    listed = io.read_text(file.path()) catch e { fail Failure { message: "{e.unquoted()}" } }
+    intended.dismiss(edit result, listed)
+  }
+
+  io.write_stdout(report.text(result)) catch e {
+    fail Failure { message: "the report is incomplete: {e}" }
+  }
+
+  result.verdict().exit_code
+}
 
 fn main() -> u8 {
   options = cli.read<Options>("partcheck") catch e { return cli.report(e) }
-  root = tree.load(grants.readable(options.folder.path()), options.score) catch e {
-    return io.report(2, "partcheck: {options.score}: {system.unquoted_line(e.message())}")
+  run(options) catch failure {
+    io.report(2, "partcheck: {system.unquoted_line(failure.message)}")
   }
-
-  Console.print("Read a {root.tag}.")
-  0
 }

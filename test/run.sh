@@ -19,7 +19,41 @@ expect_text() {
 }
 
 mkdir scores
-echo '<score-partwise/>' > scores/plain.xml
+cp "$(dirname "$0")/../examples/hymn.musicxml" scores/plain.xml
+
+cat > expected <<'END'
+Voices: Soprano C4-A5, Alto G3-D5, Tenor C3-G4, Bass E2-D4
+Sung order: 0-3, 1-2, 4-5
+
+bar 1, beat 1, Tenor and Bass: parallel fifths, A3/D3 to G3/C3, coming from bar 3
+bar 3, beat 1, Alto and Bass: parallel octaves, C4/C3 to D4/D3
+bar 3, beat 1, Tenor and Bass: parallel fifths, G3/C3 to A3/D3
+bar 4, beat 1, Tenor and Bass: parallel fifths, G3/C3 to A3/D3, coming from bar 2
+bar 4, beat 1, Soprano: leap of a seventh, E4 to D5, coming from bar 2
+
+5 faults.
+END
+expect_exit 1 "$PROGRAM" scores plain.xml
+diff expected out
+
+expect_exit 1 "$PROGRAM" scores plain.xml --range bass=A2-D4
+expect_text out 'bar 2, beat 3, Bass: G2 is below the range A2-D4'
+expect_exit 2 "$PROGRAM" scores plain.xml --range Bass=low
+expect_text err 'expected something like'
+expect_exit 2 "$PROGRAM" scores plain.xml --skip Organ
+expect_text err 'no part called Organ'
+
+grep 'parallel fifths' expected > intended.txt
+expect_exit 1 "$PROGRAM" scores plain.xml --intended intended.txt
+expect_text out '3 parallels dismissed as intended.'
+expect_text out '2 faults.'
+expect_exit 2 "$PROGRAM" scores plain.xml --intended absent.txt
+expect_text err 'no such file'
+
+sed 's/<step>D<\/step><octave>5/<step>C<\/step><octave>5/' scores/plain.xml > scores/mended.xml
+expect_exit 0 "$PROGRAM" scores mended.xml --skip Tenor/Bass
+expect_exit 3 "$PROGRAM" scores mended.xml --skip Tenor/Bass --voices Soprano/Alto=Children
+expect_text out "the range isn't known"
 
 # A compressed score is read like a plain one.
 python3 - <<'END'
@@ -29,9 +63,7 @@ with zipfile.ZipFile("scores/packed.mxl", "w", zipfile.ZIP_DEFLATED) as archive:
                      '<container><rootfiles><rootfile full-path="s.xml"/></rootfiles></container>')
     archive.write("scores/plain.xml", "s.xml")
 END
-expect_exit 0 "$PROGRAM" scores plain.xml
-mv out expected
-expect_exit 0 "$PROGRAM" scores packed.mxl
+expect_exit 1 "$PROGRAM" scores packed.mxl
 diff expected out
 
 # The parser can't leave the score folder, by a path, a link or an entity.
@@ -41,6 +73,8 @@ for name in ../outside.xml "$PWD/outside.xml" link.xml; do
   expect_exit 2 "$PROGRAM" scores "$name"
   expect_text err 'outside the score folder'
 done
+expect_exit 2 "$PROGRAM" scores ../outside.xml --intended outside.xml
+expect_text err 'outside the score folder'
 echo '<!DOCTYPE a [<!ENTITY e SYSTEM "../outside.xml">]><a>&e;</a>' > scores/entity.xml
 expect_exit 2 "$PROGRAM" scores entity.xml
 expect_text err 'undefined entity'

@@ -1,0 +1,35 @@
+// Dismisses the parallels that the arranger meant. She copies their lines from the report into a
+// file. A line names the place and the notes, so it stops applying if she changes either.
+import ./finding { Finding }
+import ./report
+import ./review { Review }
+import ./score
+
+pub fn dismiss(edit review: Review, file: Str) {
+  // Dismissing can't hide a fault of another kind, or a passage that's unchecked.
+  claim every found in old review.findings {
+    if found.kind is not :parallel { review.findings.has(found) }
+  }
+
+  claim review.gaps == old review.gaps
+
+  listed = Set.of(entries(file))
+  var kept = List<Finding>(), used = Set<Text>()
+  for found in review.findings {
+    if found.kind is :parallel and listed.has(report.line(review, found)) {
+      used.add(report.line(review, found))
+    } else {
+      kept.push(found)
+    }
+  }
+
+  review.dismissed = review.findings.size - kept.size
+  review.stale_dismissals = listed.keys().filter(entry => not used.has(entry))
+  review.findings = kept
+}
+
+// A # starts a comment only at the start of a line, since it's also the sharp sign.
+fn entries(file: Str) -> List<Text> {
+  lines = file.trim_prefix("\u{feff}").lines().map(line => score.tidy(line))
+  lines.filter(line => not line.is_empty() and not line.starts_with("#"))
+}

@@ -1,0 +1,71 @@
+import ./pitch { Range }
+import ./review { NoSuchVoice, OwnRange, Settings }
+import ./shorthand
+
+fn checked(parts: [(Str, Str)], settings: Settings = Settings {}) -> Review {
+  review.of(shorthand.score(parts), settings)
+}
+
+test "a clean score says so" {
+  result = checked([("Soprano", "C5:4 | B4:4 )"), ("Piano", "C4:4 | D4:4")])
+  expect result.verdict() == :clean
+  expect text(result) == """
+    Voices: Soprano C4-A5
+    Not checked, as accompaniment: Piano
+    Sung order: 1-2, 1-2
+
+    No faults. Every bar of every voice was checked.
+
+    """
+}
+
+test "faults are listed by bar and beat, and a pickup's beats count from the end" {
+  result = checked([("S", "F4:0.5 B4:0.5 | C5:4 | C5:3 )"), ("A", "D4 | F4:3 | G4:3")])
+  expect result.verdict() == :faulty
+  expect text(result) == """
+    Voices: S C4-A5, A G3-D5
+    Sung order: 1-3, 1-3
+
+    bar 1, beat 4.5, S: leap of an augmented fourth, F4 to B4
+    bar 2, beat 4, A: the bar has 3 beats, not 4
+
+    unchecked: bar 2, A: its notes can't be lined up until the bar adds up
+
+    2 faults, and 1 passage couldn't be checked.
+
+    """
+}
+
+test "a score with unchecked passages doesn't pass" {
+  cue = "C5:4`<cue/>`"
+  result = checked([
+    ("S", "{cue} | {cue} | C5:4 !Fine | C5:4 !D.C. | C5:4"),
+    ("Cantor", "r:4|r:4|r:4|r:4|r:4"),
+  ])
+  expect result.verdict() == :incomplete
+  expect text(result).lines()[3..] == [
+    "unchecked: bars 1-2, S: it has cue notes",
+    "unchecked: bars 1-5, Cantor: the range isn't known, so give --range or --voices",
+    "unchecked: bar 5, all voices: the repeats and jumps never lead here",
+    "",
+    "No faults in what was checked, but 3 passages couldn't be.",
+  ]
+}
+
+test "a remark isn't a fault" {
+  result = checked([("S", "C5:4 | C5:2 ) | C5:2")])
+  expect result.verdict() == :clean
+  expect text(result).contains("remark: bar 2, beat 3, all voices: the jump to bar 1 makes")
+}
+
+fn own(voice: Str, range: Str) -> OwnRange {
+  OwnRange { voice, range: Range.parse(range) else panic("not a range") }
+}
+
+test "her own ranges replace the usual ones, and the most exact name wins" {
+  parts = [("Alto 1", "F3:4"), ("Alto 2", "F3:4")]
+  ranges = [own("Alto 2", "C3-C4"), own("alto", "E3-E5"), own("Alto", "A3-E5")]
+  expect text(checked(parts, Settings { ranges })).starts_with("Voices: Alto 1 A3-E5, Alto 2 C3-C4")
+  expect checked(parts, Settings { ranges }).findings.map(found => found.voices) == ["Alto 1"]
+  expect checked(parts, Settings { ranges: [own("Tenor", "C3-C4")] }) fails NoSuchVoice { .. }
+}
