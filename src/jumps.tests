@@ -40,3 +40,8 @@ test "a jump that can't be followed is doubted, and the bars around it aren't jo
   expect order("`<sound dacapo='yes' time-only='2'/>` |") == "1 / 2 unclear_direction@1"
   expect order("!Fine | !von_vorn") == "1 / 2 unused_sign@1"
 }
+
+test "a jump that's only in a part of another length is doubted" {
+  root = shorthand.score([("Soprano", "| !D.C."), ("Alto", "| |")])
+  expect shorthand.show_route(unfold(signs.read(root, 3))) == "1 2 / 3 unclear_direction@2"
+}

@@ -88,8 +88,14 @@ fn read_parts(root: Element, castings: [Casting]) -> (List<Part>, List<Text>) {
   var accompaniment = List<Text>()
   var unused = copy castings
   var staves_left = max_staves
+  absent = absent_parts(root, names.keys())
+  var elements = List<read Element>()
   for element in root.children {
-    if element.tag != "part" { continue }
+    if element.tag == "part" { elements.push(element) }
+  }
+
+  for element in absent { elements.push(element) }
+  for element in elements {
     id = element.attribute("id") else "Part"
     printed_name =
       tidy(if names.get(id) is some(name) and not name.is_empty() { name[..] } else { id })
@@ -111,6 +117,18 @@ fn read_parts(root: Element, castings: [Casting]) -> (List<Part>, List<Text>) {
 
   if unused.first() is some(casting) { fail ScoreError.no_part(casting.part) }
   (parts, accompaniment)
+}
+
+// A part that's listed and has no music is read as an empty one, so that it's marked unchecked.
+fn absent_parts(root: Element, listed: [Text]) -> List<Element> {
+  var present = Set<Text>()
+  for element in root.children {
+    if element.tag == "part" and element.attribute("id") is some(id) { present.add(id) }
+  }
+
+  listed
+    .filter(id => not present.has(id))
+    .map(id => Element { tag: "part", attributes: [("id", id)] })
 }
 
 fn part_names(root: Element) -> Map<Text, Text> {

@@ -35,6 +35,12 @@ test "a part that has lost a bar can't be lined up" {
   expect score.voices[0].cells.all(cell => cell is :clear(_))
 }
 
+test "a part that's listed and missing isn't passed over" {
+  var root = shorthand.score([("S", "C5"), ("A", "E4")])
+  root.children.truncate(2)
+  expect read(root, []).voices[1].cells == [:unclear(:misaligned)]
+}
+
 test "bars of different lengths can't be compared" {
   score = read(shorthand.score([("S", "3/4 C5:3"), ("A", "E4:4")]), [])
   expect score.voices.all(voice => voice.cells == [:unclear(:mixed_meters)])

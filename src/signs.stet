@@ -38,20 +38,41 @@ pub fn has_sign_after(signs: [Signs], at: Size) -> Bool {
 }
 
 pub fn read(root: Element, bar_count: Size) -> List<Signs> {
+  require bar_count > 0
+
   var signs = List.filled(bar_count, Signs {})
   for part in root.children {
-    if part.tag != "part" { continue }
-    if part.children.count(measure => measure.tag == "measure") != bar_count { continue }
+    if part.tag == "part" and count_bars(part) == bar_count { read_part(edit signs, part) }
+  }
 
-    var at = 0
-    for measure in part.children {
-      if measure.tag != "measure" { continue }
-      read_bar(edit signs, at, measure)
-      at += 1
+  // A part of another length may have its signs in the wrong bars. They aren't followed, but one
+  // that the other parts lack puts the order in doubt.
+  for part in root.children {
+    if part.tag != "part" or count_bars(part) == bar_count { continue }
+    var own = List.filled(count_bars(part), Signs {})
+    read_part(edit own, part)
+    for at, here in own {
+      edit known = signs[min(at, bar_count - 1)]
+      if here.sends_choir_away() and not known.sends_choir_away() {
+        known.has_unclear_direction = true
+      }
     }
   }
 
   signs
+}
+
+fn Signs.sends_choir_away(self) -> Bool { @closes_repeat is not none or @jump is not none }
+
+fn count_bars(part: Element) -> Size { part.children.count(measure => measure.tag == "measure") }
+
+fn read_part(edit signs: List<Signs>, part: Element) {
+  var at = 0
+  for measure in part.children {
+    if measure.tag != "measure" { continue }
+    read_bar(edit signs, at, measure)
+    at += 1
+  }
 }
 
 fn read_bar(edit signs: List<Signs>, at: Size, measure: Element) {
