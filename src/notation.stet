@@ -20,6 +20,9 @@ pub data Layer {
   has_down_stem: Bool = false,
 }
 
+// Only two can be told apart. Giving up early keeps the search for a note's layer short.
+const max_layers = 16
+
 pub data StaffBar { layers: List<Layer> = [], obstacle: Obstacle? = none }
 
 pub data PartBar { number: Text, is_implicit: Bool, meter: Meter?, staves: List<StaffBar> }
@@ -217,6 +220,7 @@ fn Reader.start_event(edit self, note: Element, staff: Size, length: Ticks) -> L
 
   edit layers = @staves[staff].layers
   at = layers.find_where(layer => layer.id == id) else layers.size
+  if at == max_layers { fail Obstacle.crowded }
   if at == layers.size { layers.push(Layer { id }) }
   edit layer = layers[at]
   if start < layer.end { fail Obstacle.overlap }

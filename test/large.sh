@@ -1,0 +1,37 @@
+#!/bin/sh
+# Runs the built program on scores that are close to the limit of a million elements.
+set -e
+
+python3 - <<'END'
+HEAD = ("<attributes><divisions>1</divisions>"
+        "<time><beats>4</beats><beat-type>4</beat-type></time></attributes>")
+
+def note(step, octave, extra=""):
+    return (f"<note><pitch><step>{step}</step><octave>{octave}</octave></pitch>"
+            f"<duration>1</duration>{extra}</note>")
+
+def write(name, parts):
+    with open(name, "w") as file:
+        file.write("<score-partwise>")
+        for voice, bars in parts:
+            file.write(f'<part id="{voice}">')
+            for at, bar in enumerate(bars):
+                file.write(f"<measure>{HEAD if at == 0 else ''}{bar}</measure>")
+            file.write("</part>")
+        file.write("</score-partwise>")
+
+# All six pairs of voices move in octaves or unisons, twice in each bar but the first.
+write("long.xml", [(voice, [note("C", octave) * 2 + note("D", octave) * 2] * 10_000)
+                   for voice, octave in [("S", 5), ("A", 4), ("T", 4), ("B", 3)]])
+write("layers.xml", [("S", ["".join(note("C", 5, f"<voice>{n}</voice>") for n in range(160_000))])])
+END
+
+code=0
+"$PROGRAM" . long.xml > out || code=$?
+test "$code" = 1
+test "$(tail -n 1 out)" = '119,994 faults.'
+
+code=0
+"$PROGRAM" . layers.xml > out || code=$?
+test "$code" = 3
+grep -q 'more than two voices at once' out
