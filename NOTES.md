@@ -1,5 +1,13 @@
 # Notes
 
+## Open questions
+- **Is a split bar a mistake if the jump back leaves it unfinished?** The spec wants faults on the
+  way back caught, and split bars left alone. If a jump joins two part-bars that don't make a bar,
+  that's a fault. If it joins a part-bar to a whole one, it's a remark, and the score can still pass.
+- **Where does a second `:|` go if it has no `|:`?** Singers disagree, so it's unchecked.
+- **Does accompaniment count as unchecked?** It's named in the heading, but doesn't stop a score from
+  passing.
+
 ## Rules that must always hold
 1. A fault that appears only when the choir jumps back, or skips to an ending or a coda, is caught.
 2. Notes that are never sung in succession are never blamed.
@@ -9,3 +17,40 @@
 5. Dismissing a parallel hides that parallel and nothing else.
 6. The XML parser can read only the score folder, and a tree that's too large or too deep is
    refused.
+
+## Other rules
+**Voices**
+- The usual ranges are soprano C4-A5, mezzo A3-F5, alto G3-D5, tenor C3-G4, baritone G2-F4 and bass
+  E2-D4. A voice of no known section is checked for everything but its range, which is unchecked.
+- A part with an instrument's name is accompaniment, unless it has lyrics.
+- Of two voices on a staff, the upper is the one with its stems up, or else the lower-numbered one.
+- A single note on a shared staff is sung by both voices if the staff is one section's, if it never
+  divides, or if the note is among chords. Otherwise the other voice is unchecked in that bar.
+- Two voices that sing the same written notes aren't in parallel with each other.
+- A part with a different number of bars from the rest is unchecked throughout.
+
+**Faults**
+- A rest breaks the line, so there's no leap or parallel across one. A fermata doesn't.
+- Parallels are judged by sound, and leaps by spelling. Parallel unisons are reported. Hidden fifths,
+  and fifths by contrary motion, aren't.
+- Any two voices can cross. Their sections say which belongs on top, or else the score's order does.
+- A tie needs both of its ends, on the same pitch. Otherwise the second note is sung afresh.
+- A fault is reported once, at the note that's arrived at, however often it's sung.
+
+**Bars**
+- A beat is the time signature's lower number, so 6/8 has six. A pickup's beats count from the end.
+- A note's length is its MusicXML duration. Its printed value isn't compared with that.
+- A pickup is a short first bar, or a short unnumbered one after a sign or a double barline. The last
+  bar of a piece or a section may leave out the pickup's beats.
+- Two short bars make one if they add up and are sung in succession, across a sign, a double barline
+  or a jump, or if the second is unnumbered.
+- A voice whose bar doesn't add up is otherwise unchecked there, unless all the voices agree.
+- A bar number that comes again is shown as "7 (2)".
+
+**Order**
+- A repeat sign or a jump in any part applies to all of them.
+- A D.C. or D.S. is taken once, the last time that it's reached. After it, repeats are left out and
+  the last endings are sung, unless the score says "con rep.".
+- Words such as "tacet", "2nd time only" or "go to" mark their bar as unchecked. So does a final
+  barline in the middle of the piece that has no repeat, Fine or jump.
+- A repeat of more than 32 passes, or any jump after the 20th, is unchecked.
