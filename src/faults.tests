@@ -46,6 +46,10 @@ test "notes that are only written side by side aren't blamed" {
   expect solo("F4 | G4`<grace/>` | B4") == ""
 }
 
+test "the choir isn't taken to run on into a coda that no jump leads to" {
+  expect solo("G4 | F4 | @ B4") == ""
+}
+
 test "a fault in a repeated passage is reported once" {
   expect solo("( F4 B4 G4 )3") == "1.2 S: leap of an augmented fourth, F4 to B4"
 }
@@ -55,6 +59,19 @@ test "a tied note is one note" {
     == "1.1 S: B5 is above the range C4-A5; 2.2 S: B5 is above the range C4-A5"
   expect duet("E4~ | ~E4", "G4~ | ~G4") == "1.1 S and A: crossed voices, G4 in A is above E4"
   expect solo("G#4~ | ~Ab4 Bb4") == ""
+}
+
+test "a tie needs both of its ends, on the same pitch" {
+  expect solo(each("B5~ | B5", "B5 | ~B5"))
+    == "1.1 S: B5 is above the range C4-A5; 2.1 S: B5 is above the range C4-A5"
+  expect solo("F4~ | ~B4") == "2.1 S: leap of an augmented fourth, F4 to B4"
+}
+
+test "a tie into the first ending doesn't hide a crossing in the second" {
+  expect duet("( E4~ | [1 ~E4 ) | [2 E4", "( G4~ | [1 ~G4 ) | [2 G4").split_text("; ") == [
+    "1.1 S and A: crossed voices, G4 in A is above E4",
+    "3.1 S and A: crossed voices, G4 in A is above E4",
+  ]
 }
 
 test "a tie isn't carried across a jump that has no note to hold" {

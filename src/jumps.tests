@@ -31,6 +31,7 @@ test "a jump that can't be followed is doubted, and the bars around it aren't jo
   expect order("| !D.S. |") == "1 2 / 3 no_segno@2"
   expect order("| !D.C._al_Fine") == "1 2 no_exit@2"
   expect order("| !D.C. | @") == "1 2 / 3 no_exit@2 unused_sign@3"
+  expect order("| | @") == "1 2 / 3 unused_sign@3"
   expect order("!To_Coda | !D.C._al_Coda |") == "1 2 / 3 no_coda@2 unused_sign@1"
   expect order("$ | $ | !D.S.") == "1 2 3 no_segno@3 unused_sign@1 unused_sign@2"
   expect order("| [1 !Fine ) | [2 | !D.C.") == "1 2 1 3 4 tangled_jump@4 unused_sign@2"

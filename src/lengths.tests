@@ -48,6 +48,20 @@ test "two short bars make one only across a sign, or if the second isn't numbere
   expect results(root) == ""
 }
 
+test "a section's last bar may leave out the beats of its own pickup, or of the piece's" {
+  for (music, expected) in [
+    ("r:4 | r:4 = | r | r:4 | r:3", ""),
+    ("r:2 | r:4 = | r | r:4 | r:3 = | r:4", ""),
+    ("r:2 | r:4 = | r | r:4 | r:2", ""),
+    ("r:4 | r:4 = | r | r:3 | r:4", "length 4 S: the bar has 3 beats, not 4"),
+    ("r:4 | r:4 = | r | r:4 | r:2", "length 5 S: the bar has 2 beats, not 4"),
+  ] {
+    var root = shorthand.score([("S", music)])
+    root.children[1].children[2].attributes.push(("implicit", "yes"))
+    expect results(root) == expected
+  }
+}
+
 test "a first ending doesn't complete the second" {
   expect solo("r:4 | [1 r:3 ) | [2 r | r:4").count("length") == 2
 }

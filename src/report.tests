@@ -52,6 +52,13 @@ test "a score with unchecked passages doesn't pass" {
   ]
 }
 
+test "a bar whose length can't be judged doesn't pass" {
+  result = checked([("S", "C5:4 | `<attributes><time><senza-misura/></time></attributes>` C5:7")])
+  expect result.verdict() == :incomplete
+  expect text(result).lines()[3]
+    == "unchecked: bar 2, all voices: the bar's length can't be judged without a time signature"
+}
+
 test "a remark isn't a fault" {
   result = checked([("S", "C5:4 | C5:2 ) | C5:2")])
   expect result.verdict() == :clean
