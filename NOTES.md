@@ -27,6 +27,9 @@
 - A single note on a shared staff is sung by both voices if the staff is one section's, if it never
   divides, or if the note is among chords. Otherwise the other voice is unchecked in that bar.
 - Two voices that sing the same written notes aren't in parallel with each other.
+- A note is taken for spoken if its head is neither ordinary nor a shape note's, or if it's under a
+  percussion clef. It's a cue if it's small, in brackets or on an ossia's staff. Those are unchecked,
+  and so is a note that isn't printed.
 - A part with a different number of bars from the rest is unchecked throughout.
 
 **Faults**

@@ -28,7 +28,12 @@ pub data StaffBar { layers: List<Layer> = [], obstacle: Obstacle? = none }
 pub data PartBar { number: Text, is_implicit: Bool, meter: Meter?, staves: List<StaffBar> }
 
 // What carries over from one bar to the next on a staff. A transposition of none is unreadable.
-data StaffState { transposition: Transposition? = Transposition {}, is_shorthand: Bool = false }
+data StaffState {
+  transposition: Transposition? = Transposition {},
+  is_shorthand: Bool = false,
+  has_percussion_clef: Bool = false,
+  is_cue_staff: Bool = false,  // An ossia's staff is one too.
+}
 
 // Where the latest note went, since a chord note or a <forward> continues it.
 data Latest { staff: Size, layer: Size }
@@ -132,10 +137,15 @@ fn Reader.length_of(self, element: Element) -> Ticks {
 fn Reader.read_attributes(edit self, attributes: Element) {
   if attributes.has("divisions") { @divisions = whole_number(attributes.text_of("divisions")) }
   for element in attributes.children {
-    if element.tag is not ("transpose" | "measure-style") { continue }
+    if element.tag is not ("transpose" | "measure-style" | "clef" | "staff-details") { continue }
     for at, edit state in @states {
-      if element.attribute("number") is some(staff) and staff.to_int() != at + 1 { continue }
+      if not applies_to_staff(element, at) { continue }
       if element.tag == "transpose" { state.transposition = read_transposition(element) }
+      if element.tag == "clef" {
+        state.has_percussion_clef = element.text_of("sign") == "percussion"
+      }
+
+      if element.text_of("staff-type") is some(kind) { state.is_cue_staff = kind != "regular" }
       for style in element.children {
         if style.tag is "measure-repeat" | "beat-repeat" | "slash" {
           state.is_shorthand = style.attribute("type") != "stop"
@@ -150,6 +160,12 @@ fn Reader.read_attributes(edit self, attributes: Element) {
     @meter = if meters.all(other => other == first) { first } else { none }
     if @cursor > 0 { fail Obstacle.mid_bar_meter }
   }
+}
+
+// Without a number, a clef is the first staff's, and anything else is for all of them.
+fn applies_to_staff(element: Element, staff: Size) -> Bool {
+  number = element.attribute("number") else return element.tag != "clef" or staff == 0
+  number.to_int() == staff + 1
 }
 
 fn read_meter(time: Element) -> Meter? {
@@ -189,9 +205,7 @@ fn Reader.read_note(edit self, note: Element) {
   }
 
   if note.has("rest") { return }
-  tone = read_tone(note, @states[staff].transposition) catch obstacle {
-    return @staves[staff].block(obstacle)
-  }
+  tone = read_tone(note, @states[staff]) catch obstacle { return @staves[staff].block(obstacle) }
 
   edit layer = @staves[staff].layers[latest.layer]
   layer.events[layer.events.size - 1].tones.push(tone)
@@ -235,20 +249,40 @@ fn Reader.start_event(edit self, note: Element, staff: Size, length: Ticks) -> L
   latest
 }
 
-fn read_tone(note: Element, transposition: Transposition?) -> Tone {
-  if note.has("unpitched") { fail Obstacle.unpitched }
-  if note.has("cue") { fail Obstacle.cue }
+// Shape notes are sung as usual. Any other head, such as a cross, may mean speaking or clapping.
+const sung_heads: List<Str> = ["normal", "do", "re", "mi", "fa", "fa up", "so", "la", "ti"]
+
+fn has_sung_head(note: Element) -> Bool { sung_heads.has(note.text_of("notehead") else "normal") }
+
+// A note that's small or in brackets is for someone else, or for only some of the verses.
+fn is_cue(note: Element) -> Bool {
+  note.has("cue")
+    or (note.child("type")?.attribute("size") else "full") is not ("full" | "large")
+    or note.child("notehead")?.attribute("parentheses") == "yes"
+}
+
+fn is_slide(mark: Element) -> Bool {
+  mark.tag is "glissando" | "slide" | "scoop" | "plop" | "doit" | "falloff"
+}
+
+fn read_tone(note: Element, state: StaffState) -> Tone {
+  if note.has("unpitched") or state.has_percussion_clef or not has_sung_head(note) {
+    fail Obstacle.unpitched
+  }
+
+  if is_cue(note) or state.is_cue_staff { fail Obstacle.cue }
+  if note.attribute("print-object") == "no" { fail Obstacle.hidden }
   if note.attribute("time-only") is not none { fail Obstacle.some_passes }
 
   written = read_pitch(note) else fail Obstacle.bad_pitch
-  by = transposition else fail Obstacle.bad_transpose
+  by = state.transposition else fail Obstacle.bad_transpose
   var tone = Tone { pitch: written.transposed(by) else fail Obstacle.bad_transpose }
   for child in note.children {
     if child.tag == "tie" { tone.add_tie(child) }
     if child.tag != "notations" { continue }
     for mark in child.children {
       if mark.tag == "tied" { tone.add_tie(mark) }
-      if mark.tag is "glissando" | "slide" { fail Obstacle.ornament }
+      if is_slide(mark) or mark.children.any(is_slide) { fail Obstacle.ornament }
       if mark.tag == "ornaments" and not mark.children.is_empty() { fail Obstacle.ornament }
     }
   }

@@ -64,6 +64,62 @@ test obstacle {
   "`<attributes><transpose><chromatic>3</chromatic></transpose></attributes>` C4" => :bad_transpose
 }
 
+test "a note that may not be sung at its pitch is unclear, however that's written" {
+  for (markup, expected) in [
+    ("<notehead>x</notehead>", Obstacle.unpitched),
+    ("<notehead>slash</notehead>", :unpitched),
+    ("<notehead>none</notehead>", :unpitched),
+    ("<type size='cue'>quarter</type>", :cue),
+    ("<type size='grace-cue'>quarter</type>", :cue),
+    ("<notehead parentheses='yes'>normal</notehead>", :cue),
+    ("<notations><glissando type='start'/></notations>", :ornament),
+    ("<notations><articulations><falloff/></articulations></notations>", :ornament),
+  ] {
+    expect obstacle("C4`{markup}`") == expected
+  }
+}
+
+test "ordinary marks on a note leave it clear" {
+  markup = each(
+    "<notehead>normal</notehead>",
+    "<notehead>fa</notehead>",
+    "<type>quarter</type>",
+    "<type size='full'>quarter</type>",
+    "<notations><fermata/><articulations><accent/></articulations></notations>",
+  )
+  expect obstacle("C4`{markup}`") is none
+}
+
+fn middle_c_with(attribute: Str) -> Text {
+  "`<note {attribute}><pitch><step>C</step><octave>4</octave></pitch><duration>12</duration></note>`"
+}
+
+expect obstacle(middle_c_with("print-object='no'")) == :hidden
+expect obstacle(middle_c_with("print-object='yes'")) is none
+expect obstacle(middle_c_with("time-only='2'")) == :some_passes
+
+// Each bar's upper staff, and then its lower one.
+fn obstacles(music: Str) -> List<Obstacle?> {
+  read(music).flat_map(bar => bar.staves.map(staff => staff.obstacle))
+}
+
+test "a percussion clef makes its staff spoken, until the next clef" {
+  spoken = "`<attributes><clef><sign>percussion</sign></clef></attributes>`"
+  sung = "`<attributes><clef number='1'><sign>G</sign></clef></attributes>`"
+  expect obstacles("{spoken} C5 && C3 | C5 && C3 | {sung} C5 && C3")
+    == [:unpitched, none, :unpitched, none, none, none]
+}
+
+test "an ossia's staff isn't taken for a voice" {
+  ossia = "<staff-details number='2'><staff-type>ossia</staff-type></staff-details>"
+  expect obstacles("`<attributes>{ossia}</attributes>` C5 && E5") == [none, :cue]
+}
+
+test "a voice that moves to the other staff spoils both" {
+  moved = "<note><rest/><duration>12</duration><voice>1</voice><staff>2</staff></note>"
+  expect obstacles("C5 `{moved}` | C5 && C3") == [:cross_staff, :cross_staff, none, none]
+}
+
 test "a quarter tone isn't rounded" {
   sharp = "<pitch><step>C</step><alter>0.5</alter><octave>4</octave></pitch>"
   expect obstacle("`<note>{sharp}<duration>12</duration></note>`") == :bad_pitch

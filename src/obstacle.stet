@@ -8,6 +8,7 @@ pub table Obstacle | reason: Str {
   grace            | "it has grace notes"
   ornament         | "it has an ornament or a slide"
   cue              | "it has cue notes"
+  hidden           | "it has notes that aren't printed"
   some_passes      | "it has notes that are sung only some of the times"
   shorthand        | "it's written as slashes or a repeat-bar sign"
   uneven_chord     | "a chord's notes don't belong together"

@@ -52,6 +52,16 @@ test "a score with unchecked passages doesn't pass" {
   ]
 }
 
+test "a spoken or cue note is unchecked, and isn't blamed for its leap" {
+  (markup, reason) = each(
+    ("<notehead>x</notehead>", "it has spoken or unpitched notes"),
+    ("<type size='cue'>whole</type>", "it has cue notes"),
+  )
+  result = checked([("S", "C4:4 | B4:4`{markup}` | C4:4")])
+  expect result.verdict() == :incomplete
+  expect text(result).lines()[3] == "unchecked: bar 2, S: {reason}"
+}
+
 test "a bar whose length can't be judged doesn't pass" {
   result = checked([("S", "C5:4 | `<attributes><time><senza-misura/></time></attributes>` C5:7")])
   expect result.verdict() == :incomplete
