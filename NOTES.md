@@ -22,7 +22,8 @@
 **Voices**
 - The usual ranges are soprano C4-A5, mezzo A3-F5, alto G3-D5, tenor C3-G4, baritone G2-F4 and bass
   E2-D4. A voice of no known section is checked for everything but its range, which is unchecked.
-- A part with an instrument's name is accompaniment, unless it has lyrics.
+- A part is accompaniment only if it has no lyrics, and every word of its name fits an instrument. So
+  "Alto flute" is, and "Alto (with flute)" isn't. An instrument that isn't known needs `--skip`.
 - Of two voices on a staff, the upper is the one with its stems up, or else the lower-numbered one.
 - A single note on a shared staff is sung by both voices if the staff is one section's, if it never
   divides, or if the note is among chords. Otherwise the other voice is unchecked in that bar.

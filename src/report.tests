@@ -62,6 +62,16 @@ test "a spoken or cue note is unchecked, and isn't blamed for its leap" {
   expect text(result).lines()[3] == "unchecked: bar 2, S: {reason}"
 }
 
+test "a part without lyrics is checked, even if its name has a word that an instrument's might" {
+  result = checked([("Soprano", "C5:4 | C5:4"), ("Bass (double choir)", "C3:4 | B3:4")])
+  expect text(result).lines()[..4] == [
+    "Voices: Soprano C4-A5, Bass (double choir) E2-D4",
+    "Sung order: 1-2",
+    "",
+    "bar 2, beat 1, Bass (double choir): leap of a seventh, C3 to B3",
+  ]
+}
+
 test "a bar whose length can't be judged doesn't pass" {
   result = checked([("S", "C5:4 | `<attributes><time><senza-misura/></time></attributes>` C5:7")])
   expect result.verdict() == :incomplete

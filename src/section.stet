@@ -64,14 +64,52 @@ pub fn sections_in(name: Str) -> List<Section> {
 }
 
 const instruments = """
-  accompaniment bassoon cello clarinet continuo contrabass double drum drums electric flute guitar
-  handbells harp harpsichord horn keyboard klavier oboe organ orgel percussion piano pianoforte pno
-  recorder reduction sax saxophone string strings timpani trombone trumpet tuba viola violin
-  violoncello
+  accompaniment bassoon bassoons cello cellos clarinet clarinets continuo contrabass drum drums flute
+  flutes guitar guitars handbells harp harpsichord horn horns keyboard klavier oboe oboes organ orgel
+  percussion piano pianoforte pno recorder recorders reduction sax saxophone strings timpani trombone
+  trombones trumpet trumpets tuba viola violas violin violins violoncello
   """
 
+// These come in sizes that are named after voices, as the alto flute is.
+const sized_instruments = "clarinet continuo drum flute guitar horn recorder sax saxophone trombone"
+
+// These may stand beside an instrument in its name, and say nothing of singers.
+const qualifiers = """
+  acoustic ad and classical electric english for four french grand hand hands i ii iii in iv left lh
+  lib only optional or pedal pedals pipe primo quartet rehearsal rh right secondo set snare string
+  """
+
+// These count only after "in", since an A or a B by itself is a section.
+const keys = "a b bb b♭ c d e eb e♭ f g"
+
+// Whether two words make an instrument's name, though one of them alone would be a section's.
+fn is_compound(first: Str, second: Str) -> Bool {
+  if first is "acoustic" | "double" | "electric" | "string" | "upright" { return second == "bass" }
+  sections_called(first).size == 1 and sized_instruments.words().has(second)
+}
+
+// An instrument isn't checked, and doesn't stop a score from passing. So every word of the name has
+// to fit one, and "Alto (with flute)" is taken to be sung.
 pub fn is_instrument(name: Str) -> Bool {
-  words(unicode.lower(name)).any(word => instruments.words().has(word))
+  var has_instrument = false
+  for phrase in unicode.lower(name).split_in(ascii_set(",/&+()")) {
+    var rest = words(phrase)
+    if rest is [first, second, ..] and is_compound(first, second) {
+      has_instrument = true
+      rest.remove_range(0, 2)
+    }
+
+    for at, word in rest {
+      is_key = at > 0 and rest[at - 1] == "in" and keys.words().has(word)
+      if instruments.words().has(word) {
+        has_instrument = true
+      } else if not is_key and not qualifiers.words().has(word) {
+        return false
+      }
+    }
+  }
+
+  has_instrument
 }
 
 test sections_in {
@@ -87,8 +125,35 @@ test sections_in {
   ""              => []
 }
 
-expect is_instrument("Alto Saxophone")
-  and is_instrument("Double Bass")
-  and not is_instrument("Bass")
+test is_instrument {
+  "Piano"                      => true
+  "Piano (for rehearsal only)" => true
+  "Violin II"                  => true
+  "Trumpet in B♭ 1"            => true
+  "Alto Saxophone"             => true
+  "Basso continuo"             => true
+  "Double Bass"                => true
+  "Cello/Double bass"          => true
+  "Bass"                       => false
+  "Bass (double choir)"        => false
+  "Double choir"               => false
+  "Alto (flute)"               => false
+  "Tenor/Trombone"             => false
+  "Soprano with organ"         => false
+  "SATB reduction"             => false
+  "Kinderchor und Klavier"     => false
+  "A"                          => false
+  "A + Flute"                  => false
+  "B (organ)"                  => false
+  ""                           => false
+}
+
+test "no section is lost because an instrument is named beside it" {
+  section = each(Section.all).title
+  for instrument in instruments.words() {
+    expect not is_instrument("{section} ({instrument})")
+    expect not is_instrument("{instrument} and {section}")
+  }
+}
 
 expect Section.all.all(section => section.range().name() == section.usual)
