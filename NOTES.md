@@ -7,6 +7,8 @@
 - **Where does a second `:|` go if it has no `|:`?** Singers disagree, so it's unchecked.
 - **Does accompaniment count as unchecked?** It's named in the heading, but doesn't stop a score from
   passing.
+- **Does a hymn with several verses, and no sign to go back, jump from its end to its start?** Lines
+  of lyrics may also be translations, so they aren't read, and that step isn't checked or marked.
 
 ## Rules that must always hold
 1. A fault that appears only when the choir jumps back, or skips to an ending or a coda, is caught.
@@ -55,6 +57,11 @@
 - A repeat sign or a jump in any part applies to all of them.
 - A D.C. or D.S. is taken once, the last time that it's reached. After it, repeats are left out and
   the last endings are sung, unless the score says "con rep.".
-- Words such as "tacet", "2nd time only" or "go to" mark their bar as unchecked. So does a final
-  barline in the middle of the piece that has no repeat, Fine or jump.
+- Words or a sign above any part mark their bar as unchecked, unless they're a jump that's followed,
+  a rehearsal letter, or known words for tempo, dynamics or manner. Only that bar is marked, however
+  long "8vb" or "tacet" may last.
+- A D.C. or D.S. with unknown words after it is followed, and its bar is unchecked. One with words
+  before it, as in "no D.C.", isn't followed.
+- "Verse", "Refrain" and the like are headings at the start of a bar, unless it's a section's last.
+- A final barline in the middle of the piece is unchecked if it has no repeat, Fine or jump.
 - A repeat of more than 32 passes, or any jump after the 20th, is unchecked.

@@ -1,6 +1,6 @@
 // Reads what a direction says about jumps, from its playback settings, its words and its symbols.
-import unicode
 import ./tree { Element }
+import ./words { Words }
 
 // Segnos and codas may have names, which tell several apart. One without a name has "".
 pub type Target = top | segno(Text)
@@ -14,73 +14,122 @@ pub type Direction =
   | segno(Text)
   | coda(Text)
   | coda_symbol  // By itself, this marks either end of the skip to the coda.
-  | unclear
+  | heading      // A section's name, which may also be an order to go there.
+  | unclear      // This is about the order, and can't be followed.
+  | unknown      // This may mean anything.
 
-// `element` is a <direction>, a <sound> or a <barline>.
+// `element` is a <direction>, a <sound>, a <barline> or an <attributes>.
 pub fn read(element: Element) -> List<Direction> {
   marks = element.children.flat_map(child => {
     if child.tag == "direction-type" { child.children } else { [child] }
   })
 
-  text = marks.filter(mark => mark.tag == "words").map(mark => mark.text).join(" ")
+  text = marks.filter_map(text_in).join(" ")
   words = Words.of(text)
-  played = read_sound(element.child("sound") else element, words)
-  if not played.is_empty() { return played }
-  if read_words(words) is some(direction) { return [direction] }
-
-  var symbols = List<Direction>()
-  if has_symbol(marks, "segno") or text.contains("𝄋") { symbols.push(:segno("")) }
-  if has_symbol(marks, "coda") or text.contains("𝄌") {
-    symbols.push(if words.are("to") or words.are("al") { :to_coda("") } else { :coda_symbol })
+  var printed = read_words(words) else read_symbols(marks, text, words)
+  for child in element.children {
+    if child.tag == "direction-type" and not child.children.all(is_known) { printed.push(:unknown) }
   }
 
-  symbols
+  played = read_sound(element.child("sound") else element, words)
+  if played.is_empty() { return printed }
+
+  // The playback settings are followed, but the choir has only what's printed.
+  others = printed.filter(direction => not played.any(setting => agrees(direction, setting)))
+  played + others.map(direction => if direction is :heading { direction } else { :unknown })
+}
+
+fn agrees(printed: Direction, played: Direction) -> Bool {
+  match (printed, played) {
+    (:jump(one), :jump(other)) => (one.target is :top) == (other.target is :top)
+    (:segno(_), :jump(jump)) => jump.target is not :top
+    (:fine, :fine) | (:segno(_), :segno(_)) | (:to_coda(_), :to_coda(_)) => true
+    (:coda_symbol, :coda(_)) | (:coda_symbol, :to_coda(_)) => true
+    else => false
+  }
+}
+
+fn text_in(mark: Element) -> Text? {
+  match mark.tag {
+    "words" | "other-direction" | "directive" => mark.text
+    "rehearsal" if not is_rehearsal_label(mark.text) => mark.text
+    "dynamics" => try mark.text_of("other-dynamics")
+    else => none
+  }
+}
+
+// Such as 17, B, B2 or BB.
+fn is_rehearsal_label(text: Str) -> Bool {
+  letters = text.trim_chars(ascii_set("0123456789"))
+  letters.bytes.all(letter => letter.is_letter() and letter == letters[0])
+}
+
+// Whether it's read here, or is known to leave the notes alone. A pitch already includes an 8va
+// line.
+fn is_known(mark: Element) -> Bool {
+  match mark.tag {
+    "words" | "rehearsal" | "segno" | "coda" | "dynamics" | "wedge" | "metronome" | "dashes"
+      | "bracket" | "pedal" | "octave-shift" | "eyeglasses" | "staff-divide" => true
+    "other-direction" => mark.attribute("smufl") is none
+    "symbol" =>
+      mark.text is "segno" | "coda" or ["met", "dynamic"].any(kind => mark.text.starts_with(kind))
+    else => false
+  }
+}
+
+fn read_symbols(marks: [Element], text: Str, words: Words) -> List<Direction> {
+  var found = List<Direction>()
+  if has_symbol(marks, "segno") or text.contains("𝄋") { found.push(:segno("")) }
+  if has_symbol(marks, "coda") or text.contains("𝄌") {
+    if words.are("to") or words.are("al") { return found + [:to_coda("")] }
+    found.push(:coda_symbol)
+  }
+
+  if words.are_heading() {
+    found.push(:heading)
+  } else if not words.are_harmless() {
+    found.push(:unknown)
+  }
+
+  found
 }
 
 fn has_symbol(marks: [Element], name: Str) -> Bool {
   marks.any(mark => mark.tag == name or (mark.tag == "symbol" and mark.text == name))
 }
 
-// Lower-case words with a space on each side, so that "D.C. al Fine" is " d c al fine ".
-type Words { spaced: Text }
+const da_capo: List<Str> = ["d c", "dc", "da capo"]
+const dal_segno: List<Str> = ["d s", "ds", "dal segno"]
 
-const letters = ascii_set_where(c => c is 'a'..='z')
+const with_repeats: List<Str> = [
+  "con rep", "con repetizione", "con ripetizione", "with repeat", "with repeats",
+]
 
-fn Words.of(text: Str) -> Words {
-  var spaced = " "
-  for byte in unicode.lower(text).bytes {
-    if letters.has(byte) {
-      spaced.push(byte)
-    } else if not spaced.ends_with(" ") {
-      spaced.push(' ')
-    }
+// What else may follow a D.C. or a D.S.
+const jump_details: List<Str> = [
+  "al fine", "al coda", "e poi la coda", "e poi coda", "al", "senza rep", "senza repetizione",
+  "senza ripetizione", "senza replica", "no repeat", "no repeats", "without repeat",
+  "without repeats",
+]
+
+fn jump_to(target: Target, words: Words) -> Direction {
+  until = if words.mention(["coda"]) {
+    Until.coda
+  } else if words.mention(["fine"]) {
+    :fine
+  } else {
+    :unsaid
   }
 
-  Words { spaced: if spaced.ends_with(" ") { spaced } else { spaced + " " } }
-}
-
-fn Words.are(self, phrase: Str) -> Bool { @spaced.trim() == phrase }
-
-fn Words.mention(self, phrases: [Str]) -> Bool {
-  phrases.any(phrase => @spaced.contains(" {phrase} "))
-}
-
-fn Words.jump_to(self, target: Target) -> Direction {
-  :jump(Jump {
-    target,
-    until: if @mention(["coda"]) { :coda } else if @mention(["fine"]) { :fine } else { :unsaid },
-    with_repeats: @mention([
-      "con rep", "con repetizione", "con ripetizione", "with repeat", "with repeats",
-    ]),
-  })
+  :jump(Jump { target, until, with_repeats: words.mention(with_repeats) })
 }
 
 fn read_sound(sound: Element, words: Words) -> List<Direction> {
   var found = List<Direction>()
   for (name, value) in sound.attributes {
     match name {
-      "dacapo" if value != "no" => found.push(words.jump_to(:top))
-      "dalsegno" => found.push(words.jump_to(:segno(value)))
+      "dacapo" if value != "no" => found.push(jump_to(:top, words))
+      "dalsegno" => found.push(jump_to(:segno(value), words))
       "fine" if value != "no" => found.push(:fine)
       "tocoda" => found.push(:to_coda(value))
       "segno" => found.push(:segno(value))
@@ -94,15 +143,26 @@ fn read_sound(sound: Element, words: Words) -> List<Direction> {
 
 // Words that suggest a change to what's sung, or to its order.
 const warning_phrases: List<Str> = [
-  "coda", "segno", "repeat", "go to", "back to", "cut to", "skip to", "time only", "x only",
-  "tacet", "ossia",
+  "coda", "segno", "repeat", "go to", "back to", "cut to", "skip to", "only", "tacet", "ossia",
 ]
 
-fn read_words(words: Words) -> Direction? {
-  if words.mention(["d c", "dc", "da capo"]) { return words.jump_to(:top) }
-  if words.mention(["d s", "ds", "dal segno"]) { return words.jump_to(:segno("")) }
-  if words.are("fine") { return :fine }
-  if words.are("to coda") or words.are("al coda") { return :to_coda("") }
-  if words.are("coda") { return :coda_symbol }
-  if words.mention(warning_phrases) { :unclear } else { none }
+// Returns none if the words don't speak of the order.
+fn read_words(words: Words) -> List<Direction>? {
+  if words.start_with(da_capo) { return read_jump(:top, words, words.without(da_capo)) }
+  if words.start_with(dal_segno) {
+    return read_jump(:segno(""), words, words.without(dal_segno))
+  }
+
+  if words.are("fine") { return [:fine] }
+  if words.are("to coda") or words.are("al coda") { return [:to_coda("")] }
+  if words.are("coda") { return [:coda_symbol] }
+
+  // "Hum on the D.S." and "no D.C." aren't jumps.
+  if words.mention(warning_phrases + da_capo + dal_segno) { [:unclear] } else { none }
+}
+
+fn read_jump(target: Target, words: Words, details: Words) -> List<Direction> {
+  rest = details.without(with_repeats + jump_details)
+  if rest.mention(warning_phrases) { return [:unclear] }
+  if rest.are("") { [jump_to(target, words)] } else { [jump_to(target, words), :unknown] }
 }

@@ -69,7 +69,10 @@ fn doubt_leftovers(edit route: Route, unused: [Signs]) {
 
     if here.coda is not none and bar > 0 { route.cuts.add(bar - 1) }
     if here.has_unclear_direction { route.doubt(bar, :unclear_direction) }
-    if here.has_unclear_direction or has_early_fine { route.cuts.add(bar) }
+    if here.has_unknown_words { route.doubt(bar, :unknown_words) }
+    if here.has_unclear_direction or here.has_unknown_words or has_early_fine {
+      route.cuts.add(bar)
+    }
   }
 }
 

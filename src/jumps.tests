@@ -39,7 +39,21 @@ test "a jump that can't be followed is doubted, and the bars around it aren't jo
   expect order("C4 !D.C. C4 C4 |") == "1 / 2 unclear_direction@1"
   expect order("!go_to_bar_9 |") == "1 / 2 unclear_direction@1"
   expect order("`<sound dacapo='yes' time-only='2'/>` |") == "1 / 2 unclear_direction@1"
-  expect order("!Fine | !von_vorn") == "1 / 2 unused_sign@1"
+  expect order("!Fine | !von_vorn") == "1 / 2 unused_sign@1 unknown_words@2"
+}
+
+test "unknown words are doubted, but the jumps that are understood are still followed" {
+  expect order("!bis |") == "1 / 2 unknown_words@1"
+  expect order("| !wistfully | !D.C.") == "1 2 / 3 1 2 / 3 unknown_words@2"
+  expect order("| !D.C._twice") == "1 2 1 2 unknown_words@2"
+  expect order("`<attributes><directive>bis</directive></attributes>`") == "1 unknown_words@1"
+}
+
+test "a section's name is a heading only where a section could start" {
+  expect order("!Verse_1 C4 | C4 = | !Refrain C4 | C4") == "1 2 3 4"
+  expect order("C4 !Refrain | C4") == "1 / 2 unknown_words@1"
+  expect order("C4 | !Refrain C4 = | C4") == "1 2 / 3 unknown_words@2"
+  expect order("C4 | !Refrain C4") == "1 2 unknown_words@2"
 }
 
 test "a jump that's only in a part of another length is doubted" {

@@ -72,6 +72,17 @@ test "a part without lyrics is checked, even if its name has a word that an inst
   ]
 }
 
+test "a score with words that aren't understood doesn't pass" {
+  words = each("To_Refrain", "sing_twice", "bis", "Sop._8vb")
+  result = checked([("Soprano", "!Refrain C4:4 | E4:4 | G4:4 | B4:4 !{words}")])
+  expect result.verdict() == :incomplete
+  expect text(result).lines()[3..] == [
+    "unchecked: bar 4, all voices: words or a sign here aren't understood, and may change what's sung",
+    "",
+    "No faults in what was checked, but 1 passage couldn't be.",
+  ]
+}
+
 test "a bar whose length can't be judged doesn't pass" {
   result = checked([("S", "C5:4 | `<attributes><time><senza-misura/></time></attributes>` C5:7")])
   expect result.verdict() == :incomplete

@@ -7,6 +7,7 @@ pub table Confusion | reason: Str {
   stray_ending      | "this ending doesn't fit a repeat"
   early_final_bar   | "there's no telling whether the choir sings on past this final barline"
   unclear_direction | "a direction here may change what's sung, and can't be followed"
+  unknown_words     | "words or a sign here aren't understood, and may change what's sung"
   no_segno          | "there's no telling which segno this jump goes back to"
   no_exit           | "there's no telling where this jump's Fine or To Coda is"
   no_coda           | "there's no telling which coda this jump leads to"

@@ -25,7 +25,9 @@ pub data Signs {
   to_coda: Text? = none,
   has_fine: Bool = false,
 
+  has_heading: Bool = false,
   has_unclear_direction: Bool = false,
+  has_unknown_words: Bool = false,
 }
 
 // Whether a sign sets this bar apart from the next, so that a bar could be split there.
@@ -43,6 +45,11 @@ pub fn read(root: Element, bar_count: Size) -> List<Signs> {
   var signs = List.filled(bar_count, Signs {})
   for part in root.children {
     if part.tag == "part" and count_bars(part) == bar_count { read_part(edit signs, part) }
+  }
+
+  // In a section's last bar, "Refrain" is less likely a heading than an order to go there.
+  for at in 0..bar_count {
+    if signs[at].has_heading and has_sign_after(signs, at) { signs[at].has_unknown_words = true }
   }
 
   // A part of another length may have its signs in the wrong bars. They aren't followed, but one
@@ -79,7 +86,7 @@ fn read_bar(edit signs: List<Signs>, at: Size, measure: Element) {
   var cursor = 0, last_onset = 0, end = 0, found = List<(Int, Direction)>()
   for element in measure.children {
     if element.tag == "barline" { read_barline(edit signs, at, element) }
-    if element.tag is "direction" | "sound" | "barline" {
+    if element.tag is "direction" | "sound" | "barline" | "attributes" {
       sound = element.child("sound") else element
       if sound.attribute("forward-repeat") == "yes" { signs[at].opens_repeat = true }
       time = if element.attribute("location") == "left" { 0 } else { cursor }
@@ -129,6 +136,8 @@ fn add_direction(edit signs: List<Signs>, at: Size, direction: Direction, place:
     :coda(name) if can_arrive => add_name(edit signs[arrival].coda, name)
     :coda_symbol if place is :start => add_name(edit signs[at].coda, "")
     :coda_symbol if can_leave => add_name(edit signs[at].to_coda, "")
+    :heading if place is :start => signs[at].has_heading = true
+    :heading | :unknown => signs[at].has_unknown_words = true
     else => signs[at].has_unclear_direction = true
   }
 }
