@@ -60,3 +60,14 @@ test "a jump that's only in a part of another length is doubted" {
   root = shorthand.score([("Soprano", "| !D.C."), ("Alto", "| |")])
   expect shorthand.show_route(unfold(signs.read(root, 3))) == "1 2 / 3 unclear_direction@2"
 }
+
+test "so is any other sign that's only there, unless the other parts have it too" {
+  sign = each("(", ")", "[1", "$", "@", "!Fine", "!To_Coda", "!tacet", "!bis", "!Refrain =")
+  longer = "| {sign} | |"
+  alone = unfold(signs.read(shorthand.score([("Soprano", "| |"), ("Piano", longer)]), 3))
+  expect alone.doubts.map(doubt => doubt.bar) == [1]
+
+  music = "| {sign} |"
+  expect signs.read(shorthand.score([("Soprano", music), ("Piano", longer)]), 3)
+    == signs.read(shorthand.score([("Soprano", music)]), 3)
+}

@@ -47,10 +47,7 @@ pub fn read(root: Element, bar_count: Size) -> List<Signs> {
     if part.tag == "part" and count_bars(part) == bar_count { read_part(edit signs, part) }
   }
 
-  // In a section's last bar, "Refrain" is less likely a heading than an order to go there.
-  for at in 0..bar_count {
-    if signs[at].has_heading and has_sign_after(signs, at) { signs[at].has_unknown_words = true }
-  }
+  doubt_headings(edit signs)
 
   // A part of another length may have its signs in the wrong bars. They aren't followed, but one
   // that the other parts lack puts the order in doubt.
@@ -58,18 +55,36 @@ pub fn read(root: Element, bar_count: Size) -> List<Signs> {
     if part.tag != "part" or count_bars(part) == bar_count { continue }
     var own = List.filled(count_bars(part), Signs {})
     read_part(edit own, part)
+    doubt_headings(edit own)
     for at, here in own {
       edit known = signs[min(at, bar_count - 1)]
-      if here.sends_choir_away() and not known.sends_choir_away() {
-        known.has_unclear_direction = true
-      }
+      if here.has_sign_missing_from(known) { known.has_unclear_direction = true }
+      if here.has_unknown_words { known.has_unknown_words = true }
     }
   }
 
   signs
 }
 
-fn Signs.sends_choir_away(self) -> Bool { @closes_repeat is not none or @jump is not none }
+// In a section's last bar, "Refrain" is less likely a heading than an order to go there.
+fn doubt_headings(edit signs: List<Signs>) {
+  for at in 0..signs.size {
+    if signs[at].has_heading and has_sign_after(signs, at) { signs[at].has_unknown_words = true }
+  }
+}
+
+fn Signs.has_sign_missing_from(self, other: Signs) -> Bool {
+  @has_unclear_direction
+    or @has_unclear_repeat
+    or (@opens_repeat and not other.opens_repeat)
+    or (@closes_repeat is not none and other.closes_repeat is none)
+    or (@ending is not none and other.ending is none)
+    or (@segno is not none and other.segno is none)
+    or (@coda is not none and other.coda is none)
+    or (@jump is not none and other.jump is none)
+    or (@to_coda is not none and other.to_coda is none)
+    or (@has_fine and not other.has_fine)
+}
 
 fn count_bars(part: Element) -> Size { part.children.count(measure => measure.tag == "measure") }
 
