@@ -23,55 +23,71 @@ data ModelBar { soprano: [Beat; 2], alto: [Beat; 2] }
 type Section =
   | plain(ModelBar)
   | repeated(ModelBar, ModelBar)
+  | sung_thrice(ModelBar, ModelBar)
   | with_endings(ModelBar, ModelBar, ModelBar)
+  | with_long_ending(ModelBar, ModelBar, ModelBar, ModelBar)
+  | with_three_endings(ModelBar, ModelBar, ModelBar, ModelBar)
+  | with_ending_sung_twice(ModelBar, ModelBar, ModelBar)
 
 type Sections = List<Section> where 1 <= it.size <= 2
-type Form = straight | dal_segno_al_fine | dal_segno_al_coda
+type Return = straight_on | da_capo | dal_segno
+type Exit = no_exit | al_fine | al_coda
 
-// The segno starts the verse, the Fine or To Coda ends it, and the D.S. ends the bridge.
-data Piece { form: Form, intro: Sections, verse: Sections, bridge: Sections, coda: Sections }
+data Form { jump: Return, exit: Exit, is_con_rep: Bool }
+
+// The segno starts the verse, the Fine or To Coda ends it, and the D.C. or D.S. ends the bridge.
+data Piece { intro: Sections, verse: Sections, bridge: Sections, coda: Sections }
 
 data Written { bars: List<ModelBar> = [], before: List<Text> = [], after: List<Text> = [] }
 
-data Stretch { first_time: List<Int> = [], after_jump: List<Int> = [] }
+data Stretch { with_repeats: List<Int> = [], without_repeats: List<Int> = [] }
 
-fn Written.add(edit self, bar: ModelBar, before: Str, after: Str) {
+// Returns the new bar's position, as a list that can be joined to others.
+fn Written.add(edit self, bar: ModelBar, before: Str, after: Str) -> List<Int> {
   @bars.push(bar)
   @before.push(before)
   @after.push(after)
+  [@bars.size - 1]
+}
+
+// Returns the bars of each pass through the section.
+fn Written.add_section(edit self, section: Section) -> List<List<Int>> {
+  match section {
+    :plain(bar) => [@add(bar, "", "")]
+    :repeated(first, last) => List.filled(2, @add(first, "(", "") + @add(last, "", ")"))
+    :sung_thrice(first, last) => List.filled(3, @add(first, "(", "") + @add(last, "", ")3"))
+    :with_endings(start, first, second) => {
+      body = @add(start, "(", "")
+      [body + @add(first, "[1", ")"), body + @add(second, "[2", "")]
+    }
+    :with_long_ending(start, first, more, second) => {
+      body = @add(start, "(", "")
+      [body + @add(first, "[1", "") + @add(more, "", ")"), body + @add(second, "[2", "")]
+    }
+    :with_three_endings(start, first, second, third) => {
+      body = @add(start, "(", "")
+      [body + @add(first, "[1", ")"), body + @add(second, "[2", ")"), body + @add(third, "[3", "")]
+    }
+    :with_ending_sung_twice(start, first, last) => {
+      body = @add(start, "(", "")
+      List.filled(2, body + @add(first, "[1,2", ")")) + [body + @add(last, "[3", "")]
+    }
+  }
 }
 
 fn Written.add_all(edit self, sections: [Section]) -> Stretch {
   var stretch = Stretch {}
   for section in sections {
-    at = @bars.size
-    match section {
-      :plain(bar) => {
-        @add(bar, "", "")
-        stretch.first_time.extend([at])
-        stretch.after_jump.extend([at])
-      }
-      :repeated(first, last) => {
-        @add(first, "(", "")
-        @add(last, "", ")")
-        stretch.first_time.extend([at, at + 1, at, at + 1])
-        stretch.after_jump.extend([at, at + 1])
-      }
-      :with_endings(body, first, second) => {
-        @add(body, "(", "")
-        @add(first, "[1", ")")
-        @add(second, "[2", "")
-        stretch.first_time.extend([at, at + 1, at, at + 2])
-        stretch.after_jump.extend([at, at + 2])
-      }
-    }
+    passes = @add_section(section)
+    for pass in passes { stretch.with_repeats.extend(pass) }
+    stretch.without_repeats.extend(passes[passes.size - 1])
   }
 
   stretch
 }
 
 // Returns the written bars, and the order that they're sung in.
-fn write_out(piece: Piece) -> (Written, List<Int>) {
+fn write_out(piece: Piece, form: Form) -> (Written, List<Int>) {
   var written = Written {}
   intro = written.add_all(piece.intro)
   segno = written.bars.size
@@ -79,17 +95,31 @@ fn write_out(piece: Piece) -> (Written, List<Int>) {
   exit = written.bars.size - 1
   bridge = written.add_all(piece.bridge)
   jump = written.bars.size - 1
-  order = intro.first_time + verse.first_time + bridge.first_time
-  if piece.form is :straight { return (written, order) }
+  var order = intro.with_repeats + verse.with_repeats + bridge.with_repeats
+  if form.jump is :straight_on { return (written, order) }
 
-  written.before[segno].add(" $")
-  written.after[exit].add(if piece.form is :dal_segno_al_fine { " !Fine" } else { " !To_Coda" })
-  written.after[jump].add(" !D.S.")
-  if piece.form is :dal_segno_al_fine { return (written, order + verse.after_jump) }
+  written.after[jump].add(if form.jump is :da_capo { " !D.C." } else { " !D.S." })
+  if form.is_con_rep { written.after[jump].add("_con_rep.") }
+  if form.jump is :dal_segno { written.before[segno].add(" $") }
+
+  var again: List<Stretch> = if form.jump is :da_capo { [intro, verse] } else { [verse] }
+  if form.exit is :no_exit { again.push(bridge) }
+  for stretch in again {
+    order.extend(if form.is_con_rep { stretch.with_repeats } else { stretch.without_repeats })
+  }
+
+  if form.exit is :al_fine {
+    written.after[exit].add(" !Fine")
+    return (written, order)
+  }
 
   coda = written.add_all(piece.coda)
-  written.before[jump + 1].add(" @")
-  (written, order + verse.after_jump + coda.first_time)
+  if form.exit is :al_coda {
+    written.after[exit].add(" !To_Coda")
+    written.before[jump + 1].add(" @")
+  }
+
+  (written, order + coda.with_repeats)
 }
 
 fn music(beats: [Beat; 2]) -> Text {
@@ -159,8 +189,8 @@ fn model_faults(bars: [ModelBar], order: [Int]) -> Set<Fault> {
   faults
 }
 
-test "the faults are exactly those of the piece as it's sung" (piece: Piece) {
-  (written, order) = write_out(piece)
+test "the faults are exactly those of the piece as it's sung" (piece: Piece, form: Form) {
+  (written, order) = write_out(piece, form)
   var soprano = List<Text>(), alto = List<Text>()
   for at, bar in written.bars {
     soprano.push("2/4 {written.before[at]} {music(bar.soprano)} {written.after[at]}")
