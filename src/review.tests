@@ -1,6 +1,5 @@
 // Compares the whole review with a slow model, which writes the performance out beat by beat.
-import ./finding { Kind }
-import ./meter
+import ./intended
 import ./report
 import ./shorthand
 
@@ -15,10 +14,29 @@ table Key | name_in_score: Str | semitone: Int {
   d5      | "D5"               | 74
 }
 
-// A beat of one voice. `hold` lengthens the bar's first note or rest, or is a rest if it's first.
-type Beat = sing(Key) | rest | hold
+data Note { key: Key, ties_back: Bool, ties_forward: Bool }
 
-data ModelBar { soprano: [Beat; 2], alto: [Beat; 2] }
+// A beat of one voice. `hold` lengthens the note or rest before it, or is a rest if it's first.
+type Beat = sing(Note) | rest | hold
+
+// In a bar that has `has_one_rhythm`, the alto moves with the soprano, so it can be written as
+// chords.
+data ModelBar { soprano: [Beat; 3], alto: [Beat; 3], has_one_rhythm: Bool }
+
+fn ModelBar.voices(self, beats: Size) -> List<List<Beat>> {
+  var soprano = copy @soprano[..beats], alto = copy @alto[..beats]
+  for at in 0..beats {
+    if not @has_one_rhythm { break }
+    if soprano[at] is :sing(high) and alto[at] is :sing(low) {
+      if low.key.semitone > high.key.semitone { swap(edit soprano[at], edit alto[at]) }
+    } else {
+      if soprano[at] is :sing(_) { soprano[at] = :hold }
+      alto[at] = soprano[at]
+    }
+  }
+
+  [soprano, alto]
+}
 
 type Section =
   | plain(ModelBar)
@@ -33,44 +51,62 @@ type Sections = List<Section> where 1 <= it.size <= 2
 type Return = straight_on | da_capo | dal_segno
 type Exit = no_exit | al_fine | al_coda
 
-data Form { jump: Return, exit: Exit, is_con_rep: Bool }
+// With `has_pickups`, each section starts on the last beat of a bar, and so ends a beat early.
+data Form { jump: Return, exit: Exit, is_con_rep: Bool, has_pickups: Bool, shares_staff: Bool }
 
 // The segno starts the verse, the Fine or To Coda ends it, and the D.C. or D.S. ends the bridge.
 data Piece { intro: Sections, verse: Sections, bridge: Sections, coda: Sections }
 
-data Written { bars: List<ModelBar> = [], before: List<Text> = [], after: List<Text> = [] }
+data WrittenBar { voices: List<List<Beat>>, first_beat: Int, before: Text, after: Text }
+
+data Written { has_pickups: Bool, bars: List<WrittenBar> = [] }
 
 data Stretch { with_repeats: List<Int> = [], without_repeats: List<Int> = [] }
 
 // Returns the new bar's position, as a list that can be joined to others.
-fn Written.add(edit self, bar: ModelBar, before: Str, after: Str) -> List<Int> {
-  @bars.push(bar)
-  @before.push(before)
-  @after.push(after)
+fn Written.add(edit self, bar: ModelBar, beats: Size, before: Str, after: Str) -> List<Int> {
+  @bars.push(WrittenBar {
+    voices: bar.voices(beats),
+    first_beat: if beats == 1 { 3 } else { 1 },
+    before,
+    after,
+  })
+
   [@bars.size - 1]
+}
+
+fn Written.open(edit self, bar: ModelBar, sign: Str) -> List<Int> {
+  if @has_pickups { @add(bar, 1, sign, "") + @add(bar, 3, "", "") } else { @add(bar, 3, sign, "") }
+}
+
+fn Written.close(edit self, bar: ModelBar, before: Str, after: Str) -> List<Int> {
+  @add(bar, if @has_pickups { 2 } else { 3 }, before, after)
 }
 
 // Returns the bars of each pass through the section.
 fn Written.add_section(edit self, section: Section) -> List<List<Int>> {
   match section {
-    :plain(bar) => [@add(bar, "", "")]
-    :repeated(first, last) => List.filled(2, @add(first, "(", "") + @add(last, "", ")"))
-    :sung_thrice(first, last) => List.filled(3, @add(first, "(", "") + @add(last, "", ")3"))
+    :plain(bar) if @has_pickups => [@open(bar, "") + @close(bar, "", "=")]
+    :plain(bar) => [@open(bar, "")]
+    :repeated(first, last) => List.filled(2, @open(first, "(") + @close(last, "", ")"))
+    :sung_thrice(first, last) => List.filled(3, @open(first, "(") + @close(last, "", ")3"))
     :with_endings(start, first, second) => {
-      body = @add(start, "(", "")
-      [body + @add(first, "[1", ")"), body + @add(second, "[2", "")]
+      body = @open(start, "(")
+      [body + @close(first, "[1", ")"), body + @close(second, "[2", "=")]
     }
     :with_long_ending(start, first, more, second) => {
-      body = @add(start, "(", "")
-      [body + @add(first, "[1", "") + @add(more, "", ")"), body + @add(second, "[2", "")]
+      body = @open(start, "(")
+      first_pass = body + @add(first, 3, "[1", "") + @close(more, "", ")")
+      [first_pass, body + @close(second, "[2", "=")]
     }
     :with_three_endings(start, first, second, third) => {
-      body = @add(start, "(", "")
-      [body + @add(first, "[1", ")"), body + @add(second, "[2", ")"), body + @add(third, "[3", "")]
+      body = @open(start, "(")
+      endings = [@close(first, "[1", ")"), @close(second, "[2", ")"), @close(third, "[3", "=")]
+      endings.map(ending => body + ending)
     }
     :with_ending_sung_twice(start, first, last) => {
-      body = @add(start, "(", "")
-      List.filled(2, body + @add(first, "[1,2", ")")) + [body + @add(last, "[3", "")]
+      body = @open(start, "(")
+      List.filled(2, body + @close(first, "[1,2", ")")) + [body + @close(last, "[3", "=")]
     }
   }
 }
@@ -87,8 +123,8 @@ fn Written.add_all(edit self, sections: [Section]) -> Stretch {
 }
 
 // Returns the written bars, and the order that they're sung in.
-fn write_out(piece: Piece, form: Form) -> (Written, List<Int>) {
-  var written = Written {}
+fn write_out(piece: Piece, form: Form) -> (List<WrittenBar>, List<Int>) {
+  var written = Written { has_pickups: form.has_pickups }
   intro = written.add_all(piece.intro)
   segno = written.bars.size
   verse = written.add_all(piece.verse)
@@ -96,11 +132,11 @@ fn write_out(piece: Piece, form: Form) -> (Written, List<Int>) {
   bridge = written.add_all(piece.bridge)
   jump = written.bars.size - 1
   var order = intro.with_repeats + verse.with_repeats + bridge.with_repeats
-  if form.jump is :straight_on { return (written, order) }
+  if form.jump is :straight_on { return (written.bars, order) }
 
-  written.after[jump].add(if form.jump is :da_capo { " !D.C." } else { " !D.S." })
-  if form.is_con_rep { written.after[jump].add("_con_rep.") }
-  if form.jump is :dal_segno { written.before[segno].add(" $") }
+  written.bars[jump].after.add(if form.jump is :da_capo { " !D.C." } else { " !D.S." })
+  if form.is_con_rep { written.bars[jump].after.add("_con_rep.") }
+  if form.jump is :dal_segno { written.bars[segno].before.add(" $") }
 
   var again: List<Stretch> = if form.jump is :da_capo { [intro, verse] } else { [verse] }
   if form.exit is :no_exit { again.push(bridge) }
@@ -109,65 +145,109 @@ fn write_out(piece: Piece, form: Form) -> (Written, List<Int>) {
   }
 
   if form.exit is :al_fine {
-    written.after[exit].add(" !Fine")
-    return (written, order)
+    written.bars[exit].after.add(" !Fine")
+    return (written.bars, order)
   }
 
   coda = written.add_all(piece.coda)
   if form.exit is :al_coda {
-    written.after[exit].add(" !To_Coda")
-    written.before[jump + 1].add(" @")
+    written.bars[exit].after.add(" !To_Coda")
+    written.bars[jump + 1].before.add(" @")
   }
 
-  (written, order + coda.with_repeats)
+  (written.bars, order + coda.with_repeats)
 }
 
-fn music(beats: [Beat; 2]) -> Text {
-  words = beats.map(beat => if beat is :sing(key) { key.name_in_score } else { "r" })
-  if beats[1] is :hold { "{words[0]}:2" } else { words.join(" ") }
+fn Note.text(self) -> Text {
+  "{if @ties_back { "~" } else { "" }}{@key.name_in_score}{if @ties_forward { "~" } else { "" }}"
+}
+
+// One voice, or several with the same rhythm as chords.
+fn music(voices: [List<Beat>]) -> Text {
+  var events = List<(Text, Int)>()
+  for at, beat in voices[0] {
+    if beat is :hold and at > 0 {
+      events[events.size - 1].1 += 1
+    } else {
+      chord = voices.filter_map(voice => if voice[at] is :sing(note) { note.text() } else { none })
+      events.push((if chord.is_empty() { "r" } else { chord.join("+") }, 1))
+    }
+  }
+
+  events.map(((name, beats)) => "{name}:{beats}").join(" ")
+}
+
+fn WrittenBar.fits_chords(self) -> Bool {
+  for at, upper in @voices[0] {
+    fits = match (upper, @voices[1][at]) {
+      (:sing(high), :sing(low)) => high.key.semitone > low.key.semitone
+      (_, lower) => upper == lower
+    }
+
+    if not fits { return false }
+  }
+
+  true
+}
+
+fn engrave(bars: [WrittenBar], shares_staff: Bool) -> Element {
+  var upper = List<Text>(), lower = List<Text>()
+  for bar in bars {
+    notes = if not shares_staff {
+      music(bar.voices[..1])
+    } else if bar.fits_chords() {
+      music(bar.voices)
+    } else {
+      "{music(bar.voices[..1])} & {music(bar.voices[1..])}"
+    }
+
+    upper.push("3/4 {bar.before} {notes} {bar.after}")
+    lower.push("3/4 {music(bar.voices[1..])}")
+  }
+
+  if shares_staff { return shorthand.score([("S/A", upper.join("|"))]) }
+  shorthand.score([("Soprano", upper.join("|")), ("Alto", lower.join("|"))])
 }
 
 // What a voice is doing on one beat.
-data Sound { semitone: Int?, is_struck: Bool }
+data Sound { semitone: Int? = none, is_struck: Bool = false, ties_forward: Bool = false }
 
-fn sound(beats: [Beat; 2], at: Int) -> Sound {
-  if at == 1 and beats[1] is :hold { return Sound { ..sound(beats, 0), is_struck: false } }
-  if beats[at] is :sing(key) {
-    Sound { semitone: key.semitone, is_struck: true }
-  } else {
-    Sound { semitone: none, is_struck: false }
-  }
+fn sound(beat: Beat, starts_bar: Bool, before: Sound) -> Sound {
+  if beat is :hold and not starts_bar { return Sound { ..before, is_struck: false } }
+  :sing(note) = beat else return Sound {}
+  is_tied = before.ties_forward and note.ties_back and before.semitone == note.key.semitone
+  Sound { semitone: note.key.semitone, is_struck: not is_tied, ties_forward: note.ties_forward }
 }
 
 fn motion(before: Sound, now: Sound) -> Int? {
   if now.is_struck { (try now.semitone) - (try before.semitone) } else { none }
 }
 
-data Fault { bar: Int, beat: Int, kind: Kind, voices: Text, from: Int? = none }
-
-fn model_faults(bars: [ModelBar], order: [Int]) -> Set<Fault> {
-  silence = Sound { semitone: none, is_struck: false }
-  var faults = Set<Fault>(), before = [silence, silence]
+// Each fault is the outline of its line in the report.
+fn model_faults(bars: [WrittenBar], order: [Int]) -> Set<Text> {
+  var faults = Set<Text>(), before = [Sound {}, Sound {}]
   for step, bar in order {
-    for beat in 0..2 {
-      now = [sound(bars[bar].soprano, beat), sound(bars[bar].alto, beat)]
+    voices = bars[bar].voices
+    for beat in 0..voices[0].size {
+      now = [
+        sound(voices[0][beat], beat == 0, before[0]),
+        sound(voices[1][beat], beat == 0, before[1]),
+      ]
+      place = "bar {bar + 1}, beat {bars[bar].first_beat + beat}"
       has_jumped = beat == 0 and step > 0 and order[step - 1] != bar - 1
-      from = if has_jumped { order[step - 1] } else { none }
-      for voice, name in ["S", "A"] {
+      from = if has_jumped { "{order[step - 1] + 1}" } else { "" }
+      for voice, name in ["Soprano", "Alto"] {
         // Among these white keys, the awkward leaps can be told by their widths.
         if motion(before[voice], now[voice]) is some(by)
             and (by.abs() is 6 | 10 | 11 or by.abs() > 12) {
-          faults.add(Fault { bar, beat, kind: :leap, voices: name, from })
+          faults.add("{place}, {name}: leap {from}")
         }
       }
 
-      if now[0].is_struck and now[0].semitone == 59 {
-        faults.add(Fault { bar, beat, kind: :range, voices: "S" })
-      }
-
+      if now[0].is_struck and now[0].semitone == 59 { faults.add("{place}, Soprano: B3 ") }
       if now[0].semitone is some(high) and now[1].semitone is some(low) {
         if low > high and (now[0].is_struck or now[1].is_struck) {
-          faults.add(Fault { bar, beat, kind: :crossing, voices: "S and A" })
+          faults.add("{place}, Soprano and Alto: crossed ")
         }
 
         if motion(before[0], now[0]) is some(up)
@@ -176,9 +256,7 @@ fn model_faults(bars: [ModelBar], order: [Int]) -> Set<Fault> {
           gaps = [high - low, (high - up) - (low - down)]
           are_octaves = gaps.all(gap => gap % 12 == 0)
           are_fifths = gaps[0] == gaps[1] and gaps[0].abs() == 7
-          if are_octaves or are_fifths {
-            faults.add(Fault { bar, beat, kind: :parallel, voices: "S and A", from })
-          }
+          if are_octaves or are_fifths { faults.add("{place}, Soprano and Alto: parallel {from}") }
         }
       }
 
@@ -189,28 +267,40 @@ fn model_faults(bars: [ModelBar], order: [Int]) -> Set<Fault> {
   faults
 }
 
-test "the faults are exactly those of the piece as it's sung" (piece: Piece, form: Form) {
-  (written, order) = write_out(piece, form)
-  var soprano = List<Text>(), alto = List<Text>()
-  for at, bar in written.bars {
-    soprano.push("2/4 {written.before[at]} {music(bar.soprano)} {written.after[at]}")
-    alto.push("2/4 {music(bar.alto)}")
-  }
+// The report's lines between its heading and its summary.
+fn printed_lines(result: Review) -> List<Text> {
+  text = report.text(result)
+  lines = text.lines()
+  lines[2..lines.size - 1].filter_map(line => if line.is_empty() { none } else { "{line}" })
+}
 
-  result = of(shorthand.score([("S", soprano.join("|")), ("A", alto.join("|"))]), Settings {})
+// A line's place, its voices, the first word of its fault, and the bar that the choir comes from.
+fn outline(line: Str) -> Text {
+  (place, fault) = line.cut_text(": ")
+  "{place}: {(fault else "").cut(' ').0} {line.cut_text("coming from bar ").1 else ""}"
+}
+
+test "the report has exactly the faults of the piece as it's sung" (piece: Piece, form: Form) {
+  (bars, order) = write_out(piece, form)
+  result = of(engrave(bars, form.shares_staff), Settings {})
   expect result.route.bars.map(bar => Int(bar)) == order
   expect result.gaps.is_empty()
 
-  faults = result.findings.map(found => Fault {
-    bar: found.bar,
-    beat: found.time / meter.ticks_per_quarter,
-    kind: found.kind,
-    voices: found.voices,
-    from: found.from.map(bar => Int(bar)),
-  })
-
-  expected = model_faults(written.bars, order)
+  faults = printed_lines(result).map(line => outline(line))
+  expected = model_faults(bars, order)
   expect Set.of(faults) == expected and faults.size == expected.size
+}
+
+test "each parallel's line dismisses it and nothing else" (piece: Piece, form: Form) {
+  whole = of(engrave(write_out(piece, form).0, form.shares_staff), Settings {})
+  lines = printed_lines(whole)
+  for at, line in lines {
+    if not line.contains("parallel") { continue }
+    var result = copy whole
+    intended.dismiss(edit result, line)
+    expect printed_lines(result)
+      == lines[..at] + lines[at + 1..] + ["1 parallel dismissed as intended."]
+  }
 }
 
 table Scrap     | text: Str {
