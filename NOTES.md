@@ -64,4 +64,5 @@
   before it, as in "no D.C.", isn't followed.
 - "Verse", "Refrain" and the like are headings at the start of a bar, unless it's a section's last.
 - A final barline in the middle of the piece is unchecked if it has no repeat, Fine or jump.
+- Endings with no bar before them to repeat are unchecked.
 - A repeat of more than 32 passes, or any jump after the 20th, is unchecked.

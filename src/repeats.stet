@@ -1,15 +1,75 @@
 // Unfolds repeat signs and endings. Where they don't make sense, it records a doubt and doesn't
 // guess.
-import ./route { Route }
-import ./signs { Pass, Signs }
+part proofs/repeats
+
+import ./route { Route, is_doubted }
+import ./signs { Pass, Repeat, Signs }
+import ./succession { follows_repeats, goes_back_from, has_no_open, is_skip_to_ending, may_follow }
 
 // `after_jump` is the way through after a D.C. or a D.S.: no repeats, and only the last endings.
 pub data Unfolded { route: Route = Route {}, after_jump: List<Size> = [] }
 
-fn Unfolded.sing(edit self, from: Size, until: Size, also_after_jump: Bool) {
+// `signs` is only for the claims.
+fn Unfolded.sing(edit self, signs: [Signs], from: Size, until: Size, also_after_jump: Bool) {
+  proved require from < until <= signs.size and has_no_close(signs, from, until - 1)
+  proved require @follows(signs) and leads_to(signs, @route.cuts, @route.bars, from)
+  proved require if also_after_jump { leads_to(signs, @route.cuts, @after_jump, from) }
+  claim @follows(signs) and @extends(old self)
+  claim ends_at(@route.bars, until - 1)
+  claim @route.bars.size > (old @route.bars).size and @route.bars[(old @route.bars).size] == from
+  claim if also_after_jump {
+    ends_at(@after_jump, until - 1)
+  } else {
+    @after_jump == old @after_jump
+  }
+
+  claim if (old @route.bars).last() is some(last) and from <= last {
+    goes_back_from(@route.bars, last)
+  }
+
   for bar in from..until {
+    invariant @route.bars.size == (old @route.bars).size + bar - from
+
+    invariant if bar > from and also_after_jump {
+      ends_at(@after_jump, bar - 1)
+    } else {
+      @after_jump == old @after_jump
+    }
+
     @route.bars.push(bar)
     if also_after_jump { @after_jump.push(bar) }
+  }
+}
+
+// Sings each ending that goes back, and the bars from `first` to `at` again after it.
+fn Unfolded.sing_endings(edit self, signs: [Signs], first: Size, at: Size, endings: Endings) {
+  proved require first < at and starts_repeat(signs, first, at) and endings.fit(signs, at)
+  proved require @follows(signs) and @is_at(at - 1)
+  claim @follows(signs) and @is_at(at - 1) and @extends(old self)
+  claim every ending in endings.by_pass { goes_back_from(@route.bars, ending.last) }
+
+  for pass, ending in endings.by_pass {
+    invariant @follows(signs) and @is_at(at - 1) and @extends(old self)
+    invariant every done in endings.by_pass[..pass] { goes_back_from(@route.bars, done.last) }
+
+    @sing(signs, ending.first, ending.last + 1, ending.is_taken_after_jump)
+    @sing(signs, first, at, ending.is_taken_after_jump)
+  }
+}
+
+// Sings the bars from `first` to `last` on each pass but the first.
+fn Unfolded.sing_again(edit self, signs: [Signs], first: Size, last: Size, repeat: Repeat) {
+  proved require first <= last
+    and starts_repeat(signs, first, last)
+    and signs[last].closes_repeat is not none
+  proved require @follows(signs) and @is_at(last)
+  claim @follows(signs) and @is_at(last) and @extends(old self)
+  claim if repeat.passes > 1 { goes_back_from(@route.bars, last) }
+
+  for pass in 1..repeat.passes {
+    invariant if pass > 1 { goes_back_from(@route.bars, last) }
+
+    @sing(signs, first, last + 1, repeat.is_taken_after_jump)
   }
 }
 
@@ -24,9 +84,56 @@ fn Start.bar(self) -> Size? {
   }
 }
 
+// Whether the repeat signs in a bar, if it has any, are followed or else doubted.
+pub spec fn heeds_repeat(signs: [Signs], route: Route, bar: Int) -> Bool {
+  0 <= bar < signs.size
+    and (is_doubted(route.doubts, bar)
+      or (not signs[bar].has_unclear_repeat
+        and if signs[bar].closes_repeat is some(repeat) and repeat.passes > 1 {
+          goes_back_from(route.bars, bar)
+        } else {
+          true
+        }))
+}
+
 pub fn unfold(signs: [Signs]) -> Unfolded {
+  // The choir starts at the top, and leaves the written order only where a sign sends it.
+  claim if signs.size > 0 { result.route.bars.first() == 0 }
+  claim follows_repeats(signs, result.route.cuts, result.route.bars)
+  claim follows_repeats(signs, result.route.cuts, result.after_jump)
+
+  // No :| is passed over in silence.
+  claim every bar in 0..signs.size { heeds_repeat(signs, result.route, bar) }
+  claim result.route.explains_cuts()
+
   var unfolded = Unfolded {}, start = Start.top, at = 0, last_ending: Size? = none
   while at < signs.size {
+    invariant 0 <= at <= signs.size and unfolded.follows(signs) and unfolded.route.explains_cuts()
+    invariant every bar in 0..at { heeds_repeat(signs, unfolded.route, bar) }
+    invariant if at == 0 {
+      unfolded.route.bars.size == 0 and unfolded.after_jump.size == 0 and last_ending is none
+    } else {
+      unfolded.route.bars.first() == 0
+        and ends_at(unfolded.after_jump, unfolded.route.bars[unfolded.route.bars.size - 1])
+    }
+
+    invariant if last_ending is some(bar) { bar <= at }
+    invariant if last_ending == at {
+      is_skip_to_ending(signs, unfolded.route.bars[unfolded.route.bars.size - 1], at)
+        and start is :unknown
+    } else {
+      at == 0 or ends_at(unfolded.route.bars, at - 1)
+    }
+
+    invariant if start is :sign(first) {
+      first < at
+        and signs[first].opens_repeat
+        and has_no_open(signs, first + 1, at)
+        and has_no_close(signs, first, at)
+    }
+
+    invariant if start is :top { has_no_open(signs, 0, at) and has_no_close(signs, 0, at) }
+
     here = signs[at]
     if here.opens_repeat {
       if start is :sign(bar) { unfolded.route.doubt(bar, :unclosed_repeat) }
@@ -39,12 +146,8 @@ pub fn unfold(signs: [Signs]) -> Unfolded {
     }
 
     if here.ending is some(passes) and last_ending != at {
-      if start.bar() is some(first) and endings_from(signs, at) is some(endings) {
-        for ending in endings.by_pass {
-          unfolded.sing(ending.first, ending.last + 1, ending.is_taken_after_jump)
-          unfolded.sing(first, at, ending.is_taken_after_jump)
-        }
-
+      if start.bar() is some(first) and first < at and endings_from(signs, at) is some(endings) {
+        unfolded.sing_endings(signs, first, at, endings)
         start = :unknown
         at = endings.last_ending
         last_ending = at
@@ -56,10 +159,10 @@ pub fn unfold(signs: [Signs]) -> Unfolded {
       start = :unknown
     }
 
-    unfolded.sing(at, at + 1, true)
+    unfolded.sing(signs, at, at + 1, true)
     if here.closes_repeat is some(repeat) {
       if start.bar() is some(first) {
-        for _ in 1..repeat.passes { unfolded.sing(first, at + 1, repeat.is_taken_after_jump) }
+        unfolded.sing_again(signs, first, at, repeat)
       } else {
         unfolded.route.doubt(at, :unopened_repeat)
         unfolded.route.cuts.add(at)
@@ -90,9 +193,13 @@ data Endings { by_pass: List<Ending>, last_ending: Size }
 
 // Returns none unless each pass has exactly one ending.
 fn endings_from(signs: [Signs], first: Size) -> Endings? {
+  claim if result is some(found) { found.fit(signs, first) }
+
   var endings: List<Ending> = [try ending_at(signs, first)]
   var next = endings[0].last + 1
   while ending_at(signs, next) is some(ending) and not signs[next].opens_repeat {
+    invariant are_row(endings, signs, first, next)
+
     // With no later ending to lead to, this repeat sign belongs to something else.
     following = signs.get(ending.last + 1)?.ending else break
     if following.has(1) { break }
@@ -102,15 +209,26 @@ fn endings_from(signs: [Signs], first: Size) -> Endings? {
 
   count = endings.sum(ending => ending.passes.size)
   var by_pass = List<Ending>()
-  for pass in 1..=count {
+  for pass in 1..count + 1 {
+    invariant every ending in by_pass { endings.has(ending) }
+
     by_pass.push(try endings.first_where(ending => ending.passes.any(number => number == pass)))
   }
 
+  // Counting shows that none is left out. Asking spares the proof from counting.
+  if not endings.all(ending => by_pass.has(ending)) { return none }
   if signs.get(next)?.ending is some(passes) and passes.first() != count + 1 { return none }
   Endings { by_pass, last_ending: next }
 }
 
 fn ending_at(signs: [Signs], first: Size) -> Ending? {
+  claim if result is some(ending) {
+    ending.first == first
+      and ending.fits(signs, first)
+      and signs[first].ending is not none
+      and every bar in first..ending.last + 1 { not signs[bar].has_unclear_repeat }
+  }
+
   passes = try signs.get(first)?.ending
   for last in first..signs.size {
     here = signs[last]

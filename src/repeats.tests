@@ -27,6 +27,7 @@ test "signs that make no sense are doubted, and the rest are still followed" {
   expect order(") | ) |") == "1 1 2 / 3 unopened_repeat@2"
   expect order("( | ( ) | )") == "1 2 2 3 unclosed_repeat@1 unopened_repeat@3"
   expect order("| [1 | [2") == "1 2 / 3 stray_ending@2 stray_ending@3"
+  expect order("( [1 ) | [2") == "1 / 2 stray_ending@1 unopened_repeat@1 stray_ending@2"
   expect order("| [1 ) | [3") == "1 2 / 3 stray_ending@2 unopened_repeat@2 stray_ending@3"
   expect order(")1000000 | ( )") == "1 / 2 2 unclear_repeat@1 unopened_repeat@1"
   expect order(". | )") == "1 / 2 early_final_bar@1 unopened_repeat@2"

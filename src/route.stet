@@ -28,6 +28,15 @@ pub fn Route.doubt(edit self, bar: Size, confusion: Confusion) {
   @doubts.push(Doubt { bar, confusion })
 }
 
+pub spec fn is_doubted(doubts: [Doubt], bar: Int) -> Bool {
+  any doubt in doubts { doubt.bar == bar }
+}
+
+// A cut hides whatever is wrong across it, so the bar on one side of it has to be in doubt.
+pub spec fn Route.explains_cuts(self) -> Bool {
+  every bar in @cuts { is_doubted(@doubts, bar) or is_doubted(@doubts, bar + 1) }
+}
+
 // Whether `next`, which comes after `bar` on the route, is certainly sung straight after it.
 fn Route.is_sure(self, bar: Size, next: Size) -> Bool { next <= bar or not @cuts.has(bar) }
 
