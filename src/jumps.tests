@@ -42,6 +42,10 @@ test "a jump that can't be followed is doubted, and the bars around it aren't jo
   expect order("!Fine | !von_vorn") == "1 / 2 unused_sign@1 unknown_words@2"
 }
 
+test "a jump that another one leads the choir past isn't forgotten" {
+  expect order("( !Fine | !D.C. | !D.C. )") == "1 2 3 1 2 1 tangled_jump@3"
+}
+
 test "unknown words are doubted, but the jumps that are understood are still followed" {
   expect order("!bis |") == "1 / 2 unknown_words@1"
   expect order("| !wistfully | !D.C.") == "1 2 / 3 1 2 / 3 unknown_words@2"

@@ -37,6 +37,12 @@ pub spec fn Route.explains_cuts(self) -> Bool {
   every bar in @cuts { is_doubted(@doubts, bar) or is_doubted(@doubts, bar + 1) }
 }
 
+// Whether the choir certainly sings `to` straight after `from`, at some point.
+pub spec fn Route.joins(self, from: Size, to: Size) -> Bool {
+  (to <= from or not @cuts.has(from))
+    and any step in 1..@bars.size { @bars[step - 1] == from and @bars[step] == to }
+}
+
 // Whether `next`, which comes after `bar` on the route, is certainly sung straight after it.
 fn Route.is_sure(self, bar: Size, next: Size) -> Bool { next <= bar or not @cuts.has(bar) }
 
@@ -61,11 +67,13 @@ pub fn Route.arrivals(self) -> Set<Arrival> {
     }
   }
 
-  // Two bars are joined only if one is sung straight after the other.
+  // Two bars are joined only if one is sung straight after the other, and there's no cut between.
   claim every arrival in result {
-    if arrival.from is some(from) {
-      any step in 1..@bars.size { @bars[step - 1] == from and @bars[step] == arrival.bar }
-    }
+    if arrival.from is some(from) { @joins(from, arrival.bar) }
+  }
+
+  claim every bar in @bars {
+    any arrival in result { arrival.bar == bar }
   }
 
   var found = Set<Arrival>()

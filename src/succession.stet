@@ -45,3 +45,37 @@ pub spec fn follows_repeats(signs: [Signs], cuts: Set<Size>, bars: [Size]) -> Bo
 pub spec fn goes_back_from(bars: [Size], bar: Int) -> Bool {
   any step in 1..bars.size { bars[step - 1] == bar and bars[step] <= bar }
 }
+
+// From a D.C. to the top, or from a D.S. back to a segno.
+pub spec fn is_jump_back(signs: [Signs], from: Int, to: Int) -> Bool {
+  0 <= to <= from < signs.size
+    and signs[from].jump is some(jump)
+    and if jump.target is :top { to == 0 } else { signs[to].segno is not none }
+}
+
+pub spec fn is_skip_to_coda(signs: [Signs], from: Int, to: Int) -> Bool {
+  0 <= from < to < signs.size and signs[from].to_coda is not none and signs[to].coda is not none
+}
+
+pub spec fn is_signed(signs: [Signs], cuts: Set<Size>, from: Size, to: Size) -> Bool {
+  may_follow(signs, cuts, from, to)
+    or is_jump_back(signs, from, to)
+    or is_skip_to_coda(signs, from, to)
+}
+
+pub spec fn follows_signs(signs: [Signs], cuts: Set<Size>, bars: [Size]) -> Bool {
+  (every bar in bars { bar < signs.size })
+    and every step in 1..bars.size { is_signed(signs, cuts, bars[step - 1], bars[step]) }
+}
+
+pub spec fn takes_jump(signs: [Signs], bars: [Size], bar: Int) -> Bool {
+  any step in 1..bars.size {
+    bars[step - 1] == bar and is_jump_back(signs, bar, bars[step])
+  }
+}
+
+pub spec fn skips_to_coda(signs: [Signs], bars: [Size], coda: Int) -> Bool {
+  any step in 1..bars.size {
+    bars[step] == coda and is_skip_to_coda(signs, bars[step - 1], coda)
+  }
+}
