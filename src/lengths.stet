@@ -1,6 +1,9 @@
 // Checks that the bars add up, allowing for pickups and for bars that are split in two.
+part proofs/lengths
+
 import ./finding { Finding, Findings, Gap }
 import ./meter { Ticks, in_beats }
+import ./part_bars { agreed_length, full_length, has_repeat_between, is_excused, written_length }
 import ./route { Route }
 import ./score { Score }
 import ./signs { Signs, has_sign_after }
@@ -41,17 +44,47 @@ pub fn check(
   route: Route,
   edit findings: Findings,
 ) -> List<Timing> {
+  require signs.size == score.bars.size
+
+  // A pickup, or a bar that's split by a repeat sign, isn't called a mistake.
+  claim every found in findings.found {
+    (old findings.found).has(found)
+      or found.kind is :remark
+      or (found.kind is :length and not is_excused(old score, signs, route, found.bar))
+  }
+
   lengths = List.filled_by(score.bars.size, bar => usual_length(score, bar))
+  prove every bar in 0..signs.size {
+    if agreed_length(score, bar) is not none { lengths[bar] == agreed_length(score, bar) }
+  }
+
   roles = roles_of(score, signs, route, lengths)
   is_sung = Set.of(route.bars)
   var timings = List.filled(score.bars.size, Timing {})
+  prove every bar in 0..signs.size {
+    if is_excused(score, signs, route, bar) { roles[bar] is not :wrong }
+  }
+
   for bar, role in roles {
+    invariant score.bars == (old score).bars
+    invariant every later in bar..signs.size { is_same_bar(old score, score, later) }
+    invariant every found in findings.found {
+      (old findings.found).has(found)
+        or (found.kind is :length and not is_excused(old score, signs, route, found.bar))
+    }
+
     if is_sung.has(bar) and lengths[bar] is some(usual) {
       timings[bar] = check_bar(edit score, bar, usual, role, edit findings)
     }
   }
 
   for arrival in route.arrivals() {
+    invariant every found in findings.found {
+      (old findings.found).has(found)
+        or found.kind is :remark
+        or (found.kind is :length and not is_excused(old score, signs, route, found.bar))
+    }
+
     if arrival.is_jump() and arrival.from is some(from) {
       if check_jump(score, lengths, roles, from, arrival.bar) is some(finding) {
         findings.found.add(finding)
@@ -63,6 +96,16 @@ pub fn check(
 }
 
 fn lines_in(score: Score, bar: Size) -> List<read Line> {
+  claim every line in result {
+    line.is_bar_rest or any voice in score.voices { written_length(voice, bar) == line.length }
+  }
+
+  claim every voice in score.voices {
+    if written_length(voice, bar) is some(length) {
+      any line in result { not line.is_bar_rest and line.length == length }
+    }
+  }
+
   var lines = List<read Line>()
   for voice in score.voices {
     if voice.cells[bar] is :clear(line) { lines.push(line) }
@@ -74,6 +117,8 @@ fn lines_in(score: Score, bar: Size) -> List<read Line> {
 // The length that most voices give a bar. A whole-bar rest fits any, so it counts only if there's
 // nothing else.
 fn usual_length(score: Score, bar: Size) -> Ticks? {
+  claim if agreed_length(score, bar) is not none { result == agreed_length(score, bar) }
+
   lines = lines_in(score, bar)
   full = score.bars[bar].meter?.bar
   lengths = lines.filter(line => not line.is_bar_rest).map(line => line.length)
@@ -85,10 +130,58 @@ fn usual_length(score: Score, bar: Size) -> Ticks? {
   lengths.max_by(length => (lengths.count(other => other == length), full == length, length))
 }
 
+spec fn is_latest_pickup(roles: [Role], pickup: Int, bar: Int) -> Bool {
+  0 <= pickup < bar <= roles.size
+    and roles[pickup] is :starts_late
+    and every between in pickup + 1..bar { roles[between] is not :starts_late }
+}
+
+// Whether the bar ends the piece or a section, and is short by just the beats of the piece's pickup
+// or of the latest one.
+spec fn completes_pickup(
+  score: Score,
+  signs: [Signs],
+  lengths: [Ticks?],
+  roles: [Role],
+  bar: Size,
+) -> Bool {
+  bar < signs.size
+    and (bar + 1 == signs.size or signs[bar].has_double_bar)
+    and any pickup in 0..bar {
+      make_one_bar(score, lengths, bar, pickup)
+        and (is_latest_pickup(roles, pickup, bar)
+          or (pickup == 0 and roles.first() is some(:starts_late)))
+    }
+}
+
 fn roles_of(score: Score, signs: [Signs], route: Route, lengths: [Ticks?]) -> List<Role> {
-  var all_neighbors = neighbors_of(score, signs, route, lengths)
+  require lengths.size == signs.size
+  claim result.size == signs.size
+  claim every bar, role in result { role.fits(lengths[bar], full_length(score, bar)) }
+  claim every bar, role in result {
+    if is_spared(score, signs, route, lengths, bar) { role is not :wrong }
+  }
+
+  claim every bar, role in result {
+    if completes_pickup(score, signs, lengths, result, bar) { role is not :wrong }
+  }
+
+  all_neighbors = neighbors_of(score, signs, route, lengths)
   var roles = List<Role>(), first_pickup: Ticks? = none, latest_pickup: Ticks? = none
-  for bar, edit neighbors in all_neighbors {
+  for bar, known in all_neighbors {
+    invariant roles.size == bar
+    invariant every done, role in roles {
+      if is_spared(score, signs, route, lengths, done) { role is not :wrong }
+    }
+
+    invariant every pickup in 0..bar {
+      if is_latest_pickup(roles, pickup, bar) { latest_pickup == lengths[pickup] }
+    }
+
+    invariant if bar > 0 and roles[0] is :starts_late { first_pickup == lengths[0] }
+
+    var neighbors = copy known
+
     // The last bar of a piece or a section may leave out the beats of its pickup.
     ends_section = bar + 1 == signs.size
       or route.bars.last() == bar
@@ -114,11 +207,23 @@ fn roles_of(score: Score, signs: [Signs], route: Route, lengths: [Ticks?]) -> Li
 }
 
 fn neighbors_of(score: Score, signs: [Signs], route: Route, lengths: [Ticks?]) -> List<Neighbors> {
+  require lengths.size == signs.size
+  claim marks_pickups(result, score, signs) and pairs_halves(result, signs, route, lengths)
+
   var neighbors = List.filled_by(signs.size, bar => Neighbors {
     may_be_pickup: bar == 0 or (score.bars[bar].is_unnumbered and has_sign_after(signs, bar - 1)),
   })
 
-  for arrival in route.arrivals() {
+  arrivals = route.arrivals()
+  for arrival in arrivals {
+    invariant every done in arrivals {
+      if not _rest.has(done)
+          and done.from is some(from)
+          and has_repeat_between(signs, from, done.bar) {
+        are_paired(neighbors, lengths, from, done.bar)
+      }
+    }
+
     from = arrival.from else continue
     if arrival.is_jump() or has_sign_after(signs, from) or score.bars[arrival.bar].is_unnumbered {
       neighbors[from].after.push(lengths[arrival.bar])
@@ -133,6 +238,9 @@ fn neighbors_of(score: Score, signs: [Signs], route: Route, lengths: [Ticks?]) -
   }
 
   for doubt in route.doubts {
+    invariant marks_pickups(neighbors, score, signs)
+      and pairs_halves(neighbors, signs, route, lengths)
+
     if doubt.confusion is :unclosed_repeat | :unused_sign { neighbors[doubt.bar].before.push(none) }
   }
 
@@ -146,6 +254,15 @@ fn check_bar(
   role: Role,
   edit findings: Findings,
 ) -> Timing {
+  claim score.bars == (old score).bars
+  claim every other: Size { other == bar or is_same_bar(old score, score, other) }
+  claim every found in findings.found {
+    (old findings.found).has(found)
+      or (found.kind is :length
+        and found.bar == bar
+        and (role is :wrong or not all_last(old score, bar, usual)))
+  }
+
   time = score.bars[bar].meter
   full = time?.bar else usual
   if role is :unknown {
@@ -201,6 +318,14 @@ fn wrong_length(
 
 // Bars that add up as they're written may not when the choir jumps from one to the other.
 fn check_jump(score: Score, lengths: [Ticks?], roles: [Role], from: Size, to: Size) -> Finding? {
+  claim if result is some(found) {
+    found.kind is :remark
+      or (found.kind is :length
+        and found.bar == from
+        and roles[to] is :starts_late
+        and not make_one_bar(score, lengths, from, to))
+  }
+
   if roles[from] is :unknown | :wrong or roles[to] is :unknown | :wrong { return none }
   time = try score.bars[from].meter
   left = try lengths[from]
