@@ -1,6 +1,12 @@
 // Finds the faults in the voices, and between them, as the choir arrives at a bar and sings it.
+part proofs/faults
+
 import ./finding { Finding, Kind }
 import ./melody { Sung }
+import ./motion {
+  are_parallel_at, arrive_in_parallel, has_all_faults, is_borne_out, is_reported, leaps_at, move_to,
+  notes_in, sung_before,
+}
 import ./pitch { Move, Range }
 import ./route { Arrival }
 import ./score { Score, Voice }
@@ -10,21 +16,35 @@ data Singer { voice: read Voice, range: Range?, notes: List<Sung> }
 
 // `ranges` has each voice's range, if it's known.
 pub fn check(score: Score, ranges: [Range?], arrival: Arrival, edit found: Set<Finding>) {
-  var singers = List<Singer>()
-  for at, voice in score.voices {
-    :clear(line) = voice.cells[arrival.bar] else continue
-    notes = if arrival.from is some(from) and voice.cells[from] is :clear(before) {
-      melody.follow(before, line)
-    } else {
-      melody.follow(none, line)
-    }
-
-    if not notes.is_empty() { singers.push(Singer { voice, range: ranges[at], notes }) }
+  // Only moves that are sung are blamed, and none is missed on the way into the bar.
+  claim every one in found {
+    (old found).has(one) or is_borne_out(score.voices, arrival, one)
   }
 
+  claim has_all_faults(found, score.voices, arrival)
+  claim every one in old found { found.has(one) }
+
+  singers =
+    List.filled_by(score.voices.size, at => singer_of(score.voices[at], ranges[at], arrival))
   for at, singer in singers {
+    invariant adds_only_faults(old found, found, score.voices, arrival)
+    invariant every done in 0..at { has_leaps(found, score.voices[done], arrival) }
+    invariant every done in 0..at {
+      every later in done + 1..singers.size {
+        has_parallel(found, score.voices[done], score.voices[later], arrival)
+      }
+    }
+
+    if singer.notes.is_empty() { continue }
     check_voice(singer, arrival, edit found)
-    for other in singers[at + 1..] {
+    spec so_far = found
+    for later in at + 1..singers.size {
+      invariant adds_only_faults(old found, found, score.voices, arrival) and keeps(so_far, found)
+      invariant every done in at + 1..later {
+        has_parallel(found, score.voices[at], score.voices[done], arrival)
+      }
+
+      other = singers[later]
       if belongs_above(other.voice, singer.voice) {
         check_pair(other, singer, arrival, edit found)
       } else {
@@ -32,6 +52,20 @@ pub fn check(score: Score, ranges: [Range?], arrival: Arrival, edit found: Set<F
       }
     }
   }
+}
+
+// A voice that isn't understood in this bar has no notes.
+fn singer_of(voice: Voice, range: Range?, arrival: Arrival) -> Singer {
+  claim result.voice == voice and result.is_faithful(arrival)
+
+  :clear(line) = voice.cells[arrival.bar] else return Singer { voice, range, notes: [] }
+  notes = if arrival.from is some(from) and voice.cells[from] is :clear(before) {
+    melody.follow(before, line)
+  } else {
+    melody.follow(none, line)
+  }
+
+  Singer { voice, range, notes }
 }
 
 // Voices go by their order in the score, unless their sections say otherwise, as they do for a
@@ -57,7 +91,25 @@ fn move_fault(arrival: Arrival, time: Int, kind: Kind, voices: Str, detail: Str)
 }
 
 fn check_voice(singer: Singer, arrival: Arrival, edit found: Set<Finding>) {
-  for sung in singer.notes {
+  proved require singer.is_faithful(arrival)
+  claim keeps(old found, found) and has_leaps(found, singer.voice, arrival)
+  claim every one in found {
+    (old found).has(one) or is_fault_of(singer.voice, arrival, one)
+  }
+
+  for at, sung in singer.notes {
+    invariant keeps(old found, found)
+    invariant every one in found {
+      (old found).has(one) or is_fault_of(singer.voice, arrival, one)
+    }
+
+    invariant every done in 0..at {
+      if move_to(singer.voice, arrival, done) is some(move) and move.awkwardness() is not none {
+        is_reported(found, :leap, arrival, singer.notes[done].note.start)
+      }
+    }
+
+    prove sung.move() == move_to(singer.voice, arrival, at)
     if sung.is_held() { continue }
     time = sung.note.start
     if singer.range is some(range) and not range.holds(sung.pitch()) {
@@ -75,8 +127,27 @@ fn check_voice(singer: Singer, arrival: Arrival, edit found: Set<Finding>) {
 
 // Visits each pair of notes that sound together.
 fn check_pair(upper: Singer, lower: Singer, arrival: Arrival, edit found: Set<Finding>) {
+  proved require upper.is_faithful(arrival) and lower.is_faithful(arrival)
+  claim keeps(old found, found)
+  claim has_parallel(found, upper.voice, lower.voice, arrival)
+    and has_parallel(found, lower.voice, upper.voice, arrival)
+  claim every one in found {
+    (old found).has(one) or is_fault_between(upper.voice, lower.voice, arrival, one)
+  }
+
   var upper_at = 0, lower_at = 0
   while upper.notes.get(upper_at) is some(high) and lower.notes.get(lower_at) is some(low) {
+    invariant keeps(old found, found) and upper_at >= 0 and lower_at >= 0
+    invariant every one in found {
+      (old found).has(one) or is_fault_between(upper.voice, lower.voice, arrival, one)
+    }
+
+    invariant upper_at + lower_at == 0
+      or (has_parallel(found, upper.voice, lower.voice, arrival)
+        and has_parallel(found, lower.voice, upper.voice, arrival))
+
+    prove high.move() == move_to(upper.voice, arrival, upper_at)
+    prove low.move() == move_to(lower.voice, arrival, lower_at)
     if high.note.end <= low.note.end { upper_at += 1 } else { lower_at += 1 }
     time = max(high.note.start, low.note.start)
     if time >= min(high.note.end, low.note.end) { continue }
@@ -104,6 +175,12 @@ fn describe_parallel(high: Sung, low: Sung) -> Text? {
   claim if result is not none {
     high.previous is not none and low.previous is not none and high.note.start == low.note.start
   }
+
+  claim (result is not none)
+    == (high.note.start == low.note.start
+      and high.move() is some(upper)
+      and low.move() is some(lower)
+      and pitch.parallel(upper, lower) is not none)
 
   if high.note.start != low.note.start { return none }
   upper = try high.move()

@@ -52,6 +52,13 @@ pub fn Sung.pitch(self) -> Pitch { @note.tone.pitch }
 // Whether it's only the rest of a tied note. A tie needs both of its ends, so one that leads into
 // a first ending doesn't also hold a note on the way to the second.
 pub fn Sung.is_held(self) -> Bool {
+  claim if result {
+    @note.tone.ties_back and @previous?.tone.ties_forward == true
+  }
+
+  // A held note isn't checked, so no move may hide behind a tie.
+  claim if result { @move() is some(move) and move.semitones() == 0 }
+
   previous = @previous else return false
   previous.tone.ties_forward
     and @note.tone.ties_back
