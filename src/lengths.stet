@@ -34,8 +34,40 @@ fn role_of(length: Ticks, full: Ticks, neighbors: Neighbors) -> Role {
   if neighbors.before.has(none) or neighbors.after.has(none) { :unknown } else { :wrong }
 }
 
-// `offset` is the part of the bar that has gone by when its first note starts.
-pub data Timing { length: Ticks? = none, offset: Int = 0 }
+// `offset` is the part of the bar that has gone by when its first note starts. `is_judged` means
+// that there was enough to go on to say whether the bar adds up.
+pub data Timing { length: Ticks? = none, offset: Int = 0, is_judged: Bool = false }
+
+// Whether each voice's bar is as it was, or has been marked unclear.
+pub spec fn only_marks_unclear(before: Score, after: Score) -> Bool {
+  after.bars == before.bars
+    and after.voices.size == before.voices.size
+    and every at, voice in after.voices {
+      voice.cells.size == before.voices[at].cells.size and every bar, cell in voice.cells {
+        cell is :unclear(_) or cell == before.voices[at].cells[bar]
+      }
+    }
+}
+
+spec fn has_clear_voice(score: Score, bar: Size) -> Bool {
+  any voice in score.voices { voice.cells.get(bar) is some(:clear(_)) }
+}
+
+// Whether the bar's length was judged, or else it's marked unchecked for all the voices.
+pub spec fn is_judged_or_marked(score: Score, timing: Timing, gaps: [Gap], bar: Size) -> Bool {
+  (timing.is_judged and full_length(score, bar) is not none)
+    or not has_clear_voice(score, bar)
+    or any gap in gaps { gap.bar == bar and gap.voice is none }
+}
+
+pub spec fn is_overfull(score: Score, bar: Size) -> Bool {
+  full_length(score, bar) is some(full)
+    and any voice in score.voices { written_length(voice, bar) is some(length) and length > full }
+}
+
+pub spec fn blames_length(found: Set<Finding>, bar: Size) -> Bool {
+  any one in found { one.kind is :length and one.bar == bar }
+}
 
 // Returns each bar's timing. A voice that disagrees with it is left out of the other checks.
 pub fn check(
@@ -53,6 +85,16 @@ pub fn check(
       or (found.kind is :length and not is_excused(old score, signs, route, found.bar))
   }
 
+  // No bar that's sung is let through unjudged, or with too many beats.
+  claim result.size == signs.size and only_marks_unclear(old score, score)
+  claim every bar, timing in result {
+    if route.bars.has(bar) { is_judged_or_marked(old score, timing, findings.gaps, bar) }
+  }
+
+  claim every bar in route.bars {
+    if is_overfull(old score, bar) { blames_length(findings.found, bar) }
+  }
+
   lengths = List.filled_by(score.bars.size, bar => usual_length(score, bar))
   prove every bar in 0..signs.size {
     if agreed_length(score, bar) is not none { lengths[bar] == agreed_length(score, bar) }
@@ -66,6 +108,14 @@ pub fn check(
   }
 
   for bar, role in roles {
+    invariant timings.size == signs.size and only_marks_unclear(old score, score)
+    invariant every done in 0..bar {
+      if route.bars.has(done) {
+        is_judged_or_marked(old score, timings[done], findings.gaps, done)
+          and (blames_length(findings.found, done) or not is_overfull(old score, done))
+      }
+    }
+
     invariant score.bars == (old score).bars
     invariant every later in bar..signs.size { is_same_bar(old score, score, later) }
     invariant every found in findings.found {
@@ -79,6 +129,10 @@ pub fn check(
   }
 
   for arrival in route.arrivals() {
+    invariant every bar in route.bars {
+      if is_overfull(old score, bar) { blames_length(findings.found, bar) }
+    }
+
     invariant every found in findings.found {
       (old findings.found).has(found)
         or found.kind is :remark
@@ -96,6 +150,7 @@ pub fn check(
 }
 
 fn lines_in(score: Score, bar: Size) -> List<read Line> {
+  claim if has_clear_voice(score, bar) { result.size > 0 }
   claim every line in result {
     line.is_bar_rest or any voice in score.voices { written_length(voice, bar) == line.length }
   }
@@ -117,6 +172,7 @@ fn lines_in(score: Score, bar: Size) -> List<read Line> {
 // The length that most voices give a bar. A whole-bar rest fits any, so it counts only if there's
 // nothing else.
 fn usual_length(score: Score, bar: Size) -> Ticks? {
+  claim if has_clear_voice(score, bar) { result is not none }
   claim if agreed_length(score, bar) is not none { result == agreed_length(score, bar) }
 
   lines = lines_in(score, bar)
@@ -254,7 +310,17 @@ fn check_bar(
   role: Role,
   edit findings: Findings,
 ) -> Timing {
-  claim score.bars == (old score).bars
+  claim only_marks_unclear(old score, score) and (old findings.gaps).is_prefix_of(findings.gaps)
+  claim result.is_judged == (role is not :unknown)
+  claim if role is :unknown {
+    any gap in findings.gaps { gap.bar == bar and gap.voice is none }
+  }
+
+  claim every found in old findings.found { findings.found.has(found) }
+  claim if role.fits(usual, full_length(old score, bar)) and is_overfull(old score, bar) {
+    blames_length(findings.found, bar)
+  }
+
   claim every other: Size { other == bar or is_same_bar(old score, score, other) }
   claim every found in findings.found {
     (old findings.found).has(found)
@@ -287,7 +353,7 @@ fn check_bar(
     }
 
     findings.found.add(wrong_length(bar, voices, usual, expected, time))
-    return Timing { length: usual }
+    return Timing { length: usual, is_judged: true }
   }
 
   for edit voice in score.voices {
@@ -297,7 +363,8 @@ fn check_bar(
     }
   }
 
-  Timing { length: expected, offset: if role is :starts_late { full - usual } else { 0 } }
+  offset = if role is :starts_late { full - usual } else { 0 }
+  Timing { length: expected, offset, is_judged: role is not :unknown }
 }
 
 fn beats(length: Int, time: meter.Meter?) -> Text {
