@@ -2,9 +2,11 @@
 import ./faults
 import ./finding { Finding, Findings, Gap }
 import ./jumps
-import ./lengths { Timing }
+import ./lengths { Timing, blames_length, is_overfull }
+import ./motion { has_all_faults, is_borne_out }
+import ./part_bars { full_length, is_excused }
 import ./pitch { Range }
-import ./route { Route }
+import ./route { Arrival, Route, is_doubted }
 import ./score { Casting, Score, Voice, is_same_name }
 import ./signs
 import ./tree { Element }
@@ -27,7 +29,87 @@ pub data Review {
 
 pub data NoSuchVoice { name: Text }
 
+// Whether all that the checks need to know about a voice in a bar was known.
+spec fn Review.was_checked(self, voice: Size, bar: Size) -> Bool {
+  @route.bars.has(bar)
+    and not is_doubted(@route.doubts, bar)
+    and @score.voices.get(voice) is some(singer)
+    and singer.cells.get(bar) is some(:clear(_))
+    and @ranges.get(voice) is some(some(_))
+    and full_length(@score, bar) is not none
+    and @timings.get(bar) is some(timing)
+    and timing.is_judged
+}
+
+spec fn Review.is_marked(self, voice: Size, bar: Size) -> Bool {
+  any gap in @gaps { gap.bar == bar and (gap.voice is none or gap.voice == voice) }
+}
+
+// Whether the choir sings the bar, and certainly comes from the other if there is one.
+spec fn is_on_route(route: Route, arrival: Arrival) -> Bool {
+  if arrival.from is some(from) {
+    route.joins(from, arrival.bar)
+  } else {
+    route.bars.has(arrival.bar)
+  }
+}
+
+spec fn is_sung_fault(voices: [Voice], route: Route, found: Finding) -> Bool {
+  found.kind is :length | :remark or any arrival: Arrival {
+    is_on_route(route, arrival) and is_borne_out(voices, arrival, found)
+  }
+}
+
 pub fn of(root: Element, settings: Settings) -> Review {
+  // A leap or a parallel is caught on every way into a bar, by a jump or otherwise.
+  claim if succeeds {
+    every arrival: Arrival {
+      if arrival.from is not none and is_on_route(result.route, arrival) {
+        has_all_faults(Set.of(result.findings), result.score.voices, arrival)
+      }
+    }
+  }
+
+  // Notes that are never sung in succession are never blamed.
+  claim if succeeds {
+    every found in result.findings { is_sung_fault(result.score.voices, result.route, found) }
+  }
+
+  // A pickup or a split bar isn't called a mistake, but a bar with too many beats is.
+  claim if succeeds
+      and score.read(root, settings.castings) returns written
+      and signs.read(root, written.bars.size) returns read_signs {
+    every found in result.findings {
+      if found.kind is :length { not is_excused(written, read_signs, result.route, found.bar) }
+    }
+  }
+
+  claim if succeeds and score.read(root, settings.castings) returns written {
+    every bar in result.route.bars {
+      if is_overfull(written, bar) { blames_length(Set.of(result.findings), bar) }
+    }
+  }
+
+  // Silence is never approval.
+  claim if succeeds {
+    every voice in 0..result.score.voices.size {
+      every bar in 0..result.score.bars.size {
+        result.was_checked(voice, bar) or result.is_marked(voice, bar)
+      }
+    }
+  }
+
+  // The voices and the route that those speak of are the ones that were read from the score.
+  claim if succeeds and score.read(root, settings.castings) returns written {
+    lengths.only_marks_unclear(written, result.score)
+  }
+
+  claim if succeeds
+      and signs.read(root, result.score.bars.size) returns read_signs
+      and jumps.unfold(read_signs) returns unfolded {
+    identical(result.route, unfolded)
+  }
+
   var grid = score.read(root, settings.castings), findings = Findings {}
   for own in settings.ranges {
     if not grid.voices.any(voice => closeness(own, voice) > 0) {
@@ -39,11 +121,43 @@ pub fn of(root: Element, settings: Settings) -> Review {
   marks = signs.read(root, grid.bars.size)
   route = jumps.unfold(marks)
   timings = lengths.check(edit grid, marks, route, edit findings)
-  for arrival in route.arrivals() { faults.check(grid, ranges, arrival, edit findings.found) }
+  check_notes(grid, ranges, route, edit findings.found)
 
-  gaps = route_gaps(route, grid.bars.size) + voice_gaps(grid.voices, ranges) + findings.gaps
   in_order = findings.found.keys().sorted_by(found => (found.bar, found.time, Int(found.kind)))
+
+  // Sorting loses nothing.
+  prove every found in findings.found { Set.of(in_order).has(found) }
+  prove every bar in route.bars {
+    if blames_length(findings.found, bar) { blames_length(Set.of(in_order), bar) }
+  }
+
+  gaps = route_gaps(route, grid.bars.size) + voice_gaps(grid, ranges) + findings.gaps
   Review { score: grid, ranges, route, timings, findings: in_order, gaps }
+}
+
+fn check_notes(grid: Score, ranges: [Range?], route: Route, edit found: Set<Finding>) {
+  claim every one in old found { found.has(one) }
+  claim every one in found {
+    (old found).has(one) or (one.kind is not :length and is_sung_fault(grid.voices, route, one))
+  }
+
+  claim every arrival: Arrival {
+    if arrival.from is not none and is_on_route(route, arrival) {
+      has_all_faults(found, grid.voices, arrival)
+    }
+  }
+
+  arrivals = route.arrivals()
+  for arrival in arrivals {
+    invariant every one in old found { found.has(one) }
+    invariant every one in found {
+      (old found).has(one) or (one.kind is not :length and is_sung_fault(grid.voices, route, one))
+    }
+
+    invariant every done in arrivals { _rest.has(done) or has_all_faults(found, grid.voices, done) }
+
+    faults.check(grid, ranges, arrival, edit found)
+  }
 }
 
 // A range for "Alto 2" wins over one for all the altos. 0 means that it doesn't apply.
@@ -63,6 +177,7 @@ fn route_gaps(route: Route, bar_count: Size) -> List<Gap> {
   // Every bar is sung or else marked unchecked, and so is every doubt about the order.
   claim every bar in 0..bar_count { route.bars.has(bar) or result.any(gap => gap.bar == bar) }
   claim every doubt in route.doubts { result.any(gap => gap.bar == doubt.bar) }
+  claim every gap in result { gap.voice is none }
 
   var gaps = route.doubts.map(doubt => Gap { bar: doubt.bar, reason: doubt.confusion.reason })
   sung = Set.of(route.bars)
@@ -75,11 +190,12 @@ fn route_gaps(route: Route, bar_count: Size) -> List<Gap> {
   gaps
 }
 
-fn voice_gaps(voices: [Voice], ranges: [Range?]) -> List<Gap> {
-  require ranges.size == voices.size
+fn voice_gaps(grid: Score, ranges: [Range?]) -> List<Gap> {
+  require ranges.size == grid.voices.size
+  require every voice in grid.voices { voice.cells.size == grid.bars.size }
 
   // Whatever wasn't understood is marked unchecked, for that voice and that bar.
-  claim every at, voice in voices {
+  claim every at, voice in grid.voices {
     every bar, cell in voice.cells {
       if cell is :unclear(_) or ranges[at] is none {
         result.any(gap => gap.bar == bar and gap.voice == at)
@@ -88,7 +204,7 @@ fn voice_gaps(voices: [Voice], ranges: [Range?]) -> List<Gap> {
   }
 
   var gaps = List<Gap>()
-  for at, voice in voices {
+  for at, voice in grid.voices {
     for bar, cell in voice.cells {
       if cell is :unclear(obstacle) { gaps.push(Gap { bar, voice: at, reason: obstacle.reason }) }
       if ranges[at] is none {

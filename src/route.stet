@@ -69,7 +69,7 @@ pub fn Route.arrivals(self) -> Set<Arrival> {
 
   // Two bars are joined only if one is sung straight after the other, and there's no cut between.
   claim every arrival in result {
-    if arrival.from is some(from) { @joins(from, arrival.bar) }
+    if arrival.from is some(from) { @joins(from, arrival.bar) } else { @bars.has(arrival.bar) }
   }
 
   claim every bar in @bars {
