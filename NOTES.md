@@ -51,7 +51,7 @@
 - Two short bars make one if they add up and are sung in succession, across a sign, a double barline
   or a jump, or if the second is unnumbered.
 - A voice whose bar doesn't add up is otherwise unchecked there, unless all the voices agree.
-- A bar number that comes again is shown as "7 (2)".
+- A bar number that comes again is shown as "7 (2)". A bar with no number goes by its position.
 
 **Order**
 - A repeat sign or a jump in any part applies to all of them.

@@ -13,6 +13,25 @@ pub fn dismiss(edit review: Review, file: Str) {
 
   claim review.gaps == old review.gaps
 
+  // A parallel goes if its own line is in the file, and otherwise it stays.
+  claim every found in old review.findings {
+    if found.kind is :parallel
+        and report.line(old review, found) returns line
+        and entries(file) returns lines {
+      review.findings.has(found) == not lines.has(line)
+    }
+  }
+
+  // Nothing else changes, and the report counts what went.
+  claim every found in review.findings { (old review.findings).has(found) }
+  claim review.findings.size + review.dismissed == (old review.findings).size
+  claim identical(review, Review {
+    ..old review,
+    findings: review.findings,
+    dismissed: review.dismissed,
+    stale_dismissals: review.stale_dismissals,
+  })
+
   listed = Set.of(entries(file))
   var kept = List<Finding>(), used = Set<Text>()
   for found in review.findings {

@@ -35,3 +35,33 @@ test "a line for notes that have since changed dismisses nothing, and is pointed
   expect remaining(outdated) == remaining("")
   expect report.text(dismissing(outdated)).contains("remark: no parallel matches \"{outdated}\"")
 }
+
+test "a line has to be copied whole" {
+  part = each(
+    "parallel fifths",
+    "bar 1",
+    first.trim_suffix("/G4"),
+    "# {first}",
+    "{first}, coming from bar 2",
+  )
+  expect remaining(part) == remaining("")
+}
+
+test "the same notes are told apart by the way that the choir comes to them" {
+  parts = [("S", "C5:4 | ( D5:4 | C5:4 )"), ("A", "F4:4 | ( G4:4 | F4:4 )")]
+  on_the_way_back = "{second}, coming from bar 3"
+  (meant, left) = each((second, on_the_way_back[..]), (on_the_way_back[..], second))
+  var result = review.of(shorthand.score(parts), Settings {})
+  dismiss(edit result, meant)
+  expect result.findings.filter(found => found.bar == 1).map(found => report.line(result, found))
+    == [left]
+}
+
+test "a parallel can be dismissed in a bar whose number is blank" {
+  var root = shorthand.score([("S", "C5:4 | C5:4 | D5:4"), ("A", "F4:4 | F4:4 | G4:4")])
+  for edit measure in root.children[1].children { measure.attributes = [("number", "")] }
+  for edit measure in root.children[2].children { measure.attributes = [("number", "")] }
+  var result = review.of(root, Settings {})
+  dismiss(edit result, report.line(result, result.findings[0]))
+  expect result.findings.is_empty()
+}

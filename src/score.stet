@@ -71,7 +71,9 @@ pub fn read(root: Element, castings: [Casting]) -> Score {
     }
 
     bars.push(Bar {
-      label: labels.unique(tidy(written.number)),
+      label: labels.unique(
+        if written.number.is_blank() { "{at + 1}" } else { tidy(written.number) }
+      ),
       meter: meters.first(),
       is_unnumbered: written.is_implicit
         or (at > 0 and usual.bars[at - 1].number == written.number),
