@@ -6,7 +6,7 @@ import system
 import ./intended
 import ./pitch { Range }
 import ./report
-import ./review { NoSuchVoice, OwnRange, Settings }
+import ./review { NoSuchVoice, OwnRange, Review, Settings }
 import ./score { Casting, ScoreError }
 import ./tree { TreeError }
 
@@ -58,8 +58,35 @@ fn read_settings(options: Options) -> Settings {
 }
 
 fn run(options: Options) -> u8 {
+  // What's printed is the report of the whole review, less only the parallels that she dismissed.
+  claim if succeeds {
+    any report.text(shown) returned text {
+      io.printed() == text.bytes and (result == 0) == (shown.verdict() is :clean)
+    }
+  }
+
+  claim before report.text(shown) {
+    any review.of(_, _) returned whole {
+      identical(shown, Review {
+        ..whole,
+        findings: shown.findings,
+        dismissed: shown.dismissed,
+        stale_dismissals: shown.stale_dismissals,
+      })
+        and (every found in shown.findings { whole.findings.has(found) })
+        and every found in whole.findings {
+          shown.findings.has(found) or (found.kind is :parallel and options.intended is not none)
+        }
+    }
+  }
+
+  // A score passes only if every bar of every voice was checked.
+  claim if succeeds and result == 0 {
+    any review.of(_, _) returned whole { whole.is_complete() }
+  }
+
   settings = read_settings(options)
-  var result = review.of(
+  var checked = review.of(
     tree.load(grants.readable(options.folder.path()), options.score),
     settings,
   ) catch e {
@@ -74,14 +101,14 @@ fn run(options: Options) -> u8 {
 
   if options.intended is some(file) {
     listed = io.read_text(file.path()) catch e { fail Failure { message: "{e.unquoted()}" } }
-    intended.dismiss(edit result, listed)
+    intended.dismiss(edit checked, listed)
   }
 
-  io.write_stdout(report.text(result)) catch e {
+  io.write_stdout(report.text(checked)) catch e {
     fail Failure { message: "the report is incomplete: {e}" }
   }
 
-  result.verdict().exit_code
+  checked.verdict().exit_code
 }
 
 fn main() -> u8 {

@@ -4,21 +4,27 @@ import ./meter
 import ./review { Review }
 
 pub fn text(review: Review) -> Text {
+  // It ends with the summary.
+  claim if unchecked_lines(review) returns lines and summary(review, lines.size) returns last {
+    result.bytes.ends_with(last.bytes + ['\n'])
+  }
+
   unchecked = unchecked_lines(review)
   paragraphs = [
     heading(review),
     review.findings.map(found => line(review, found)),
     unchecked,
     dismissal_lines(review),
-    [summary(review, unchecked.size)],
   ]
 
   var output = ""
   for lines in paragraphs {
-    if not lines.is_empty() and not output.is_empty() { output.add("\n") }
     for each_line in lines { output.add("{each_line}\n") }
+    if not lines.is_empty() { output.add("\n") }
   }
 
+  output.add(summary(review, unchecked.size))
+  output.add("\n")
   output
 }
 
@@ -108,6 +114,9 @@ fn dismissal_lines(review: Review) -> List<Text> {
 }
 
 fn summary(review: Review, unchecked: Size) -> Text {
+  claim (result == "No faults. Every bar of every voice was checked.")
+    == (review.verdict() is :clean)
+
   faults = review.findings.count(found => found.kind is not :remark).with_noun("fault", "faults")
   passages = unchecked.with_noun("passage", "passages")
   match review.verdict() {

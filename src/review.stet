@@ -45,6 +45,13 @@ spec fn Review.is_marked(self, voice: Size, bar: Size) -> Bool {
   any gap in @gaps { gap.bar == bar and (gap.voice is none or gap.voice == voice) }
 }
 
+// Whether every bar of every voice was checked, as the report of a clean score says.
+pub spec fn Review.is_complete(self) -> Bool {
+  every voice in 0..@score.voices.size {
+    every bar in 0..@score.bars.size { @was_checked(voice, bar) }
+  }
+}
+
 // Whether the choir sings the bar, and certainly comes from the other if there is one.
 spec fn is_on_route(route: Route, arrival: Arrival) -> Bool {
   if arrival.from is some(from) {

@@ -323,6 +323,7 @@ table Scrap     | text: Str {
   to_coda       | "!To_Coda"
   da_capo       | "!D.C._con_rep."
   dal_segno     | "!D.S."
+  unknown_words | "!bis"
 }
 
 test "however muddled the score, each bar is sung or is marked unchecked" (
@@ -337,6 +338,22 @@ test "however muddled the score, each bar is sung or is marked unchecked" (
   }
 
   expect report.text(result).contains("\nunchecked: ") == not result.gaps.is_empty()
+  lines = printed_lines(result)
+  for gap in result.gaps {
+    voice = if gap.voice is some(at) { result.score.voices[at].name[..] } else { "all voices" }
+    expect lines.any(line => covers(line, gap.bar + 1, voice, gap.reason))
+  }
+}
+
+// Whether it's a line such as "unchecked: bars 2-4, Alto: it has cue notes", for this bar and
+// voice.
+fn covers(line: Str, bar: Int, voice: Str, reason: Str) -> Bool {
+  passage = line.strip_prefix("unchecked: ") else return false
+  place = passage.strip_suffix(": {reason}") else return false
+  (bars, some(voices)) = place.cut_text(", ") else return false
+  ends = bars.trim_chars(ascii_set("bars ")).split('-').filter_map(number => number.to_int())
+  ends[0] <= bar <= ends[ends.size - 1]
+    and (voices == "all voices" or voices.split_text(" and ").has(voice))
 }
 
 // Replaces the text and the attributes of one element, counted in document order.
