@@ -38,7 +38,21 @@ pub fn TreeError.message(self) -> Text {
   }
 }
 
+// These are README.md's numbers. The root has depth 0.
+spec fn are_within_limits(nodes: [Node]) -> Bool {
+  bytes = nodes.sum(node => {
+    node.tag.size + node.text.size + node.attributes.sum(pair => pair.0.size + pair.1.size)
+  })
+
+  nodes.size <= 1_000_000 and bytes <= 64_000_000 and every node in nodes { node.depth < 32 }
+}
+
 pub fn load(folder: grants.Readable, name: Str) -> Element {
+  // Whatever Python returns, it's used only if it's within the limits.
+  claim if succeeds {
+    any ElementTree.parse(_, _, _, _) returned :ok(nodes) { are_within_limits(nodes) }
+  }
+
   match ElementTree.parse(folder, name, max_elements, max_bytes) {
     :ok(nodes) => build(nodes)
     :failed(:too_large) => fail TreeError.too_large
@@ -53,19 +67,14 @@ fn byte_count(node: Node) -> Int {
 }
 
 fn check_limits(nodes: [Node]) {
-  // These are README.md's numbers. The root has depth 0.
-  claim if succeeds {
-    nodes.size <= 1_000_000 and every node in nodes { node.depth < 32 }
-  }
+  claim succeeds == are_within_limits(nodes)
 
   if nodes.size > max_elements or nodes.sum(byte_count) > max_bytes { fail TreeError.too_large }
   if nodes.any(node => node.depth >= max_depth) { fail TreeError.too_deep }
 }
 
 pub fn build(take nodes: List<Node>) -> Element {
-  claim if succeeds {
-    (old nodes).size <= 1_000_000 and every node in old nodes { node.depth < 32 }
-  }
+  claim if succeeds { are_within_limits(old nodes) }
 
   check_limits(nodes)
   var open = List<Element>()  // The path from the root to the latest element.

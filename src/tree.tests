@@ -37,3 +37,10 @@ test "a parser that doesn't answer is reported" {
   ElementTree.parse.answer_next(:timed_out)
   expect load(grants.readable("testdata"), "tiny.musicxml") fails :too_slow
 }
+
+test "a parser that breaks, or ignores the limits, gives no tree" {
+  ElementTree.parse.answer_next(:malformed)
+  expect load(grants.readable("testdata"), "tiny.musicxml") fails :not_a_tree
+  ElementTree.parse.answer_next(:ok(chain(33)))
+  expect load(grants.readable("testdata"), "tiny.musicxml") fails :too_deep
+}
