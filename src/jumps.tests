@@ -42,6 +42,24 @@ test "a jump that can't be followed is doubted, and the bars around it aren't jo
   expect order("!Fine | !von_vorn") == "1 / 2 unused_sign@1 unknown_words@2"
 }
 
+test "a jump's words choose between a Fine and a coda, and nothing else does" {
+  expect order("!Fine | !To_Coda | !D.C._al_Coda | @") == "1 / 2 3 1 / 2 4 unused_sign@1"
+  expect order("!To_Coda | !Fine | !D.C._al_Fine") == "1 2 3 1 2 unused_sign@1"
+  expect order("!Fine | !To_Coda | !D.C. | @")
+    == "1 / 2 3 / 4 no_exit@3 unused_sign@1 unused_sign@2 unused_sign@4"
+}
+
+test "a jump isn't guessed at if something about it is unclear" {
+  expect order("!go_to_bar_9 | !D.C.") == "1 / 2 no_exit@2 unclear_direction@1"
+  expect order("| !tacet !D.C.") == "1 2 tangled_jump@2 unclear_direction@2"
+  expect order("!Fine | [1 !D.C. ) | [2") == "1 / 2 1 / 3 tangled_jump@2 unused_sign@1"
+}
+
+test "the 21st jump isn't followed" {
+  segnos = List.filled_by(21, at => "`<sound segno='{at}' dalsegno='{at}'/>`")
+  expect order(segnos.join("|")).ends_with(" 20 20 21 tangled_jump@21 unused_sign@21")
+}
+
 test "a jump that another one leads the choir past isn't forgotten" {
   expect order("( !Fine | !D.C. | !D.C. )") == "1 2 3 1 2 1 tangled_jump@3"
 }

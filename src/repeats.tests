@@ -35,11 +35,20 @@ test "signs that make no sense are doubted, and the rest are still followed" {
     == "1 2 3 unclear_repeat@2 unopened_repeat@3"
 }
 
+test "endings aren't mixed up with those of the next repeat" {
+  expect order("| [1 ) | [2 ) | [1 ) | [2").starts_with("1 2 1 3 ")
+  expect order("| [1 ) | [2 ( ) | [3") == "1 2 1 3 3 / 4 stray_ending@4"
+  expect order("| [1 | [2 ) | [2").contains("stray_ending@2")
+}
+
 test "after a jump, only the last ending is sung" {
   expect unfold(signs_in("( | [1 ) | [2 | ( )")).after_jump == [0, 2, 3]
   expect unfold(
     signs_in("`<barline><repeat direction='backward' after-jump='yes'/></barline>`")
   ).after_jump == [0, 0]
+  expect unfold(
+    signs_in("| [1 `<barline><repeat direction='backward' after-jump='yes'/></barline>` | [2")
+  ).after_jump == [0, 1, 0, 2]
 }
 
 test "a sign in any part counts" {

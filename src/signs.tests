@@ -1,0 +1,55 @@
+import ./jumps
+import ./shorthand
+
+fn order_of(parts: [(Str, Str)]) -> Text {
+  shorthand.show_route(jumps.unfold(read(shorthand.score(parts), parts[0].1.count("|") + 1)))
+}
+
+fn order(music: Str) -> Text { order_of([("Soprano", music)]) }
+
+test "a sign counts at the edges of its bar, and is doubted in the middle" {
+  expect order("C4 C4 !D.C. C4") == "1 1"
+  expect order("C4+E4:4 & $ G3:4 | !D.S.") == "1 2 1 2"
+  expect order("C4 `<barline location='left'><segno/></barline>` | !D.S.") == "1 2 1 2"
+  expect order(each("C4 $ C4 C4 | !D.S.", "C4 $ C4 | !D.S.", "_ $ C4 | !D.S."))
+    == "1 / 2 no_segno@2 unclear_direction@1"
+}
+
+test "signs may be playback settings or a music font's symbols" {
+  segno = "`<direction><direction-type><symbol>segno</symbol></direction-type></direction>`"
+  expect order("| {segno} | !D.S.") == "1 2 3 2 3"
+  expect order("`<sound fine='yes'/>` | `<sound dacapo='yes'/>`") == "1 2 1"
+  expect order("`<sound fine='no'/>` | `<sound dacapo='no'/>`") == "1 2"
+}
+
+test "a repeat sign or an ending that can't be read is doubted" {
+  music = each(
+    "| )1",
+    "| [1,last )",
+    "| `<barline><repeat direction='forward'/></barline>`",
+    "| `<barline><repeat/></barline>`",
+  )
+  expect order(music).contains("unclear_repeat@2")
+}
+
+// Whichever part comes first.
+fn together(one: Str, other: Str) -> Text {
+  result = order_of([("Soprano", one), ("Alto", other)])
+  expect order_of([("Soprano", other), ("Alto", one)]) == result
+  result
+}
+
+test "the part that says most about a sign is followed" {
+  expect together(")3", ")2") == "1 1 1"
+  expect together(") | !D.C.", ") | !D.C._con_rep.") == "1 1 2 1 1 2"
+  expect together("| !D.C.", "| !D.C._al_Fine") == "1 2 no_exit@2"
+
+  named = "`<sound segno='a'/>` | `<sound segno='b'/>` | `<sound dalsegno='b'/>`"
+  expect together("$ | $ | !D.S.", named) == "1 2 3 2 3 unused_sign@1"
+}
+
+test "parts that contradict each other are doubted" {
+  expect together("$ | !D.C.", "$ | !D.S.")
+    == "1 2 tangled_jump@2 unused_sign@1 unclear_direction@2"
+  expect together("| [1 ) | [2", "| [1,2 ) | [2").contains("unclear_repeat@2")
+}
