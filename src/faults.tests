@@ -91,3 +91,7 @@ test "a divided section's unison is one line" {
   expect faults([("S/A", "F4+C5 G4+D5")])
     == ["1.2 Soprano and Alto: parallel fifths, C5/F4 to D5/G4"]
 }
+
+test "each half of a divided section has its own way into a unison" {
+  expect solo("F4+D5 B4") == "1.2 S lower: leap of an augmented fourth, F4 to B4"
+}

@@ -62,6 +62,42 @@ test "a section's last bar may leave out the beats of its own pickup, or of the 
   }
 }
 
+test "a bar may also be split by a jump, a To Coda or a segno" {
+  music = each(
+    "r:4 | r:3 !D.C. | r | r:4",
+    "r:4 | r:3 !To_Coda | r | r:4 !D.C. | @ r:4",
+    "r:4 | r:3 | $ r | r:4 !D.S.",
+  )
+  expect solo(music).starts_with("remark ") and not solo(music).contains("; ")
+}
+
+test "a short bar that has the number of the one before is its other half" {
+  var root = shorthand.score([("S", "r:4 | r:3 | r | r:4")])
+  root.children[1].children[2].attributes = [("number", "2")]
+  expect results(root) == ""
+}
+
+test "an unnumbered bar is a pickup only where a section starts" {
+  for (music, expected) in [
+    ("r:4 . | r | r:4", ""),
+    ("r:4 | ( r | r:4", ""),
+    ("r:4 | r | r:4", "length 2 S: the bar has 1 beat, not 4"),
+  ] {
+    var root = shorthand.score([("S", music)])
+    root.children[1].children[1].attributes.push(("implicit", "yes"))
+    expect results(root) == expected
+  }
+}
+
+test "a Fine or a final barline ends a section" {
+  expect solo(each("r | r:3 !Fine | r:4 | r:3 !D.C.", "r | r:3 . | r:4")) == ""
+}
+
+test "a whole-bar rest fits its bar, unless there's more in it" {
+  expect solo("3/4 R:4 | R:4") == ""
+  expect duet("r:4", "r R:4") == "length 1 A: the bar has 5 beats, not 4"
+}
+
 test "a first ending doesn't complete the second" {
   expect solo("r:4 | [1 r:3 ) | [2 r | r:4").count("length") == 2
 }
@@ -88,4 +124,7 @@ test "a length that can't be judged is unchecked, and not blamed" {
   expect solo("`<attributes><time><senza-misura/></time></attributes>` r:7") == "gap 1"
   expect solo("r:4 | r:3 = | C4`<cue/>`") == "gap 2"
   expect solo("r | r:3 !D.S. | r:4") == "gap 2"
+  expect solo("C4`<cue/>` | r:4 | r:3") == "gap 3"
+  expect solo("r:4 | r:4 !bis | r | r:4") == "gap 3"
+  expect solo("r:4 | ( r | r:4") == "gap 2"
 }

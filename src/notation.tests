@@ -46,6 +46,13 @@ test "a time signature lasts until the next" {
     == [Meter.parse("4", "4"), Meter.parse("6", "8"), Meter.parse("6", "8")]
 }
 
+test "there's no time signature if there are two at once" {
+  three = "<beats>3</beats><beat-type>4</beat-type>"
+  two = "<beats>2</beats><beat-type>4</beat-type>"
+  times = each("<time>{three}{two}</time>", "<time>{three}</time><time>{two}</time>")
+  expect read("`<attributes>{times}</attributes>` C4")[0].meter is none
+}
+
 fn obstacle(music: Str) -> Obstacle? { read(music)[0].staves[0].obstacle }
 
 test obstacle {
@@ -60,6 +67,10 @@ test obstacle {
   "C4 E4:2`<chord/>`"                  => :uneven_chord
   "C4 `<backup><duration>12</duration></backup>` D4" => :overlap
   "C4 3/4 D4"                          => :mid_bar_meter
+  "C4 `<backup><duration>24</duration></backup>`" => :overlap
+  "r E4`<chord/>`"                     => :uneven_chord
+  "`<note><rest/><duration>12</duration><staff>2</staff></note>`" => :unknown_markup
+  "`<attributes><transpose><chromatic>0</chromatic><double/></transpose></attributes>` C4" => :bad_transpose
   "`<ossia/>` C4"                      => :unknown_markup
   "`<attributes><transpose><chromatic>3</chromatic></transpose></attributes>` C4" => :bad_transpose
 }
@@ -118,6 +129,8 @@ test "an ossia's staff isn't taken for a voice" {
 test "a voice that moves to the other staff spoils both" {
   moved = "<note><rest/><duration>12</duration><voice>1</voice><staff>2</staff></note>"
   expect obstacles("C5 `{moved}` | C5 && C3") == [:cross_staff, :cross_staff, none, none]
+  spread = moved.replace("<rest/>", "<chord/><rest/>")
+  expect obstacles("C5 `{spread}` | C5 && C3") == [:cross_staff, :cross_staff, none, none]
 }
 
 test "a quarter tone isn't rounded" {
@@ -135,4 +148,11 @@ test "repeat-bar signs are unclear until they stop" {
   style = "<attributes><measure-style><measure-repeat type='TYPE'/></measure-style></attributes>"
   bars = read("`{style.replace("TYPE", "start")}` R:4 | R:4 | `{style.replace("TYPE", "stop")}` C4")
   expect bars.map(bar => bar.staves[0].obstacle == :shorthand) == [true, true, false]
+}
+
+test "slashes spoil a bar even if they stop inside it" {
+  kind = each("slash", "beat-repeat")
+  style = "`<attributes><measure-style><{kind} type='TYPE'/></measure-style></attributes>`"
+  expect obstacle("{style.replace("TYPE", "start")} C4 {style.replace("TYPE", "stop")} C4")
+    == :shorthand
 }

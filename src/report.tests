@@ -52,6 +52,12 @@ test "a score with unchecked passages doesn't pass" {
   ]
 }
 
+test "an unchecked passage names just its own voices" {
+  cue = "C4:4`<cue/>`"
+  result = checked([("S", cue), ("A", cue), ("T", "C4:4")])
+  expect text(result).lines()[3] == "unchecked: bar 1, S and A: it has cue notes"
+}
+
 test "a spoken or cue note is unchecked, and isn't blamed for its leap" {
   (markup, reason) = each(
     ("<notehead>x</notehead>", "it has spoken or unpitched notes"),

@@ -16,6 +16,26 @@ test "voices are named after their parts" {
   expect names([("", "C5")]) == "P0"
 }
 
+// The number of notes that each voice has in the last bar, or why that's unclear.
+fn last_bar(name: Str, music: Str) -> List<Text> {
+  read(shorthand.score([(name, music)]), []).voices.map(voice => {
+    match voice.cells[voice.cells.size - 1] {
+      :clear(line) => "{line.notes.size}"
+      :unclear(obstacle) => "{obstacle.name}"
+    }
+  })
+}
+
+test "a single line is for both voices only on one section's staff, or one that never divides" {
+  expect last_bar("Alto", "G4 & E4 | G4") == ["1", "1"]
+  expect last_bar("S/A", "G4 | G4") == ["1", "1"]
+  expect last_bar("S/A", "G4 & E4 | G4") == ["1", "unwritten"]
+}
+
+test "a part with a staff for each section has a voice on each" {
+  expect names([("SA", "C5 && E4")]) == "Soprano, Alto"
+}
+
 test "an instrument is left out, unless it has words" {
   score = read(shorthand.score([("Alto", "E4"), ("Piano", closed)]), [])
   expect score.voices.size == 1 and score.accompaniment == ["Piano"]
