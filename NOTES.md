@@ -54,9 +54,11 @@
 - A bar number that comes again is shown as "7 (2)". A bar with no number goes by its position.
 
 **Order**
-- A repeat sign or a jump in any part applies to all of them.
+- A repeat sign or a jump in any part applies to all of them. One that's only in a part with a
+  different number of bars is unchecked, and isn't followed.
 - A D.C. or D.S. is taken once, the last time that it's reached. After it, repeats are left out and
   the last endings are sung, unless the score says "con rep.".
+- A jump is unchecked if another one leads the choir past it.
 - Words or a sign above any part mark their bar as unchecked, unless they're a jump that's followed,
   a rehearsal letter, or known words for tempo, dynamics or manner. Only that bar is marked, however
   long "8vb" or "tacet" may last.

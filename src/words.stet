@@ -102,6 +102,6 @@ const manner_words = """
   """
 
 const small_words = """
-  a and assai ben bpm but c ca circa con e ed i less little ma meno molto more non piu più poco quasi
-  sempre senza troppo un very with
+  a and assai ben bpm but c ca circa con e ed i less little ma meno molto more non piu più poco
+  quasi sempre senza troppo un very with
   """
