@@ -67,6 +67,8 @@ fn Unfolded.sing_again(edit self, signs: [Signs], first: Size, last: Size, repea
   claim if repeat.passes > 1 { goes_back_from(@route.bars, last) }
 
   for pass in 1..repeat.passes {
+    // Each pass ends where it began. The prover can find this by itself, but only slowly.
+    invariant @follows(signs) and @is_at(last) and @extends(old self)
     invariant if pass > 1 { goes_back_from(@route.bars, last) }
 
     @sing(signs, first, last + 1, repeat.is_taken_after_jump)
