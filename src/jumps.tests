@@ -93,3 +93,14 @@ test "so is any other sign that's only there, unless the other parts have it too
   expect signs.read(shorthand.score([("Soprano", music), ("Piano", longer)]), 3)
     == signs.read(shorthand.score([("Soprano", music)]), 3)
 }
+
+test "a repeat sign doesn't send the choir back over a jump" {
+  expect order("!To_Coda | !D.C._al_Coda | @ | )") == "1 2 1 3 4 unopened_repeat@4"
+  expect order("!Fine | !D.C._al_Fine . | | )") == "1 2 1 unopened_repeat@4"
+  expect order("( | !D.C. | )") == "1 2 1 2 3 tangled_jump@2 unopened_repeat@3"
+}
+
+test "a final barline is doubted even after a jump, or inside an ending" {
+  expect order("| !D.C. . |") == "1 2 1 2 / 3 early_final_bar@2"
+  expect order("| [1 . | ) | [2").starts_with("1 2 / 3 ")
+}
