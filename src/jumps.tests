@@ -104,3 +104,35 @@ test "a final barline is doubted even after a jump, or inside an ending" {
   expect order("| !D.C. . |") == "1 2 1 2 / 3 early_final_bar@2"
   expect order("| [1 . | ) | [2").starts_with("1 2 / 3 ")
 }
+
+// What a bar may be marked with.
+const markings: List<Str> = [
+  "", "(", ")", "[1", "[1 )", ".", "$", "@", "!To_Coda", "!Fine .", "!D.C.", "!D.C. .", "!D.C. )",
+  "!D.S._con_rep.",
+]
+
+test "whatever the signs, the choir is never sure to run on where the score says to stop" {
+  marked = markings.map(marking => {
+    signs.read(shorthand.score([("Soprano", "{marking} |")]), 2)[0]
+  })
+
+  var bars = List.filled(5, Signs {})
+  for choice in 0..marked.size.pow(4) {
+    for at in 0..4 {
+      bars[at] = marked[choice / marked.size.pow(at) % marked.size]
+    }
+
+    route = unfold(bars)
+    for step in 1..route.bars.size {
+      from = route.bars[step - 1]
+      if route.bars[step] <= from or route.cuts.has(from) { continue }
+      here = bars[from]
+      expect here.closes_repeat is not none or here.has_fine or not here.has_final_bar
+
+      // It gets past a jump only after going back from there.
+      expect here.jump is none or List
+        .filled_by(step - 1, at => at)
+        .any(at => { route.bars[at] == from and route.bars[at + 1] <= from })
+    }
+  }
+}
