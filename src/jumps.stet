@@ -99,7 +99,10 @@ pub fn unfold(signs: [Signs]) -> Route {
     route.bars.extend(detour.bars)
     if jump.target is :segno(_) { unused[detour.target].segno = none }
     match detour.exit {
-      :onward => {}
+      :onward => if signs[bar].ends_piece() and bar + 1 < signs.size {
+        route.doubt(bar, :early_final_bar)
+        route.cuts.add(bar)
+      }
       :fine(last) => {
         unused[last].has_fine = false
         break

@@ -61,7 +61,9 @@ test "the 21st jump isn't followed" {
 }
 
 test "a jump that another one leads the choir past isn't forgotten" {
-  expect order("( !Fine | !D.C. | !D.C. )") == "1 2 3 1 2 1 tangled_jump@3"
+  expect order("!Fine | !D.C. | !D.C.") == "1 2 1 tangled_jump@3"
+  expect order("( !Fine | !D.C. | !D.C. )")
+    == "1 2 1 tangled_jump@2 unopened_repeat@3 tangled_jump@3"
 }
 
 test "unknown words are doubted, but the jumps that are understood are still followed" {

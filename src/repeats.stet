@@ -171,10 +171,11 @@ pub fn unfold(signs: [Signs]) -> Unfolded {
       }
 
       start = :unknown
-    } else if here.has_final_bar
-        and at + 1 < signs.size
-        and not here.has_fine
-        and here.jump is none {
+    } else if here.jump is not none {
+      // A later :| would have the choir sing on past this jump before taking it.
+      if start is :sign(_) { unfolded.route.doubt(at, :tangled_jump) }
+      start = :unknown
+    } else if here.ends_piece() and at + 1 < signs.size {
       unfolded.route.doubt(at, :early_final_bar)
       unfolded.route.cuts.add(at)
       if start is :top { start = :unknown }
@@ -239,6 +240,8 @@ fn ending_at(signs: [Signs], first: Size) -> Ending? {
     if here.closes_repeat is some(repeat) {
       return Ending { first, last, passes, is_taken_after_jump: repeat.is_taken_after_jump }
     }
+
+    if here.jump is not none or here.ends_piece() { return none }
   }
 
   none

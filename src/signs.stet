@@ -30,6 +30,11 @@ pub data Signs {
   has_unknown_words: Bool = false,
 }
 
+// A final barline that's only part of a :| or a Fine doesn't stop the choir from singing on.
+pub fn Signs.ends_piece(self) -> Bool {
+  @has_final_bar and @closes_repeat is none and not @has_fine
+}
+
 // Whether a sign sets this bar apart from the next, so that a bar could be split there.
 pub fn has_sign_after(signs: [Signs], at: Size) -> Bool {
   here = signs[at]
