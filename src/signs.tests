@@ -53,3 +53,17 @@ test "parts that contradict each other are doubted" {
     == "1 2 tangled_jump@2 unused_sign@1 unclear_direction@2"
   expect together("| [1 ) | [2", "| [1,2 ) | [2").contains("unclear_repeat@2")
 }
+
+fn offset_sign(sign: Str, offset: Int) -> Text {
+  "`<direction><direction-type><{sign}/></direction-type><offset>{offset}</offset></direction>`"
+}
+
+test "a segno that's offset into the middle of its bar isn't taken to start it" {
+  expect order("{offset_sign("segno", 24)} C4:2 C4:2 | !D.S.")
+    == "1 / 2 no_segno@2 unclear_direction@1"
+}
+
+test "a repeat sign that's written before the notes isn't taken to follow them" {
+  expect order("C4 | `<barline><repeat direction='forward'/></barline>` C4 | C4 )")
+    == "1 2 3 unclear_repeat@2 unopened_repeat@3"
+}
