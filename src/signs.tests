@@ -67,3 +67,34 @@ test "a repeat sign that's written before the notes isn't taken to follow them" 
   expect order("C4 | `<barline><repeat direction='forward'/></barline>` C4 | C4 )")
     == "1 2 3 unclear_repeat@2 unopened_repeat@3"
 }
+
+// A bar of four notes with a sign after some of them, and then a bar that jumps back.
+fn order_with_sign_after(notes: Int, sign: Str, last_bar: Str) -> Text {
+  order("C4:4 | {"C4 ".repeat(notes)} {sign} {"C4 ".repeat(4 - notes)} | C4:4 {last_bar}")
+}
+
+test "a symbol counts where it's printed, wherever in the bar it's attached" {
+  (sign, last_bar) = each(("segno", "!D.S."), ("coda", "!D.C."))
+  attached = each(0..=4)
+  printed = each(0..=4)
+  nudge = each(-1, 0, 1)
+  moved = offset_sign(sign, (printed - attached) * 12 + nudge)
+  expect order_with_sign_after(attached, moved, last_bar)
+    == order_with_sign_after(printed, offset_sign(sign, 0), last_bar)
+}
+
+test "the choir goes back to a sign only if it's on a barline, and otherwise it's doubted" {
+  (sign, last_bar) = each(
+    ("$", "!D.S."),
+    ("`<sound forward-repeat='yes'/>`", ")"),
+    ("`<barline><repeat direction='forward'/></barline>`", ")"),
+  )
+  notes = each(0..=4)
+  sung = order_with_sign_after(notes, sign, last_bar)
+  if notes == 4 {
+    expect sung == "1 2 3 3"
+  } else if notes > 0 or sung != "1 2 3 2 3" {
+    expect sung.replace("/ ", "").starts_with("1 2 3 ") and sung.contains("@2")
+    expect not sung.contains("3 1") and not sung.contains("3 2") and not sung.contains("3 3")
+  }
+}
