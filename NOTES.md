@@ -56,6 +56,7 @@
 **Order**
 - A repeat sign or a jump in any part applies to all of them. One that's only in a part with a
   different number of bars is unchecked, and isn't followed.
+- A segno, a coda or a repeat sign counts where it's printed, and is unchecked if that's inside a bar.
 - A D.C. or D.S. is taken once, the last time that it's reached. After it, repeats are left out and
   the last endings are sung, unless the score says "con rep.".
 - A jump is unchecked if another one leads the choir past it. A `:|` that would go back over a jump

@@ -103,37 +103,60 @@ fn read_part(edit signs: List<Signs>, part: Element) {
 }
 
 fn read_bar(edit signs: List<Signs>, at: Size, measure: Element) {
-  var cursor = 0, last_onset = 0, end = 0, found = List<(Int, Direction)>()
-  for element in measure.children {
-    if element.tag == "barline" { read_barline(edit signs, at, element) }
+  var cursor = 0, span = Span {}, marks = List<Mark>()
+  for index, element in measure.children {
     if element.tag is "direction" | "sound" | "barline" | "attributes" {
-      sound = element.child("sound") else element
-      if sound.attribute("forward-repeat") == "yes" { signs[at].opens_repeat = true }
-      time = if element.attribute("location") == "left" { 0 } else { cursor }
-      for direction in directions.read(element) { found.push((time, direction)) }
+      marks.push(Mark {
+        index,
+        time: if element.attribute("location") == "left" { 0 } else { cursor },
+      })
     }
 
     if element.has("chord") { continue }
     duration = duration_of(element) else continue
-    if element.tag == "note" { last_onset = max(last_onset, cursor) }
+    if element.tag == "note" { span.last_onset = max(span.last_onset, cursor) }
     if element.tag is "note" | "forward" { cursor += duration }
     if element.tag == "backup" { cursor -= duration }
-    end = max(end, cursor)
+    span.end = max(span.end, cursor)
   }
 
-  for (time, direction) in found {
-    place = if time <= 0 {
-      Place.start
-    } else if time >= end {
-      :end
-    } else if time >= last_onset {
-      :last_note
-    } else {
-      :middle
+  last_note = measure.children.find_last_where(element => element.tag == "note") else 0
+  for mark in marks {
+    element = measure.children[mark.index]
+    if element.tag == "barline" {
+      read_barline(edit signs, at, element, mark.index < last_note and mark.time < span.end)
     }
 
-    add_direction(edit signs, at, direction, place)
+    if (element.child("sound") else element).attribute("forward-repeat") == "yes" {
+      open_repeat(edit signs, at, span.place_of(mark.time, 0))
+    }
+
+    for direction in directions.read(element) {
+      // Words are shifted to make them fit, so only a symbol's offset says where it applies.
+      is_symbol = direction is :segno(_) | :coda(_) | :coda_symbol
+      offset = if is_symbol { offset_of(element) else 0 } else { 0 }
+      add_direction(edit signs, at, direction, span.place_of(mark.time, offset))
+    }
   }
+}
+
+// A child of a bar that may hold signs, and how far into the bar it's attached.
+data Mark { index: Size, time: Int }
+
+// Where a bar's last note starts, and where the bar ends.
+data Span { last_onset: Int = 0, end: Int = 0 }
+
+fn Span.place_of(self, attached: Int, offset: Int) -> Place {
+  // Offsets come from dragging a sign, so they're a little out.
+  slack = if offset == 0 { 0 } else { @end / 20 }
+  time = attached + offset
+  if time <= slack { return :start }
+  if time + slack >= @end { return :end }
+  if time + slack >= @last_onset { :last_note } else { :middle }
+}
+
+fn offset_of(element: Element) -> i32? {
+  i32.of(try (try element.text_of("offset")).cut('.').0.to_int())
 }
 
 // In the part's own divisions, which is enough to say where in its bar a direction stands.
@@ -162,6 +185,14 @@ fn add_direction(edit signs: List<Signs>, at: Size, direction: Direction, place:
   }
 }
 
+fn open_repeat(edit signs: List<Signs>, at: Size, place: Place) {
+  match place {
+    :start => signs[at].opens_repeat = true
+    :end if at + 1 < signs.size => signs[at + 1].opens_repeat = true
+    else => signs[at].has_unclear_repeat = true
+  }
+}
+
 fn add_name(edit known: Text?, name: Str) {
   if known is none or not name.is_empty() { known = name }
 }
@@ -176,8 +207,10 @@ fn Signs.add_jump(edit self, jump: Jump) {
   @jump = merged
 }
 
-fn read_barline(edit signs: List<Signs>, at: Size, barline: Element) {
-  location = barline.attribute("location") else "right"
+fn read_barline(edit signs: List<Signs>, at: Size, barline: Element, has_notes_after: Bool) {
+  // With no location it's meant to end the bar, so a repeat sign among the notes could be anywhere.
+  is_astray = has_notes_after and barline.has("repeat")
+  location = barline.attribute("location") else if is_astray { "middle" } else { "right" }
   if location is not ("left" | "right") {
     if barline.has("repeat") or barline.has("ending") { signs[at].has_unclear_repeat = true }
     return
