@@ -98,3 +98,24 @@ test "the choir goes back to a sign only if it's on a barline, and otherwise it'
     expect not sung.contains("3 1") and not sung.contains("3 2") and not sung.contains("3 3")
   }
 }
+
+fn ending(kind: Str, number: Str, label: Str = "") -> Text {
+  location = if kind == "start" { "left" } else { "right" }
+  "`<barline location='{location}'><ending type='{kind}' number='{number}'>{label}</ending></barline>`"
+}
+
+test "what's printed on an ending's bracket isn't passed over" {
+  expect order("| {ending("start", "1", "1. (then to Refrain)")} ) | [2")
+    == "1 2 1 3 unknown_words@2"
+  expect order("| {ending("start", "1", "2.")} ) | [2") == "1 2 1 3 unknown_words@2"
+}
+
+test "a bracket that ends, and never started, is doubted" {
+  expect order("| {ending("stop", "1")} ) | {ending("discontinue", "2")}")
+    == "1 2 / 3 unclear_repeat@2 unopened_repeat@2 unclear_repeat@3"
+}
+
+test "a boxed 2x isn't a rehearsal letter" {
+  boxed = "`<direction><direction-type><rehearsal>2x</rehearsal></direction-type></direction>`"
+  expect order(boxed) == "1 unknown_words@1"
+}
