@@ -119,3 +119,34 @@ test "a boxed 2x isn't a rehearsal letter" {
   boxed = "`<direction><direction-type><rehearsal>2x</rehearsal></direction-type></direction>`"
   expect order(boxed) == "1 unknown_words@1"
 }
+
+// Each way that MusicXML has of printing free text in a bar, with TEXT for the text.
+fn ways_to_print() -> List<Text> {
+  directions = [
+    "<words>TEXT</words>",
+    "<rehearsal>TEXT</rehearsal>",
+    "<other-direction>TEXT</other-direction>",
+    "<dynamics><other-dynamics>TEXT</other-dynamics></dynamics>",
+  ].map(mark => "[1 `<direction><direction-type>{mark}</direction-type></direction>`")
+  notations = [
+    "<other-notation type='single'>TEXT</other-notation>",
+    "<articulations><other-articulation>TEXT</other-articulation></articulations>",
+    "<technical><other-technical>TEXT</other-technical></technical>",
+    "<dynamics><other-dynamics>TEXT</other-dynamics></dynamics>",
+  ].map(mark => "[1 r`<notations>{mark}</notations>`")
+  directions + notations + [ending("start", "1", "TEXT")]
+}
+
+test "an order to sing something else is doubted wherever it's printed" {
+  way = each(ways_to_print())
+  text = each("bis", "2x", "X3", "to Refrain", "1-3 times")
+  expect order("| {way.replace("TEXT", text)} ) | [2") == "1 2 1 3 unknown_words@2"
+}
+
+test "harmless words aren't, and nor is a bracket that's labeled with its own numbers" {
+  expect order("| {each(ways_to_print()).replace("TEXT", "dolce")} ) | [2") == "1 2 1 3"
+
+  first = "{ending("start", "1, 2, 3", each("", "1. 2. 3.", "1.–3.", "1-3", "1, 2, 3"))}"
+  expect order("| {first} | {ending("stop", "1, 2, 3")} ) | [4 | {ending("discontinue", "4")}")
+    == "1 2 3 1 2 3 1 2 3 1 4 5"
+}
