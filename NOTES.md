@@ -61,14 +61,14 @@
   the last endings are sung, unless the score says "con rep.".
 - A jump is unchecked if another one leads the choir past it. A `:|` that would go back over a jump
   is unchecked, and isn't followed.
-- Words or a sign above any part mark their bar as unchecked, unless they're a jump that's followed,
-  a rehearsal letter, or known words for tempo, dynamics or manner. Only that bar is marked, however
-  long "8vb" or "tacet" may last.
+- Words or a sign above any part, on a note or on an ending's bracket mark their bar as unchecked,
+  unless they're a jump that's followed, a rehearsal letter, the ending's own numbers, or known words
+  for tempo, dynamics or manner. Only that bar is marked, however long "8vb" or "tacet" may last.
 - A D.C. or D.S. with unknown words after it is followed, and its bar is unchecked. One with words
   before it, as in "no D.C.", isn't followed.
 - "Verse", "Refrain" and the like are headings at the start of a bar, unless it's a section's last.
 - A final barline in the middle of the piece is unchecked, unless it has a `:|`, a Fine, or a jump
   that leads to a Fine or a coda.
 - An ending lasts until its `:|`, however long its bracket is drawn.
-- Endings with no bar before them to repeat are unchecked.
+- Endings with no bar before them to repeat are unchecked, and so is a bracket with no start.
 - A repeat of more than 32 passes, or any jump after the 20th, is unchecked.

@@ -39,6 +39,19 @@ pub fn read(element: Element) -> List<Direction> {
   played + others.map(direction => if direction is :heading { direction } else { :unknown })
 }
 
+// Whether a note carries words or a sign of the score's own making, which may mean anything.
+pub fn has_unknown_mark(note: Element) -> Bool {
+  note.children.any(child => {
+    child.tag == "notations"
+      and child.children.any(mark => is_unknown_mark(mark) or mark.children.any(is_unknown_mark))
+  })
+}
+
+fn is_unknown_mark(mark: Element) -> Bool {
+  mark.tag.starts_with("other-")
+    and (mark.attribute("smufl") is not none or not Words.of(mark.text).are_harmless())
+}
+
 fn agrees(printed: Direction, played: Direction) -> Bool {
   match (printed, played) {
     (:jump(one), :jump(other)) => (one.target is :top) == (other.target is :top)
@@ -58,9 +71,10 @@ fn text_in(mark: Element) -> Text? {
   }
 }
 
-// Such as 17, B, B2 or BB.
+// Such as 17, B, B2 or BB. But 2x and x2 count the passes.
 fn is_rehearsal_label(text: Str) -> Bool {
   letters = text.trim_chars(ascii_set("0123456789"))
+  if letters is "x" | "X" and letters != text { return false }
   letters.bytes.all(letter => letter.is_letter() and letter == letters[0])
 }
 

@@ -2,6 +2,7 @@
 // those of all the parts are put together.
 import ./directions { Direction, Jump }
 import ./tree { Element }
+import ./words { Words }
 
 // A repeat that claims more passes than this is more likely a slip than a litany.
 pub type Pass = Int where 1 <= it <= 32
@@ -12,6 +13,7 @@ pub data Signs {
   opens_repeat: Bool = false,
   closes_repeat: Repeat? = none,
   ending: List<Pass>? = none,  // The numbers on a bracket that starts here.
+  ends_bracket: Bool = false,
   has_unclear_repeat: Bool = false,
   has_double_bar: Bool = false,
   has_final_bar: Bool = false,
@@ -53,6 +55,7 @@ pub fn read(root: Element, bar_count: Size) -> List<Signs> {
   }
 
   doubt_headings(edit signs)
+  doubt_loose_brackets(edit signs)
 
   // A part of another length may have its signs in the wrong bars. They aren't followed, but one
   // that the other parts lack puts the order in doubt.
@@ -75,6 +78,16 @@ pub fn read(root: Element, bar_count: Size) -> List<Signs> {
 fn doubt_headings(edit signs: List<Signs>) {
   for at in 0..signs.size {
     if signs[at].has_heading and has_sign_after(signs, at) { signs[at].has_unknown_words = true }
+  }
+}
+
+// A bracket that ends, and never started, belongs to an ending that can't be followed.
+fn doubt_loose_brackets(edit signs: List<Signs>) {
+  var has_started = false
+  for edit here in signs {
+    if here.ending is not none { has_started = true }
+    if here.ends_bracket and not has_started { here.has_unclear_repeat = true }
+    if here.closes_repeat is not none { has_started = false }
   }
 }
 
@@ -112,6 +125,7 @@ fn read_bar(edit signs: List<Signs>, at: Size, measure: Element) {
       })
     }
 
+    if directions.has_unknown_mark(element) { signs[at].has_unknown_words = true }
     if element.has("chord") { continue }
     duration = duration_of(element) else continue
     if element.tag == "note" { span.last_onset = max(span.last_onset, cursor) }
@@ -225,7 +239,9 @@ fn read_barline(edit signs: List<Signs>, at: Size, barline: Element, has_notes_a
 
   for element in barline.children {
     if element.tag == "ending" and element.attribute("type") == "start" {
-      signs[at].start_ending(element.attribute("number") else "")
+      signs[at].start_ending(element.attribute("number") else "", element.text)
+    } else if element.tag == "ending" {
+      signs[max(next - 1, 0)].ends_bracket = true
     }
 
     if element.tag != "repeat" { continue }
@@ -257,10 +273,20 @@ fn Signs.close_repeat(edit self, repeat: Element) {
 
 fn read_pass(text: Str) -> Pass? { Pass.of(try text.to_int()) }
 
-fn Signs.start_ending(edit self, numbers: Str) {
+// `numbers` are for playback. If the bracket has a `label`, that's what the choir sees.
+fn Signs.start_ending(edit self, numbers: Str, label: Str) {
   words = numbers.split_in(ascii_set(", .")).filter(word => not word.is_empty())
   passes = words.filter_map(word => read_pass(word)).sorted()
   disagrees = @ending is some(earlier) and earlier != passes
   if passes.is_empty() or passes.size != words.size or disagrees { @has_unclear_repeat = true }
+  if not is_label_for(label, passes) { @has_unknown_words = true }
   @ending = passes
+}
+
+// Whether it lists just these passes, or gives them as a range, or says nothing of the order.
+fn is_label_for(label: Str, passes: [Pass]) -> Bool {
+  words = Words.of(label)
+  if words.are_harmless() or words.are(passes.map(pass => "{pass}").join(" ")) { return true }
+  first = passes.first() else return false
+  (label.contains("-") or label.contains("–")) and words.are("{first} {first + passes.size - 1}")
 }
