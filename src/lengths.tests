@@ -128,3 +128,16 @@ test "a length that can't be judged is unchecked, and not blamed" {
   expect solo("r:4 | r:4 !bis | r | r:4") == "gap 3"
   expect solo("r:4 | ( r | r:4") == "gap 2"
 }
+
+test "a split bar isn't a mistake if the time signature changes at the split" {
+  expect solo("3/4 ( r | r:3 | r:2 ) | 4/4 r | r:4") == ""
+}
+
+test "a pickup that has a bar number isn't a mistake if its section's last bar completes it" {
+  expect solo("r:4 | r:4 = | r | r:4 | r:3") == ""
+}
+
+test "a bar that's split by both an ending and a repeat sign isn't a mistake" {
+  expect solo("( r | r:4 | r:2 | [1 r ) | [2 r:2") == "gap 4"
+  expect solo("( r | r:4 | r:2 | [1 r ) | [2 r") == "gap 3; gap 4; gap 5"
+}
