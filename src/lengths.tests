@@ -141,3 +141,40 @@ test "a bar that's split by both an ending and a repeat sign isn't a mistake" {
   expect solo("( r | r:4 | r:2 | [1 r ) | [2 r:2") == "gap 4"
   expect solo("( r | r:4 | r:2 | [1 r ) | [2 r") == "gap 3; gap 4; gap 5"
 }
+
+// Pieces in `before`/4, or that change to `after`/4, whose bars all add up as they're sung. A *
+// marks a part-bar that would be wrong at any other length.
+fn sound_pieces(before: Int, after: Int, pickup: Int) -> List<Text> {
+  whole = "r:{before}"
+  opening = "{before}/4 ( r:{pickup}* | {whole}"
+  section = "{after}/4 r:{pickup}* | r:{after}"
+  last_bar = "r:{after - pickup}*"
+  var pieces: List<Text> = [
+    "{opening} | r:{before - pickup}* ) | {section}",
+    "{before}/4 {whole} | r:{before - pickup}* = | {section}",
+    "{before}/4 {whole} = | {section} | {last_bar}",
+    "{before}/4 {whole} ) | {section} | {last_bar} = | r:{after}",
+    "{before}/4 {whole} = | {section} | r:0.25 = | r:{after - 1}.75 | {last_bar}",
+  ]
+
+  for cut in 1..before - pickup {
+    first_ending = "{opening} | r:{cut}* | [1 r:{before - pickup - cut}* )"
+    pieces.push("{first_ending} | [2 r:{before - cut} | {whole}")
+    pieces.push("{first_ending} | [2 r:{before - pickup - cut}")
+  }
+
+  pieces
+}
+
+test "part-bars that add up as they're sung are never blamed, and those that don't are" {
+  before = each(2..=5)
+  after = each(2..=5)
+  for music in sound_pieces(before, after, each(1..min(before, after))) {
+    expect not solo(music.replace("*", "")).contains("length")
+    for at, byte in music.bytes {
+      if byte != '*' { continue }
+      longer = "{music[..at]}.5{music[at..]}"
+      expect solo(longer.replace("*", "")).contains("length")
+    }
+  }
+}

@@ -58,12 +58,16 @@ pub spec fn is_pickup(score: Score, signs: [Signs], bar: Size) -> Bool {
       and (has_repeat_between(signs, bar - 1, bar) or signs[bar - 1].has_double_bar))
 }
 
-// Two bars that make one, are sung in succession, and have a repeat sign or an ending between.
+// Two bars that make one, are sung in succession, and have a repeat sign or an ending between. The
+// second half may be written under a new time signature.
 pub spec fn is_half_of_split(score: Score, signs: [Signs], route: Route, bar: Size) -> Bool {
   any other in 0..signs.size {
-    is_completed_by(score, bar, other)
-      and ((route.joins(bar, other) and has_repeat_between(signs, bar, other))
-        or (route.joins(other, bar) and has_repeat_between(signs, other, bar)))
+    leads_to_other = route.joins(bar, other) and has_repeat_between(signs, bar, other)
+    follows_other = route.joins(other, bar) and has_repeat_between(signs, other, bar)
+    (is_completed_by(score, bar, other) and (leads_to_other or follows_other))
+      or (is_completed_by(score, other, bar)
+        and follows_other
+        and shortfall(score, bar) is not none)
   }
 }
 
