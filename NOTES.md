@@ -46,10 +46,12 @@
 **Bars**
 - A beat is the time signature's lower number, so 6/8 has six. A pickup's beats count from the end.
 - A note's length is its MusicXML duration. Its printed value isn't compared with that.
-- A pickup is a short first bar, or a short unnumbered one after a sign or a double barline. The last
-  bar of a piece or a section may leave out the pickup's beats.
+- A pickup is a short first bar, or a short one after a sign or a double barline that's unnumbered or
+  that its section's last bar completes. The last bar of a piece or a section may leave out the
+  pickup's beats.
 - Two short bars make one if they add up and are sung in succession, across a sign, a double barline
-  or a jump, or if the second is unnumbered.
+  or a jump, or if the second is unnumbered. The second may be under a new time signature.
+- A bar that's split in three, as by an ending that starts inside it, is unchecked.
 - A voice whose bar doesn't add up is otherwise unchecked there, unless all the voices agree.
 - A bar number that comes again is shown as "7 (2)". A bar with no number goes by its position.
 

@@ -3,8 +3,10 @@ part proofs/lengths
 
 import ./finding { Finding, Findings, Gap }
 import ./meter { Ticks, in_beats }
-import ./part_bars { agreed_length, full_length, has_repeat_between, is_excused, written_length }
-import ./route { Route }
+import ./part_bars {
+  agreed_length, full_length, has_repeat_between, is_excused, jumps_to_misfit, written_length,
+}
+import ./route { Arrival, Route }
 import ./score { Score }
 import ./signs { Signs, has_sign_after }
 import ./staff { Line }
@@ -141,6 +143,7 @@ pub fn check(
 
     if arrival.is_jump() and arrival.from is some(from) {
       if check_jump(score, lengths, roles, from, arrival.bar) is some(finding) {
+        prove finding.kind is :remark or jumps_to_misfit(old score, route, from)
         findings.found.add(finding)
       }
     }
@@ -223,7 +226,9 @@ fn roles_of(score: Score, signs: [Signs], route: Route, lengths: [Ticks?]) -> Li
   }
 
   all_neighbors = neighbors_of(score, signs, route, lengths)
+  in_three = split_in_three(score, signs, route, lengths, all_neighbors)
   var roles = List<Role>(), first_pickup: Ticks? = none, latest_pickup: Ticks? = none
+  var section_pickup: Ticks? = none
   for bar, known in all_neighbors {
     invariant roles.size == bar
     invariant every done, role in roles {
@@ -237,13 +242,15 @@ fn roles_of(score: Score, signs: [Signs], route: Route, lengths: [Ticks?]) -> Li
     invariant if bar > 0 and roles[0] is :starts_late { first_pickup == lengths[0] }
 
     var neighbors = copy known
+    if in_three.has(bar) { neighbors.after.push(none) }
+    if is_section_pickup(score, signs, route, lengths, bar) {
+      neighbors.may_be_pickup = true
+      section_pickup = lengths[bar]
+    }
 
     // The last bar of a piece or a section may leave out the beats of its pickup.
-    ends_section = bar + 1 == signs.size
-      or route.bars.last() == bar
-      or signs[bar].has_double_bar
-      or (signs[bar].has_final_bar and signs[bar].closes_repeat is none)
-    if ends_section {
+    if ends_section(signs, route, bar) {
+      if section_pickup.take() is some(pickup) { neighbors.after.push(pickup) }
       if first_pickup is not none or lengths[0] is none { neighbors.after.push(first_pickup) }
       if latest_pickup is not none { neighbors.after.push(latest_pickup) }
     }
@@ -262,9 +269,81 @@ fn roles_of(score: Score, signs: [Signs], route: Route, lengths: [Ticks?]) -> Li
   roles
 }
 
+fn ends_section(signs: [Signs], route: Route, bar: Size) -> Bool {
+  bar + 1 == signs.size
+    or route.bars.last() == bar
+    or signs[bar].has_double_bar
+    or (signs[bar].has_final_bar and signs[bar].closes_repeat is none)
+}
+
+// Whether the bar `second` has just the beats that `first` lacks.
+fn add_up(score: Score, lengths: [Ticks?], first: Size, second: Size) -> Bool {
+  lengths[first] is some(length)
+    and lengths[second] is some(rest)
+    and score.bars[first].meter?.bar == length + rest
+}
+
+// Many scores give a section's pickup a bar number. It's told by the section's last bar.
+fn is_section_pickup(
+  score: Score,
+  signs: [Signs],
+  route: Route,
+  lengths: [Ticks?],
+  bar: Size,
+) -> Bool {
+  if bar == 0 or not has_sign_after(signs, bar - 1) { return false }
+  for last in bar..signs.size {
+    if ends_section(signs, route, last) {
+      return last > bar + 1 and add_up(score, lengths, last, bar)
+    }
+  }
+
+  false
+}
+
+// The bar that the choir comes from, if that and the one it arrives at could be parts of one.
+fn part_before(score: Score, signs: [Signs], arrival: Arrival) -> Size? {
+  from = try arrival.from
+  if arrival.is_jump() or has_sign_after(signs, from) or score.bars[arrival.bar].is_unnumbered {
+    from
+  } else {
+    none
+  }
+}
+
+// An ending that starts inside a bar, and goes back to a pickup, splits that bar in three. Such
+// parts aren't judged, and nor are the other endings that follow the first part.
+fn split_in_three(
+  score: Score,
+  signs: [Signs],
+  route: Route,
+  lengths: [Ticks?],
+  neighbors: [Neighbors],
+) -> Set<Size> {
+  var leading = Set<Size>(), parts = Set<Size>()
+  arrivals = route.arrivals()
+  for arrival in arrivals {
+    from = part_before(score, signs, arrival) else continue
+    if lengths[from] is some(first)
+        and lengths[arrival.bar] is some(second)
+        and score.bars[from].meter is some(time)
+        and neighbors[arrival.bar].after.any(third => third == time.bar - first - second) {
+      leading.extend([from, arrival.bar])
+    }
+  }
+
+  for arrival in arrivals {
+    if part_before(score, signs, arrival) is some(from) and leading.has(from) {
+      parts.extend([from, arrival.bar])
+    }
+  }
+
+  parts
+}
+
 fn neighbors_of(score: Score, signs: [Signs], route: Route, lengths: [Ticks?]) -> List<Neighbors> {
   require lengths.size == signs.size
-  claim marks_pickups(result, score, signs) and pairs_halves(result, signs, route, lengths)
+  claim marks_pickups(result, score, signs) and pairs_halves(result, score, signs, route, lengths)
 
   var neighbors = List.filled_by(signs.size, bar => Neighbors {
     may_be_pickup: bar == 0 or (score.bars[bar].is_unnumbered and has_sign_after(signs, bar - 1)),
@@ -276,15 +355,16 @@ fn neighbors_of(score: Score, signs: [Signs], route: Route, lengths: [Ticks?]) -
       if not _rest.has(done)
           and done.from is some(from)
           and has_repeat_between(signs, from, done.bar) {
-        are_paired(neighbors, lengths, from, done.bar)
+        are_paired(neighbors, score, lengths, from, done.bar)
       }
     }
 
-    from = arrival.from else continue
-    if arrival.is_jump() or has_sign_after(signs, from) or score.bars[arrival.bar].is_unnumbered {
-      neighbors[from].after.push(lengths[arrival.bar])
-      neighbors[arrival.bar].before.push(lengths[from])
-    }
+    from = part_before(score, signs, arrival) else continue
+    neighbors[from].after.push(lengths[arrival.bar])
+    neighbors[arrival.bar].before.push(lengths[from])
+
+    // The second half may be under a new time signature, and then it's that section's pickup.
+    if add_up(score, lengths, from, arrival.bar) { neighbors[arrival.bar].may_be_pickup = true }
   }
 
   // Where the route is in doubt, the other half might be anywhere.
@@ -295,7 +375,7 @@ fn neighbors_of(score: Score, signs: [Signs], route: Route, lengths: [Ticks?]) -
 
   for doubt in route.doubts {
     invariant marks_pickups(neighbors, score, signs)
-      and pairs_halves(neighbors, signs, route, lengths)
+      and pairs_halves(neighbors, score, signs, route, lengths)
 
     if doubt.confusion is :unclosed_repeat | :unused_sign { neighbors[doubt.bar].before.push(none) }
   }

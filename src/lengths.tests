@@ -154,7 +154,7 @@ fn sound_pieces(before: Int, after: Int, pickup: Int) -> List<Text> {
     "{before}/4 {whole} | r:{before - pickup}* = | {section}",
     "{before}/4 {whole} = | {section} | {last_bar}",
     "{before}/4 {whole} ) | {section} | {last_bar} = | r:{after}",
-    "{before}/4 {whole} = | {section} | r:0.25 = | r:{after - 1}.75 | {last_bar}",
+    "{before}/4 {whole} = | {section} | r:0.25 ) | r:{after - 1}.75 | {last_bar}",
   ]
 
   for cut in 1..before - pickup {

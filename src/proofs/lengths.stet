@@ -49,7 +49,11 @@ spec fn is_spared(
   lengths: [Ticks?],
   bar: Size,
 ) -> Bool {
-  (may_be_pickup(score, signs, bar)
+  is_second_half = any other in 0..signs.size {
+    make_one_bar(score, lengths, other, bar) and is_split_at(signs, route, other, bar)
+  }
+
+  ((may_be_pickup(score, signs, bar) or is_second_half)
       and lengths.get(bar) is some(some(length))
       and full_length(score, bar) is some(full)
       and length < full)
@@ -65,21 +69,29 @@ spec fn marks_pickups(neighbors: [Neighbors], score: Score, signs: [Signs]) -> B
   }
 }
 
-spec fn are_paired(neighbors: [Neighbors], lengths: [Ticks?], from: Size, to: Size) -> Bool {
+spec fn are_paired(
+  neighbors: [Neighbors],
+  score: Score,
+  lengths: [Ticks?],
+  from: Size,
+  to: Size,
+) -> Bool {
   max(from, to) < min(neighbors.size, lengths.size)
     and neighbors[from].after.has(lengths[to])
     and neighbors[to].before.has(lengths[from])
+    and (neighbors[to].may_be_pickup or not make_one_bar(score, lengths, from, to))
 }
 
 spec fn pairs_halves(
   neighbors: [Neighbors],
+  score: Score,
   signs: [Signs],
   route: Route,
   lengths: [Ticks?],
 ) -> Bool {
   every from in 0..signs.size {
     every to in 0..signs.size {
-      if is_split_at(signs, route, from, to) { are_paired(neighbors, lengths, from, to) }
+      if is_split_at(signs, route, from, to) { are_paired(neighbors, score, lengths, from, to) }
     }
   }
 }
