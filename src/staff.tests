@@ -80,3 +80,12 @@ test "no written note is lost, and no voice sings two at once" (
     for at in 1..line.notes.size { expect line.notes[at - 1].end <= line.notes[at].start }
   }
 }
+
+test "a unison before the first chord is sung by both voices" {
+  expect two_sections("C5 D5 F4+A4 & E4") == "C5 D5* A4 (3) / E4 D5* F4 (3)"
+}
+
+test "a blank isn't a rest" {
+  expect one_section("C5:3 _") == "blank / blank"
+  expect one_section("C5:2 & _ G4") == "C5 (2) / blank"
+}
