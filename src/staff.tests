@@ -61,13 +61,35 @@ table Token | text: Str {
   gap       | "_"
 }
 
+fn two_layers(first: [Token], second: [Token]) -> StaffBar {
+  music = [first, second].map(tokens => tokens.map(token => token.text).join(" ")).join(" & ")
+  notation.read_part(shorthand.part("P1", music), 1)[0].staves[0]
+}
+
+test "a voice is silent only where a rest is printed, or the whole staff is blank" (
+  first: List<Token>,
+  second: List<Token>,
+  lone_notes: LoneNotes,
+) {
+  bar = two_layers(first, second)
+  printed = bar.layers.flat_map(layer => layer.events)
+  pair = separate([bar], lone_notes)[0]
+  for cell in [pair.upper, pair.lower] {
+    :clear(line) = cell else continue
+    for time in 0..line.length by meter.ticks_per_quarter {
+      expect printed.is_empty()
+        or line.notes.any(note => note.start <= time < note.end)
+        or printed.any(event => event.tones.is_empty() and event.start <= time < event.end)
+    }
+  }
+}
+
 test "no written note is lost, and no voice sings two at once" (
   first: List<Token>,
   second: List<Token>,
   lone_notes: LoneNotes,
 ) {
-  music = [first, second].map(tokens => tokens.map(token => token.text).join(" ")).join(" & ")
-  bar = notation.read_part(shorthand.part("P1", music), 1)[0].staves[0]
+  bar = two_layers(first, second)
   Pair { upper: :clear(upper), lower: :clear(lower) } = separate([bar], lone_notes)[0] else return
   sung = upper.notes + lower.notes
   for event in bar.layers.flat_map(layer => layer.events) {
