@@ -29,6 +29,8 @@
 - Of two voices on a staff, the upper is the one with its stems up, or else the lower-numbered one.
 - A single note on a shared staff is sung by both voices if the staff is one section's, if it never
   divides, or if the note is among chords. Otherwise the other voice is unchecked in that bar.
+- A voice is unchecked in a bar if it has no note at some beat, and its staff shows no rest there. A
+  bar that's wholly blank, with only hidden rests, is silent.
 - Two voices that sing the same written notes aren't in parallel with each other.
 - A note is taken for spoken if its head is neither ordinary nor a shape note's, or if it's under a
   percussion clef. It's a cue if it's small, in brackets or on an ossia's staff. Those are unchecked,

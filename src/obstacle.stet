@@ -17,6 +17,7 @@ pub table Obstacle | reason: Str {
   mid_bar_meter    | "the time signature changes inside the bar"
   unknown_markup   | "it has markup that this program doesn't know"
   empty            | "it has no notes or rests"
+  blank            | "some of its beats have no note or rest printed"
   crowded          | "its staff has more than two voices at once"
   unwritten        | "only the other voice on its staff is written"
   misaligned       | "its part doesn't have as many bars as the others"

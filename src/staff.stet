@@ -78,7 +78,13 @@ type Side = upper | lower
 
 // What one voice sings: its own layer, and its share of the other wherever its own has a gap.
 fn voice_in(own: Layer, other: Layer, side: Side, lone_notes: LoneNotes) -> Cell {
-  var line = Line { length: own.end, is_bar_rest: own.is_bar_rest }
+  // A layer that just stops early is a bar that doesn't add up, unless chords carry it on.
+  is_carried_on = other.events.any(event => is_chord(event) and event.start >= own.end)
+  var line = Line {
+    length: if is_carried_on { other.end } else { own.end },
+    is_bar_rest: own.is_bar_rest,
+  }
+
   shares_own = shares_lone_notes(own, lone_notes)
   for event in own.events {
     is_alone = not sounds_during(other, event)
@@ -90,17 +96,25 @@ fn voice_in(own: Layer, other: Layer, side: Side, lone_notes: LoneNotes) -> Cell
   for event in other.events {
     is_alone = not sounds_during(own, event)
     if event.tones.size > (if is_alone { 2 } else { 1 }) { return :unclear(:crowded) }
-    if not is_alone or event.tones.is_empty() { continue }
-
-    // A layer that just stops early is a bar that doesn't add up, unless chords carry it on.
-    if is_chord(event) and event.start >= own.end { line.length = other.end }
-    if event.start >= line.length { continue }
+    if not is_alone or event.tones.is_empty() or event.start >= line.length { continue }
     if not shares_other { return :unclear(:unwritten) }
     line.add(event, side, true)
   }
 
   line.notes.sort_by(note => note.start)
-  :clear(line)
+  rests = (own.events + other.events).filter(event => event.tones.is_empty())
+  if line.is_bar_rest or line.is_filled(rests) { :clear(line) } else { :unclear(:blank) }
+}
+
+// A <forward> or a hidden rest may pad a short bar, so only printed rests are known to be kept.
+fn Line.is_filled(self, rests: [Event]) -> Bool {
+  spans = @notes.map(note => (note.start, note.end)) + rests.map(rest => (rest.start, rest.end))
+  var filled = 0
+  for (start, end) in spans.sorted() {
+    if start <= filled { filled = max(filled, end) }
+  }
+
+  filled >= @length
 }
 
 // Among chords, a single note is a unison. Elsewhere the other voice might be resting.
