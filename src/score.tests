@@ -79,3 +79,22 @@ test "what isn't a choral score is refused" {
   expect names(List.filled(65, ("S", "C5"))) fails :too_many_staves
   expect names([("S", "|".repeat(10_000))]) fails :too_many_bars
 }
+
+const up = "`<stem>up</stem>`"
+const down = "`<stem>down</stem>`"
+
+// The pitches that the voice with this name has in the bars that are understood.
+fn sung_by(name: Str, part: (Str, Str)) -> List<Text> {
+  voices = read(shorthand.score([part]), []).voices.filter(voice => voice.name == name)
+  voices[0].cells.flat_map(cell => {
+    if cell is :clear(line) { line.notes.map(note => note.tone.pitch.name()) } else { [] }
+  })
+}
+
+test "voices that are told apart by their stems don't swap places on a whole note" {
+  expect sung_by("Alto", ("S/A", "D4:4{down} & B4:4{up} | E4:4 & C5:4")) == ["D4", "E4"]
+}
+
+test "the bass doesn't take the top line for being named first" {
+  expect sung_by("Bass", ("Bass/Tenor", "C3+G3")) == ["C3"]
+}
