@@ -98,3 +98,32 @@ test "voices that are told apart by their stems don't swap places on a whole not
 test "the bass doesn't take the top line for being named first" {
   expect sung_by("Bass", ("Bass/Tenor", "C3+G3")) == ["C3"]
 }
+
+// Bars in which the soprano has only C5, and the alto only E4.
+table Texture | soprano: Text | alto: Text {
+  stemmed     | "C5{up}"      | "E4{down}"
+  stemless    | "C5"          | "E4"
+  upper_stem  | "C5{up}"      | "E4"
+  lower_stem  | "C5"          | "E4{down}"
+  upper_rests | "r"           | "E4{down}"
+  lower_rests | "C5{up}"      | "r"
+  upper_alone | "C5{down}"    | ""
+  lower_alone | ""            | "E4{up}"
+}
+
+test "each voice keeps its own notes, in whichever order they're entered or named" (
+  before: List<Texture>,
+  after: List<Texture>,
+  is_alto_first: Bool,
+) {
+  bars = before + [:stemmed] + after
+  music = bars.map(bar => {
+    if is_alto_first { "{bar.alto} & {bar.soprano}" } else { "{bar.soprano} & {bar.alto}" }
+  })
+
+  text = music.join("|")
+  part = (each("Soprano/Alto", "Alto/Soprano"), text[..])
+  expect sung_by("Soprano", part)
+    == List.filled(bars.count(bar => bar.soprano.contains("C5")), "C5")
+  expect sung_by("Alto", part) == List.filled(bars.count(bar => bar.alto.contains("E4")), "E4")
+}
