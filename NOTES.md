@@ -26,7 +26,9 @@
   E2-D4. A voice of no known section is checked for everything but its range, which is unchecked.
 - A part is accompaniment only if it has no lyrics, and every word of its name fits an instrument. So
   "Alto flute" is, and "Alto (with flute)" isn't. An instrument that isn't known needs `--skip`.
-- Of two voices on a staff, the upper is the one with its stems up, or else the lower-numbered one.
+- Of two voices on a staff, the upper is the one with its stems up. Where a bar's stems don't say,
+  those of most other bars do, or else it's the lower-numbered one. It belongs to the higher section,
+  whichever is named first.
 - A single note on a shared staff is sung by both voices if the staff is one section's, if it never
   divides, or if the note is among chords. Otherwise the other voice is unchecked in that bar.
 - A voice is unchecked in a bar if it has no note at some beat, and its staff shows no rest there. A

@@ -152,10 +152,13 @@ fn sung_name(part: Element, printed_name: Str, casting: Casting?) -> Text? {
   if section.is_instrument(printed_name) and not has_lyrics { none } else { printed_name }
 }
 
-// The sections on one of a part's staves: one, two, or none if its name doesn't say.
+// The sections on one of a part's staves, highest first: one, two, or none if its name doesn't say.
 fn sections_on(part: Part, index: Size) -> List<Section> {
   sections = section.sections_in(part.name)
-  if sections.size == 2 * part.staves { return copy sections[2 * index..2 * index + 2] }
+  if sections.size == 2 * part.staves {
+    return sections[2 * index..2 * index + 2].sorted_by(section => Int(section))
+  }
+
   if sections.size == part.staves { return [sections[index]] }
   if sections.size == 1 { sections } else { [] }
 }

@@ -27,8 +27,32 @@ pub fn is_divided(bar: StaffBar) -> Bool {
 // MusicXML's voices are nearly always numbers, so 2 goes before 10.
 fn rank(layer: Layer) -> (Int, Text) { (layer.id.size, layer.id) }
 
+fn printed_layers(bar: StaffBar) -> List<Layer> {
+  bar.layers.filter(layer => not layer.events.is_empty()).sorted_by(rank)
+}
+
+fn has_stems_above(upper: Layer, lower: Layer) -> Bool {
+  upper.has_up_stem and not upper.has_down_stem and lower.has_down_stem and not lower.has_up_stem
+}
+
+// The rank of the layer that has the upper voice wherever the stems don't say. That's the first,
+// unless they mostly show that the lower voice was entered first.
+fn usual_top(bars: [StaffBar]) -> (Int, Text)? {
+  var lead = 0, reversed_top: (Int, Text)? = none
+  for bar in bars {
+    [first, second] = printed_layers(bar) else continue
+    if has_stems_above(first, second) { lead += 1 }
+    if has_stems_above(second, first) {
+      lead -= 1
+      reversed_top = rank(second)
+    }
+  }
+
+  if lead < 0 { reversed_top } else { bars.flat_map(bar => bar.layers.map(rank)).min() }
+}
+
 pub fn separate(bars: [StaffBar], lone_notes: LoneNotes) -> List<Pair> {
-  top = bars.flat_map(bar => bar.layers.map(rank)).min()
+  top = usual_top(bars)
   bars.map(bar => {
     separate_bar(bar, lone_notes, top) catch obstacle {
       Pair { upper: :unclear(obstacle), lower: :unclear(obstacle) }
@@ -36,12 +60,10 @@ pub fn separate(bars: [StaffBar], lone_notes: LoneNotes) -> List<Pair> {
   })
 }
 
-// `top` is the rank of the layer that usually has the upper voice.
 fn separate_bar(bar: StaffBar, lone_notes: LoneNotes, top: (Int, Text)?) -> Pair {
   if bar.obstacle is some(obstacle) { fail obstacle }
   longest = bar.layers.map(layer => layer.end).max() else fail Obstacle.empty
-  printed = bar.layers.filter(layer => not layer.events.is_empty()).sorted_by(rank)
-  match printed {
+  match printed_layers(bar) {
     [] => Pair { upper: :clear(Line { length: longest }), lower: :clear(Line { length: longest }) }
     [only] => {
       absent = Layer { ..only, events: [] }
@@ -53,10 +75,8 @@ fn separate_bar(bar: StaffBar, lone_notes: LoneNotes, top: (Int, Text)?) -> Pair
     }
     [first, second] => {
       // Singers go by the stems, whatever the layers are called.
-      is_reversed = first.has_down_stem
-        and not first.has_up_stem
-        and second.has_up_stem
-        and not second.has_down_stem
+      is_reversed = has_stems_above(second, first)
+        or (top == rank(second) and not has_stems_above(first, second))
       if is_reversed {
         divide(second, first, lone_notes)
       } else {
