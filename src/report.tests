@@ -113,3 +113,18 @@ test "her own ranges replace the usual ones, and the most exact name wins" {
   expect checked(parts, Settings { ranges }).findings.map(found => found.voices) == ["Alto 1"]
   expect checked(parts, Settings { ranges: [own("Tenor", "C3-C4")] }) fails NoSuchVoice { .. }
 }
+
+test "a whole rest by itself fills any bar, so the pickup beside it isn't blamed" {
+  rest = "r:4`<type>whole</type>`"
+  expect checked([("S", "3/4 G4 | G4:3"), ("A", "3/4 {rest} | {rest}")]).verdict() == :clean
+}
+
+test "a quintuplet adds up, though its durations are rounded" {
+  ratio = "<actual-notes>5</actual-notes><normal-notes>4</normal-notes>"
+  note = "G4:0.2`<type>16th</type><time-modification>{ratio}</time-modification>` "
+  expect checked([("S", "G4:4 | {note.repeat(5)} G4:3")]).verdict() == :clean
+}
+
+test "a bar that adds up only in playback doesn't pass" {
+  expect checked([("S", "G4:4 | G4:4`<type>half</type>`")]).verdict() == :incomplete
+}
