@@ -156,3 +156,57 @@ test "slashes spoil a bar even if they stop inside it" {
   expect obstacle("{style.replace("TYPE", "start")} C4 {style.replace("TYPE", "stop")} C4")
     == :shorthand
 }
+
+// In 32nd notes.
+const values = [
+  ("breve", 64),
+  ("whole", 32),
+  ("half", 16),
+  ("quarter", 8),
+  ("eighth", 4),
+  ("16th", 2),
+]
+
+test "a note or a rest is understood only if it lasts as long as it's printed" {
+  (name, plain) = each(values)
+  dots = each(0..=1)
+  kind = each("C4", "r")
+  for length in 1..=96 {
+    note = "{kind}:{F64(length) / 12.0}`<type>{name}</type>{"<dot/>".repeat(dots)}`"
+    music = "`<attributes><divisions>8</divisions></attributes>` C4 {note}"
+    expect (obstacle(music) is none) == (length == plain + dots * plain / 2)
+  }
+}
+
+// The ways that programs fit a tuplet's notes to whole divisions, and then go back over them.
+type Rounding = down | nearest | adding_up
+
+test "a tuplet's notes fall where they're printed, however their durations are rounded" {
+  divisions = each(256, 480, 1024)
+  count = each(5, 6, 7)
+  rounding = each(Rounding.all)
+  durations = List.filled_by(count, at => match rounding {
+    :down => divisions / count
+    :nearest => (divisions + count / 2) / count
+    :adding_up => (at + 1) * divisions / count - at * divisions / count
+  })
+
+  ratio = "<actual-notes>{count}</actual-notes><normal-notes>4</normal-notes>"
+  printed = "<type>16th</type><time-modification>{ratio}</time-modification>"
+  layers = [1, 2].map(voice => {
+    durations
+      .map(duration => {
+        "<note><rest/><duration>{duration}</duration><voice>{voice}</voice>{printed}</note>"
+      })
+      .join("")
+  })
+
+  backup = "<backup><duration>{each(divisions, durations.sum())}</duration></backup>"
+  head = "<attributes><divisions>{divisions}</divisions></attributes>"
+  staff = read("`{head}{layers.join(backup)}`")[0].staves[0]
+  expect staff.obstacle is none and staff.layers.size == 2
+  for layer in staff.layers {
+    expect layer.events.map(event => Int(event.end))
+      == List.filled_by(count, at => (at + 1) * quarter / count)
+  }
+}
