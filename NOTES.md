@@ -49,7 +49,8 @@
 
 **Bars**
 - A beat is the time signature's lower number, so 6/8 has six. A pickup's beats count from the end.
-- A note's length is its MusicXML duration. Its printed value isn't compared with that.
+- A note or rest whose printed value and playback duration differ is unchecked. But a tuplet's
+  durations may be rounded, and a whole rest by itself fills any bar.
 - A pickup is a short first bar, or a short one after a sign or a double barline that's unnumbered or
   that its section's last bar completes. The last bar of a piece or a section may leave out the
   pickup's beats.

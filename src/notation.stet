@@ -44,6 +44,7 @@ type Reader {
   meter: Meter? = none,
   staves: List<StaffBar> = [],
   cursor: Ticks = 0,
+  drift: Int = 0,  // How far the file's rounded durations are ahead of the cursor.
   latest: Latest? = none,
 }
 
@@ -72,6 +73,7 @@ pub fn read_part(part: Element, staves: Size) -> List<PartBar> {
 fn Reader.read_bar(edit self, measure: Element, index: Size) -> PartBar {
   @staves = List.filled(@states.size, StaffBar {})
   @cursor = 0
+  @drift = 0
   @latest = none
   for element in measure.children {
     @read(element) catch obstacle {
@@ -101,11 +103,15 @@ fn Reader.read(edit self, element: Element) {
     "note" => @read_note(element)
     "attributes" => @read_attributes(element)
     "backup" => {
-      @cursor = Ticks.of(@cursor - @length_of(element)) else fail Obstacle.overlap
+      // Some programs go back by the rounded durations, and some by the bar's true length.
+      length = @length_of(element)
+      @cursor = if length == @cursor { 0 } else { @moved_by(-length) else fail Obstacle.overlap }
+      @drift = 0
       @latest = none
     }
     "forward" => {
-      @cursor = Ticks.of(@cursor + @length_of(element)) else fail Obstacle.bad_length
+      @cursor = @moved_by(@length_of(element)) else fail Obstacle.bad_length
+      @drift = 0
       if @latest is some(latest) {
         edit layer = @staves[latest.staff].layers[latest.layer]
         if (element.text_of("voice") else layer.id[..]) == layer.id { layer.end = @cursor }
@@ -117,6 +123,8 @@ fn Reader.read(edit self, element: Element) {
     else => fail Obstacle.unknown_markup
   }
 }
+
+fn Reader.moved_by(self, length: Int) -> Ticks? { Ticks.of(@cursor + @drift + length) }
 
 // MusicXML's numbers are decimals, and some programs write 1 as 1.0.
 fn whole_number(text: Str?) -> Int? {
@@ -132,6 +140,47 @@ fn Reader.length_of(self, element: Element) -> Ticks {
   duration = whole_number(element.text_of("duration")) else fail Obstacle.bad_length
   divisions = @divisions else fail Obstacle.bad_length
   meter.to_ticks(duration, divisions) else fail Obstacle.bad_length
+}
+
+// From the longest down, each half of the one before.
+const note_values: List<Str> = [
+  "maxima", "long", "breve", "whole", "half", "quarter", "eighth", "16th", "32nd", "64th", "128th",
+  "256th", "512th", "1024th",
+]
+
+// Returns none if the note's value isn't given, or isn't a whole number of ticks.
+fn printed_length(note: Element) -> Ticks? {
+  halvings = try note_values.find(try note.text_of("type"))
+  dots = note.children.count(child => child.tag == "dot")
+  if dots > 4 { return none }
+
+  // A maxima is 32 quarter notes.
+  var quarters = 32 * (2.pow(dots + 1) - 1), parts = 2.pow(halvings + dots)
+  if note.child("time-modification") is some(tuplet) {
+    quarters *= try u8.of(try whole_number(tuplet.text_of("normal-notes")))
+    parts *= try u8.of(try whole_number(tuplet.text_of("actual-notes")))
+  }
+
+  meter.to_ticks(quarters, parts)
+}
+
+// A tuplet's notes may not fit the file's divisions, and then their durations are rounded.
+fn Reader.unrounded(self, note: Element, duration: Ticks) -> Ticks {
+  printed = printed_length(note) else return duration
+  is_close =
+    @divisions is some(count) and (printed - duration).abs() < meter.ticks_per_quarter / count
+  if note.has("time-modification") and is_close { printed } else { duration }
+}
+
+// A whole rest fills a bar of any length, if it's alone there.
+fn may_fill_bar(note: Element) -> Bool {
+  rest = note.child("rest") else return false
+  rest.attribute("measure") == "yes"
+    or ((note.text_of("type") else "") is "whole" | "breve" and not note.has("dot"))
+}
+
+fn is_hidden_rest(note: Element) -> Bool {
+  note.has("rest") and note.attribute("print-object") == "no"
 }
 
 fn Reader.read_attributes(edit self, attributes: Element) {
@@ -196,12 +245,19 @@ fn Reader.read_note(edit self, note: Element) {
   staff = number - 1
   if note.has("grace") { return @staves[staff].block(:grace) }
 
-  length = @length_of(note)
+  duration = @length_of(note)
+  length = @unrounded(note, duration)
   if length == 0 { fail Obstacle.bad_length }
+  if not note.has("chord") { @drift += duration - length }
   latest = if note.has("chord") {
     @continue_chord(staff, length)
   } else {
     @start_event(note, staff, length)
+  }
+
+  fits_any_length = is_hidden_rest(note) or @staves[staff].layers[latest.layer].is_bar_rest
+  if not fits_any_length and (printed_length(note) else length) != length {
+    @staves[staff].block(:misprinted)
   }
 
   if note.has("rest") { return }
@@ -238,11 +294,9 @@ fn Reader.start_event(edit self, note: Element, staff: Size, length: Ticks) -> L
   if at == layers.size { layers.push(Layer { id }) }
   edit layer = layers[at]
   if start < layer.end { fail Obstacle.overlap }
-  layer.is_bar_rest = start == 0 and note.child("rest")?.attribute("measure") == "yes"
+  layer.is_bar_rest = start == 0 and may_fill_bar(note)
   layer.end = @cursor
-  if not (note.has("rest") and note.attribute("print-object") == "no") {
-    layer.events.push(Event { start, end: @cursor, tones: [] })
-  }
+  if not is_hidden_rest(note) { layer.events.push(Event { start, end: @cursor, tones: [] }) }
 
   latest = Latest { staff, layer: at }
   @latest = latest

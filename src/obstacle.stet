@@ -2,6 +2,7 @@
 
 pub table Obstacle | reason: Str {
   bad_length       | "a length is missing or can't be read"
+  misprinted       | "a note isn't printed as it's played back"
   bad_pitch        | "a pitch is missing, microtonal or can't be read"
   bad_transpose    | "the transposition can't be read"
   unpitched        | "it has spoken or unpitched notes"
