@@ -210,3 +210,8 @@ test "a tuplet's notes fall where they're printed, however their durations are r
       == List.filled_by(count, at => (at + 1) * quarter / count)
   }
 }
+
+test "a quarter tone, or a sharp above the note, isn't passed over because it isn't played" {
+  expect obstacle("F4`<accidental>quarter-sharp</accidental>`") is not none
+  expect obstacle("F4`<notations><accidental-mark>sharp</accidental-mark></notations>`") is not none
+}
