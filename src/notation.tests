@@ -215,3 +215,26 @@ test "a quarter tone, or a sharp above the note, isn't passed over because it is
   expect obstacle("F4`<accidental>quarter-sharp</accidental>`") is not none
   expect obstacle("F4`<notations><accidental-mark>sharp</accidental-mark></notations>`") is not none
 }
+
+test "a note is understood only if its accidental is the one that's played" {
+  (printed, meant) = each(
+    ("flat-flat", "Fbb4"),
+    ("flat", "Fb4"),
+    ("natural-flat", "Fb4"),
+    ("natural", "F4"),
+    ("sharp", "F#4"),
+    ("natural-sharp", "F#4"),
+    ("double-sharp", "F##4"),
+    ("sharp-sharp", "F##4"),
+    ("quarter-flat", ""),
+    ("sharp-up", ""),
+    ("other", ""),
+  )
+  played = each("Fbb4", "Fb4", "F4", "F#4", "F##4")
+  for markup in [
+    "<accidental>{printed}</accidental>",
+    "<notations><accidental-mark>{printed}</accidental-mark></notations>",
+  ] {
+    expect (obstacle("{played}`{markup}`") is none) == (played == meant)
+  }
+}
