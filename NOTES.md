@@ -37,6 +37,7 @@
 - A note is taken for spoken if its head is neither ordinary nor a shape note's, or if it's under a
   percussion clef. It's a cue if it's small, in brackets or on an ossia's staff. Those are unchecked,
   and so is a note that isn't printed.
+- A note is unchecked if the accidental beside it or above it isn't the one that's played back.
 - A part with a different number of bars from the rest is unchecked throughout.
 
 **Faults**

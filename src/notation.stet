@@ -319,6 +319,20 @@ fn is_slide(mark: Element) -> Bool {
   mark.tag is "glissando" | "slide" | "scoop" | "plop" | "doit" | "falloff"
 }
 
+table alter_shown_by(accidental: Str) -> Int? {
+  "flat-flat"                     => -2
+  "flat" or "natural-flat"        => -1
+  "natural"                       => 0
+  "sharp" or "natural-sharp"      => 1
+  "double-sharp" or "sharp-sharp" => 2
+  else                            => none
+}
+
+// An accidental may be printed beside the note or above it, and needn't be played back.
+fn contradicts(mark: Element, written: Pitch) -> Bool {
+  mark.tag is "accidental" | "accidental-mark" and alter_shown_by(mark.text) != written.alter
+}
+
 fn read_tone(note: Element, state: StaffState) -> Tone {
   if note.has("unpitched") or state.has_percussion_clef or not has_sung_head(note) {
     fail Obstacle.unpitched
@@ -332,9 +346,11 @@ fn read_tone(note: Element, state: StaffState) -> Tone {
   by = state.transposition else fail Obstacle.bad_transpose
   var tone = Tone { pitch: written.transposed(by) else fail Obstacle.bad_transpose }
   for child in note.children {
+    if contradicts(child, written) { fail Obstacle.misprinted }
     if child.tag == "tie" { tone.add_tie(child) }
     if child.tag != "notations" { continue }
     for mark in child.children {
+      if contradicts(mark, written) { fail Obstacle.misprinted }
       if mark.tag == "tied" { tone.add_tie(mark) }
       if is_slide(mark) or mark.children.any(is_slide) { fail Obstacle.ornament }
       if mark.tag == "ornaments" and not mark.children.is_empty() { fail Obstacle.ornament }
