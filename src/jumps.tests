@@ -63,7 +63,7 @@ test "the 21st jump isn't followed" {
 test "a jump that another one leads the choir past isn't forgotten" {
   expect order("!Fine | !D.C. | !D.C.") == "1 2 1 tangled_jump@3"
   expect order("( !Fine | !D.C. | !D.C. )")
-    == "1 2 1 tangled_jump@2 unopened_repeat@3 tangled_jump@3"
+    == "1 2 1 unclosed_repeat@1 unopened_repeat@3 tangled_jump@3"
 }
 
 test "unknown words are doubted, but the jumps that are understood are still followed" {
@@ -99,7 +99,7 @@ test "so is any other sign that's only there, unless the other parts have it too
 test "a repeat sign doesn't send the choir back over a jump" {
   expect order("!To_Coda | !D.C._al_Coda | @ | )") == "1 2 1 3 4 unopened_repeat@4"
   expect order("!Fine | !D.C._al_Fine . | | )") == "1 2 1 unopened_repeat@4"
-  expect order("( | !D.C. | )") == "1 2 1 2 3 tangled_jump@2 unopened_repeat@3"
+  expect order("( | !D.C. | )") == "1 2 1 2 3 unclosed_repeat@1 unopened_repeat@3"
 }
 
 test "a final barline is doubted even after a jump, or inside an ending" {

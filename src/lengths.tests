@@ -126,7 +126,7 @@ test "a length that can't be judged is unchecked, and not blamed" {
   expect solo("r | r:3 !D.S. | r:4") == "gap 2"
   expect solo("C4`<cue/>` | r:4 | r:3") == "gap 3"
   expect solo("r:4 | r:4 !bis | r | r:4") == "gap 3"
-  expect solo("r:4 | ( r | r:4") == "gap 2"
+  expect solo(each("r:4 | ( r | r:4", "r:4 | ( r | r:4 !D.C.")) == "gap 2"
 }
 
 test "a split bar isn't a mistake if the time signature changes at the split" {

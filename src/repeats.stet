@@ -173,7 +173,7 @@ pub fn unfold(signs: [Signs]) -> Unfolded {
       start = :unknown
     } else if here.jump is not none {
       // A later :| would have the choir sing on past this jump before taking it.
-      if start is :sign(_) { unfolded.route.doubt(at, :tangled_jump) }
+      if start is :sign(bar) { unfolded.route.doubt(bar, :unclosed_repeat) }
       start = :unknown
     } else if here.ends_piece() and at + 1 < signs.size {
       unfolded.route.doubt(at, :early_final_bar)

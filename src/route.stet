@@ -11,7 +11,7 @@ pub table Confusion | reason: Str {
   no_segno          | "there's no telling which segno this jump goes back to"
   no_exit           | "there's no telling where this jump's Fine or To Coda is"
   no_coda           | "there's no telling which coda this jump leads to"
-  tangled_jump      | "this jump is tangled with a repeat, an ending or other jumps"
+  tangled_jump      | "this jump is tangled with an ending or with other jumps"
   unused_sign       | "no jump that was understood uses the segno, coda or Fine here"
 }
 
