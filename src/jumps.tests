@@ -138,3 +138,7 @@ test "whatever the signs, the choir is never sure to run on where the score says
     }
   }
 }
+
+test "a jump that's \"al\" a coda symbol isn't followed if there's no coda" {
+  expect order("| !D.C._al_𝄌") == "1 2 no_exit@2"
+}
