@@ -142,3 +142,18 @@ test "whatever the signs, the choir is never sure to run on where the score says
 test "a jump that's \"al\" a coda symbol isn't followed if there's no coda" {
   expect order("| !D.C._al_𝄌") == "1 2 no_exit@2"
 }
+
+test "however a jump says where it ends, it needs the signs that it speaks of" {
+  start = each("D.C.", "D.S.", "Da capo")
+  until = each(
+    " al Coda</words>",
+    " al 𝄌</words>",
+    " al</words><coda/>",
+    " al</words><symbol>coda</symbol>",
+    " e poi la coda</words>",
+  )
+  jump = "`<direction><direction-type><words>{start}{until}</direction-type></direction>`"
+  top = if start == "D.S." { "$" } else { "" }
+  expect order("{top} !To_Coda | {jump} | @") == "1 2 1 3"
+  expect order("{top} {each("", "!Fine")} | {jump}").contains("no_exit@2")
+}
