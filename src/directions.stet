@@ -131,6 +131,8 @@ fn jump_to(target: Target, words: Words) -> Direction {
     Until.coda
   } else if words.mention(["fine"]) {
     :fine
+  } else if words.mention(["al"]) {
+    :coda  // A symbol follows, and isn't among the words.
   } else {
     :unsaid
   }
