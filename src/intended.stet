@@ -48,7 +48,7 @@ pub fn dismiss(edit review: Review, file: Str) {
 }
 
 // A # starts a comment only at the start of a line, since it's also the sharp sign.
-fn entries(file: Str) -> List<Text> {
+pub fn entries(file: Str) -> List<Text> {
   lines = file.trim_prefix("\u{feff}").lines().map(line => score.tidy(line))
   lines.filter(line => not line.is_empty() and not line.starts_with("#"))
 }

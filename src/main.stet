@@ -75,7 +75,12 @@ fn run(options: Options) -> u8 {
       })
         and (every found in shown.findings { whole.findings.has(found) })
         and every found in whole.findings {
-          shown.findings.has(found) or (found.kind is :parallel and options.intended is not none)
+          shown.findings.has(found)
+            or (found.kind is :parallel and any io.read_text(_, _) returned listed {
+              if report.line(whole, found) returns line and intended.entries(listed) returns lines {
+                lines.has(line)
+              }
+            })
         }
     }
   }
