@@ -4,11 +4,23 @@
 - **Is a split bar a mistake if the jump back leaves it unfinished?** The spec wants faults on the
   way back caught, and split bars left alone. If a jump joins two part-bars that don't make a bar,
   that's a fault. If it joins a part-bar to a whole one, it's a remark, and the score can still pass.
+  A bar that the way back completes isn't judged again as the choir sings on past its `:|`, so three
+  beats that lead on to a whole bar, or to a two-beat pickup, get no remark. Either could be a fault.
 - **Where does a second `:|` go if it has no `|:`?** Singers disagree, so it's unchecked.
 - **Does accompaniment count as unchecked?** It's named in the heading, but doesn't stop a score from
   passing.
 - **Does a hymn with several verses, and no sign to go back, jump from its end to its start?** Lines
-  of lyrics may also be translations, so they aren't read, and that step isn't checked or marked.
+  of lyrics may also be translations, so they aren't read, and that step isn't checked or marked. Such
+  a hymn passes with a tritone from its last note to its first. The step could be checked, or marked.
+- **Should the page's own text stop a score from passing?** A footnote such as "Repeat from bar 5"
+  isn't read, and nor is an order among the lyrics. They can't be told from a title or a verse.
+- **Does a To Coda at the start of a bar mean before that bar, or after it?** It's taken as after,
+  since some programs attach it there. If she meant before, the wrong step is checked, and the score
+  can pass. It could be unchecked instead.
+- **How far does "8vb" or "tacet" reach?** Only its own bar is marked, so the score doesn't pass, but
+  later bars are checked as they're written. They could be marked as far as the next double barline.
+- **May she dismiss an unchecked passage?** She can't, so a harmless word that isn't known, such as
+  "wistfully", keeps a score from passing until she takes it out.
 
 ## Rules that must always hold
 1. A fault that appears only when the choir jumps back, or skips to an ending or a coda, is caught.
@@ -58,6 +70,7 @@
 - Two short bars make one if they add up and are sung in succession, across a sign, a double barline
   or a jump, or if the second is unnumbered. The second may be under a new time signature.
 - A bar that's split in three, as by an ending that starts inside it, is unchecked.
+- A second voice on a staff that just stops early, with no rest or chords after it, doesn't add up.
 - A voice whose bar doesn't add up is otherwise unchecked there, unless all the voices agree.
 - A bar number that comes again is shown as "7 (2)". A bar with no number goes by its position.
 
@@ -71,7 +84,7 @@
   is unchecked, and isn't followed.
 - Words or a sign above any part, on a note or on an ending's bracket mark their bar as unchecked,
   unless they're a jump that's followed, a rehearsal letter, the ending's own numbers, or known words
-  for tempo, dynamics or manner. Only that bar is marked, however long "8vb" or "tacet" may last.
+  for tempo, dynamics or manner.
 - A D.C. or D.S. with unknown words after it is followed, and its bar is unchecked. One with words
   before it, as in "no D.C.", isn't followed.
 - "Verse", "Refrain" and the like are headings at the start of a bar, unless it's a section's last.
