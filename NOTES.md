@@ -10,8 +10,8 @@
 - **Does accompaniment count as unchecked?** It's named in the heading, but doesn't stop a score from
   passing.
 - **Does a hymn with several verses, and no sign to go back, jump from its end to its start?** Lines
-  of lyrics may also be translations, so they aren't read, and that step isn't checked or marked. Such
-  a hymn passes with a tritone from its last note to its first. The step could be checked, or marked.
+  of lyrics may also be translations, so they aren't read, and that step isn't checked or marked. So
+  a hymn passes with a tritone from its last note to its first. It could be checked, or marked.
 - **Should the page's own text stop a score from passing?** A footnote such as "Repeat from bar 5"
   isn't read, and nor is an order among the lyrics. They can't be told from a title or a verse.
 - **Does a To Coda at the start of a bar mean before that bar, or after it?** It's taken as after,
@@ -77,7 +77,7 @@
 **Order**
 - A repeat sign or a jump in any part applies to all of them. One that's only in a part with a
   different number of bars is unchecked, and isn't followed.
-- A segno, a coda or a repeat sign counts where it's printed, and is unchecked if that's inside a bar.
+- A segno, a coda or a repeat sign counts where it's printed. Inside a bar, it's unchecked.
 - A D.C. or D.S. is taken once, the last time that it's reached. After it, repeats are left out and
   the last endings are sung, unless the score says "con rep.".
 - A jump is unchecked if another one leads the choir past it. A `:|` that would go back over a jump
