@@ -127,3 +127,9 @@ test "each voice keeps its own notes, in whichever order they're entered or name
     == List.filled(bars.count(bar => bar.soprano.contains("C5")), "C5")
   expect sung_by("Alto", part) == List.filled(bars.count(bar => bar.alto.contains("E4")), "E4")
 }
+
+test "a part's name may have 200 characters, and no more" {
+  letter = each("x", "é", "𝄋")
+  expect names([(letter.repeat(200), "C5")]) == letter.repeat(200)
+  expect names([(letter.repeat(201), "C5")]) fails
+}
