@@ -390,3 +390,18 @@ test "a wild value anywhere gives a report or a refusal" {
     expect report.text(result).starts_with("Voices: ")
   }
 }
+
+test "no text in a score is repeated at length down the report" {
+  music = "C4 B4 C4 B4 | C4`<cue/>` | C6 !bis B4 C4 B4 )"
+  intact = shorthand.score([("S", music), (each("A", ""), music), ("Piano", music)])
+  long = "x".repeat(201)
+  var position = 0
+  loop {
+    var root = copy intact, countdown = position
+    damage(edit root, edit countdown, long)
+    if countdown >= 0 { break }
+    position += 1
+    result = of(root, Settings {}) catch _ { continue }
+    expect report.text(result).count(long) <= 1
+  }
+}
