@@ -11,6 +11,9 @@ import ./tree { Element }
 const max_staves = 64
 const max_bars = 10_000
 
+// A part's name and a bar's number are repeated on many lines of the report.
+const max_name_chars = 200
+
 // `label` is the bar's number, made unique. An unnumbered bar isn't counted in the printed score.
 pub data Bar { label: Text, meter: Meter?, is_unnumbered: Bool }
 
@@ -27,7 +30,14 @@ pub data Score { bars: List<Bar>, voices: List<Voice>, accompaniment: List<Text>
 // What the user says of a part: the voices that sing it, as a name would list them, or nobody.
 pub data Casting { part: Text, voices: Text? }
 
-pub type ScoreError = not_partwise | no_voices | too_many_staves | too_many_bars | no_part(Text)
+pub type ScoreError =
+  | not_partwise
+  | no_voices
+  | too_many_staves
+  | too_many_bars
+  | long_part_name
+  | long_bar_number
+  | no_part(Text)
 
 pub fn ScoreError.message(self) -> Text {
   match self {
@@ -35,6 +45,8 @@ pub fn ScoreError.message(self) -> Text {
     :no_voices => "it has no bars for voices. If a part is sung, say so with --voices"
     :too_many_staves => "it has more than {max_staves} vocal staves"
     :too_many_bars => "it has more than {max_bars.with_commas()} bars"
+    :long_part_name => "a part's name has more than {max_name_chars} characters"
+    :long_bar_number => "a bar's number has more than {max_name_chars} characters"
     :no_part(name) => "it has no part called {name}"
   }
 }
@@ -99,8 +111,11 @@ fn read_parts(root: Element, castings: [Casting]) -> (List<Part>, List<Text>) {
   for element in absent { elements.push(element) }
   for element in elements {
     id = element.attribute("id") else "Part"
-    printed_name =
-      tidy(if names.get(id) is some(name) and not name.is_empty() { name[..] } else { id })
+    written_name = if names.get(id) is some(name) and not name.is_empty() { name[..] } else { id }
+    if written_name.char_count() > max_name_chars { fail ScoreError.long_part_name }
+    if element.children.any(has_long_number) { fail ScoreError.long_bar_number }
+
+    printed_name = tidy(written_name)
     applies =
       castings.filter(casting => is_same_name(casting.part, printed_name) or casting.part == id)
     unused.retain(casting => not applies.has(casting))
@@ -119,6 +134,10 @@ fn read_parts(root: Element, castings: [Casting]) -> (List<Part>, List<Text>) {
 
   if unused.first() is some(casting) { fail ScoreError.no_part(casting.part) }
   (parts, accompaniment)
+}
+
+fn has_long_number(measure: Element) -> Bool {
+  measure.attribute("number") is some(number) and number.char_count() > max_name_chars
 }
 
 // A part that's listed and has no music is read as an empty one, so that it's marked unchecked.

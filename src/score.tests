@@ -131,5 +131,23 @@ test "each voice keeps its own notes, in whichever order they're entered or name
 test "a part's name may have 200 characters, and no more" {
   letter = each("x", "é", "𝄋")
   expect names([(letter.repeat(200), "C5")]) == letter.repeat(200)
-  expect names([(letter.repeat(201), "C5")]) fails
+  expect names([(letter.repeat(201), "C5")]) fails :long_part_name
+}
+
+test "so may a bar's number, in any part" {
+  var root = shorthand.score([("Alto", "E4"), ("Tenor", "G3"), ("Piano", "C4")])
+  part = each(1..=3)
+  root.children[part].children[0].attributes = [("number", "é".repeat(200))]
+  expect read(root, []).bars.size == 1
+  root.children[part].children[0].attributes = [("number", "é".repeat(201))]
+  expect read(root, []) fails :long_bar_number
+}
+
+test "a part's id is limited only if it stands for the name" {
+  id = "P".repeat(201)
+  var root = shorthand.score([("Alto", "E4")])
+  root.children[1].attributes = [("id", id)]
+  expect read(root, []) fails :long_part_name
+  root.children[0].children[0].attributes = [("id", id)]
+  expect read(root, []).voices[0].name == "Alto"
 }

@@ -91,6 +91,7 @@ entities = "".join(f'<!ENTITY e{n + 1} "{f"&e{n};" * 10}">' for n in range(10))
 write("laughs.xml", f'<!DOCTYPE a [<!ENTITY e0 "ha">{entities}]><a>&e10;</a>')
 write("cut.xml", "<score-partwise><part>")
 write("cut.mxl", "PK and no more")
+write("name.xml", open("scores/plain.xml").read().replace("Soprano/Alto", "Soprano " + "x" * 193))
 END
 refused() {
   expect_exit 2 "$PROGRAM" scores "$1"
@@ -102,4 +103,5 @@ refused long.xml '64 MB'
 refused laughs.xml 'amplification'
 refused cut.xml "isn't well-formed"
 refused cut.mxl "isn't a usable .mxl"
+refused name.xml 'more than 200 characters'
 refused missing.xml 'no such file'
