@@ -128,3 +128,23 @@ test "a quintuplet adds up, though its durations are rounded" {
 test "a bar that adds up only in playback doesn't pass" {
   expect checked([("S", "G4:4 | G4:4`<type>half</type>`")]).verdict() == :incomplete
 }
+
+// The report on a soprano part that starts with a pickup, in bar 0.
+fn with_pickup(music: Str) -> Text {
+  var root = shorthand.score([("Soprano", music)])
+  for at, edit measure in root.children[1].children { measure.attributes = [("number", "{at}")] }
+  root.children[1].children[0].attributes.push(("implicit", "yes"))
+  text(review.of(root, Settings {}))
+}
+
+test "a half-bar first ending starts on the downbeat, and the pickup completes it" {
+  expect with_pickup("{each("4/4", "2/2")} G4:2 | C4:4 | [1 B4:2 ) | [2 D4:4 | C4:2 .") == """
+    Voices: Soprano C4-A5
+    Sung order: 0-2, 0-1, 3-4
+
+    bar 2, beat 1, Soprano: leap of a seventh, C4 to B4
+
+    1 fault.
+
+    """
+}
