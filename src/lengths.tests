@@ -178,3 +178,58 @@ test "part-bars that add up as they're sung are never blamed, and those that don
     }
   }
 }
+
+// Sections that start with a pickup, and end as many beats early. U is an upbeat, W is a whole bar,
+// and D is the part of a bar from its downbeat to the upbeat.
+table Phrase         | music: Str {
+  plain              | "U | W | D ="
+  repeated           | "( U | W | D )"
+  short_endings      | "( U | W | [1 D ) | [2 D ="
+  short_first_ending | "( U | W | [1 D ) | [2 W | D ="
+  long_first_ending  | "( U | W | [1 W | D ) | [2 W | D ="
+  three_endings      | "( U | W | [1 D ) | [2 D ) | [3 W | D ="
+  endings_at_once    | "( U | [1 D ) | [2 W | D ="
+  pickup_outside     | "U | ( W | [1 W ) | [2 D ="
+  upbeat_endings     | "U | ( W | D | [1 U ) | [2 U | W | D ="
+  upbeat_bridge      | "U | W = | D | ( U | W | D )"
+}
+
+// The bars of a piece in `beats`/4 that starts with an upbeat of `pickup` beats.
+fn engrave(bars: [Str], beats: Int, pickup: Int, are_parts_numbered: Bool) -> Element {
+  music = bars.join("|")
+    .replace("U", "r:{pickup}")
+    .replace("W", "r:{beats}")
+    .replace("D", "r:{beats - pickup}")
+  var root = shorthand.score([("S", "{beats}/4 {music}")])
+  for at, edit measure in root.children[1].children {
+    if not are_parts_numbered and not bars[at].contains("W") {
+      measure.attributes.push(("implicit", "yes"))
+    }
+  }
+
+  root
+}
+
+test "in a piece that adds up as it's sung, each part-bar starts on its own beat" {
+  beats = each(2..=6)
+  pickup = each(1..beats)
+  are_parts_numbered = each(true, false)
+  for first in Phrase.all {
+    for music in Phrase.all.map(next => "{first.music} | {next.music}") + ["{first.music}"] {
+      bars = music.split('|').list()
+      root = engrave(bars, beats, pickup, are_parts_numbered)
+      var grid = score.read(root, []), findings = Findings {}
+      marks = signs.read(root, bars.size)
+      timings = check(edit grid, marks, jumps.unfold(marks), edit findings)
+      expect timings.map(timing => timing.offset / meter.ticks_per_quarter)
+        == bars.map(bar => if bar.contains("U") { beats - pickup } else { 0 })
+      expect findings == Findings {}
+    }
+  }
+}
+
+test "a first ending of the wrong length isn't excused by the piece's last bar" {
+  ending = each("r:2", "r:2 | r:3")
+  expect solo("( r | r:4 | [1 {ending} ) | [2 r:4 | r:2")
+    .starts_with("length 3 S: the bar has 2 beats, not 4")
+}
