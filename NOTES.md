@@ -67,6 +67,9 @@
 - A pickup is a short first bar, or a short one after a sign or a double barline that's unnumbered or
   that its section's last bar completes. The last bar of a piece or a section may leave out the
   pickup's beats.
+- An ending that goes back doesn't start with the pickup of the bars that are written after it.
+- A short bar that could be either half of a bar is the second half if it follows a first, or if it
+  leads on to a whole bar and has no `:|` or ending. Otherwise it starts on the downbeat.
 - Two short bars make one if they add up and are sung in succession, across a sign, a double barline
   or a jump, or if the second is unnumbered. The second may be under a new time signature.
 - A bar that's split in three, as by an ending that starts inside it, is unchecked.

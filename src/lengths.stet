@@ -16,11 +16,22 @@ import ./staff { Line }
 type Role = whole | starts_late | ends_early | unknown | wrong
 
 // The lengths of the bars that could make up the rest of this one. An unknown one is none.
-data Neighbors { may_be_pickup: Bool = false, before: List<Ticks?> = [], after: List<Ticks?> = [] }
+data Neighbors {
+  may_be_pickup: Bool = false,
+  prefers_downbeat: Bool = false,  // This settles it if the bar could be either half.
+  before: List<Ticks?> = [],
+  after: List<Ticks?> = [],
+}
 
 fn role_of(length: Ticks, full: Ticks, neighbors: Neighbors) -> Role {
   // Neither a pickup nor either half of a split bar is a mistake.
-  claim if length < full and neighbors.may_be_pickup { result is :starts_late }
+  claim if length < full and neighbors.may_be_pickup {
+    result is :starts_late
+      or (result is :ends_early
+        and neighbors.prefers_downbeat
+        and neighbors.after.has(full - length))
+  }
+
   claim every other in neighbors.before + neighbors.after {
     if length < full and other is some(rest) and length + rest == full { result is not :wrong }
   }
@@ -31,8 +42,10 @@ fn role_of(length: Ticks, full: Ticks, neighbors: Neighbors) -> Role {
 
   if length == full { return :whole }
   if length > full { return :wrong }
-  if neighbors.may_be_pickup or neighbors.before.has(full - length) { return :starts_late }
-  if neighbors.after.has(full - length) { return :ends_early }
+  may_start_late = neighbors.may_be_pickup or neighbors.before.has(full - length)
+  may_end_early = neighbors.after.has(full - length)
+  if may_end_early and (neighbors.prefers_downbeat or not may_start_late) { return :ends_early }
+  if may_start_late { return :starts_late }
   if neighbors.before.has(none) or neighbors.after.has(none) { :unknown } else { :wrong }
 }
 
@@ -229,6 +242,8 @@ fn roles_of(score: Score, signs: [Signs], route: Route, lengths: [Ticks?]) -> Li
   in_three = split_in_three(score, signs, route, lengths, all_neighbors)
   var roles = List<Role>(), first_pickup: Ticks? = none, latest_pickup: Ticks? = none
   var section_pickup: Ticks? = none
+  next_bars = route.next_bars(signs.size)
+  var joins_midway = Set<Size>()  // The bars that are sung straight after one that ends early.
   for bar, known in all_neighbors {
     invariant roles.size == bar
     invariant every done, role in roles {
@@ -243,10 +258,11 @@ fn roles_of(score: Score, signs: [Signs], route: Route, lengths: [Ticks?]) -> Li
 
     var neighbors = copy known
     if in_three.has(bar) { neighbors.after.push(none) }
-    if is_section_pickup(score, signs, route, lengths, bar) {
-      neighbors.may_be_pickup = true
-      section_pickup = lengths[bar]
-    }
+    may_open_section = is_section_pickup(score, signs, route, lengths, bar)
+    if may_open_section { neighbors.may_be_pickup = true }
+    neighbors.prefers_downbeat = bar > 0
+      and not joins_midway.has(bar)
+      and not is_placed_like_pickup(score, signs[bar], lengths, next_bars[bar])
 
     // The last bar of a piece or a section may leave out the beats of its pickup.
     if ends_section(signs, route, bar) {
@@ -262,6 +278,8 @@ fn roles_of(score: Score, signs: [Signs], route: Route, lengths: [Ticks?]) -> Li
     }
 
     if role is :starts_late { latest_pickup = lengths[bar] }
+    if may_open_section and role is not :ends_early { section_pickup = lengths[bar] }
+    if role is :ends_early { joins_midway.extend(next_bars[bar]) }
     if bar == 0 { first_pickup = latest_pickup }
     roles.push(role)
   }
@@ -283,6 +301,13 @@ fn add_up(score: Score, lengths: [Ticks?], first: Size, second: Size) -> Bool {
     and score.bars[first].meter?.bar == length + rest
 }
 
+// Whether a bar leads on to a whole one, and isn't where a pass through a repeat ends.
+fn is_placed_like_pickup(score: Score, here: Signs, lengths: [Ticks?], next_bars: [Size]) -> Bool {
+  here.ending is none
+    and here.closes_repeat is none
+    and next_bars.any(next => lengths[next] == score.bars[next].meter?.bar)
+}
+
 // Many scores give a section's pickup a bar number. It's told by the section's last bar.
 fn is_section_pickup(
   score: Score,
@@ -292,7 +317,11 @@ fn is_section_pickup(
   bar: Size,
 ) -> Bool {
   if bar == 0 or not has_sign_after(signs, bar - 1) { return false }
+  var is_in_ending = signs[bar].ending is not none
   for last in bar..signs.size {
+    // An ending that goes back doesn't lead on to the bars that are written after it.
+    if signs[last].opens_repeat { is_in_ending = false }
+    if is_in_ending and signs[last].closes_repeat is not none { return false }
     if ends_section(signs, route, last) {
       return last > bar + 1 and add_up(score, lengths, last, bar)
     }

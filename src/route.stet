@@ -80,3 +80,13 @@ pub fn Route.arrivals(self) -> Set<Arrival> {
   for step in 0..@bars.size { found.add(@arrival(step)) }
   found
 }
+
+// For each bar, those that are certainly sung straight after it.
+pub fn Route.next_bars(self, bar_count: Size) -> List<List<Size>> {
+  var next_bars = List.filled(bar_count, List<Size>())
+  for arrival in @arrivals() {
+    if arrival.from is some(from) { next_bars[from].push(arrival.bar) }
+  }
+
+  next_bars
+}
