@@ -148,3 +148,15 @@ test "a half-bar first ending starts on the downbeat, and the pickup completes i
 
     """
 }
+
+test "a beat that's missing as the choir sings on past a repeat sign is remarked on" {
+  expect with_pickup("G4 | C4:4 | E4:3 ) | D4:4 .") == """
+    Voices: Soprano C4-A5
+    Sung order: 0-2, 0-3
+
+    remark: bar 2, beat 4, all voices: singing on to bar 3 makes a bar of 3 beats, not 4
+
+    No faults. Every bar of every voice was checked.
+
+    """
+}
