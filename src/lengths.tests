@@ -199,7 +199,7 @@ fn engrave(bars: [Str], beats: Int, pickup: Int, are_parts_numbered: Bool) -> El
   music = bars.join("|")
     .replace("U", "r:{pickup}")
     .replace("W", "r:{beats}")
-    .replace("D", "r:{beats - pickup}")
+    .replace(" D", " r:{beats - pickup}")
   var root = shorthand.score([("S", "{beats}/4 {music}")])
   for at, edit measure in root.children[1].children {
     if not are_parts_numbered and not bars[at].contains("W") {
@@ -232,4 +232,45 @@ test "a first ending of the wrong length isn't excused by the piece's last bar" 
   ending = each("r:2", "r:2 | r:3")
   expect solo("( r | r:4 | [1 {ending} ) | [2 r:4 | r:2")
     .starts_with("length 3 S: the bar has 2 beats, not 4")
+}
+
+// In each of these, bar 3 is completed by a jump to a pickup, and also leads straight on to bar 4.
+// U is that pickup, D is bar 3, and NEXT is bar 4.
+const ways_to_sing_on: List<Str> = [
+  "U | W | D ) | NEXT | W",
+  "U | W | D )3 | NEXT | W",
+  "U | W | D = ) | NEXT | W",
+  "U | W | D ) | ( NEXT | W )",
+  "U | W | D ) !Fine | NEXT | W | D !D.C.",
+  "U | W | D !D.C. | NEXT | W",
+  "$ U | W | D !D.S. | NEXT | W",
+  "W | W | D !To_Coda | NEXT | W !D.C._al_Coda | @ U | W",
+]
+
+test "a short bar that a jump completes is measured again as the choir sings on" {
+  way = each(ways_to_sing_on)
+  beats = each(2..=5)
+  pickup = each(1..beats)
+  next = each(1..=beats)
+  music = way.replace("NEXT", "r:{next}")
+  found = results(engrave(music.split('|').list(), beats, pickup, false)).split_text("; ").list()
+
+  total = beats - pickup + next % beats
+  made = "{total.with_noun("beat", "beats")}, not {beats}"
+  expect found.filter(line => not line.is_empty() and not line.contains("the jump to"))
+    == if total == beats {
+      []
+    } else {
+      ["remark 3 all voices: singing on to bar 4 makes a bar of {made}"]
+    }
+}
+
+test "singing on isn't remarked on from a whole bar, or from one that just ends a section" {
+  music = each(
+    "W | W ) | U | W",
+    "U | W | D = | W",
+    "U | W | D = !D.C. | W",
+    "U | W | D !Fine | W | D !D.C.",
+  )
+  expect results(engrave(music.split('|').list(), 4, 1, false)) == ""
 }
