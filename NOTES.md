@@ -1,11 +1,6 @@
 # Notes
 
 ## Open questions
-- **Is a split bar a mistake if the jump back leaves it unfinished?** The spec wants faults on the
-  way back caught, and split bars left alone. If a jump joins two part-bars that don't make a bar,
-  that's a fault. If it joins a part-bar to a whole one, it's a remark, and the score can still pass.
-  A bar that the way back completes isn't judged again as the choir sings on past its `:|`, so three
-  beats that lead on to a whole bar, or to a two-beat pickup, get no remark. Either could be a fault.
 - **Where does a second `:|` go if it has no `|:`?** Singers disagree, so it's unchecked.
 - **Does accompaniment count as unchecked?** It's named in the heading, but doesn't stop a score from
   passing.
@@ -72,6 +67,8 @@
   leads on to a whole bar and has no `:|` or ending. Otherwise it starts on the downbeat.
 - Two short bars make one if they add up and are sung in succession, across a sign, a double barline
   or a jump, or if the second is unnumbered. The second may be under a new time signature.
+- Singing on past a D.C., a D.S. or a To Coda gets the same remark as singing on past a `:|`, unless
+  the short bar ends a section.
 - A bar that's split in three, as by an ending that starts inside it, is unchecked.
 - A second voice on a staff that just stops early, with no rest or chords after it, doesn't add up.
 - A voice whose bar doesn't add up is otherwise unchecked there, unless all the voices agree.

@@ -154,8 +154,9 @@ pub fn check(
         or (found.kind is :length and not is_excused(old score, signs, route, found.bar))
     }
 
-    if arrival.is_jump() and arrival.from is some(from) {
-      if check_jump(score, lengths, roles, from, arrival.bar) is some(finding) {
+    from = arrival.from else continue
+    if arrival.is_jump() or needs_rest_next(signs, route, roles[from], from) {
+      if check_step(score, lengths, roles, from, arrival.bar) is some(finding) {
         prove finding.kind is :remark or jumps_to_misfit(old score, route, from)
         findings.found.add(finding)
       }
@@ -492,12 +493,20 @@ fn wrong_length(
   Finding { bar, time: min(length, expected), kind: :length, voices, detail }
 }
 
-// Bars that add up as they're written may not when the choir jumps from one to the other.
-fn check_jump(score: Score, lengths: [Ticks?], roles: [Role], from: Size, to: Size) -> Finding? {
+// Whether the next written bar has to complete this one. A section's last bar may just leave out
+// its pickup's beats, unless it has a :|.
+fn needs_rest_next(signs: [Signs], route: Route, role: Role, bar: Size) -> Bool {
+  role is :ends_early
+    and (signs[bar].closes_repeat is not none or not ends_section(signs, route, bar))
+}
+
+// A bar that adds up on one way out of it may not on another.
+fn check_step(score: Score, lengths: [Ticks?], roles: [Role], from: Size, to: Size) -> Finding? {
   claim if result is some(found) {
     found.kind is :remark
       or (found.kind is :length
         and found.bar == from
+        and to != from + 1
         and roles[to] is :starts_late
         and not make_one_bar(score, lengths, from, to))
   }
@@ -511,12 +520,15 @@ fn check_jump(score: Score, lengths: [Ticks?], roles: [Role], from: Size, to: Si
     + if has_pickup { try lengths[to] } else { 0 }
   if total == time.bar { return none }
 
-  // Two halves that don't fit are a fault. One half by itself is often meant, as between verses.
+  // Two halves that don't fit across a jump are a fault. One half by itself is often meant, as
+  // between verses.
+  is_jump = to != from + 1
+  step = if is_jump { "the jump" } else { "singing on" }
   Finding {
     bar: from,
     time: left,
-    kind: if has_pickup and is_cut_short { :length } else { :remark },
+    kind: if is_jump and has_pickup and is_cut_short { :length } else { :remark },
     voices: "all voices",
-    detail: "the jump to bar {score.bars[to].label} makes a bar of {beats(total, time)}, not {in_beats(time.bar, time)}",
+    detail: "{step} to bar {score.bars[to].label} makes a bar of {beats(total, time)}, not {in_beats(time.bar, time)}",
   }
 }
