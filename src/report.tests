@@ -160,3 +160,12 @@ test "a beat that's missing as the choir sings on past a repeat sign is remarked
 
     """
 }
+
+const not_understood = "words or a sign here aren't understood, and may change what's sung"
+const not_followed = "a direction here may change what's sung, and can't be followed"
+
+test "the words that keep a step from being checked are named" {
+  result = checked([("Soprano", "!Prayerfully G4:4 | A4:4"), ("Bass", "!Prayerfully C3:4 | D3:4")])
+  expect unchecked_lines(result)
+    == ["unchecked: bar 1, all voices: {not_understood}: \"Prayerfully\""]
+}
