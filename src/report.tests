@@ -169,3 +169,66 @@ test "the words that keep a step from being checked are named" {
   expect unchecked_lines(result)
     == ["unchecked: bar 1, all voices: {not_understood}: \"Prayerfully\""]
 }
+
+// A soprano's repeat whose first ending is bar 2, with a piano part that may be a bar too long.
+fn with_first_ending(soprano: Str, piano: Str, settings: Settings = Settings {}) -> Review {
+  longer = each("", "| R:4")
+  checked(
+    [
+      ("Soprano", "C5:4 | {soprano} & C4:4 ) | [2 C5:4"),
+      ("Piano", "R:4 | {piano} ) | [2 R:4 {longer}"),
+    ],
+    settings,
+  )
+}
+
+fn word_lines(result: Review) -> List<Text> {
+  unchecked_lines(result).filter(line => line.contains("may change what's sung"))
+}
+
+test "each wording gets one line, wherever it's printed and however it's spaced" {
+  one = each(shorthand.ways_to_print())
+  other = each(shorthand.ways_to_print())
+  result = with_first_ending(
+    "{one.replace("TEXT", "As \t a\u{a0}\nprayer")} {one.replace("TEXT", "bis")}",
+    other.replace("TEXT", "As a prayer"),
+  )
+  expect word_lines(result) == ["As a prayer", "bis"].map(words => {
+    "unchecked: bar 2, all voices: {not_understood}: \"{words}\""
+  })
+}
+
+// What the lines for the first of two bars say, after its number.
+fn doubts(music: Str) -> Text {
+  lines = word_lines(checked([("Soprano", "{music} | C5:4")]))
+  lines.map(line => line.trim_prefix("unchecked: bar 1, all voices: ")).join("; ")
+}
+
+fn direction(content: Str, sound: Str = "") -> Text {
+  "`<direction><direction-type>{content}</direction-type><sound{sound}/></direction>`"
+}
+
+test "words are named whatever is wrong with them, and aren't blamed for a sign" {
+  cases: List<(Text, Text)> = [
+    ("!Men_only C5:4", "{not_followed}: \"Men only\""),
+    ("C5 !D.C. C5 C5:2", "{not_followed}: \"D.C.\""),
+    ("C5:4 !D.C._twice", "{not_understood}: \"D.C. twice\""),
+    ("C5 !Refrain C5:3", "{not_understood}: \"Refrain\""),
+    ("!Verse_2 C5:4 =", "{not_understood}: \"Verse 2\""),
+    ("!bis\u{9b}2J C5:4", "{not_understood}: \"bis\u{fffd}2J\""),
+    (
+      "{direction("<words>Sing</words><words>twice</words>")} C5:4",
+      "{not_understood}: \"Sing twice\"",
+    ),
+    ("C5:4 {direction("<words>D.S.</words>", " dacapo='yes'")}", "{not_understood}: \"D.S.\""),
+    ("C5:4 {direction("<words>dolce</words><segno/>", " dacapo='yes'")}", not_understood),
+    ("{direction("<words>dolce</words><image/>")} C5:4", not_understood),
+    ("C5:4`<notations><other-notation smufl='x'/></notations>`", not_understood),
+    (
+      "C5 {direction("<words>bis</words><segno/>")} C5:3",
+      "{not_followed}; {not_understood}: \"bis\"",
+    ),
+  ]
+
+  for (music, expected) in cases { expect doubts(music) == expected }
+}

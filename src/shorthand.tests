@@ -159,6 +159,28 @@ pub fn score(parts: [(Str, Str)]) -> Element {
   Element { tag: "score-partwise", children: [list] + bodies }
 }
 
+pub fn ending(kind: Str, number: Str, label: Str = "") -> Text {
+  location = if kind == "start" { "left" } else { "right" }
+  "`<barline location='{location}'><ending type='{kind}' number='{number}'>{label}</ending></barline>`"
+}
+
+// Each way that MusicXML has of printing free text in a first ending, with TEXT for the text.
+pub fn ways_to_print() -> List<Text> {
+  directions = [
+    "<words>TEXT</words>",
+    "<rehearsal>TEXT</rehearsal>",
+    "<other-direction>TEXT</other-direction>",
+    "<dynamics><other-dynamics>TEXT</other-dynamics></dynamics>",
+  ].map(mark => "[1 `<direction><direction-type>{mark}</direction-type></direction>`")
+  notations = [
+    "<other-notation type='single'>TEXT</other-notation>",
+    "<articulations><other-articulation>TEXT</other-articulation></articulations>",
+    "<technical><other-technical>TEXT</other-technical></technical>",
+    "<dynamics><other-dynamics>TEXT</other-dynamics></dynamics>",
+  ].map(mark => "[1 r`<notations>{mark}</notations>`")
+  directions + notations + [ending("start", "1", "TEXT")]
+}
+
 // The bar numbers in sung order, with a slash at each cut, and then the doubts.
 pub fn show_route(route: Route) -> Text {
   var words = List<Text>()

@@ -1,5 +1,5 @@
 import ./jumps
-import ./shorthand
+import ./shorthand { ending, ways_to_print }
 
 fn order_of(parts: [(Str, Str)]) -> Text {
   shorthand.show_route(jumps.unfold(read(shorthand.score(parts), parts[0].1.count("|") + 1)))
@@ -99,11 +99,6 @@ test "the choir goes back to a sign only if it's on a barline, and otherwise it'
   }
 }
 
-fn ending(kind: Str, number: Str, label: Str = "") -> Text {
-  location = if kind == "start" { "left" } else { "right" }
-  "`<barline location='{location}'><ending type='{kind}' number='{number}'>{label}</ending></barline>`"
-}
-
 test "what's printed on an ending's bracket isn't passed over" {
   expect order("| {ending("start", "1", "1. (then to Refrain)")} ) | [2")
     == "1 2 1 3 unknown_words@2"
@@ -118,23 +113,6 @@ test "a bracket that ends, and never started, is doubted" {
 test "a boxed 2x isn't a rehearsal letter" {
   boxed = "`<direction><direction-type><rehearsal>2x</rehearsal></direction-type></direction>`"
   expect order(boxed) == "1 unknown_words@1"
-}
-
-// Each way that MusicXML has of printing free text in a bar, with TEXT for the text.
-fn ways_to_print() -> List<Text> {
-  directions = [
-    "<words>TEXT</words>",
-    "<rehearsal>TEXT</rehearsal>",
-    "<other-direction>TEXT</other-direction>",
-    "<dynamics><other-dynamics>TEXT</other-dynamics></dynamics>",
-  ].map(mark => "[1 `<direction><direction-type>{mark}</direction-type></direction>`")
-  notations = [
-    "<other-notation type='single'>TEXT</other-notation>",
-    "<articulations><other-articulation>TEXT</other-articulation></articulations>",
-    "<technical><other-technical>TEXT</other-technical></technical>",
-    "<dynamics><other-dynamics>TEXT</other-dynamics></dynamics>",
-  ].map(mark => "[1 r`<notations>{mark}</notations>`")
-  directions + notations + [ending("start", "1", "TEXT")]
 }
 
 test "an order to sing something else is doubted wherever it's printed" {
