@@ -85,6 +85,9 @@
 - Words or a sign above any part, on a note or on an ending's bracket mark their bar as unchecked,
   unless they're a jump that's followed, a rehearsal letter, the ending's own numbers, or known words
   for tempo, dynamics or manner.
+- A wording is all the text of one direction, of one mark on a note or of one ending's bracket. It's
+  quoted if it isn't understood or can't be followed where it stands. It isn't quoted for what a sign
+  beside it causes, or where a jump, a Fine or a coda only lacks the signs that go with it.
 - A D.C. or D.S. with unknown words after it is followed, and its bar is unchecked. One with words
   before it, as in "no D.C.", isn't followed.
 - "Verse", "Refrain" and the like are headings at the start of a bar, unless it's a section's last.

@@ -1,6 +1,6 @@
 // Reads what a direction says about jumps, from its playback settings, its words and its symbols.
 import ./tree { Element }
-import ./words { Words }
+import ./words { Words, wording }
 
 // Segnos and codas may have names, which tell several apart. One without a name has "".
 pub type Target = top | segno(Text)
@@ -18,38 +18,58 @@ pub type Direction =
   | unclear      // This is about the order, and can't be followed.
   | unknown      // This may mean anything.
 
+// The wording that says something, or none if a sign or a playback setting says it.
+pub type Source = Text?
+
+pub data Reading { direction: Direction, source: Source = none }
+
 // `element` is a <direction>, a <sound>, a <barline> or an <attributes>.
-pub fn read(element: Element) -> List<Direction> {
+pub fn read(element: Element) -> List<Reading> {
   marks = element.children.flat_map(child => {
     if child.tag == "direction-type" { child.children } else { [child] }
   })
 
   text = marks.filter_map(text_in).join(" ")
   words = Words.of(text)
-  var printed = read_words(words) else read_symbols(marks, text, words)
+  has_sign = has_segno(marks, text) or has_coda(marks, text)
+  var printed = (read_words(words) else read_symbols(marks, text, words)).map(direction => {
+    is_worded = not has_sign or direction is :heading | :unclear | :unknown
+    Reading { direction, source: if is_worded { wording(text) } else { none } }
+  })
+
   for child in element.children {
-    if child.tag == "direction-type" and not child.children.all(is_known) { printed.push(:unknown) }
+    if child.tag == "direction-type" and not child.children.all(is_known) {
+      printed.push(Reading { direction: :unknown })
+    }
   }
 
   played = read_sound(element.child("sound") else element, words)
   if played.is_empty() { return printed }
 
   // The playback settings are followed, but the choir has only what's printed.
-  others = printed.filter(direction => not played.any(setting => agrees(direction, setting)))
-  played + others.map(direction => if direction is :heading { direction } else { :unknown })
+  printed.retain(reading => not played.any(setting => agrees(reading.direction, setting)))
+  for edit reading in printed {
+    if reading.direction is not :heading { reading.direction = :unknown }
+  }
+
+  played.map(direction => Reading { direction }) + printed
 }
 
-// Whether a note carries words or a sign of the score's own making, which may mean anything.
-pub fn has_unknown_mark(note: Element) -> Bool {
-  note.children.any(child => {
-    child.tag == "notations"
-      and child.children.any(mark => is_unknown_mark(mark) or mark.children.any(is_unknown_mark))
-  })
+// Adds the words on a note, and the signs of the score's own making, which may mean anything.
+pub fn add_unknown_marks(edit unknown: Set<Source>, note: Element) {
+  for child in note.children {
+    if child.tag != "notations" { continue }
+    for mark in child.children {
+      add_if_unknown(edit unknown, mark)
+      for inner in mark.children { add_if_unknown(edit unknown, inner) }
+    }
+  }
 }
 
-fn is_unknown_mark(mark: Element) -> Bool {
-  mark.tag.starts_with("other-")
-    and (mark.attribute("smufl") is not none or not Words.of(mark.text).are_harmless())
+fn add_if_unknown(edit unknown: Set<Source>, mark: Element) {
+  if not mark.tag.starts_with("other-") { return }
+  if mark.attribute("smufl") is not none { unknown.add(none) }
+  if not Words.of(mark.text).are_harmless() { unknown.add(wording(mark.text)) }
 }
 
 fn agrees(printed: Direction, played: Direction) -> Bool {
@@ -93,8 +113,8 @@ fn is_known(mark: Element) -> Bool {
 
 fn read_symbols(marks: [Element], text: Str, words: Words) -> List<Direction> {
   var found = List<Direction>()
-  if has_symbol(marks, "segno") or text.contains("𝄋") { found.push(:segno("")) }
-  if has_symbol(marks, "coda") or text.contains("𝄌") {
+  if has_segno(marks, text) { found.push(:segno("")) }
+  if has_coda(marks, text) {
     if words.are("to") or words.are("al") { return found + [:to_coda("")] }
     found.push(:coda_symbol)
   }
@@ -107,6 +127,12 @@ fn read_symbols(marks: [Element], text: Str, words: Words) -> List<Direction> {
 
   found
 }
+
+fn has_segno(marks: [Element], text: Str) -> Bool {
+  has_symbol(marks, "segno") or text.contains("𝄋")
+}
+
+fn has_coda(marks: [Element], text: Str) -> Bool { has_symbol(marks, "coda") or text.contains("𝄌") }
 
 fn has_symbol(marks: [Element], name: Str) -> Bool {
   marks.any(mark => mark.tag == name or (mark.tag == "symbol" and mark.text == name))

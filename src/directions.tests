@@ -3,7 +3,7 @@ import ./shorthand
 // What a <direction> with this content says. `sound` is its playback settings.
 fn meaning(content: Str, sound: Str = "") -> Text {
   xml = "<direction><direction-type>{content}</direction-type><sound{sound}/></direction>"
-  read(shorthand.xml(xml)[0]).map(name_of).join(" ")
+  read(shorthand.xml(xml)[0]).map(reading => name_of(reading.direction)).join(" ")
 }
 
 fn name_of(direction: Direction) -> Str {

@@ -30,7 +30,7 @@ pub spec fn heeds_directions(signs: [Signs], route: Route, bar: Size) -> Bool {
   (here.jump is none or takes_jump(signs, route.bars, bar) or is_cut_after)
     and (here.coda is none or skips_to_coda(signs, route.bars, bar) or is_cut_before)
     and (not here.has_fine or bar + 1 == signs.size or route.bars.last() == bar or is_cut_after)
-    and (not (here.has_unclear_direction or here.has_unknown_words) or is_cut_after)
+    and (not (here.has_unclear_direction() or here.has_unknown_words()) or is_cut_after)
 }
 
 spec fn is_before_jumps(signs: [Signs], bars: [Size], step: Int) -> Bool {
@@ -147,9 +147,9 @@ fn doubt_leftovers(edit route: Route, unused: [Signs]) {
     }
 
     if here.coda is not none and bar > 0 { route.cuts.add(bar - 1) }
-    if here.has_unclear_direction { route.doubt(bar, :unclear_direction) }
-    if here.has_unknown_words { route.doubt(bar, :unknown_words) }
-    if here.has_unclear_direction or here.has_unknown_words or has_early_fine {
+    for source in here.unclear { route.doubt(bar, :unclear_direction, source) }
+    for source in here.unknown { route.doubt(bar, :unknown_words, source) }
+    if here.has_unclear_direction() or here.has_unknown_words() or has_early_fine {
       route.cuts.add(bar)
     }
   }
@@ -169,7 +169,10 @@ fn follow(signs: [Signs], plain: Unfolded, step: Size, jump: Jump) -> Detour {
   }
 
   at = plain.route.bars[step]
-  if signs[at].has_unclear_direction or not plain.after_jump.has(at) { fail Confusion.tangled_jump }
+  if signs[at].has_unclear_direction() or not plain.after_jump.has(at) {
+    fail Confusion.tangled_jump
+  }
+
   target = match jump.target {
     :top => 0
     :segno(name) =>
@@ -211,7 +214,7 @@ fn find_exit(signs: [Signs], plain: [Size], step: Size, target: Size, jump: Jump
 
   if exits.first() is some(exit) { return exit }
   may_have_exit = jump.until is not :unsaid
-    or signs[target..at].any(here => here.has_unclear_direction)
+    or signs[target..at].any(here => here.has_unclear_direction())
     or signs[at + 1..].any(here => here.coda is not none)
   if may_have_exit { fail Confusion.no_exit }
   :onward

@@ -83,7 +83,7 @@ test "a score with words that aren't understood doesn't pass" {
   result = checked([("Soprano", "!Refrain C4:4 | E4:4 | G4:4 | B4:4 !{words}")])
   expect result.verdict() == :incomplete
   expect text(result).lines()[3..] == [
-    "unchecked: bar 4, all voices: words or a sign here aren't understood, and may change what's sung",
+    "unchecked: bar 4, all voices: {not_understood}: \"{words.replace("_", " ")}\"",
     "",
     "No faults in what was checked, but 1 passage couldn't be.",
   ]

@@ -186,7 +186,7 @@ fn route_gaps(route: Route, bar_count: Size) -> List<Gap> {
   claim every doubt in route.doubts { result.any(gap => gap.bar == doubt.bar) }
   claim every gap in result { gap.voice is none }
 
-  var gaps = route.doubts.map(doubt => Gap { bar: doubt.bar, reason: doubt.confusion.reason })
+  var gaps = route.doubts.map(doubt => Gap { bar: doubt.bar, reason: doubt.reason() })
   sung = Set.of(route.bars)
   for bar in 0..bar_count {
     if not sung.has(bar) {

@@ -15,8 +15,12 @@ pub table Confusion | reason: Str {
   unused_sign       | "no jump that was understood uses the segno, coda or Fine here"
 }
 
-// A place where the choir may go somewhere that the route doesn't.
-pub data Doubt { bar: Size, confusion: Confusion }
+// A place where the choir may go somewhere that the route doesn't, and any words that it's due to.
+pub data Doubt { bar: Size, confusion: Confusion, words: Text? = none }
+
+pub fn Doubt.reason(self) -> Text {
+  if @words is some(words) { "{@confusion.reason}: \"{words}\"" } else { @confusion.reason }
+}
 
 pub data Route {
   bars: List<Size> = [],
@@ -24,8 +28,8 @@ pub data Route {
   doubts: List<Doubt> = [],
 }
 
-pub fn Route.doubt(edit self, bar: Size, confusion: Confusion) {
-  @doubts.push(Doubt { bar, confusion })
+pub fn Route.doubt(edit self, bar: Size, confusion: Confusion, words: Text? = none) {
+  @doubts.push(Doubt { bar, confusion, words })
 }
 
 pub spec fn is_doubted(doubts: [Doubt], bar: Int) -> Bool {

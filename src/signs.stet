@@ -1,8 +1,8 @@
 // Reads the signs that decide the order of the bars. They're often written in only one part, so
 // those of all the parts are put together.
-import ./directions { Direction, Jump }
+import ./directions { Jump, Reading, Source }
 import ./tree { Element }
-import ./words { Words }
+import ./words { Words, wording }
 
 // A repeat that claims more passes than this is more likely a slip than a litany.
 pub type Pass = Int where 1 <= it <= 32
@@ -27,10 +27,14 @@ pub data Signs {
   to_coda: Text? = none,
   has_fine: Bool = false,
 
-  has_heading: Bool = false,
-  has_unclear_direction: Bool = false,
-  has_unknown_words: Bool = false,
+  headings: Set<Source> = Set(),
+  unclear: Set<Source> = Set(),  // These are about the order, and can't be followed.
+  unknown: Set<Source> = Set(),  // These may mean anything.
 }
+
+pub fn Signs.has_unclear_direction(self) -> Bool { not @unclear.is_empty() }
+
+pub fn Signs.has_unknown_words(self) -> Bool { not @unknown.is_empty() }
 
 // A final barline that's only part of a :| or a Fine doesn't stop the choir from singing on.
 pub fn Signs.ends_piece(self) -> Bool {
@@ -66,8 +70,9 @@ pub fn read(root: Element, bar_count: Size) -> List<Signs> {
     doubt_headings(edit own)
     for at, here in own {
       edit known = signs[min(at, bar_count - 1)]
-      if here.has_sign_missing_from(known) { known.has_unclear_direction = true }
-      if here.has_unknown_words { known.has_unknown_words = true }
+      if here.has_sign_missing_from(known) { known.unclear.add(none) }
+      known.unclear.add_all(here.unclear)
+      known.unknown.add_all(here.unknown)
     }
   }
 
@@ -77,7 +82,9 @@ pub fn read(root: Element, bar_count: Size) -> List<Signs> {
 // In a section's last bar, "Refrain" is less likely a heading than an order to go there.
 fn doubt_headings(edit signs: List<Signs>) {
   for at in 0..signs.size {
-    if signs[at].has_heading and has_sign_after(signs, at) { signs[at].has_unknown_words = true }
+    if not has_sign_after(signs, at) { continue }
+    edit here = signs[at]
+    here.unknown.add_all(here.headings)
   }
 }
 
@@ -92,8 +99,7 @@ fn doubt_loose_brackets(edit signs: List<Signs>) {
 }
 
 fn Signs.has_sign_missing_from(self, other: Signs) -> Bool {
-  @has_unclear_direction
-    or @has_unclear_repeat
+  @has_unclear_repeat
     or (@opens_repeat and not other.opens_repeat)
     or (@closes_repeat is not none and other.closes_repeat is none)
     or (@ending is not none and other.ending is none)
@@ -125,7 +131,7 @@ fn read_bar(edit signs: List<Signs>, at: Size, measure: Element) {
       })
     }
 
-    if directions.has_unknown_mark(element) { signs[at].has_unknown_words = true }
+    directions.add_unknown_marks(edit signs[at].unknown, element)
     if element.has("chord") { continue }
     duration = duration_of(element) else continue
     if element.tag == "note" { span.last_onset = max(span.last_onset, cursor) }
@@ -145,11 +151,11 @@ fn read_bar(edit signs: List<Signs>, at: Size, measure: Element) {
       open_repeat(edit signs, at, span.place_of(mark.time, 0))
     }
 
-    for direction in directions.read(element) {
+    for reading in directions.read(element) {
       // Words are shifted to make them fit, so only a symbol's offset says where it applies.
-      is_symbol = direction is :segno(_) | :coda(_) | :coda_symbol
+      is_symbol = reading.direction is :segno(_) | :coda(_) | :coda_symbol
       offset = if is_symbol { offset_of(element) else 0 } else { 0 }
-      add_direction(edit signs, at, direction, span.place_of(mark.time, offset))
+      add_direction(edit signs, at, reading, span.place_of(mark.time, offset))
     }
   }
 }
@@ -181,11 +187,11 @@ fn duration_of(element: Element) -> u32? {
 type Place = start | middle | last_note | end
 
 // A sign that the choir leaves from is often attached to the start of its bar, or its last note.
-fn add_direction(edit signs: List<Signs>, at: Size, direction: Direction, place: Place) {
+fn add_direction(edit signs: List<Signs>, at: Size, reading: Reading, place: Place) {
   can_leave = place is not :middle
   arrival = if place is :end { at + 1 } else { at }
   can_arrive = place is :start | :end and arrival < signs.size
-  match direction {
+  match reading.direction {
     :fine => signs[at].has_fine = true
     :jump(jump) if can_leave => signs[at].add_jump(jump)
     :to_coda(name) if can_leave => add_name(edit signs[at].to_coda, name)
@@ -193,9 +199,9 @@ fn add_direction(edit signs: List<Signs>, at: Size, direction: Direction, place:
     :coda(name) if can_arrive => add_name(edit signs[arrival].coda, name)
     :coda_symbol if place is :start => add_name(edit signs[at].coda, "")
     :coda_symbol if can_leave => add_name(edit signs[at].to_coda, "")
-    :heading if place is :start => signs[at].has_heading = true
-    :heading | :unknown => signs[at].has_unknown_words = true
-    else => signs[at].has_unclear_direction = true
+    :heading if place is :start => signs[at].headings.add(reading.source)
+    :heading | :unknown => signs[at].unknown.add(reading.source)
+    else => signs[at].unclear.add(reading.source)
   }
 }
 
@@ -214,7 +220,7 @@ fn add_name(edit known: Text?, name: Str) {
 // One jump may be written several times: in each part, or as words and for playback.
 fn Signs.add_jump(edit self, jump: Jump) {
   var merged = @jump else jump
-  if (merged.target is :top) != (jump.target is :top) { @has_unclear_direction = true }
+  if (merged.target is :top) != (jump.target is :top) { @unclear.add(none) }
   if merged.target == :segno("") { merged.target = jump.target }
   if merged.until is :unsaid { merged.until = jump.until }
   if jump.with_repeats { merged.with_repeats = true }
@@ -279,7 +285,7 @@ fn Signs.start_ending(edit self, numbers: Str, label: Str) {
   passes = words.filter_map(word => read_pass(word)).sorted()
   disagrees = @ending is some(earlier) and earlier != passes
   if passes.is_empty() or passes.size != words.size or disagrees { @has_unclear_repeat = true }
-  if not is_label_for(label, passes) { @has_unknown_words = true }
+  if not is_label_for(label, passes) { @unknown.add(wording(label)) }
   @ending = passes
 }
 

@@ -1,6 +1,10 @@
 // The words of a direction, and those that are known to leave the notes and their order alone.
 // There's no end to the ways of saying "sing it again", so every other word is unknown.
+import printf
 import unicode
+
+// The words as the report quotes them.
+pub fn wording(text: Str) -> Text { printf.replace_control_chars(unicode.words(text).join(" ")) }
 
 // Lower-case words with a space on each side, so that "D.C. al Fine" is " d c al fine ".
 pub type Words { spaced: Text }

@@ -17,8 +17,8 @@ spec fn is_accounted_for(
   is_being_entered =
     next == bar and route.bars.last() is some(last) and is_skip_to_coda(signs, last, bar)
   left.has_fine == here.has_fine
-    and left.has_unclear_direction == here.has_unclear_direction
-    and left.has_unknown_words == here.has_unknown_words
+    and left.has_unclear_direction() == here.has_unclear_direction()
+    and left.has_unknown_words() == here.has_unknown_words()
     and (here.jump is none
       or left.jump is not none
       or takes_jump(signs, route.bars, bar)
@@ -34,8 +34,8 @@ spec fn doubts_leftover(route: Route, unused: [Signs], bar: Size) -> Bool {
   here = unused[bar]
   is_in_doubt = is_doubted(route.doubts, bar)
   may_leave = here.jump is not none
-    or here.has_unclear_direction
-    or here.has_unknown_words
+    or here.has_unclear_direction()
+    or here.has_unknown_words()
     or (here.has_fine and bar + 1 < unused.size)
   (not may_leave or (is_in_doubt and route.cuts.has(bar)))
     and (here.coda is none or (is_in_doubt and (bar == 0 or route.cuts.has(bar - 1))))
