@@ -14,8 +14,9 @@
   can pass. It could be unchecked instead.
 - **How far does "8vb" or "tacet" reach?** Only its own bar is marked, so the score doesn't pass, but
   later bars are checked as they're written. They could be marked as far as the next double barline.
-- **May she dismiss an unchecked passage?** She can't, so a harmless word that isn't known, such as
-  "wistfully", keeps a score from passing until she takes it out.
+- **Should `--harmless` silence a "D.S.", "Fine" or "Coda" that lacks the signs that go with it?** Such
+  a line is taken to be due to the missing sign, so it quotes no words, and it stays. Otherwise calling
+  "D.S. prayerfully" harmless would pass a score that has lost its segno.
 
 ## Rules that must always hold
 1. A fault that appears only when the choir jumps back, or skips to an ending or a coda, is caught.
@@ -26,6 +27,7 @@
 5. Dismissing a parallel hides that parallel and nothing else.
 6. The XML parser can read only the score folder, and a tree that's too large or too deep is
    refused.
+7. Calling words harmless changes only what those words caused.
 
 ## Other rules
 **Voices**
@@ -88,6 +90,7 @@
 - A wording is all the text of one direction, of one mark on a note or of one ending's bracket. It's
   quoted if it isn't understood or can't be followed where it stands. It isn't quoted for what a sign
   beside it causes, or where a jump, a Fine or a coda only lacks the signs that go with it.
+- A segno or a coda symbol that's printed with harmless words counts as it would by itself.
 - A D.C. or D.S. with unknown words after it is followed, and its bar is unchecked. One with words
   before it, as in "no D.C.", isn't followed.
 - "Verse", "Refrain" and the like are headings at the start of a bar, unless it's a section's last.

@@ -1,6 +1,6 @@
 // Reads what a direction says about jumps, from its playback settings, its words and its symbols.
 import ./tree { Element }
-import ./words { Words, wording }
+import ./words { Harmless, Words, wording }
 
 // Segnos and codas may have names, which tell several apart. One without a name has "".
 pub type Target = top | segno(Text)
@@ -24,15 +24,19 @@ pub type Source = Text?
 pub data Reading { direction: Direction, source: Source = none }
 
 // `element` is a <direction>, a <sound>, a <barline> or an <attributes>.
-pub fn read(element: Element) -> List<Reading> {
+pub fn read(element: Element, harmless: Harmless = Harmless.of([])) -> List<Reading> {
   marks = element.children.flat_map(child => {
     if child.tag == "direction-type" { child.children } else { [child] }
   })
 
   text = marks.filter_map(text_in).join(" ")
   words = Words.of(text)
+  var said = read_words(words)
+
+  // Unclear words may change what a symbol beside them means, but harmless ones don't.
+  if said is some([:unclear]) and harmless.has(text) { said = none }
   has_sign = has_segno(marks, text) or has_coda(marks, text)
-  var printed = (read_words(words) else read_symbols(marks, text, words)).map(direction => {
+  var printed = (said else read_symbols(marks, text, words)).map(direction => {
     is_worded = not has_sign or direction is :heading | :unclear | :unknown
     Reading { direction, source: if is_worded { wording(text) } else { none } }
   })

@@ -9,16 +9,18 @@ import ./report
 import ./review { NoSuchVoice, OwnRange, Review, Settings }
 import ./score { Casting, ScoreError }
 import ./tree { TreeError }
+import ./words { Harmless }
 
 // Checks the voices of a choral score. Exits with 0 if all is well, 1 if there are faults, 3 if
 // there are none but something is unchecked, and 2 if the score can't be read.
 data Options {
-  folder: cli.File,     // the score folder, which is all that the XML parser can read
-  score: Text,          // the name of a .musicxml, .xml or .mxl file in it
-  intended: cli.File?,  // the report's lines for parallels that are meant
-  ranges: List<Text>,   // what a voice or a section can sing, as in Alto=F3-E5
-  voices: List<Text>,   // who sings a part, as in Choir=SATB
-  skip: List<Text>,     // a part that isn't sung
+  folder: cli.File,      // the score folder, which is all that the XML parser can read
+  score: Text,           // the name of a .musicxml, .xml or .mxl file in it
+  intended: cli.File?,   // the report's lines for parallels that are meant
+  ranges: List<Text>,    // what a voice or a section can sing, as in Alto=F3-E5
+  voices: List<Text>,    // who sings a part, as in Choir=SATB
+  skip: List<Text>,      // a part that isn't sung
+  harmless: List<Text>,  // a whole wording that leaves the notes and their order alone
 }
 
 Options is cli.Cli {
@@ -26,7 +28,8 @@ Options is cli.Cli {
   score as "SCORE",
   ranges as "--range VOICE=LOW-HIGH",
   voices as "--voices PART=VOICES",
-  skip as "--skip PART"
+  skip as "--skip PART",
+  harmless as "--harmless WORDS"
 }
 
 type Failure { message: Text }
@@ -37,7 +40,7 @@ fn read_range(text: Str) -> OwnRange? {
 }
 
 fn read_settings(options: Options) -> Settings {
-  var settings = Settings {}
+  var settings = Settings { harmless: Harmless.of(options.harmless) }
   for text in options.ranges {
     range = read_range(text)
       else fail Failure { message: "--range {text}: expected something like Alto=F3-E5" }

@@ -1,6 +1,7 @@
 import ./pitch { Range }
 import ./review { NoSuchVoice, OwnRange, Settings }
 import ./shorthand
+import ./words { Harmless }
 
 fn checked(parts: [(Str, Str)], settings: Settings = Settings {}) -> Review {
   review.of(shorthand.score(parts), settings)
@@ -231,4 +232,92 @@ test "words are named whatever is wrong with them, and aren't blamed for a sign"
   ]
 
   for (music, expected) in cases { expect doubts(music) == expected }
+}
+
+fn calling_harmless(texts: [Text]) -> Settings { Settings { harmless: Harmless.of(texts) } }
+
+test "harmless words don't hide the step out of their bar, and others still do" {
+  parts = [
+    ("Soprano", "!Prayerfully G4:4 | A4:4 | !To_Refrain G4:4 | G4:4 ."),
+    ("Bass", "!Prayerfully C3:4 | D3:4 | !To_Refrain E3:4 | E3:4 ."),
+  ]
+  expect text(checked(parts, calling_harmless(["prayerfully", "Refrain"]))) == """
+    Voices: Soprano C4-A5, Bass E2-D4
+    Sung order: 1-4
+
+    bar 2, beat 1, Soprano and Bass: parallel fifths, G4/C3 to A4/D3
+
+    unchecked: bar 3, all voices: {not_understood}: "To Refrain"
+
+    1 fault, and 1 passage couldn't be checked.
+
+    """
+}
+
+test "a wording is matched as a whole, whatever its case and spacing" {
+  parts = [
+    (
+      "Soprano",
+      "!Très_doux,_lié C5:4 | `<direction><direction-type><image/></direction-type></direction>` C5:4",
+    ),
+  ]
+  same = each("TRÈS DOUX, LIÉ", " très\tdoux,\u{a0} lié ", "Très doux,lié", "Tre\u{300}s doux, lié")
+  expect word_lines(checked(parts, calling_harmless([same])))
+    == ["unchecked: bar 2, all voices: {not_understood}"]
+
+  others = calling_harmless(["", "Très doux", "lié", "Très doux lié", "Très doux, lié, bis"])
+  expect text(checked(parts, others)) == text(checked(parts))
+}
+
+test "words can be called harmless wherever they're printed" {
+  words = each("Prayerfully", "Men only", "Refrain")
+  music = each(shorthand.ways_to_print()).replace("TEXT", words)
+  (soprano, piano) = each((music[..], "[1"), ("[1", music[..]))
+  expect word_lines(with_first_ending(soprano, piano)).size == 1
+  expect word_lines(with_first_ending(soprano, piano, calling_harmless([words]))).is_empty()
+}
+
+// Bars with WORDS in them, alone or with something else that has a say in the order.
+fn settings_for_words() -> List<Text> {
+  [
+    "!WORDS B4:4",
+    "B4 !WORDS B4:3",
+    "B4:4 !WORDS !bis",
+    "B4:4 !WORDS !tacet",
+    "B4:3 !WORDS",
+    "!WORDS B4:4 )",
+    "!WORDS B4:4 !D.C.",
+    "!WORDS B4:4 !D.S.",
+    "!WORDS B4:4 !Fine",
+    "{direction("<words>WORDS</words><segno/>")} B4:4",
+    "B4 {direction("<words>WORDS</words><segno/>")} B4:3",
+    "B4:4 {direction("<words>WORDS</words><coda/>")}",
+    "{direction("<words>WORDS</words><image/>")} B4:4",
+    "B4:4 {direction("<words>WORDS</words>", " dacapo='yes'")}",
+    "B4:4 {direction("<words>WORDS</words>", " dacapo='yes' time-only='2'")}",
+    "B4:4`<notations><other-notation smufl='x'>WORDS</other-notation></notations>`",
+  ]
+}
+
+test "calling words harmless gives just the report that a known word would" {
+  words = each("Prayerfully", "Verse", "ossia")
+  bar = each(settings_for_words())
+  music = "F4:4 | {bar} | F4:4 | B4:4 {each("", "!D.S.", "!D.C.", "!D.C._al_Coda | @ F4:4")}"
+  expect text(checked([("S", music.replace("WORDS", words))], calling_harmless([words])))
+    == text(checked([("S", music.replace("WORDS", "dolce"))]))
+}
+
+// The heading's order and what comes after it, once the wording has been called harmless.
+fn after_dismissing(words: Str) -> Text {
+  music = "F4:4 | G4:4 | B4:4 !{words.replace(" ", "_")}"
+  report = text(checked([("S", music)], calling_harmless([words])))
+  report.lines()[1..].filter(line => not line.is_empty()).join("; ")
+}
+
+test "a jump in harmless words is followed if it was before, and only then" {
+  expect after_dismissing(each("D.C.", "D.C. prayerfully"))
+    == "Sung order: 1-3, 1-3; bar 1, beat 1, S: leap of an augmented fourth, B4 to F4, coming from bar 3; 1 fault."
+  expect after_dismissing(each("no D.C.", "D.C. al segno"))
+    == "Sung order: 1-3; No faults. Every bar of every voice was checked."
+  expect after_dismissing("D.S. prayerfully").contains("no telling which segno")
 }

@@ -10,11 +10,16 @@ import ./route { Arrival, Route, is_doubted }
 import ./score { Casting, Score, Voice, is_same_name }
 import ./signs
 import ./tree { Element }
+import ./words { Harmless }
 
 // `voice` is the name of a voice or of a section.
 pub data OwnRange { voice: Text, range: Range }
 
-pub data Settings { castings: List<Casting> = [], ranges: List<OwnRange> = [] }
+pub data Settings {
+  castings: List<Casting> = [],
+  ranges: List<OwnRange> = [],
+  harmless: Harmless = Harmless.of([]),
+}
 
 pub data Review {
   score: Score,
@@ -85,7 +90,7 @@ pub fn of(root: Element, settings: Settings) -> Review {
   // A pickup or a split bar isn't called a mistake, but a bar with too many beats is.
   claim if succeeds
       and score.read(root, settings.castings) returns written
-      and signs.read(root, written.bars.size) returns read_signs {
+      and signs.read(root, written.bars.size, settings.harmless) returns read_signs {
     every found in result.findings {
       if found.kind is :length { not is_excused(written, read_signs, result.route, found.bar) }
     }
@@ -112,7 +117,7 @@ pub fn of(root: Element, settings: Settings) -> Review {
   }
 
   claim if succeeds
-      and signs.read(root, result.score.bars.size) returns read_signs
+      and signs.read(root, result.score.bars.size, settings.harmless) returns read_signs
       and jumps.unfold(read_signs) returns unfolded {
     identical(result.route, unfolded)
   }
@@ -125,7 +130,7 @@ pub fn of(root: Element, settings: Settings) -> Review {
   }
 
   ranges = grid.voices.map(voice => range_of(voice, settings.ranges))
-  marks = signs.read(root, grid.bars.size)
+  marks = signs.read(root, grid.bars.size, settings.harmless)
   route = jumps.unfold(marks)
   timings = lengths.check(edit grid, marks, route, edit findings)
   check_notes(grid, ranges, route, edit findings.found)

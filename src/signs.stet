@@ -2,7 +2,7 @@
 // those of all the parts are put together.
 import ./directions { Jump, Reading, Source }
 import ./tree { Element }
-import ./words { Words, wording }
+import ./words { Harmless, Words, wording }
 
 // A repeat that claims more passes than this is more likely a slip than a litany.
 pub type Pass = Int where 1 <= it <= 32
@@ -50,12 +50,14 @@ pub fn has_sign_after(signs: [Signs], at: Size) -> Bool {
   next.opens_repeat or next.ending is not none or next.segno is not none or next.coda is not none
 }
 
-pub fn read(root: Element, bar_count: Size) -> List<Signs> {
+pub fn read(root: Element, bar_count: Size, harmless: Harmless = Harmless.of([])) -> List<Signs> {
   require bar_count > 0
 
   var signs = List.filled(bar_count, Signs {})
   for part in root.children {
-    if part.tag == "part" and count_bars(part) == bar_count { read_part(edit signs, part) }
+    if part.tag == "part" and count_bars(part) == bar_count {
+      read_part(edit signs, part, harmless)
+    }
   }
 
   doubt_headings(edit signs)
@@ -66,7 +68,7 @@ pub fn read(root: Element, bar_count: Size) -> List<Signs> {
   for part in root.children {
     if part.tag != "part" or count_bars(part) == bar_count { continue }
     var own = List.filled(count_bars(part), Signs {})
-    read_part(edit own, part)
+    read_part(edit own, part, harmless)
     doubt_headings(edit own)
     for at, here in own {
       edit known = signs[min(at, bar_count - 1)]
@@ -76,7 +78,26 @@ pub fn read(root: Element, bar_count: Size) -> List<Signs> {
     }
   }
 
+  for edit here in signs { here.dismiss(harmless) }
   signs
+}
+
+fn Signs.dismiss(edit self, harmless: Harmless) {
+  // The doubts that harmless words cause go. All others stay, and so does every sign.
+  claim identical(self, Signs { ..old self, unclear: @unclear, unknown: @unknown })
+  claim every source: Source {
+    if is_harmless(source, harmless) returns goes {
+      @unclear.has(source) == ((old @unclear).has(source) and not goes)
+        and @unknown.has(source) == ((old @unknown).has(source) and not goes)
+    }
+  }
+
+  @unclear.retain(source => not is_harmless(source, harmless))
+  @unknown.retain(source => not is_harmless(source, harmless))
+}
+
+fn is_harmless(source: Source, harmless: Harmless) -> Bool {
+  source is some(words) and harmless.has(words)
 }
 
 // In a section's last bar, "Refrain" is less likely a heading than an order to go there.
@@ -112,16 +133,16 @@ fn Signs.has_sign_missing_from(self, other: Signs) -> Bool {
 
 fn count_bars(part: Element) -> Size { part.children.count(measure => measure.tag == "measure") }
 
-fn read_part(edit signs: List<Signs>, part: Element) {
+fn read_part(edit signs: List<Signs>, part: Element, harmless: Harmless) {
   var at = 0
   for measure in part.children {
     if measure.tag != "measure" { continue }
-    read_bar(edit signs, at, measure)
+    read_bar(edit signs, at, measure, harmless)
     at += 1
   }
 }
 
-fn read_bar(edit signs: List<Signs>, at: Size, measure: Element) {
+fn read_bar(edit signs: List<Signs>, at: Size, measure: Element, harmless: Harmless) {
   var cursor = 0, span = Span {}, marks = List<Mark>()
   for index, element in measure.children {
     if element.tag is "direction" | "sound" | "barline" | "attributes" {
@@ -151,7 +172,7 @@ fn read_bar(edit signs: List<Signs>, at: Size, measure: Element) {
       open_repeat(edit signs, at, span.place_of(mark.time, 0))
     }
 
-    for reading in directions.read(element) {
+    for reading in directions.read(element, harmless) {
       // Words are shifted to make them fit, so only a symbol's offset says where it applies.
       is_symbol = reading.direction is :segno(_) | :coda(_) | :coda_symbol
       offset = if is_symbol { offset_of(element) else 0 } else { 0 }

@@ -6,6 +6,18 @@ import unicode
 // The words as the report quotes them.
 pub fn wording(text: Str) -> Text { printf.replace_control_chars(unicode.words(text).join(" ")) }
 
+// Wordings that the arranger says leave the notes and their order alone.
+pub type Harmless { keys: Set<Text> = Set() }
+
+pub fn Harmless.of(texts: [Text]) -> Harmless {
+  Harmless { keys: Set.of(texts.map(text => key_of(text))) }
+}
+
+pub fn Harmless.has(self, text: Str) -> Bool { @keys.has(key_of(text)) }
+
+// Neither case nor spacing counts.
+fn key_of(text: Str) -> Text { unicode.name_key(wording(text).replace(" ", "")) }
+
 // Lower-case words with a space on each side, so that "D.C. al Fine" is " d c al fine ".
 pub type Words { spaced: Text }
 

@@ -55,6 +55,13 @@ expect_exit 0 "$PROGRAM" scores mended.xml --skip Tenor/Bass
 expect_exit 3 "$PROGRAM" scores mended.xml --skip Tenor/Bass --voices Soprano/Alto=Children
 expect_text out "the range isn't known"
 
+sed '0,/<note>/s//<direction><direction-type><words>As a prayer<\/words><\/direction-type><\/direction>&/' \
+  scores/plain.xml > scores/words.xml
+expect_exit 1 "$PROGRAM" scores words.xml
+expect_text out 'sung: "As a prayer"'
+expect_exit 1 "$PROGRAM" scores words.xml --harmless 'as a  prayer' --harmless Refrain
+diff expected out
+
 # A compressed score is read like a plain one.
 python3 - <<'END'
 import zipfile
