@@ -321,3 +321,22 @@ test "a jump in harmless words is followed if it was before, and only then" {
     == "Sung order: 1-3; No faults. Every bar of every voice was checked."
   expect after_dismissing("D.S. prayerfully").contains("no telling which segno")
 }
+
+const two_lines =
+  "`<lyric number='1'><text>O</text></lyric><lyric number='2'><text>We</text></lyric>`"
+
+const hymn = "F4:4{two_lines} | G4:4{two_lines} | B4:4{two_lines}"
+
+test "a hymn with several verses, and no sign to go back, doesn't pass" {
+  result = checked([("Soprano", "{hymn} .")])
+  expect result.verdict() == :incomplete
+  expect text(result) == """
+    Voices: Soprano C4-A5
+    Sung order: 1-3
+
+    unchecked: bar 3, all voices: it has several verses and is sung once, so give --verses
+
+    No faults in what was checked, but 1 passage couldn't be.
+
+    """
+}
