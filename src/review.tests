@@ -303,6 +303,48 @@ test "each parallel's line dismisses it and nothing else" (piece: Piece, form: F
   }
 }
 
+// The lines of lyrics under the first note or rest of one bar, in the top or the bottom part.
+data Underlay { bar: u8, is_in_top_part: Bool, lines: LineCount }
+type LineCount = Int where 0 <= it <= 3
+
+// Returns the bars in which a note now has several lines.
+fn add_lyrics(edit root: Element, underlays: [Underlay]) -> Set<Int> {
+  var with_verses = Set<Int>()
+  for underlay in underlays {
+    edit part = root.children[if underlay.is_in_top_part { 1 } else { root.children.size - 1 }]
+    bar = Int(underlay.bar) % part.children.size
+    edit note = part.children[bar].children.first_where(child => child.tag == "note")
+      else panic("each bar has a note or a rest")
+    note.children += shorthand.xml("<lyric><text>la</text></lyric>".repeat(underlay.lines))
+    if note.has("pitch") and note.children.count(child => child.tag == "lyric") > 1 {
+      with_verses.add(bar)
+    }
+  }
+
+  with_verses
+}
+
+test "verses that the order has no room for are marked, at their end, and hide no fault" (
+  piece: Piece,
+  form: Form,
+  underlays: List<Underlay>,
+) {
+  (bars, order) = write_out(piece, form)
+  var root = engrave(bars, form.shares_staff)
+  without_lyrics = printed_lines(of(root, Settings {}))
+  with_verses = add_lyrics(edit root, underlays)
+  sung_once = with_verses.keys().filter(bar => order.count(other => other == bar) == 1)
+  expect printed_lines(of(root, Settings {}))
+    == without_lyrics
+      + if sung_once.max() is some(bar) {
+        [
+          "unchecked: bar {bar + 1}, all voices: it has several verses and is sung once, so give --verses",
+        ]
+      } else {
+        []
+      }
+}
+
 table Scrap     | text: Str {
   barline       | "|"
   note          | "F4:2"
