@@ -4,9 +4,6 @@
 - **Where does a second `:|` go if it has no `|:`?** Singers disagree, so it's unchecked.
 - **Does accompaniment count as unchecked?** It's named in the heading, but doesn't stop a score from
   passing.
-- **Does a hymn with several verses, and no sign to go back, jump from its end to its start?** Lines
-  of lyrics may also be translations, so they aren't read, and that step isn't checked or marked. So
-  a hymn passes with a tritone from its last note to its first. It could be checked, or marked.
 - **Should the page's own text stop a score from passing?** A footnote such as "Repeat from bar 5"
   isn't read, and nor is an order among the lyrics. They can't be told from a title or a verse.
 - **Does a To Coda at the start of a bar mean before that bar, or after it?** It's taken as after,
@@ -98,4 +95,6 @@
   that leads to a Fine or a coda.
 - An ending lasts until its `:|`, however long its bracket is drawn.
 - Endings with no bar before them to repeat are unchecked, and so is a bracket with no start.
+- Verses are counted under the notes of the parts that are sung, and not under rests. A line that
+  only extends a syllable counts, and an empty one doesn't.
 - A repeat of more than 32 passes, or any jump after the 20th, is unchecked.

@@ -25,7 +25,13 @@ const max_layers = 16
 
 pub data StaffBar { layers: List<Layer> = [], obstacle: Obstacle? = none }
 
-pub data PartBar { number: Text, is_implicit: Bool, meter: Meter?, staves: List<StaffBar> }
+pub data PartBar {
+  number: Text,
+  is_implicit: Bool,
+  has_verses: Bool,
+  meter: Meter?,
+  staves: List<StaffBar>,
+}
 
 // What carries over from one bar to the next on a staff. A transposition of none is unreadable.
 data StaffState {
@@ -88,9 +94,20 @@ fn Reader.read_bar(edit self, measure: Element, index: Size) -> PartBar {
   PartBar {
     number: if measure.attribute("number") is some(number) { number } else { "{index + 1}" },
     is_implicit: measure.attribute("implicit") == "yes",
+    has_verses: measure.children.any(has_verses),
     meter: @meter,
     staves: replace(edit @staves, []),
   }
+}
+
+fn has_verses(note: Element) -> Bool { note.children.count(is_lyric) > 1 and not note.has("rest") }
+
+// Some programs leave an empty <lyric> where a syllable was deleted.
+fn is_lyric(element: Element) -> Bool {
+  element.tag == "lyric" and element.children.any(child => {
+    child.tag is "extend" | "humming" | "laughing"
+      or (child.tag == "text" and not child.text.is_blank())
+  })
 }
 
 fn StaffBar.block(edit self, obstacle: Obstacle) {

@@ -10,6 +10,7 @@ import ./route { Arrival, Route, is_doubted }
 import ./score { Casting, Score, Voice, is_same_name }
 import ./signs
 import ./tree { Element }
+import ./verses
 import ./words { Harmless }
 
 // `voice` is the name of a voice or of a section.
@@ -143,7 +144,10 @@ pub fn of(root: Element, settings: Settings) -> Review {
     if blames_length(findings.found, bar) { blames_length(Set.of(in_order), bar) }
   }
 
-  gaps = route_gaps(route, grid.bars.size) + voice_gaps(grid, ranges) + findings.gaps
+  gaps = route_gaps(route, grid.bars.size)
+    + verses.gaps(grid.bars, route)
+    + voice_gaps(grid, ranges)
+    + findings.gaps
   Review { score: grid, ranges, route, timings, findings: in_order, gaps }
 }
 

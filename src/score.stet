@@ -15,7 +15,8 @@ const max_bars = 10_000
 const max_name_chars = 200
 
 // `label` is the bar's number, made unique. An unnumbered bar isn't counted in the printed score.
-pub data Bar { label: Text, meter: Meter?, is_unnumbered: Bool }
+// `has_verses` means that a sung note has several lines of lyrics, which may be translations.
+pub data Bar { label: Text, meter: Meter?, is_unnumbered: Bool, has_verses: Bool }
 
 pub data Voice {
   name: Text,
@@ -89,6 +90,7 @@ pub fn read(root: Element, castings: [Casting]) -> Score {
       meter: meters.first(),
       is_unnumbered: written.is_implicit
         or (at > 0 and usual.bars[at - 1].number == written.number),
+      has_verses: parts.any(part => part.bars.size == bar_count and part.bars[at].has_verses),
     })
   }
 

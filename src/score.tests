@@ -151,3 +151,22 @@ test "a part's id is limited only if it stands for the name" {
   root.children[0].children[0].attributes = [("id", id)]
   expect read(root, []).voices[0].name == "Alto"
 }
+
+fn has_verses(parts: [(Str, Str)], castings: [Casting] = []) -> Bool {
+  read(shorthand.score(parts), castings).bars[0].has_verses
+}
+
+test "verses are lines of lyrics that are printed under one sung note" {
+  line = "<lyric><syllabic>single</syllabic><text>la</text></lyric>"
+  expect has_verses([("S", "C5 C5`{line}{each(line, "<lyric><extend/></lyric>")}`")])
+  expect not has_verses([("S", "C5`{line}{each("<lyric/>", "<lyric><text> </text></lyric>")}`")])
+  expect not has_verses([("S", "r`{line}{line}`")])
+  expect not has_verses([("SA", "C5`{line}` & E4`{line}`"), ("T", "G3`{line}`")])
+
+  with_descant = "G5`{line}{line}`"
+  expect has_verses([("S", "C5"), ("Descant", with_descant)])
+  expect not has_verses(
+    [("S", "C5"), ("Descant", with_descant)],
+    [Casting { part: "Descant", voices: none }],
+  )
+}
