@@ -11,6 +11,9 @@
   can pass. It could be unchecked instead.
 - **How far does "8vb" or "tacet" reach?** Only its own bar is marked, so the score doesn't pass, but
   later bars are checked as they're written. They could be marked as far as the next double barline.
+- **Should verses be marked if their bars are already sung twice, or if their part is skipped?** The
+  ticket marks only a sung note in a bar that's sung once. So a hymn whose every bar is in a repeat, or
+  whose only lyrics are in a part that `--skip` leaves out, can pass without `--verses`.
 - **Should `--harmless` silence a "D.S.", "Fine" or "Coda" that lacks the signs that go with it?** Such
   a line is taken to be due to the missing sign, so it quotes no words, and it stays. Otherwise calling
   "D.S. prayerfully" harmless would pass a score that has lost its segno.
@@ -25,6 +28,7 @@
 6. The XML parser can read only the score folder, and a tree that's too large or too deep is
    refused.
 7. Calling words harmless changes only what those words caused.
+8. A hymn never passes with the step between its verses unchecked, unless she has said there's none.
 
 ## Other rules
 **Voices**
@@ -97,4 +101,7 @@
 - Endings with no bar before them to repeat are unchecked, and so is a bracket with no start.
 - Verses are counted under the notes of the parts that are sung, and not under rests. A line that
   only extends a syllable counts, and an empty one doesn't.
+- The score's own D.S. never goes to the first bar of `--verses` for want of a segno. If the last bar
+  already has a jump, it's unchecked, unless that's a D.S. to a segno in the first.
+- A `--verses` range that fits two pairs of bars, as it can if their names have hyphens, is refused.
 - A repeat of more than 32 passes, or any jump after the 20th, is unchecked.

@@ -2,8 +2,9 @@
 import ./tree { Element }
 import ./words { Harmless, Words, wording }
 
-// Segnos and codas may have names, which tell several apart. One without a name has "".
-pub type Target = top | segno(Text)
+// Segnos and codas may have names, which tell several apart. One without a name has "". Only
+// --verses names a bar.
+pub type Target = top | segno(Text) | bar(Size)
 pub type Until = fine | coda | unsaid
 pub data Jump { target: Target, until: Until = :unsaid, with_repeats: Bool = false }
 

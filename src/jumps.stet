@@ -97,7 +97,7 @@ pub fn unfold(signs: [Signs]) -> Route {
     }
 
     route.bars.extend(detour.bars)
-    if jump.target is :segno(_) { unused[detour.target].segno = none }
+    if jump.target is not :top { unused[detour.target].segno = none }
     match detour.exit {
       :onward => if signs[bar].ends_piece() and bar + 1 < signs.size {
         route.doubt(bar, :early_final_bar)
@@ -177,6 +177,7 @@ fn follow(signs: [Signs], plain: Unfolded, step: Size, jump: Jump) -> Detour {
     :top => 0
     :segno(name) =>
       find_sign(signs, 0, at + 1, name, here => here.segno) else fail Confusion.no_segno
+    :bar(first) => first
   }
 
   way = if jump.with_repeats { plain.route.bars[..] } else { plain.after_jump[..] }

@@ -9,6 +9,7 @@ import ./report
 import ./review { NoSuchVoice, OwnRange, Review, Settings }
 import ./score { Casting, ScoreError }
 import ./tree { TreeError }
+import ./verses { VersesError }
 import ./words { Harmless }
 
 // Checks the voices of a choral score. Exits with 0 if all is well, 1 if there are faults, 3 if
@@ -21,6 +22,7 @@ data Options {
   voices: List<Text>,    // who sings a part, as in Choir=SATB
   skip: List<Text>,      // a part that isn't sung
   harmless: List<Text>,  // a whole wording that leaves the notes and their order alone
+  verses: Text?,         // the bars that are sung again for each verse, as in 1-16, or none
 }
 
 Options is cli.Cli {
@@ -29,7 +31,8 @@ Options is cli.Cli {
   ranges as "--range VOICE=LOW-HIGH",
   voices as "--voices PART=VOICES",
   skip as "--skip PART",
-  harmless as "--harmless WORDS"
+  harmless as "--harmless WORDS",
+  verses as "--verses FIRST-LAST"
 }
 
 type Failure { message: Text }
@@ -40,7 +43,7 @@ fn read_range(text: Str) -> OwnRange? {
 }
 
 fn read_settings(options: Options) -> Settings {
-  var settings = Settings { harmless: Harmless.of(options.harmless) }
+  var settings = Settings { harmless: Harmless.of(options.harmless), verses: options.verses }
   for text in options.ranges {
     range = read_range(text)
       else fail Failure { message: "--range {text}: expected something like Alto=F3-E5" }
@@ -102,6 +105,7 @@ fn run(options: Options) -> u8 {
       TreeError(error) => error.message()
       ScoreError(error) => error.message()
       NoSuchVoice(voice) => "it has no voice called {voice.name}"
+      VersesError(error) => "--verses: {error.message}"
     }
 
     fail Failure { message: "{options.score}: {reason}" }

@@ -340,3 +340,48 @@ test "a hymn with several verses, and no sign to go back, doesn't pass" {
 
     """
 }
+
+test "--verses sends the choir back, and the step is checked" {
+  music = "{hymn} = | C5:2`<lyric><text>A</text></lyric>` C5:2 ."
+  expect text(checked([("Soprano", music)], Settings { verses: "1-3" })) == """
+    Voices: Soprano C4-A5
+    Sung order: 1-3, 1-4
+
+    bar 1, beat 1, Soprano: leap of an augmented fourth, B4 to F4, coming from bar 3
+
+    1 fault.
+
+    """
+}
+
+test "--verses none says that nobody goes back" {
+  expect text(checked([("Soprano", "{hymn} .")], Settings { verses: "none" })) == """
+    Voices: Soprano C4-A5
+    Sung order: 1-3
+
+    No faults. Every bar of every voice was checked.
+
+    """
+}
+
+test "verses that --verses leaves out are still marked" {
+  (verses, bar) = each(("1-2", 3), ("2-3", 1), ("3-3", 2))
+  expect unchecked_lines(checked([("Soprano", hymn)], Settings { verses })) == [
+    "unchecked: bar {bar}, all voices: it has several verses and is sung once, so give --verses",
+  ]
+}
+
+test "--verses leaves the score's own segno to its own D.S." {
+  segno = each("$", "`<sound segno='a'/>`")
+  result = checked([("S", "C5:4 | C5:4 | {segno} C5:4 | C5:4 !D.S.")], Settings { verses: "1-2" })
+  expect result.route.bars == [0, 1, 0, 1, 2, 3, 2, 3] and result.verdict() == :clean
+
+  lost = checked([("S", "C5:4 | C5:4 !D.S. | C5:4")], Settings { verses: "1-3" })
+  expect lost.route.bars == [0, 1, 2] and lost.verdict() == :incomplete
+}
+
+test "a jump that's written where the verses end has to go where they start" {
+  parts = [("S", "C5:4 | $ C5:4 | C5:4 !D.S.")]
+  expect text(checked(parts, Settings { verses: "2-3" })) == text(checked(parts))
+  expect checked(parts, Settings { verses: each("1-3", "3-3") }).verdict() == :incomplete
+}

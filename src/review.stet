@@ -10,7 +10,7 @@ import ./route { Arrival, Route, is_doubted }
 import ./score { Casting, Score, Voice, is_same_name }
 import ./signs
 import ./tree { Element }
-import ./verses
+import ./verses { Verses, has_unsung_verse }
 import ./words { Harmless }
 
 // `voice` is the name of a voice or of a section.
@@ -20,11 +20,13 @@ pub data Settings {
   castings: List<Casting> = [],
   ranges: List<OwnRange> = [],
   harmless: Harmless = Harmless.of([]),
+  verses: Text? = none,
 }
 
 pub data Review {
   score: Score,
   ranges: List<Range?>,
+  verses: Verses,
   route: Route,
   timings: List<Timing>,
   findings: List<Finding>,
@@ -91,7 +93,7 @@ pub fn of(root: Element, settings: Settings) -> Review {
   // A pickup or a split bar isn't called a mistake, but a bar with too many beats is.
   claim if succeeds
       and score.read(root, settings.castings) returns written
-      and signs.read(root, written.bars.size, settings.harmless) returns read_signs {
+      and signs.read(root, written.bars.size, settings.harmless, result.verses) returns read_signs {
     every found in result.findings {
       if found.kind is :length { not is_excused(written, read_signs, result.route, found.bar) }
     }
@@ -112,13 +114,29 @@ pub fn of(root: Element, settings: Settings) -> Review {
     }
   }
 
+  // A hymn never passes with the step between its verses unchecked, unless she says there's none.
+  claim if succeeds and result.gaps.is_empty() and settings.verses != "none" {
+    every bar in 0..result.score.bars.size {
+      not has_unsung_verse(result.score.bars, result.route, bar)
+    }
+  }
+
+  claim if succeeds
+      and result.gaps.is_empty()
+      and settings.verses is some(text)
+      and text != "none" {
+    result.verses is :sung_again(stretch) and result.route.joins(stretch.last, stretch.first)
+  }
+
   // The voices and the route that those speak of are the ones that were read from the score.
   claim if succeeds and score.read(root, settings.castings) returns written {
     lengths.only_marks_unclear(written, result.score)
   }
 
   claim if succeeds
-      and signs.read(root, result.score.bars.size, settings.harmless) returns read_signs
+      and signs.read(
+        root, result.score.bars.size, settings.harmless, result.verses,
+      ) returns read_signs
       and jumps.unfold(read_signs) returns unfolded {
     identical(result.route, unfolded)
   }
@@ -131,7 +149,8 @@ pub fn of(root: Element, settings: Settings) -> Review {
   }
 
   ranges = grid.voices.map(voice => range_of(voice, settings.ranges))
-  marks = signs.read(root, grid.bars.size, settings.harmless)
+  said = verses.read(settings.verses, grid.bars)
+  marks = signs.read(root, grid.bars.size, settings.harmless, said)
   route = jumps.unfold(marks)
   timings = lengths.check(edit grid, marks, route, edit findings)
   check_notes(grid, ranges, route, edit findings.found)
@@ -145,10 +164,10 @@ pub fn of(root: Element, settings: Settings) -> Review {
   }
 
   gaps = route_gaps(route, grid.bars.size)
-    + verses.gaps(grid.bars, route)
+    + (if said is :nobody_goes_back { [] } else { verses.gaps(grid.bars, route) })
     + voice_gaps(grid, ranges)
     + findings.gaps
-  Review { score: grid, ranges, route, timings, findings: in_order, gaps }
+  Review { score: grid, ranges, verses: said, route, timings, findings: in_order, gaps }
 }
 
 fn check_notes(grid: Score, ranges: [Range?], route: Route, edit found: Set<Finding>) {

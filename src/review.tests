@@ -303,6 +303,23 @@ test "each parallel's line dismisses it and nothing else" (piece: Piece, form: F
   }
 }
 
+test "--verses is just a segno and a D.S. con rep." (piece: Piece, form: Form, ends: [u8; 2]) {
+  // The score has no segno of its own, since a second printed one would be ambiguous.
+  jump = if form.jump is :dal_segno { Return.straight_on } else { form.jump }
+  var bars = write_out(piece, Form { ..form, jump }).0
+  [first, last] = ends.map(end => Int(end) % bars.size).sorted() else panic("there are two")
+  told = of(engrave(bars, form.shares_staff), Settings { verses: "{first + 1}-{last + 1}" })
+
+  bars[first].before.add(" $")
+  bars[last].after.add(" !D.S._con_rep.")
+  printed = of(engrave(bars, form.shares_staff), Settings {})
+  expect told.route.bars == printed.route.bars and told.verdict() == printed.verdict()
+
+  // If the jump can't be followed, only a printed segno is left over.
+  expect printed_lines(told).filter(line => not line.contains("uses the segno"))
+    == printed_lines(printed).filter(line => not line.contains("uses the segno"))
+}
+
 // The lines of lyrics under the first note or rest of one bar, in the top or the bottom part.
 data Underlay { bar: u8, is_in_top_part: Bool, lines: LineCount }
 type LineCount = Int where 0 <= it <= 3

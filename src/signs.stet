@@ -2,6 +2,7 @@
 // those of all the parts are put together.
 import ./directions { Jump, Reading, Source }
 import ./tree { Element }
+import ./verses { Stretch, Verses }
 import ./words { Harmless, Words, wording }
 
 // A repeat that claims more passes than this is more likely a slip than a litany.
@@ -21,6 +22,7 @@ pub data Signs {
   // The choir arrives at these as the bar starts.
   segno: Text? = none,
   coda: Text? = none,
+  starts_verse: Bool = false,
 
   // It acts on these as the bar ends.
   jump: Jump? = none,
@@ -47,11 +49,19 @@ pub fn has_sign_after(signs: [Signs], at: Size) -> Bool {
   if here.closes_repeat is not none or here.has_double_bar or here.has_final_bar { return true }
   if here.jump is not none or here.to_coda is not none or here.has_fine { return true }
   next = signs.get(at + 1) else return true
-  next.opens_repeat or next.ending is not none or next.segno is not none or next.coda is not none
+  if next.opens_repeat or next.ending is not none { return true }
+  next.segno is not none or next.coda is not none or next.starts_verse
 }
 
-pub fn read(root: Element, bar_count: Size, harmless: Harmless = Harmless.of([])) -> List<Signs> {
+pub fn read(
+  root: Element,
+  bar_count: Size,
+  harmless: Harmless = Harmless.of([]),
+  verses: Verses = :unsaid,
+) -> List<Signs> {
   require bar_count > 0
+  claim result.size == bar_count
+  claim if verses is :sung_again(stretch) { leads_back(result, stretch) }
 
   var signs = List.filled(bar_count, Signs {})
   for part in root.children {
@@ -60,6 +70,7 @@ pub fn read(root: Element, bar_count: Size, harmless: Harmless = Harmless.of([])
     }
   }
 
+  if verses is :sung_again(stretch) { add_verses(edit signs, stretch) }
   doubt_headings(edit signs)
   doubt_loose_brackets(edit signs)
 
@@ -98,6 +109,29 @@ fn Signs.dismiss(edit self, harmless: Harmless) {
 
 fn is_harmless(source: Source, harmless: Harmless) -> Bool {
   source is some(words) and harmless.has(words)
+}
+
+pub spec fn leads_back(signs: [Signs], stretch: Stretch) -> Bool {
+  stretch.last < signs.size
+    and signs[stretch.last].jump is some(jump)
+    and jump.target is :bar(first)
+    and first == stretch.first
+}
+
+// This is a "D.S. con rep.", whose segno can't be mistaken for one of the score's own.
+fn add_verses(edit signs: List<Signs>, stretch: Stretch) {
+  signs[stretch.first].starts_verse = true
+  segno = signs[stretch.first].segno
+  edit end = signs[stretch.last]
+  if end.jump is some(written) and not (written.target is :segno(name) and segno == name) {
+    end.unclear.add(none)
+  }
+
+  end.jump = Jump {
+    target: :bar(stretch.first),
+    until: end.jump?.until else :unsaid,
+    with_repeats: true,
+  }
 }
 
 // In a section's last bar, "Refrain" is less likely a heading than an order to go there.

@@ -46,11 +46,13 @@ pub spec fn goes_back_from(bars: [Size], bar: Int) -> Bool {
   any step in 1..bars.size { bars[step - 1] == bar and bars[step] <= bar }
 }
 
-// From a D.C. to the top, or from a D.S. back to a segno.
+// From a D.C. to the top, from a D.S. back to a segno, or from the end of a verse to its start.
 pub spec fn is_jump_back(signs: [Signs], from: Int, to: Int) -> Bool {
-  0 <= to <= from < signs.size
-    and signs[from].jump is some(jump)
-    and if jump.target is :top { to == 0 } else { signs[to].segno is not none }
+  0 <= to <= from < signs.size and signs[from].jump is some(jump) and match jump.target {
+    :top => to == 0
+    :segno(_) => signs[to].segno is not none
+    :bar(first) => to == first
+  }
 }
 
 pub spec fn is_skip_to_coda(signs: [Signs], from: Int, to: Int) -> Bool {

@@ -3,6 +3,43 @@ import ./finding { Gap }
 import ./route { Route }
 import ./score { Bar }
 
+// The choir goes back from the end of the bar `last` to the start of `first`.
+pub data Stretch { first: Size, last: Size } where first <= last
+
+// What the arranger says of them.
+pub type Verses = unsaid | nobody_goes_back | sung_again(Stretch)
+
+pub table VersesError | message: Str {
+  no_such_bars        | "expected none, or two of its bars, as in 1-16"
+  backward            | "the first bar comes after the last"
+  ambiguous           | "those could be several different pairs of bars"
+}
+
+// `text` is the value of --verses.
+pub fn read(text: Text?, bars: [Bar]) -> Verses {
+  claim if succeeds { (result is :nobody_goes_back) == (text == "none") }
+  claim if succeeds { (result is :unsaid) == (text is none) }
+  claim if succeeds and result is :sung_again(stretch) { stretch.last < bars.size }
+
+  range = text else return :unsaid
+  if range == "none" { return :nobody_goes_back }
+
+  // A bar's name may have a hyphen of its own.
+  var pairs = List<(Size, Size)>()
+  for first, start in bars {
+    rest = range.strip_prefix("{start.label}-") else continue
+    if bars.find_where(end => end.label == rest) is some(last) { pairs.push((first, last)) }
+  }
+
+  if pairs.is_empty() { fail VersesError.no_such_bars }
+  pairs.retain(((first, last)) => first <= last)
+  match pairs {
+    [] => fail VersesError.backward
+    [(first, last)] => :sung_again(Stretch { first, last })
+    else => fail VersesError.ambiguous
+  }
+}
+
 // Whether a bar has more verses than the one time that it's sung.
 pub spec fn has_unsung_verse(bars: [Bar], route: Route, bar: Int) -> Bool {
   0 <= bar < bars.size and bars[bar].has_verses and route.bars.count(sung => sung == bar) == 1

@@ -62,6 +62,18 @@ expect_text out 'sung: "As a prayer"'
 expect_exit 1 "$PROGRAM" scores words.xml --harmless 'as a  prayer' --harmless Refrain
 diff expected out
 
+sed 's/<\/note>/<lyric><text>O<\/text><\/lyric><lyric><text>We<\/text><\/lyric>&/' \
+  scores/mended.xml > scores/verses.xml
+expect_exit 3 "$PROGRAM" scores verses.xml --skip Tenor/Bass
+expect_text out 'bar 5, all voices: it has several verses and is sung once, so give --verses'
+expect_exit 0 "$PROGRAM" scores verses.xml --skip Tenor/Bass --verses none
+expect_exit 1 "$PROGRAM" scores verses.xml --verses 0-5
+expect_text out 'Sung order: 0-3, 1-2, 4-5, 0-3, 1-2, 4-5'
+for verses in 1-9 5-0 all ''; do
+  expect_exit 2 "$PROGRAM" scores verses.xml --verses "$verses"
+  expect_text err '--verses'
+done
+
 # A compressed score is read like a plain one.
 python3 - <<'END'
 import zipfile
