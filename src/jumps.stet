@@ -147,8 +147,8 @@ fn doubt_leftovers(edit route: Route, unused: [Signs]) {
     }
 
     if here.coda is not none and bar > 0 { route.cuts.add(bar - 1) }
-    for source in here.unclear { route.doubt(bar, :unclear_direction, source) }
-    for source in here.unknown { route.doubt(bar, :unknown_words, source) }
+    route.doubt_each(bar, :unclear_direction, here.unclear)
+    route.doubt_each(bar, :unknown_words, here.unknown)
     if here.has_unclear_direction() or here.has_unknown_words() or has_early_fine {
       route.cuts.add(bar)
     }

@@ -28,8 +28,15 @@ pub data Route {
   doubts: List<Doubt> = [],
 }
 
-pub fn Route.doubt(edit self, bar: Size, confusion: Confusion, words: Text? = none) {
-  @doubts.push(Doubt { bar, confusion, words })
+pub fn Route.doubt(edit self, bar: Size, confusion: Confusion) {
+  @doubts.push(Doubt { bar, confusion })
+}
+
+pub fn Route.doubt_each(edit self, bar: Size, confusion: Confusion, wordings: Set<Text?>) {
+  claim @bars == old @bars and identical(@cuts, old @cuts) and (old @doubts).is_prefix_of(@doubts)
+  claim wordings.is_empty() or is_doubted(@doubts, bar)
+
+  @doubts.append(wordings.keys().map(words => Doubt { bar, confusion, words }))
 }
 
 pub spec fn is_doubted(doubts: [Doubt], bar: Int) -> Bool {
