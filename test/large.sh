@@ -24,6 +24,13 @@ def write(name, parts):
 write("long.xml", [(voice, [note("C", octave) * 2 + note("D", octave) * 2] * 10_000)
                    for voice, octave in [("S", 5), ("A", 4), ("T", 4), ("B", 3)]])
 write("layers.xml", [("S", ["".join(note("C", 5, f"<voice>{n}</voice>") for n in range(160_000))])])
+
+def words(text):
+    return f"<direction><direction-type><words>{text}</words></direction-type></direction>"
+
+LYRICS = "<lyric><text>O</text></lyric>" * 2
+write("words.xml", [("S", ["".join(words(f"word {n}") for n in range(300_000)) + note("C", 5) * 4])])
+write("verses.xml", [("S", [words("Prayerfully") + note("C", 5, LYRICS) * 4] * 10_000)])
 END
 
 code=0
@@ -35,3 +42,11 @@ code=0
 "$PROGRAM" . layers.xml > out || code=$?
 test "$code" = 3
 grep -q 'more than two voices at once' out
+
+code=0
+"$PROGRAM" . words.xml --harmless 'word 7' > out || code=$?
+test "$code" = 3
+test "$(grep -c '"word [0-9]*"$' out)" = 299999
+
+"$PROGRAM" . verses.xml --harmless prayerfully --verses 1-10000 > out
+grep -q '^Sung order: 1-10000, 1-10000$' out
