@@ -1,22 +1,12 @@
 # Notes
 
 ## Open questions
-- **Where does a second `:|` go if it has no `|:`?** Singers disagree, so it's unchecked.
-- **Does accompaniment count as unchecked?** It's named in the heading, but doesn't stop a score from
-  passing.
-- **Should the page's own text stop a score from passing?** A footnote such as "Repeat from bar 5"
-  isn't read, and nor is an order among the lyrics. They can't be told from a title or a verse.
-- **Does a To Coda at the start of a bar mean before that bar, or after it?** It's taken as after,
-  since some programs attach it there. If she meant before, the wrong step is checked, and the score
-  can pass. It could be unchecked instead.
-- **How far does "8vb" or "tacet" reach?** Only its own bar is marked, so the score doesn't pass, but
-  later bars are checked as they're written. They could be marked as far as the next double barline.
 - **Should verses be marked if their bars are already sung twice, or if their part is skipped?** The
-  ticket marks only a sung note in a bar that's sung once. So a hymn whose every bar is in a repeat, or
-  whose only lyrics are in a part that `--skip` leaves out, can pass without `--verses`.
-- **Should `--harmless` silence a "D.S.", "Fine" or "Coda" that lacks the signs that go with it?** Such
-  a line is taken to be due to the missing sign, so it quotes no words, and it stays. Otherwise calling
-  "D.S. prayerfully" harmless would pass a score that has lost its segno.
+  ticket marks only a sung note in a bar that's sung once. So a hymn whose every bar is in a repeat,
+  or whose only lyrics are in a part that `--skip` leaves out, can pass without `--verses`.
+- **Should `--harmless` silence a "D.S.", "Fine" or "Coda" that lacks the signs that go with it?**
+  Such a line is taken to be due to the missing sign, so it quotes no words, and it stays. Otherwise
+  calling "D.S. prayerfully" harmless would pass a score that has lost its segno.
 
 ## Rules that must always hold
 1. A fault that appears only when the choir jumps back, or skips to an ending or a coda, is caught.
@@ -75,6 +65,7 @@
 - A bar that's split in three, as by an ending that starts inside it, is unchecked.
 - A second voice on a staff that just stops early, with no rest or chords after it, doesn't add up.
 - A voice whose bar doesn't add up is otherwise unchecked there, unless all the voices agree.
+- The limit of 200 characters goes for every part, sung or not, and for the id of one with no name.
 - A bar number that comes again is shown as "7 (2)". A bar with no number goes by its position.
 
 **Order**
@@ -104,4 +95,5 @@
 - The score's own D.S. never goes to the first bar of `--verses` for want of a segno. If the last bar
   already has a jump, it's unchecked, unless that's a D.S. to a segno in the first.
 - A `--verses` range that fits two pairs of bars, as it can if their names have hyphens, is refused.
+  If the option is given twice, the last counts.
 - A repeat of more than 32 passes, or any jump after the 20th, is unchecked.
