@@ -1,12 +1,10 @@
 # Notes
 
 ## Open questions
-- **Should verses be marked if their bars are already sung twice, or if their part is skipped?** The
-  ticket marks only a sung note in a bar that's sung once. So a hymn whose every bar is in a repeat,
-  or whose only lyrics are in a part that `--skip` leaves out, can pass without `--verses`.
-- **Should `--harmless` silence a "D.S.", "Fine" or "Coda" that lacks the signs that go with it?**
-  Such a line is taken to be due to the missing sign, so it quotes no words, and it stays. Otherwise
-  calling "D.S. prayerfully" harmless would pass a score that has lost its segno.
+- **Should a unison passage carry on a second voice that just stops early in a bar?** The single notes
+  after it have nothing printed against them, so both voices might sing them. But today that bar
+  doesn't add up, and rule 9 says that no such fault is hidden, so it's still reported. A hidden rest
+  or a `<forward>` to the end of the bar mends it.
 
 ## Rules that must always hold
 1. A fault that appears only when the choir jumps back, or skips to an ending or a coda, is caught.
@@ -19,6 +17,10 @@
    refused.
 7. Calling words harmless changes only what those words caused.
 8. A hymn never passes with the step between its verses unchecked, unless she has said there's none.
+   README.md gives the limit on telling that it has verses.
+9. Calling a passage unison hides no fault but the octaves and unisons inside it, between the voices
+   that she named.
+10. A score never passes if one of those voices strikes a different note from another there.
 
 ## Other rules
 **Voices**
@@ -30,7 +32,8 @@
   those of most other bars do, or else it's the lower-numbered one. It belongs to the higher section,
   whichever is named first.
 - A single note on a shared staff is sung by both voices if the staff is one section's, if it never
-  divides, or if the note is among chords. Otherwise the other voice is unchecked in that bar.
+  divides, if the note is among chords, or if it's inside a unison passage that names both. Otherwise
+  the other voice is unchecked in the whole of that bar.
 - A voice is unchecked in a bar if it has no note at some beat, and its staff shows no rest there. A
   bar that's wholly blank, with only hidden rests, is silent.
 - Two voices that sing the same written notes aren't in parallel with each other.
@@ -48,6 +51,20 @@
 - A tie needs both of its ends, on the same pitch. Otherwise the second note is sung afresh.
 - A fault is reported once, at the note that's arrived at, however often it's sung.
 
+**Unison**
+- A written note is inside a passage if the beat that the report would print for it is. So a triplet's
+  notes are at 1.33 and 1.67, and each of two tied notes goes by its own start.
+- A beat is digits, with or without decimals, from 1 up to but not including 5 in 4/4. Without a time
+  signature, it has no upper limit.
+- Places that fit two pairs of bars, as they can if the bars' names have hyphens or colons, are
+  refused. A voice's name may have commas, and the longest name that fits is taken.
+- The heading joins the voices that she named with "and", even if they're all of them.
+- A note that's struck inside a passage has to match one that's held from before it.
+- A wrong note's line never says where the choir comes from. Both halves of a divided section get one
+  line for a written note that they share.
+- A voice that has a bar's notes only because of a passage has no say in how long that bar should be,
+  unless no other voice has. Its own length is still checked.
+
 **Bars**
 - A beat is the time signature's lower number, so 6/8 has six. A pickup's beats count from the end.
 - A note or rest whose printed value and playback duration differ is unchecked. But a tuplet's
@@ -63,7 +80,8 @@
 - Singing on past a D.C., a D.S. or a To Coda gets the same remark as singing on past a `:|`, unless
   the short bar ends a section.
 - A bar that's split in three, as by an ending that starts inside it, is unchecked.
-- A second voice on a staff that just stops early, with no rest or chords after it, doesn't add up.
+- A second voice on a staff that just stops early, with no rest or chords after it, doesn't add up,
+  even in a unison passage.
 - A voice whose bar doesn't add up is otherwise unchecked there, unless all the voices agree.
 - The limit of 200 characters goes for every part, sung or not, and for the id of one with no name.
 - A bar number that comes again is shown as "7 (2)". A bar with no number goes by its position.
@@ -90,8 +108,10 @@
   that leads to a Fine or a coda.
 - An ending lasts until its `:|`, however long its bracket is drawn.
 - Endings with no bar before them to repeat are unchecked, and so is a bracket with no start.
-- Verses are counted under the notes of the parts that are sung, and not under rests. A line that
-  only extends a syllable counts, and an empty one doesn't.
+- Verses are counted under the notes of sung and skipped parts, and not under rests. A line that only
+  extends a syllable counts, and an empty one doesn't. If a skipped part has a different number of
+  bars, they go by position, and any extra ones count as the last.
+- The last bar with too many verses is the last as it's written, and not as it's sung.
 - The score's own D.S. never goes to the first bar of `--verses` for want of a segno. If the last bar
   already has a jump, it's unchecked, unless that's a D.S. to a segno in the first.
 - A `--verses` range that fits two pairs of bars, as it can if their names have hyphens, is refused.
