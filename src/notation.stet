@@ -28,7 +28,7 @@ pub data StaffBar { layers: List<Layer> = [], obstacle: Obstacle? = none }
 pub data PartBar {
   number: Text,
   is_implicit: Bool,
-  has_verses: Bool,
+  lyric_lines: Size,
   meter: Meter?,
   staves: List<StaffBar>,
 }
@@ -94,13 +94,21 @@ fn Reader.read_bar(edit self, measure: Element, index: Size) -> PartBar {
   PartBar {
     number: if measure.attribute("number") is some(number) { number } else { "{index + 1}" },
     is_implicit: measure.attribute("implicit") == "yes",
-    has_verses: measure.children.any(has_verses),
+    lyric_lines: lyric_lines(measure),
     meter: @meter,
     staves: replace(edit @staves, []),
   }
 }
 
-fn has_verses(note: Element) -> Bool { note.children.count(is_lyric) > 1 and not note.has("rest") }
+// The most lines of lyrics that any of a bar's notes has.
+pub fn lyric_lines(measure: Element) -> Size {
+  var most = 0
+  for note in measure.children {
+    if not note.has("rest") { most = max(most, note.children.count(is_lyric)) }
+  }
+
+  most
+}
 
 // Some programs leave an empty <lyric> where a syllable was deleted.
 fn is_lyric(element: Element) -> Bool {

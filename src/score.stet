@@ -15,8 +15,8 @@ const max_bars = 10_000
 const max_name_chars = 200
 
 // `label` is the bar's number, made unique. An unnumbered bar isn't counted in the printed score.
-// `has_verses` means that a sung note has several lines of lyrics, which may be translations.
-pub data Bar { label: Text, meter: Meter?, is_unnumbered: Bool, has_verses: Bool }
+// `lyric_lines` is the most that one note has. They may be verses or translations.
+pub data Bar { label: Text, meter: Meter?, is_unnumbered: Bool, lyric_lines: Size }
 
 pub data Voice {
   name: Text,
@@ -54,6 +54,9 @@ pub fn ScoreError.message(self) -> Text {
 
 data Part { name: Text, staves: Size, bars: List<PartBar> }
 
+// A part that isn't sung may still be the one that has the words. `lyric_lines` goes by bar.
+data Unsung { name: Text, lyric_lines: List<Size> }
+
 // Names go into one-line reports, and come from a file that anyone may have written.
 pub fn tidy(name: Str) -> Text { printf.replace_control_chars(name.words().list().join(" ")) }
 
@@ -63,7 +66,7 @@ pub fn is_same_name(one: Str, other: Str) -> Bool {
 
 pub fn read(root: Element, castings: [Casting]) -> Score {
   if root.tag != "score-partwise" { fail ScoreError.not_partwise }
-  (parts, accompaniment) = read_parts(root, castings)
+  (parts, unsung) = read_parts(root, castings)
 
   // Parts of another length can't be lined up with the rest, since any bar may be the missing one.
   usual = parts.max_by(part => {
@@ -90,18 +93,31 @@ pub fn read(root: Element, castings: [Casting]) -> Score {
       meter: meters.first(),
       is_unnumbered: written.is_implicit
         or (at > 0 and usual.bars[at - 1].number == written.number),
-      has_verses: parts.any(part => part.bars.size == bar_count and part.bars[at].has_verses),
+      lyric_lines: 0,
     })
   }
 
-  Score { bars, voices, accompaniment }
+  for part in parts {
+    if part.bars.size == bar_count { add_lyrics(edit bars, part.bars.map(bar => bar.lyric_lines)) }
+  }
+
+  for part in unsung { add_lyrics(edit bars, part.lyric_lines) }
+  Score { bars, voices, accompaniment: unsung.map(part => part.name) }
 }
 
-// Returns the parts that are sung, and the names of the rest.
-fn read_parts(root: Element, castings: [Casting]) -> (List<Part>, List<Text>) {
+// Nothing else marks a skipped part that's too long, so its extra bars count as the last.
+fn add_lyrics(edit bars: List<Bar>, lyric_lines: [Size]) {
+  for at, lines in lyric_lines {
+    edit bar = bars[min(at, bars.size - 1)]
+    bar.lyric_lines = max(bar.lyric_lines, lines)
+  }
+}
+
+// Returns the parts that are sung, and the rest.
+fn read_parts(root: Element, castings: [Casting]) -> (List<Part>, List<Unsung>) {
   names = part_names(root)
   var parts = List<Part>()
-  var accompaniment = List<Text>()
+  var unsung = List<Unsung>()
   var unused = copy castings
   var staves_left = max_staves
   absent = absent_parts(root, names.keys())
@@ -123,7 +139,12 @@ fn read_parts(root: Element, castings: [Casting]) -> (List<Part>, List<Text>) {
     unused.retain(casting => not applies.has(casting))
 
     name = sung_name(element, printed_name, applies.last()) else {
-      accompaniment.push(printed_name)
+      var lyric_lines = List<Size>()
+      for measure in element.children {
+        if measure.tag == "measure" { lyric_lines.push(notation.lyric_lines(measure)) }
+      }
+
+      unsung.push(Unsung { name: printed_name, lyric_lines })
       continue
     }
 
@@ -135,7 +156,7 @@ fn read_parts(root: Element, castings: [Casting]) -> (List<Part>, List<Text>) {
   }
 
   if unused.first() is some(casting) { fail ScoreError.no_part(casting.part) }
-  (parts, accompaniment)
+  (parts, unsung)
 }
 
 fn has_long_number(measure: Element) -> Bool {

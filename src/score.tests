@@ -153,10 +153,10 @@ test "a part's id is limited only if it stands for the name" {
 }
 
 fn has_verses(parts: [(Str, Str)], castings: [Casting] = []) -> Bool {
-  read(shorthand.score(parts), castings).bars[0].has_verses
+  read(shorthand.score(parts), castings).bars[0].lyric_lines > 1
 }
 
-test "verses are lines of lyrics that are printed under one sung note" {
+test "verses are lines of lyrics that are printed under one note, even in a skipped part" {
   line = "<lyric><syllabic>single</syllabic><text>la</text></lyric>"
   expect has_verses([("S", "C5 C5`{line}{each(line, "<lyric><extend/></lyric>")}`")])
   expect not has_verses([("S", "C5`{line}{each("<lyric/>", "<lyric><text> </text></lyric>")}`")])
@@ -165,8 +165,20 @@ test "verses are lines of lyrics that are printed under one sung note" {
 
   with_descant = "G5`{line}{line}`"
   expect has_verses([("S", "C5"), ("Descant", with_descant)])
-  expect not has_verses(
+  expect has_verses(
     [("S", "C5"), ("Descant", with_descant)],
     [Casting { part: "Descant", voices: none }],
   )
+}
+
+test "a skipped part's verses count however many bars it has" {
+  line = "<lyric><text>la</text></lyric>"
+  (melody, expected) = each(
+    ("G4`{line.repeat(3)}`", [3, 0]),
+    ("G4`{line}` | G4`{line.repeat(2)}` G4`{line}`", [1, 2]),
+    ("G4 | G4 | G4`{line.repeat(3)}` | G4`{line}`", [0, 3]),
+  )
+  root = shorthand.score([("Melody", melody), ("A", "E4 | E4")])
+  bars = read(root, [Casting { part: "Melody", voices: none }]).bars
+  expect bars.map(bar => Int(bar.lyric_lines)) == expected
 }

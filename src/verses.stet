@@ -42,7 +42,7 @@ pub fn read(text: Text?, bars: [Bar]) -> Verses {
 
 // Whether a bar has more verses than the one time that it's sung.
 pub spec fn has_unsung_verse(bars: [Bar], route: Route, bar: Int) -> Bool {
-  0 <= bar < bars.size and bars[bar].has_verses and route.bars.count(sung => sung == bar) == 1
+  0 <= bar < bars.size and bars[bar].lyric_lines > 1 and route.bars.count(sung => sung == bar) == 1
 }
 
 // Marks where the choir would go back. This is no doubt about the route, so it cuts no step.
@@ -63,7 +63,7 @@ pub fn gaps(bars: [Bar], route: Route) -> List<Gap> {
   }
 
   for bar in reverse 0..bars.size {
-    if bars[bar].has_verses and times_sung[bar] == 1 {
+    if bars[bar].lyric_lines > 1 and times_sung[bar] == 1 {
       return [Gap { bar, reason: "it has several verses and is sung once, so give --verses" }]
     }
   }

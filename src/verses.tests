@@ -1,10 +1,5 @@
 fn reading(text: Str, labels: [Str]) -> Verses {
-  read(text, labels.map(label => Bar {
-    label,
-    meter: none,
-    is_unnumbered: false,
-    has_verses: false,
-  }))
+  read(text, labels.map(label => Bar { label, meter: none, is_unnumbered: false, lyric_lines: 0 }))
 }
 
 fn again(first: Size, last: Size) -> Verses { :sung_again(Stretch { first, last }) }
