@@ -1,5 +1,6 @@
 import ./pitch { Range }
 import ./review { NoSuchVoice, OwnRange, Settings }
+import ./score { Casting }
 import ./shorthand
 import ./words { Harmless }
 
@@ -384,4 +385,33 @@ test "a jump that's written where the verses end has to go where they start" {
   parts = [("S", "C5:4 | $ C5:4 | C5:4 !D.S.")]
   expect text(checked(parts, Settings { verses: "2-3" })) == text(checked(parts))
   expect checked(parts, Settings { verses: each("1-3", "3-3") }).verdict() == :incomplete
+}
+
+fn lyrics(lines: Size) -> Text { "`{"<lyric><text>la</text></lyric>".repeat(lines)}`" }
+
+test "a repeat with more verses than passes is marked, though its words are in a skipped part" {
+  melody = "( F4:4{lyrics(4)} | G4:4{lyrics(4)} ) | B4:4{lyrics(1)} ."
+  parts = [("Melody", melody[..]), ("Alto", "( C4:4 | D4:4 ) | D4:4 .")]
+  castings = [Casting { part: "Melody", voices: none }]
+  expect text(checked(parts, Settings { castings })) == """
+    Voices: Alto G3-D5
+    Not checked, as accompaniment: Melody
+    Sung order: 1-2, 1-3
+
+    unchecked: bar 2, all voices: it has more verses than times it's sung, so give --verses
+
+    No faults in what was checked, but 1 passage couldn't be.
+
+    """
+}
+
+test "any --verses answers for a bar that's sung several times, and so do enough passes" {
+  (lines, verses) = each((9, some("none")), (9, some("1-2")), (2, none))
+  music = "( F4:4{lyrics(lines)} | G4:4 ) | F4:4"
+  expect checked([("S", music)], Settings { verses }).verdict() == :clean
+}
+
+test "the verses of a bar that's never sung aren't marked" {
+  expect unchecked_lines(checked([("S", "C5:4 !Fine | C5:4 !D.C. | C5:4{lyrics(2)}")]))
+    == ["unchecked: bar 3, all voices: the repeats and jumps never lead here"]
 }

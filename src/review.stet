@@ -10,7 +10,7 @@ import ./route { Arrival, Route, is_doubted }
 import ./score { Casting, Score, Voice, is_same_name }
 import ./signs
 import ./tree { Element }
-import ./verses { Verses, has_unsung_verse }
+import ./verses { Verses, has_spare_verse, has_unsung_verse }
 import ./words { Harmless }
 
 // `voice` is the name of a voice or of a section.
@@ -121,6 +121,12 @@ pub fn of(root: Element, settings: Settings) -> Review {
     }
   }
 
+  claim if succeeds and result.gaps.is_empty() and settings.verses is none {
+    every bar in 0..result.score.bars.size {
+      not has_spare_verse(result.score.bars, result.route, bar)
+    }
+  }
+
   claim if succeeds
       and result.gaps.is_empty()
       and settings.verses is some(text)
@@ -164,7 +170,7 @@ pub fn of(root: Element, settings: Settings) -> Review {
   }
 
   gaps = route_gaps(route, grid.bars.size)
-    + (if said is :nobody_goes_back { [] } else { verses.gaps(grid.bars, route) })
+    + verses.gaps(grid.bars, route, said)
     + voice_gaps(grid, ranges)
     + findings.gaps
   Review { score: grid, ranges, verses: said, route, timings, findings: in_order, gaps }

@@ -322,23 +322,23 @@ test "--verses is just a segno and a D.S. con rep." (piece: Piece, form: Form, e
 
 // The lines of lyrics under the first note or rest of one bar, in the top or the bottom part.
 data Underlay { bar: u8, is_in_top_part: Bool, lines: LineCount }
-type LineCount = Int where 0 <= it <= 3
+type LineCount = Int where 0 <= it <= 5
 
-// Returns the bars in which a note now has several lines.
-fn add_lyrics(edit root: Element, underlays: [Underlay]) -> Set<Int> {
-  var with_verses = Set<Int>()
+// Returns each bar in which a note now has lyrics, with how many lines.
+fn add_lyrics(edit root: Element, underlays: [Underlay]) -> List<(Int, Int)> {
+  var with_lyrics = List<(Int, Int)>()
   for underlay in underlays {
     edit part = root.children[if underlay.is_in_top_part { 1 } else { root.children.size - 1 }]
     bar = Int(underlay.bar) % part.children.size
     edit note = part.children[bar].children.first_where(child => child.tag == "note")
       else panic("each bar has a note or a rest")
     note.children += shorthand.xml("<lyric><text>la</text></lyric>".repeat(underlay.lines))
-    if note.has("pitch") and note.children.count(child => child.tag == "lyric") > 1 {
-      with_verses.add(bar)
+    if note.has("pitch") {
+      with_lyrics.push((bar, note.children.count(child => child.tag == "lyric")))
     }
   }
 
-  with_verses
+  with_lyrics
 }
 
 test "verses that the order has no room for are marked, at their end, and hide no fault" (
@@ -349,13 +349,22 @@ test "verses that the order has no room for are marked, at their end, and hide n
   (bars, order) = write_out(piece, form)
   var root = engrave(bars, form.shares_staff)
   without_lyrics = printed_lines(of(root, Settings {}))
-  with_verses = add_lyrics(edit root, underlays)
-  sung_once = with_verses.keys().filter(bar => order.count(other => other == bar) == 1)
+  var sung_once = List<Int>(), sung_too_seldom = List<Int>()
+  for (bar, lines) in add_lyrics(edit root, underlays) {
+    times = order.count(other => other == bar)
+    if times == 1 and lines > 1 { sung_once.push(bar) }
+    if times > 0 and lines > times { sung_too_seldom.push(bar) }
+  }
+
   expect printed_lines(of(root, Settings {}))
     == without_lyrics
       + if sung_once.max() is some(bar) {
         [
           "unchecked: bar {bar + 1}, all voices: it has several verses and is sung once, so give --verses",
+        ]
+      } else if sung_too_seldom.max() is some(bar) {
+        [
+          "unchecked: bar {bar + 1}, all voices: it has more verses than times it's sung, so give --verses",
         ]
       } else {
         []

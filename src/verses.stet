@@ -45,14 +45,30 @@ pub spec fn has_unsung_verse(bars: [Bar], route: Route, bar: Int) -> Bool {
   0 <= bar < bars.size and bars[bar].lyric_lines > 1 and route.bars.count(sung => sung == bar) == 1
 }
 
+// Whether a bar is sung, but not as many times as it has verses.
+pub spec fn has_spare_verse(bars: [Bar], route: Route, bar: Int) -> Bool {
+  0 <= bar < bars.size and 0 < route.bars.count(sung => sung == bar) < bars[bar].lyric_lines
+}
+
 // Marks where the choir would go back. This is no doubt about the route, so it cuts no step.
-pub fn gaps(bars: [Bar], route: Route) -> List<Gap> {
+pub fn gaps(bars: [Bar], route: Route, said: Verses) -> List<Gap> {
   claim every bar in 0..bars.size {
-    if has_unsung_verse(bars, route, bar) { result.size == 1 and result[0].bar >= bar }
+    if said is not :nobody_goes_back and has_unsung_verse(bars, route, bar) {
+      result.size == 1 and result[0].bar >= bar
+    }
   }
 
-  claim every gap in result { gap.voice is none and has_unsung_verse(bars, route, gap.bar) }
+  claim every bar in 0..bars.size {
+    if said is :unsaid and has_spare_verse(bars, route, bar) { result.size == 1 }
+  }
 
+  claim every gap in result {
+    gap.voice is none
+      and (has_unsung_verse(bars, route, gap.bar)
+        or (said is :unsaid and has_spare_verse(bars, route, gap.bar)))
+  }
+
+  if said is :nobody_goes_back { return [] }
   var times_sung = List.filled(bars.size, 0)
   for step, bar in route.bars {
     invariant every at, times in times_sung {
@@ -65,6 +81,12 @@ pub fn gaps(bars: [Bar], route: Route) -> List<Gap> {
   for bar in reverse 0..bars.size {
     if bars[bar].lyric_lines > 1 and times_sung[bar] == 1 {
       return [Gap { bar, reason: "it has several verses and is sung once, so give --verses" }]
+    }
+  }
+
+  for bar in reverse 0..bars.size {
+    if said is :unsaid and 0 < times_sung[bar] < bars[bar].lyric_lines {
+      return [Gap { bar, reason: "it has more verses than times it's sung, so give --verses" }]
     }
   }
 
