@@ -4,6 +4,7 @@ import grants
 import io
 import system
 import ./intended
+import ./passage { PassageError }
 import ./pitch { Range }
 import ./report
 import ./review { NoSuchVoice, OwnRange, Review, Settings }
@@ -23,6 +24,7 @@ data Options {
   skip: List<Text>,      // a part that isn't sung
   harmless: List<Text>,  // a whole wording that leaves the notes and their order alone
   verses: Text?,         // the bars that are sung again for each verse, as in 1-16, or none
+  unisons: List<Text>,   // where voices sing one tune, as in 1-8 or 4:4.5-12:3=Soprano,Tenor
 }
 
 Options is cli.Cli {
@@ -32,7 +34,8 @@ Options is cli.Cli {
   voices as "--voices PART=VOICES",
   skip as "--skip PART",
   harmless as "--harmless WORDS",
-  verses as "--verses FIRST-LAST"
+  verses as "--verses FIRST-LAST",
+  unisons as "--unison FIRST-LAST"
 }
 
 type Failure { message: Text }
@@ -43,7 +46,12 @@ fn read_range(text: Str) -> OwnRange? {
 }
 
 fn read_settings(options: Options) -> Settings {
-  var settings = Settings { harmless: Harmless.of(options.harmless), verses: options.verses }
+  var settings = Settings {
+    harmless: Harmless.of(options.harmless),
+    verses: options.verses,
+    unisons: options.unisons,
+  }
+
   for text in options.ranges {
     range = read_range(text)
       else fail Failure { message: "--range {text}: expected something like Alto=F3-E5" }
@@ -106,6 +114,7 @@ fn run(options: Options) -> u8 {
       ScoreError(error) => error.message()
       NoSuchVoice(voice) => "it has no voice called {voice.name}"
       VersesError(error) => "--verses: {error.message}"
+      PassageError(error) => "--unison {error.text}: {error.message()}"
     }
 
     fail Failure { message: "{options.score}: {reason}" }

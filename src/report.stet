@@ -42,6 +42,12 @@ fn heading(review: Review) -> List<Text> {
   }
 
   lines.push("Sung order: {runs(review.route.bars).map(run => run.label(review)).join(", ")}")
+  for passage in review.passages {
+    names = passage.voices.map(at => review.score.voices[at].name)
+    who = if passage.names_voices { names.join(" and ") } else { "all voices" }
+    lines.push("Unison: {passage.typed_places}, {who}")
+  }
+
   lines
 }
 

@@ -415,3 +415,15 @@ test "the verses of a bar that's never sung aren't marked" {
   expect unchecked_lines(checked([("S", "C5:4 !Fine | C5:4 !D.C. | C5:4{lyrics(2)}")]))
     == ["unchecked: bar 3, all voices: the repeats and jumps never lead here"]
 }
+
+test "the heading has each passage as it was typed, with its voices in the score's order" {
+  parts = [("Soprano", "R:4 | R:4"), ("Alto", "R:4 | R:4"), ("Tenor", "R:4 | R:4")]
+  unisons: List<Text> = ["2-2", "1:2.50-2:3=tenor,Soprano", "1-2=Alto,Tenor,Soprano", "2-2"]
+  expect heading(checked(parts, Settings { unisons }))[1..] == [
+    "Sung order: 1-2",
+    "Unison: 2-2, all voices",
+    "Unison: 1:2.50-2:3, Soprano and Tenor",
+    "Unison: 1-2, Soprano and Alto and Tenor",
+    "Unison: 2-2, all voices",
+  ]
+}

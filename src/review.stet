@@ -5,9 +5,10 @@ import ./jumps
 import ./lengths { Timing, blames_length, is_overfull }
 import ./motion { has_all_faults, is_borne_out }
 import ./part_bars { full_length, is_excused }
+import ./passage { Passage }
 import ./pitch { Range }
 import ./route { Arrival, Route, is_doubted }
-import ./score { Casting, Score, Voice, is_same_name }
+import ./score { Casting, Score, Voice }
 import ./signs
 import ./tree { Element }
 import ./verses { Verses, has_spare_verse, has_unsung_verse }
@@ -21,12 +22,14 @@ pub data Settings {
   ranges: List<OwnRange> = [],
   harmless: Harmless = Harmless.of([]),
   verses: Text? = none,
+  unisons: List<Text> = [],
 }
 
 pub data Review {
   score: Score,
   ranges: List<Range?>,
   verses: Verses,
+  passages: List<Passage>,
   route: Route,
   timings: List<Timing>,
   findings: List<Finding>,
@@ -149,13 +152,14 @@ pub fn of(root: Element, settings: Settings) -> Review {
 
   var grid = score.read(root, settings.castings), findings = Findings {}
   for own in settings.ranges {
-    if not grid.voices.any(voice => closeness(own, voice) > 0) {
+    if not grid.voices.any(voice => voice.closeness(own.voice) > 0) {
       fail NoSuchVoice { name: own.voice }
     }
   }
 
   ranges = grid.voices.map(voice => range_of(voice, settings.ranges))
   said = verses.read(settings.verses, grid.bars)
+  passages = settings.unisons.map(text => passage.read(text, grid))
   marks = signs.read(root, grid.bars.size, settings.harmless, said)
   route = jumps.unfold(marks)
   timings = lengths.check(edit grid, marks, route, edit findings)
@@ -173,7 +177,7 @@ pub fn of(root: Element, settings: Settings) -> Review {
     + verses.gaps(grid.bars, route, said)
     + voice_gaps(grid, ranges)
     + findings.gaps
-  Review { score: grid, ranges, verses: said, route, timings, findings: in_order, gaps }
+  Review { score: grid, ranges, verses: said, passages, route, timings, findings: in_order, gaps }
 }
 
 fn check_notes(grid: Score, ranges: [Range?], route: Route, edit found: Set<Finding>) {
@@ -201,16 +205,10 @@ fn check_notes(grid: Score, ranges: [Range?], route: Route, edit found: Set<Find
   }
 }
 
-// A range for "Alto 2" wins over one for all the altos. 0 means that it doesn't apply.
-fn closeness(own: OwnRange, voice: Voice) -> Int {
-  if is_same_name(own.voice, voice.name) { return 3 }
-  if is_same_name(own.voice, voice.undivided_name) { return 2 }
-  if voice.section is some(section) and is_same_name(own.voice, section.title) { 1 } else { 0 }
-}
-
+// A range for "Alto 2" wins over one for all the altos.
 fn range_of(voice: Voice, ranges: [OwnRange]) -> Range? {
-  closest = ranges.reversed().max_by(own => closeness(own, voice))
-  if closest is some(own) and closeness(own, voice) > 0 { return own.range }
+  closest = ranges.reversed().max_by(own => voice.closeness(own.voice))
+  if closest is some(own) and voice.closeness(own.voice) > 0 { return own.range }
   (try voice.section).range()
 }
 

@@ -64,6 +64,13 @@ pub fn is_same_name(one: Str, other: Str) -> Bool {
   unicode.lower(tidy(one)) == unicode.lower(tidy(other))
 }
 
+// How exactly a name picks out this voice: "Alto 2" does so better than "Alto". 0 is not at all.
+pub fn Voice.closeness(self, name: Str) -> Int {
+  if is_same_name(name, @name) { return 3 }
+  if is_same_name(name, @undivided_name) { return 2 }
+  if @section is some(section) and is_same_name(name, section.title) { 1 } else { 0 }
+}
+
 pub fn read(root: Element, castings: [Casting]) -> Score {
   if root.tag != "score-partwise" { fail ScoreError.not_partwise }
   (parts, unsung) = read_parts(root, castings)

@@ -74,6 +74,11 @@ for verses in 1-9 5-0 all ''; do
   expect_text err '--verses'
 done
 
+for unison in 1 1-9 5-0 1-2:5 1-2=Soprano,Mezzo 1-2=Bass ''; do
+  expect_exit 2 "$PROGRAM" scores plain.xml --unison 1-2 --unison "$unison"
+  expect_text err "--unison $unison:"
+done
+
 # A compressed score is read like a plain one.
 python3 - <<'END'
 import zipfile
