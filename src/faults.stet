@@ -10,12 +10,19 @@ import ./motion {
 import ./pitch { Move, Range }
 import ./route { Arrival }
 import ./score { Score, Voice }
+import ./unison { Span }
 
-// One voice's way through the bar.
-data Singer { voice: read Voice, range: Range?, notes: List<Sung> }
+// One voice's way through the bar. `position` is the voice's in the score.
+data Singer { position: Size, voice: read Voice, range: Range?, notes: List<Sung> }
 
-// `ranges` has each voice's range, if it's known.
-pub fn check(score: Score, ranges: [Range?], arrival: Arrival, edit found: Set<Finding>) {
+// `ranges` has each voice's range, if it's known, and `spans` says where they sing in unison.
+pub fn check(
+  score: Score,
+  ranges: [Range?],
+  spans: [Span],
+  arrival: Arrival,
+  edit found: Set<Finding>,
+) {
   // Only moves that are sung are blamed, and none is missed on the way into the bar.
   claim every one in found {
     (old found).has(one) or is_borne_out(score.voices, arrival, one)
@@ -25,7 +32,7 @@ pub fn check(score: Score, ranges: [Range?], arrival: Arrival, edit found: Set<F
   claim every one in old found { found.has(one) }
 
   singers =
-    List.filled_by(score.voices.size, at => singer_of(score.voices[at], ranges[at], arrival))
+    List.filled_by(score.voices.size, at => singer_of(at, score.voices[at], ranges[at], arrival))
   for at, singer in singers {
     invariant adds_only_faults(old found, found, score.voices, arrival)
     invariant every done in 0..at { has_leaps(found, score.voices[done], arrival) }
@@ -46,26 +53,26 @@ pub fn check(score: Score, ranges: [Range?], arrival: Arrival, edit found: Set<F
 
       other = singers[later]
       if belongs_above(other.voice, singer.voice) {
-        check_pair(other, singer, arrival, edit found)
+        check_pair(other, singer, spans, arrival, edit found)
       } else {
-        check_pair(singer, other, arrival, edit found)
+        check_pair(singer, other, spans, arrival, edit found)
       }
     }
   }
 }
 
 // A voice that isn't understood in this bar has no notes.
-fn singer_of(voice: Voice, range: Range?, arrival: Arrival) -> Singer {
-  claim result.voice == voice and result.is_faithful(arrival)
+fn singer_of(position: Size, voice: Voice, range: Range?, arrival: Arrival) -> Singer {
+  claim result.position == position and result.voice == voice and result.is_faithful(arrival)
 
-  :clear(line) = voice.cells[arrival.bar] else return Singer { voice, range, notes: [] }
+  :clear(line) = voice.cells[arrival.bar] else return Singer { position, voice, range, notes: [] }
   notes = if arrival.from is some(from) and voice.cells[from] is :clear(before) {
     melody.follow(before, line)
   } else {
     melody.follow(none, line)
   }
 
-  Singer { voice, range, notes }
+  Singer { position, voice, range, notes }
 }
 
 // Voices go by their order in the score, unless their sections say otherwise, as they do for a
@@ -126,7 +133,13 @@ fn check_voice(singer: Singer, arrival: Arrival, edit found: Set<Finding>) {
 }
 
 // Visits each pair of notes that sound together.
-fn check_pair(upper: Singer, lower: Singer, arrival: Arrival, edit found: Set<Finding>) {
+fn check_pair(
+  upper: Singer,
+  lower: Singer,
+  spans: [Span],
+  arrival: Arrival,
+  edit found: Set<Finding>,
+) {
   proved require upper.is_faithful(arrival) and lower.is_faithful(arrival)
   claim keeps(old found, found)
   claim has_parallel(found, upper.voice, lower.voice, arrival)
@@ -161,11 +174,31 @@ fn check_pair(upper: Singer, lower: Singer, arrival: Arrival, edit found: Set<Fi
     }
 
     is_one_line = upper.voice.staff == lower.voice.staff and high.is_shared_move()
-    if not is_one_line and describe_parallel(high, low) is some(detail) {
+    if not is_one_line
+        and describe_parallel(high, low) is some(detail)
+        and not is_doubling(spans, upper.position, lower.position, high, low, arrival) {
       voices = "{upper.name(high.is_shared_move())} and {lower.name(low.is_shared_move())}"
       found.add(move_fault(arrival, time, :parallel, voices, detail))
     }
   }
+}
+
+// Whether a parallel is in octaves or unisons, with all four of its written notes in unison
+// passages.
+fn is_doubling(
+  spans: [Span],
+  upper: Size,
+  lower: Size,
+  high: Sung,
+  low: Sung,
+  arrival: Arrival,
+) -> Bool {
+  high.pitch().is_same_note(low.pitch()) and [high, low].all(sung => {
+    previous = sung.previous else return false
+    previous_bar = if sung.note.start > 0 { arrival.bar } else { arrival.from else return false }
+    unison.binds(spans, upper, lower, previous_bar, previous.start)
+      and unison.binds(spans, upper, lower, arrival.bar, sung.note.start)
+  })
 }
 
 fn is_struck(sung: Sung, time: Int) -> Bool { sung.note.start == time and not sung.is_held() }

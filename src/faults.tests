@@ -11,7 +11,7 @@ fn faults(parts: [(Str, Str)]) -> List<Text> {
   ranges = grid.voices.map(voice => voice.section.map(section => section.range()))
   var found = Set<Finding>()
   for arrival in jumps.unfold(signs.read(root, grid.bars.size)).arrivals() {
-    check(grid, ranges, arrival, edit found)
+    check(grid, ranges, [], arrival, edit found)
   }
 
   found.map(fault => {

@@ -4,8 +4,10 @@
 // and tuplet, so parts that divide it differently can be compared.
 pub const ticks_per_quarter = 1024 * 27 * 25 * 49 * 11 * 13
 
-// A length, or a time from the start of a bar. The limit is some 200,000 quarter notes.
-pub type Ticks = Int where 0 <= it <= 1_000_000_000_000_000
+pub const max_ticks = 1_000_000_000_000_000  // This is some 200,000 quarter notes.
+
+// A length, or a time from the start of a bar.
+pub type Ticks = Int where 0 <= it <= max_ticks
 
 // Returns none if the duration isn't a whole number of ticks.
 pub fn to_ticks(duration: Int, divisions: Int) -> Ticks? {
@@ -31,6 +33,9 @@ pub fn Meter.parse(beats: Str, beat_type: Str) -> Meter? {
 pub fn in_beats(ticks: Int, meter: Meter?) -> Text {
   (F64(ticks) / F64(beat_of(meter))).to_fixed(2).trim_suffix("0").trim_suffix(".0")
 }
+
+// The beat that the report prints for a time since the downbeat.
+pub fn beat_name(time: Int, meter: Meter?) -> Text { in_beats(time + beat_of(meter), meter) }
 
 pub fn beat_of(meter: Meter?) -> Int { meter?.beat else ticks_per_quarter }
 

@@ -1,5 +1,8 @@
 // Reads the passages that the arranger says are in unison, such as 4:4.5-12:3=Soprano,Tenor.
+import ./lengths { Timing }
+import ./meter
 import ./score { Bar, Score, Voice }
+import ./unison { Span }
 
 // Without a beat, it takes in the whole bar.
 pub data Place { bar: Size, beat: F64? = none }
@@ -136,4 +139,26 @@ fn called(name: Str, voices: [Voice]) -> List<Size> {
   }
 
   found
+}
+
+pub fn Passage.span(self, bars: [Bar], timings: [Timing]) -> Span {
+  var span = Span { first_bar: @first.bar, last_bar: @last.bar, voices: @voices }
+  if @first.beat is some(beat) {
+    span.first_time = time_while(bars[@first.bar], timings[@first.bar], shown => shown < beat)
+  }
+
+  if @last.beat is some(beat) {
+    span.last_time = time_while(bars[@last.bar], timings[@last.bar], shown => shown <= beat) - 1
+  }
+
+  span
+}
+
+// How long into a bar its beats pass the test. They're rounded as the report prints them, so that a
+// triplet's last note is at 1.67, and not just before it.
+fn time_while(bar: Bar, timing: Timing, passes: fn(F64) -> Bool) -> Int {
+  meter.max_ticks.partition_point(time => {
+    shown = meter.beat_name(timing.offset + time, bar.meter)
+    passes(shown.to_float() else panic("a beat is a number"))
+  })
 }

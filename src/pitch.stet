@@ -17,6 +17,9 @@ fn white_key(step: Int) -> Int {
 // How high it sounds, in semitones from C0.
 pub fn Pitch.height(self) -> Int { white_key(@step) + @alter }
 
+// By sound, and ignoring octaves.
+pub fn Pitch.is_same_note(self, other: Pitch) -> Bool { (@height() - other.height()) % 12 == 0 }
+
 pub fn Pitch.spelled(letter: Str, alter: Int, octave: Int) -> Pitch? {
   if letter.size != 1 or not (0 <= octave <= 9) { return none }
   degree = try letters.bytes.find(letter[0])

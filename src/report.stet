@@ -54,7 +54,7 @@ fn heading(review: Review) -> List<Text> {
 pub fn line(review: Review, found: Finding) -> Text {
   bar = review.score.bars[found.bar]
   time = review.timings[found.bar].offset + found.time
-  beat = meter.in_beats(time + meter.beat_of(bar.meter), bar.meter)
+  beat = meter.beat_name(time, bar.meter)
   remark = if found.kind is :remark { "remark: " } else { "" }
   jump = if found.from is some(from) {
     ", coming from bar {review.score.bars[from].label}"

@@ -11,6 +11,7 @@ import ./route { Arrival, Route, is_doubted }
 import ./score { Casting, Score, Voice }
 import ./signs
 import ./tree { Element }
+import ./unison { Span }
 import ./verses { Verses, has_spare_verse, has_unsung_verse }
 import ./words { Harmless }
 
@@ -30,6 +31,7 @@ pub data Review {
   ranges: List<Range?>,
   verses: Verses,
   passages: List<Passage>,
+  spans: List<Span>,  // Which notes each of those takes in.
   route: Route,
   timings: List<Timing>,
   findings: List<Finding>,
@@ -163,7 +165,8 @@ pub fn of(root: Element, settings: Settings) -> Review {
   marks = signs.read(root, grid.bars.size, settings.harmless, said)
   route = jumps.unfold(marks)
   timings = lengths.check(edit grid, marks, route, edit findings)
-  check_notes(grid, ranges, route, edit findings.found)
+  spans = passages.map(one => one.span(grid.bars, timings))
+  check_notes(grid, ranges, spans, route, edit findings.found)
 
   in_order = findings.found.keys().sorted_by(found => (found.bar, found.time, Int(found.kind)))
 
@@ -177,10 +180,26 @@ pub fn of(root: Element, settings: Settings) -> Review {
     + verses.gaps(grid.bars, route, said)
     + voice_gaps(grid, ranges)
     + findings.gaps
-  Review { score: grid, ranges, verses: said, passages, route, timings, findings: in_order, gaps }
+  Review {
+    score: grid,
+    ranges,
+    verses: said,
+    passages,
+    spans,
+    route,
+    timings,
+    findings: in_order,
+    gaps,
+  }
 }
 
-fn check_notes(grid: Score, ranges: [Range?], route: Route, edit found: Set<Finding>) {
+fn check_notes(
+  grid: Score,
+  ranges: [Range?],
+  spans: [Span],
+  route: Route,
+  edit found: Set<Finding>,
+) {
   claim every one in old found { found.has(one) }
   claim every one in found {
     (old found).has(one) or (one.kind is not :length and is_sung_fault(grid.voices, route, one))
@@ -201,7 +220,7 @@ fn check_notes(grid: Score, ranges: [Range?], route: Route, edit found: Set<Find
 
     invariant every done in arrivals { _rest.has(done) or has_all_faults(found, grid.voices, done) }
 
-    faults.check(grid, ranges, arrival, edit found)
+    faults.check(grid, ranges, spans, arrival, edit found)
   }
 }
 

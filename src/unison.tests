@@ -1,0 +1,103 @@
+import ./intended
+import ./report
+import ./review { Review, Settings }
+import ./shorthand
+
+fn checked(parts: [(Str, Str)], unisons: [Text]) -> Review {
+  review.of(shorthand.score(parts), Settings { unisons })
+}
+
+// The report's lines after its heading.
+fn body(result: Review) -> List<Text> {
+  text = report.text(result)
+  (text.cut_text("\n\n").1 else "").lines()
+    .filter(line => not line.is_empty())
+    .map(line => "{line}")
+}
+
+fn lines(parts: [(Str, Str)], unisons: [Text]) -> List<Text> { body(checked(parts, unisons)) }
+
+const all_clear = "No faults. Every bar of every voice was checked."
+
+test "a verse in unison has no faults" {
+  high = "C4 D4 E4 F4 | G4 F4 E4 D4 ."
+  low = "C3 D3 E3 F3 | G3 F3 E3 D3 ."
+  parts = [("Soprano", high), ("Alto", high), ("Tenor", low), ("Bass", low)]
+  expect lines(parts, []).last() == "42 faults."
+  expect lines(parts, ["1-2"]) == [all_clear]
+}
+
+test "the steps into and out of a passage are reported, and so are octaves with other voices" {
+  parts = [
+    ("Soprano", "G4 A4:0.5 B4:0.5 C5 D5 | C5 B4 A4 G4 ."),
+    ("Tenor", "G3 A3:0.5 B3:0.5 C4 D4 | C4 B3 A3 G3 ."),
+    ("Bass", "C3:2 C3 D3 | E3:4 ."),
+  ]
+  expect lines(parts, ["1:2.5-2:3=tenor,Soprano"]) == [
+    "bar 1, beat 2, Soprano and Tenor: parallel octaves, G4/G3 to A4/A3",
+    "bar 1, beat 2.5, Soprano and Tenor: parallel octaves, A4/A3 to B4/B3",
+    "bar 1, beat 4, Soprano and Bass: parallel octaves, C5/C3 to D5/D3",
+    "bar 1, beat 4, Tenor and Bass: parallel octaves, C4/C3 to D4/D3",
+    "bar 2, beat 4, Soprano and Tenor: parallel octaves, A4/A3 to G4/G3",
+    "5 faults.",
+  ]
+}
+
+test "a jump from one passage to another is inside, and a line for what's left out is stale" {
+  parts = [
+    ("Soprano", "( G4:2 A4:2 | [1 G4:2 F4:2 ) | [2 C5:4 ."),
+    ("Bass", "( G3:2 A3:2 | [1 E3:2 F3:2 ) | [2 C4:4 ."),
+  ]
+  left_out = "bar 1, beat 3, Soprano and Bass: parallel octaves, G4/G3 to A4/A3"
+  var result = checked(parts, ["1-1", "3-3"])
+  intended.dismiss(edit result, left_out)
+  expect body(result) == [
+    "bar 1, beat 1, Soprano and Bass: parallel octaves, F4/F3 to G4/G3, coming from bar 2",
+    "remark: no parallel matches \"{left_out}\"",
+    "1 fault.",
+  ]
+}
+
+// Where the report has a fault.
+fn places(parts: [(Str, Str)], unisons: [Text]) -> List<Text> {
+  lines(parts, unisons)
+    .filter(line => line.starts_with("bar "))
+    .map(line => { line.split_text(", ")[..2].join(", ") })
+}
+
+test "each of the four notes has to be in a passage that names both voices" {
+  parts = [("S", "G4:4 | A4:4"), ("A", "R:4 | R:4"), ("T", "G3:4 | A3:4")]
+  expect places(parts, ["1-2=S,A", "1-2=A,T"]) == ["bar 2, beat 1"]
+  expect places(parts, ["1-1=S,T", "2-2"]).is_empty()
+
+  staggered = [("S", "G4:2 A4:2"), ("T", each("r G3 A3:2", "G3~ ~G3 A3:2"))]
+  expect places(staggered, ["1:2-1"]) == ["bar 1, beat 3"]
+  expect places([("S", "G4~ ~G4 A4:2"), ("T", "r G3 A3:2")], ["1:2-1"]).is_empty()
+}
+
+test "a passage's beats are the ones that the report prints" {
+  ratio = "<actual-notes>3</actual-notes><normal-notes>2</normal-notes>"
+  third = ":0.34`<type>eighth</type><time-modification>{ratio}</time-modification>`"
+  pickup = "C4{third} D4{third} E4{third} | F4:4"
+  parts = [("S", pickup[..]), ("A", pickup[..])]
+  expect places(parts, []) == ["bar 1, beat 4.33", "bar 1, beat 4.67", "bar 2, beat 1"]
+  expect places(parts, ["1:4.67-2"]) == ["bar 1, beat 4.33", "bar 1, beat 4.67"]
+  expect places(parts, ["1:4-1:4.33"]) == ["bar 1, beat 4.67", "bar 2, beat 1"]
+  expect places(parts, [each("1:4.68-2", "1-1:4.32", "1:1-1:3")]) == places(parts, [])
+
+  compound = "6/8 C4:1.5 D4 E4:0.5"
+  expect places([("S", compound), ("A", compound)], ["1:4-1:6"]) == ["bar 1, beat 4"]
+}
+
+test "leaps, ranges, crossings and lengths are checked inside a passage" {
+  parts = [("S", "F4:2 B4:2 | A3:4 | A4:5"), ("A", "F4:2 B4:2 | A4:4 | A4:5")]
+  expect lines(parts, ["1-3"]) == [
+    "bar 1, beat 3, S: leap of an augmented fourth, F4 to B4",
+    "bar 1, beat 3, A: leap of an augmented fourth, F4 to B4",
+    "bar 2, beat 1, S and A: crossed voices, A4 in A is above A3",
+    "bar 2, beat 1, S: leap of more than an octave, B4 to A3",
+    "bar 2, beat 1, S: A3 is below the range C4-A5",
+    "bar 3, beat 5, all voices: the bar has 5 beats, not 4",
+    "6 faults.",
+  ]
+}
