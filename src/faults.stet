@@ -165,12 +165,20 @@ fn check_pair(
     time = max(high.note.start, low.note.start)
     if time >= min(high.note.end, low.note.end) { continue }
 
-    if low.pitch().height() > high.pitch().height()
-        and (is_struck(high, time) or is_struck(low, time)) {
+    is_new = is_struck(high, time) or is_struck(low, time)
+    if is_new and low.pitch().height() > high.pitch().height() {
       above = lower.name(low.note.is_shared)
       below = upper.name(high.note.is_shared)
       detail = "crossed voices, {low.pitch().name()} in {above} is above {high.pitch().name()}"
       found.add(note_fault(arrival, time, :crossing, "{below} and {above}", detail))
+    }
+
+    if is_new
+        and unison.binds(spans, upper.position, lower.position, arrival.bar, time)
+        and not high.pitch().is_same_note(low.pitch()) {
+      voices = "{upper.name(high.note.is_shared)} and {lower.name(low.note.is_shared)}"
+      detail = "not in unison, {high.pitch().name()} against {low.pitch().name()}"
+      found.add(note_fault(arrival, time, :wrong_note, voices, detail))
     }
 
     is_one_line = upper.voice.staff == lower.voice.staff and high.is_shared_move()

@@ -1,7 +1,7 @@
 // What the checks have to say about a score.
 
 // A remark is worth a look, but isn't a mistake.
-pub type Kind = parallel | crossing | leap | range | length | remark
+pub type Kind = parallel | crossing | leap | range | length | wrong_note | remark
 
 // `time` is from the start of the written bar. `from` is the bar that the choir has just jumped
 // from, if that's what brings the finding about.

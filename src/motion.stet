@@ -61,7 +61,7 @@ pub spec fn is_borne_out(voices: [Voice], arrival: Arrival, found: Finding) -> B
     :parallel => any one in voices {
       any other in voices { are_parallel_at(one, other, arrival, found.time) }
     }
-    :crossing | :range => true
+    :crossing | :range | :wrong_note => true
     :length | :remark => false
   }
 }

@@ -101,3 +101,67 @@ test "leaps, ranges, crossings and lengths are checked inside a passage" {
     "6 faults.",
   ]
 }
+
+test "a wrong note gets one line for each pair, unless it's tied over or against a rest" {
+  parts = [
+    ("Soprano", "C4 D4 E4 F4~ | ~F4 F#4 G4:2 ."),
+    ("Alto", "C4 D4 E4 E4~ | ~E4 F#4 G4:2 ."),
+    ("Tenor", "C3 r E3 F3~ | ~F3 F#3 G3:2 ."),
+  ]
+  expect lines(parts, ["1-2", "1-1=Alto,Soprano"]) == [
+    "bar 1, beat 4, Soprano and Alto: not in unison, F4 against E4",
+    "bar 1, beat 4, Alto and Tenor: not in unison, E4 against F3",
+    "2 faults.",
+  ]
+}
+
+test "notes are compared by sound, at any octave" {
+  expect lines([("S", "G#4:2 r B#4"), ("B", "Ab2:2 r C3")], ["1-1"]) == [all_clear]
+  expect places([("S", "G#4:4"), ("B", "G2:4")], ["1-1"]) == ["bar 1, beat 1"]
+}
+
+test "a note that's struck inside has to match one that's held from outside, and not the reverse" {
+  parts = [("S", "G4:4"), ("A", "E4 F4 E4 D4")]
+  expect places(parts, ["1:1.5-1:3"]) == ["bar 1, beat 2", "bar 1, beat 3"]
+}
+
+test "a wrong note comes after its beat's other faults, and can't be dismissed" {
+  parts = [("Bass", "F3:2 B3:2"), ("Soprano", "C4:2 F#4:2"), ("Alto", "r:2")]
+  wrong = "bar 1, beat 3, Soprano and Bass: not in unison, F#4 against B3"
+  var result = checked(parts, ["1:3-1=Soprano,Bass"])
+  intended.dismiss(edit result, wrong)
+  expect body(result)[..5] == [
+    "bar 1, beat 3, Soprano and Bass: parallel fifths, C4/F3 to F#4/B3",
+    "bar 1, beat 3, Bass: leap of an augmented fourth, F3 to B3",
+    "bar 1, beat 3, Soprano: leap of an augmented fourth, C4 to F#4",
+    "bar 1, beat 3, Alto: the bar has 2 beats, not 4",
+    wrong,
+  ]
+}
+
+test "fifths are still reported inside a passage" {
+  expect lines([("S", "C5:2 D5:2"), ("A", "F4:2 G4:2")], ["1-1"])[1]
+    == "bar 1, beat 3, S and A: parallel fifths, C5/F4 to D5/G4"
+}
+
+test "a wrong note that's struck only on the way back is caught" {
+  tied = [("S", "G4~:4 | ( ~G4:4 | G4:4 )"), ("A", "E4~:4 | ( ~E4:4 | G4:4 )")]
+  expect lines(tied, ["2-3"])
+    == ["bar 2, beat 1, S and A: not in unison, G4 against E4", "1 fault."]
+}
+
+test "both halves of a section are named together while they share a note" {
+  parts = [("Soprano", "G4:2 G4:2"), ("Alto", "E4+G4:2 F4:2")]
+  expect lines(parts, ["1-1"]) == [
+    "bar 1, beat 1, Soprano and Alto lower: not in unison, G4 against E4",
+    "bar 1, beat 1, Alto upper and Alto lower: not in unison, G4 against E4",
+    "bar 1, beat 3, Soprano and Alto: not in unison, G4 against F4",
+    "3 faults.",
+  ]
+}
+
+test "a bar that isn't understood is still unchecked inside a passage" {
+  parts = [("S", "G4:4 | !unis. G4:4"), ("A", "F4:4`<cue/>` | G4:4")]
+  expect checked(parts, ["1-2"]).verdict() == :incomplete
+  expect lines(parts, ["1-2"]) == lines(parts, [])
+}
