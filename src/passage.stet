@@ -141,8 +141,12 @@ fn called(name: Str, voices: [Voice]) -> List<Size> {
   found
 }
 
+pub fn Passage.whole_bars(self) -> Span {
+  Span { first_bar: @first.bar, last_bar: @last.bar, voices: @voices }
+}
+
 pub fn Passage.span(self, bars: [Bar], timings: [Timing]) -> Span {
-  var span = Span { first_bar: @first.bar, last_bar: @last.bar, voices: @voices }
+  var span = @whole_bars()
   if @first.beat is some(beat) {
     span.first_time = time_while(bars[@first.bar], timings[@first.bar], shown => shown < beat)
   }

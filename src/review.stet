@@ -9,7 +9,7 @@ import ./passage { Passage }
 import ./pitch { Range }
 import ./route { Arrival, Route, is_doubted }
 import ./score { Casting, Score, Voice }
-import ./signs
+import ./signs { Signs }
 import ./tree { Element }
 import ./unison { Span }
 import ./verses { Verses, has_spare_verse, has_unsung_verse }
@@ -97,14 +97,14 @@ pub fn of(root: Element, settings: Settings) -> Review {
 
   // A pickup or a split bar isn't called a mistake, but a bar with too many beats is.
   claim if succeeds
-      and score.read(root, settings.castings) returns written
+      and score.read(root, settings.castings, result.spans) returns written
       and signs.read(root, written.bars.size, settings.harmless, result.verses) returns read_signs {
     every found in result.findings {
       if found.kind is :length { not is_excused(written, read_signs, result.route, found.bar) }
     }
   }
 
-  claim if succeeds and score.read(root, settings.castings) returns written {
+  claim if succeeds and score.read(root, settings.castings, result.spans) returns written {
     every bar in result.route.bars {
       if is_overfull(written, bar) { blames_length(Set.of(result.findings), bar) }
     }
@@ -140,7 +140,7 @@ pub fn of(root: Element, settings: Settings) -> Review {
   }
 
   // The voices and the route that those speak of are the ones that were read from the score.
-  claim if succeeds and score.read(root, settings.castings) returns written {
+  claim if succeeds and score.read(root, settings.castings, result.spans) returns written {
     lengths.only_marks_unclear(written, result.score)
   }
 
@@ -159,13 +159,15 @@ pub fn of(root: Element, settings: Settings) -> Review {
     }
   }
 
-  ranges = grid.voices.map(voice => range_of(voice, settings.ranges))
   said = verses.read(settings.verses, grid.bars)
   passages = settings.unisons.map(text => passage.read(text, grid))
   marks = signs.read(root, grid.bars.size, settings.harmless, said)
   route = jumps.unfold(marks)
+  spans = place(passages, root, settings.castings, marks, route)
+  if not spans.is_empty() { grid = score.read(root, settings.castings, spans) }
+
+  ranges = grid.voices.map(voice => range_of(voice, settings.ranges))
   timings = lengths.check(edit grid, marks, route, edit findings)
-  spans = passages.map(one => one.span(grid.bars, timings))
   check_notes(grid, ranges, spans, route, edit findings.found)
 
   in_order = findings.found.keys().sorted_by(found => (found.bar, found.time, Int(found.kind)))
@@ -191,6 +193,23 @@ pub fn of(root: Element, settings: Settings) -> Review {
     findings: in_order,
     gaps,
   }
+}
+
+// A note's beat depends on its bar's length, which may depend on who sings it. So the bars are
+// timed as if each passage took in the whole of them.
+fn place(
+  passages: [Passage],
+  root: Element,
+  castings: [Casting],
+  marks: [Signs],
+  route: Route,
+) -> List<Span> {
+  whole_bars = passages.map(one => one.whole_bars())
+  if passages.all(one => one.first.beat is none and one.last.beat is none) { return whole_bars }
+
+  var draft = score.read(root, castings, whole_bars), unused = Findings {}
+  timings = lengths.check(edit draft, marks, route, edit unused)
+  passages.map(one => one.span(draft.bars, timings))
 }
 
 fn check_notes(

@@ -6,6 +6,7 @@ import ./notation { PartBar }
 import ./section { Section }
 import ./staff { Cell }
 import ./tree { Element }
+import ./unison { Span }
 
 // Every pair of voices is compared in every bar, so these keep a small file from taking hours.
 const max_staves = 64
@@ -71,7 +72,7 @@ pub fn Voice.closeness(self, name: Str) -> Int {
   if @section is some(section) and is_same_name(name, section.title) { 1 } else { 0 }
 }
 
-pub fn read(root: Element, castings: [Casting]) -> Score {
+pub fn read(root: Element, castings: [Casting], spans: [Span] = []) -> Score {
   if root.tag != "score-partwise" { fail ScoreError.not_partwise }
   (parts, unsung) = read_parts(root, castings)
 
@@ -84,7 +85,7 @@ pub fn read(root: Element, castings: [Casting]) -> Score {
   if bar_count == 0 { fail ScoreError.no_voices }
 
   var voices = List<Voice>()
-  for part in parts { add_voices(edit voices, part, bar_count) }
+  for part in parts { add_voices(edit voices, part, bar_count, spans) }
   var bars = List<Bar>(), labels = Names {}
   for at, written in usual.bars {
     meters =
@@ -212,13 +213,18 @@ fn sections_on(part: Part, index: Size) -> List<Section> {
   if sections.size == 1 { sections } else { [] }
 }
 
-fn add_voices(edit voices: List<Voice>, part: Part, bar_count: Size) {
+fn add_voices(edit voices: List<Voice>, part: Part, bar_count: Size, spans: [Span]) {
   for index in 0..part.staves {
+    staff_number = voices.size
     bars = part.bars.map(bar => bar.staves[index])
     sections = sections_on(part, index)
     is_divided = bars.any(staff.is_divided)
     pairs = if part.bars.size == bar_count {
-      staff.separate(bars, if sections.size == 1 or not is_divided { :both } else { :own_voice })
+      staff.separate(
+        bars,
+        if sections.size == 1 or not is_divided { :both } else { :own_voice },
+        spans.filter(span => span.names_both(staff_number, staff_number + 1)),
+      )
     } else {
       List.filled(bar_count, staff.Pair {
         upper: :unclear(:misaligned),
@@ -230,7 +236,6 @@ fn add_voices(edit voices: List<Voice>, part: Part, bar_count: Size) {
       taken: Set.of(voices.flat_map(voice => [voice.name, voice.undivided_name])),
     }
 
-    staff_number = voices.size
     for at, name in voice_names(part, index, sections, is_divided, edit names) {
       voices.push(Voice {
         name: name.0,

@@ -3,6 +3,7 @@
 import ./meter { Ticks }
 import ./notation { Event, Layer, StaffBar, Tone }
 import ./obstacle { Obstacle }
+import ./unison { Span }
 
 // `is_shared` means that it's one written note, which both voices on the staff sing.
 pub data Note { start: Ticks, end: Ticks, tone: Tone, is_shared: Bool = false }
@@ -14,7 +15,7 @@ pub type Cell = clear(Line) | unclear(Obstacle)
 
 pub data Pair { upper: Cell, lower: Cell }
 
-// Who sings a note that has nothing else written against it.
+// Who sings a note that has nothing else written against it, outside a unison passage.
 pub type LoneNotes = both | own_voice
 
 fn is_chord(event: Event) -> Bool { event.tones.size > 1 }
@@ -51,53 +52,53 @@ fn usual_top(bars: [StaffBar]) -> (Int, Text)? {
   if lead < 0 { reversed_top } else { bars.flat_map(bar => bar.layers.map(rank)).min() }
 }
 
-pub fn separate(bars: [StaffBar], lone_notes: LoneNotes) -> List<Pair> {
+// Who sings the lone notes of one bar.
+data Sharing { lone_notes: LoneNotes, bar: Size, spans: [Span] }
+
+fn Sharing.is_in_unison(self, event: Event) -> Bool {
+  @spans.any(span => span.holds(@bar, event.start))
+}
+
+// `spans` has the unison passages that name both of the staff's voices.
+pub fn separate(bars: [StaffBar], lone_notes: LoneNotes, spans: [Span] = []) -> List<Pair> {
   top = usual_top(bars)
-  bars.map(bar => {
-    separate_bar(bar, lone_notes, top) catch obstacle {
+  List.filled_by(bars.size, bar => {
+    separate_bar(bars[bar], Sharing { lone_notes, bar, spans }, top) catch obstacle {
       Pair { upper: :unclear(obstacle), lower: :unclear(obstacle) }
     }
   })
 }
 
-fn separate_bar(bar: StaffBar, lone_notes: LoneNotes, top: (Int, Text)?) -> Pair {
+fn separate_bar(bar: StaffBar, sharing: Sharing, top: (Int, Text)?) -> Pair {
   if bar.obstacle is some(obstacle) { fail obstacle }
   longest = bar.layers.map(layer => layer.end).max() else fail Obstacle.empty
   match printed_layers(bar) {
     [] => Pair { upper: :clear(Line { length: longest }), lower: :clear(Line { length: longest }) }
     [only] => {
       absent = Layer { ..only, events: [] }
-      if top == rank(only) {
-        divide(only, absent, lone_notes)
-      } else {
-        divide(absent, only, lone_notes)
-      }
+      if top == rank(only) { divide(only, absent, sharing) } else { divide(absent, only, sharing) }
     }
     [first, second] => {
       // Singers go by the stems, whatever the layers are called.
       is_reversed = has_stems_above(second, first)
         or (top == rank(second) and not has_stems_above(first, second))
-      if is_reversed {
-        divide(second, first, lone_notes)
-      } else {
-        divide(first, second, lone_notes)
-      }
+      if is_reversed { divide(second, first, sharing) } else { divide(first, second, sharing) }
     }
     else => fail Obstacle.crowded
   }
 }
 
-fn divide(upper: Layer, lower: Layer, lone_notes: LoneNotes) -> Pair {
+fn divide(upper: Layer, lower: Layer, sharing: Sharing) -> Pair {
   Pair {
-    upper: voice_in(upper, lower, :upper, lone_notes),
-    lower: voice_in(lower, upper, :lower, lone_notes),
+    upper: voice_in(upper, lower, :upper, sharing),
+    lower: voice_in(lower, upper, :lower, sharing),
   }
 }
 
 type Side = upper | lower
 
 // What one voice sings: its own layer, and its share of the other wherever its own has a gap.
-fn voice_in(own: Layer, other: Layer, side: Side, lone_notes: LoneNotes) -> Cell {
+fn voice_in(own: Layer, other: Layer, side: Side, sharing: Sharing) -> Cell {
   // A layer that just stops early is a bar that doesn't add up, unless chords carry it on.
   is_carried_on = other.events.any(event => is_chord(event) and event.start >= own.end)
   var line = Line {
@@ -105,19 +106,19 @@ fn voice_in(own: Layer, other: Layer, side: Side, lone_notes: LoneNotes) -> Cell
     is_bar_rest: own.is_bar_rest,
   }
 
-  shares_own = shares_lone_notes(own, lone_notes)
+  shares_own = shares_lone_notes(own, sharing.lone_notes)
   for event in own.events {
     is_alone = not sounds_during(other, event)
     if event.tones.size > (if is_alone { 2 } else { 1 }) { return :unclear(:crowded) }
-    line.add(event, side, is_alone and shares_own)
+    line.add(event, side, is_alone and (shares_own or sharing.is_in_unison(event)))
   }
 
-  shares_other = shares_lone_notes(other, lone_notes)
+  shares_other = shares_lone_notes(other, sharing.lone_notes)
   for event in other.events {
     is_alone = not sounds_during(own, event)
     if event.tones.size > (if is_alone { 2 } else { 1 }) { return :unclear(:crowded) }
     if not is_alone or event.tones.is_empty() or event.start >= line.length { continue }
-    if not shares_other { return :unclear(:unwritten) }
+    if not shares_other and not sharing.is_in_unison(event) { return :unclear(:unwritten) }
     line.add(event, side, true)
   }
 

@@ -165,3 +165,70 @@ test "a bar that isn't understood is still unchecked inside a passage" {
   expect checked(parts, ["1-2"]).verdict() == :incomplete
   expect lines(parts, ["1-2"]) == lines(parts, [])
 }
+
+const up = "`<stem>up</stem>`"
+const down = "`<stem>down</stem>`"
+const unwritten = "only the other voice on its staff is written"
+
+test "both voices sing a single note inside a passage, each with its own range and steps" {
+  music = "B4:4{up} & D4:4{down} | C5:2{up} E5:2{up} | C5:4{up} & E4:4{down} | G4:4{up} ."
+  expect lines([("S/A", music)], ["2-2"]) == [
+    "bar 2, beat 1, Alto: leap of a seventh, D4 to C5",
+    "bar 2, beat 3, Alto: E5 is above the range G3-D5",
+    "unchecked: bar 4, Alto: {unwritten}",
+    "2 faults, and 1 passage couldn't be checked.",
+  ]
+}
+
+test "a single note is shared only if one passage names both voices and takes it in" {
+  parts = [("S/A", "C5:4 & E4:4 | G4:2 A4:2"), ("Tenor", "C4:4 | R:4")]
+  expect lines(parts, ["2-2=Soprano,Alto"]) == [all_clear]
+  expect lines(parts, ["2-2:1", "2:3-2"]) == [all_clear]
+
+  unisons: List<Text> = each(["2-2=Soprano,Tenor", "2-2=Alto,Tenor"], ["2:1.5-2"], ["2-2:2.5"])
+  expect lines(parts, unisons)[0] == "unchecked: bar 2, Alto: {unwritten}"
+}
+
+test "either voice may have the single notes, for part of a bar" {
+  music = each("C5:2 G4 A4 & E4:2 _:2", "C5:2 _:2 & E4:2 G4 A4")
+  expect lines([("S/A", music)], ["1:3-1"]) == [all_clear]
+  expect lines([("S/A", music)], ["1:4-1"])[0].ends_with(unwritten)
+}
+
+test "a note with a rest printed against it isn't shared" {
+  expect lines([("S/A", "E5:2 F5:2 & r:4")], ["1-1"]) == [all_clear]
+}
+
+test "single notes in a pickup go by its beats, even if neither voice has them all" {
+  music = "{each("G4 A4", "G4 _ & _ A4")} | C5:4 & E4:4"
+  expect lines([("S/A", music)], ["1:3-1:4"]) == [all_clear]
+  expect lines([("S/A", music)], ["1:1-1:3"])[0].ends_with(unwritten)
+}
+
+test "a shared note is in parallel with other voices, and not with its own staff" {
+  parts = [("S/A", "E4+C5:2 G4:2 | A4:4"), ("Bass", "C3:4 | D3:4")]
+  expect lines(parts, ["2-2=Soprano,Alto"]) == [
+    "bar 2, beat 1, Soprano and Bass: parallel fifths, G4/C3 to A4/D3",
+    "bar 2, beat 1, Alto and Bass: parallel fifths, G4/C3 to A4/D3",
+    "2 faults.",
+  ]
+}
+
+test "a shared note can be wrong for both voices" {
+  expect lines([("S/A", "C5:4 & E4:4 | A4:4"), ("Bass", "C3:4 | G3:4")], ["2-2"]) == [
+    "bar 2, beat 1, Soprano and Bass: not in unison, A4 against G3",
+    "bar 2, beat 1, Alto and Bass: not in unison, A4 against G3",
+    "2 faults.",
+  ]
+}
+
+test "a bar of shared notes has to add up for both voices" {
+  expect lines([("S/A", "C5:4 & E4:4 | G4:3 | G4:4")], ["2-3"])
+    == ["bar 2, beat 4, all voices: the bar has 3 beats, not 4", "1 fault."]
+}
+
+test "a second voice that just stops early still doesn't add up" {
+  parts = [("S/A", "C5:2 G4:2 & E4:2")]
+  expect lines(parts, ["1:3-1"])[0] == "bar 1, beat 3, Alto: the bar has 2 beats, not 4"
+  expect lines(parts, ["1:3-1"]) == lines(parts, [])
+}
