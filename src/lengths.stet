@@ -186,6 +186,14 @@ fn lines_in(score: Score, bar: Size) -> List<read Line> {
   lines
 }
 
+// The lengths that have a say in how long a bar should be. Borrowed notes don't get one, or calling
+// a passage unison could shift the blame from one voice to another.
+fn votes(lines: [read Line]) -> List<Ticks> {
+  own = lines.filter(line => not line.is_bar_rest and not line.is_borrowed).map(line => line.length)
+  if not own.is_empty() { return own }
+  lines.filter(line => not line.is_bar_rest).map(line => line.length)
+}
+
 // The length that most voices give a bar. A whole-bar rest fits any, so it counts only if there's
 // nothing else.
 fn usual_length(score: Score, bar: Size) -> Ticks? {
@@ -194,7 +202,7 @@ fn usual_length(score: Score, bar: Size) -> Ticks? {
 
   lines = lines_in(score, bar)
   full = score.bars[bar].meter?.bar
-  lengths = lines.filter(line => not line.is_bar_rest).map(line => line.length)
+  lengths = votes(lines)
   if lengths.is_empty() {
     longest = try lines.map(line => line.length).max()
     return min(longest, full else longest)
@@ -451,10 +459,17 @@ fn check_bar(
     findings.gaps.push(Gap { bar, reason })
   }
 
-  is_unanimous = lines_in(score, bar).all(line => line.is_bar_rest or line.length == usual)
+  is_unanimous = votes(lines_in(score, bar)).all(length => length == usual)
   expected = if role is :wrong { full } else { usual }
   if role is :wrong and is_unanimous {
-    // The voices still line up with each other, so their notes can be checked.
+    // The voices still line up with each other, so their notes can be checked. Only one with
+    // borrowed notes might not.
+    for edit voice in score.voices {
+      if voice.cells[bar] is :clear(line) and not line.is_bar_rest and line.length != usual {
+        voice.cells[bar] = :unclear(:wrong_length)
+      }
+    }
+
     names = score.voices.filter(voice => voice.cells[bar] is :clear(_)).map(voice => voice.name)
     voices = if names.size == score.voices.size and names.size > 1 {
       "all voices"

@@ -9,7 +9,13 @@ import ./unison { Span }
 pub data Note { start: Ticks, end: Ticks, tone: Tone, is_shared: Bool = false }
 
 // What one voice sings in one bar. The notes are in order, and the gaps between them are rests.
-pub data Line { notes: List<Note> = [], length: Ticks, is_bar_rest: Bool = false }
+// `is_borrowed` means that it has some of them only because they're in a unison passage.
+pub data Line {
+  notes: List<Note> = [],
+  length: Ticks,
+  is_bar_rest: Bool = false,
+  is_borrowed: Bool = false,
+}
 
 pub type Cell = clear(Line) | unclear(Obstacle)
 
@@ -119,6 +125,7 @@ fn voice_in(own: Layer, other: Layer, side: Side, sharing: Sharing) -> Cell {
     if event.tones.size > (if is_alone { 2 } else { 1 }) { return :unclear(:crowded) }
     if not is_alone or event.tones.is_empty() or event.start >= line.length { continue }
     if not shares_other and not sharing.is_in_unison(event) { return :unclear(:unwritten) }
+    if not shares_other { line.is_borrowed = true }
     line.add(event, side, true)
   }
 

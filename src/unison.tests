@@ -1,3 +1,4 @@
+import ./finding { Finding }
 import ./intended
 import ./report
 import ./review { Review, Settings }
@@ -231,4 +232,61 @@ test "a second voice that just stops early still doesn't add up" {
   parts = [("S/A", "C5:2 G4:2 & E4:2")]
   expect lines(parts, ["1:3-1"])[0] == "bar 1, beat 3, Alto: the bar has 2 beats, not 4"
   expect lines(parts, ["1:3-1"]) == lines(parts, [])
+}
+
+test "a voice that only shares its notes can't shift the blame for a bar's length" {
+  parts = [("S/A", "G4 | C5:4 & E4:4"), ("Tenor", "F3 B3 | C4:4")]
+  expect lines(parts, ["1-1=Soprano,Alto"])[..3] == [
+    "bar 1, beat 4, Tenor: leap of an augmented fourth, F3 to B3",
+    "bar 1, beat 4, Soprano: the bar has 1 beat, not 2",
+    "bar 1, beat 4, Alto: the bar has 1 beat, not 2",
+  ]
+}
+
+test "nor can it hide the faults in a short bar by being longer" {
+  expect lines([("S/A", "C5:4 & E4:4 | F4 B4 B4 & _ G4:3 | C5:4 & E4:4")], ["2-2:1"]) == [
+    "bar 2, beat 2, Soprano: leap of an augmented fourth, F4 to B4",
+    "bar 2, beat 4, Soprano: the bar has 3 beats, not 4",
+    "unchecked: bar 2, Alto: its notes can't be lined up until the bar adds up",
+    "2 faults, and 1 passage couldn't be checked.",
+  ]
+}
+
+table Scrap | text: Str {
+  low       | "F4"
+  high      | "B4"
+  long      | "E5:2"
+  chord     | "F4+C5"
+  rest      | "r"
+  gap       | "_"
+}
+
+type Scraps = List<Scrap> where it.size <= 4
+
+// A bar of a short score that needn't add up.
+data Muddle { upper: Scraps, lower: Scraps, tenor: Scraps }
+type Muddles = List<Muddle> where 1 <= it.size <= 4
+
+fn joined(scraps: [Scrap]) -> Text { scraps.map(scrap => scrap.text).join(" ") }
+
+test "however muddled the bars, a passage hides no fault but octaves and unisons" (
+  bars: Muddles,
+  ends: [u8; 2],
+) {
+  women = bars.map(bar => "{joined(bar.upper)} & {joined(bar.lower)}").join(" | ")
+  tenor = bars.map(bar => "F3 {joined(bar.tenor.filter(scrap => scrap is :low | :high | :rest))}")
+  men = tenor.join(" | ")
+  parts = [("S/A", women[..]), ("Tenor", men[..])]
+  [first, last] = ends.map(end => Int(end) % (bars.size * 4)).sorted() else panic("there are two")
+  before = checked(parts, [])
+  after = checked(parts, ["{first / 4 + 1}:{first % 4 + 1}-{last / 4 + 1}:{last % 4 + 1}"])
+  expect after.timings == before.timings
+  for found in before.findings {
+    if found.kind is :parallel and not found.detail.contains("fifths") { continue }
+
+    // A line for a bar's length may now name the other voice too.
+    expect after.findings.has(found)
+      or (found.kind is :length
+        and after.findings.any(other => { other == Finding { ..found, voices: "all voices" } }))
+  }
 }
