@@ -57,7 +57,14 @@ data Form { jump: Return, exit: Exit, is_con_rep: Bool, has_pickups: Bool, share
 // The segno starts the verse, the Fine or To Coda ends it, and the D.C. or D.S. ends the bridge.
 data Piece { intro: Sections, verse: Sections, bridge: Sections, coda: Sections }
 
-data WrittenBar { voices: List<List<Beat>>, first_beat: Int, before: Text, after: Text }
+// With `is_single_line`, a shared staff has just the soprano's notes.
+data WrittenBar {
+  voices: List<List<Beat>>,
+  first_beat: Int,
+  before: Text,
+  after: Text,
+  is_single_line: Bool = false,
+}
 
 data Written { has_pickups: Bool, bars: List<WrittenBar> = [] }
 
@@ -193,7 +200,7 @@ fn WrittenBar.fits_chords(self) -> Bool {
 fn engrave(bars: [WrittenBar], shares_staff: Bool) -> Element {
   var upper = List<Text>(), lower = List<Text>()
   for bar in bars {
-    notes = if not shares_staff {
+    notes = if not shares_staff or bar.is_single_line {
       music(bar.voices[..1])
     } else if bar.fits_chords() {
       music(bar.voices)
@@ -209,29 +216,40 @@ fn engrave(bars: [WrittenBar], shares_staff: Bool) -> Element {
   shorthand.score([("Soprano", upper.join("|")), ("Alto", lower.join("|"))])
 }
 
-// What a voice is doing on one beat.
-data Sound { semitone: Int? = none, is_struck: Bool = false, ties_forward: Bool = false }
+// What a voice is doing on one beat. `is_inside` says where its written note started.
+data Sound {
+  semitone: Int? = none,
+  is_struck: Bool = false,
+  ties_forward: Bool = false,
+  is_inside: Bool = false,
+}
 
-fn sound(beat: Beat, starts_bar: Bool, before: Sound) -> Sound {
+fn sound(beat: Beat, starts_bar: Bool, is_inside: Bool, before: Sound) -> Sound {
   if beat is :hold and not starts_bar { return Sound { ..before, is_struck: false } }
   :sing(note) = beat else return Sound {}
   is_tied = before.ties_forward and note.ties_back and before.semitone == note.key.semitone
-  Sound { semitone: note.key.semitone, is_struck: not is_tied, ties_forward: note.ties_forward }
+  Sound {
+    semitone: note.key.semitone,
+    is_struck: not is_tied,
+    ties_forward: note.ties_forward,
+    is_inside,
+  }
 }
 
 fn motion(before: Sound, now: Sound) -> Int? {
   if now.is_struck { (try now.semitone) - (try before.semitone) } else { none }
 }
 
-// Each fault is the outline of its line in the report.
-fn model_faults(bars: [WrittenBar], order: [Int]) -> Set<Text> {
+// Each fault is the outline of its line in the report. `in_unison` has written bars and beats.
+fn model_faults(bars: [WrittenBar], order: [Int], in_unison: Set<(Int, Int)> = Set()) -> Set<Text> {
   var faults = Set<Text>(), before = [Sound {}, Sound {}]
   for step, bar in order {
     voices = bars[bar].voices
     for beat in 0..voices[0].size {
+      is_inside = in_unison.has((bar, beat))
       now = [
-        sound(voices[0][beat], beat == 0, before[0]),
-        sound(voices[1][beat], beat == 0, before[1]),
+        sound(voices[0][beat], beat == 0, is_inside, before[0]),
+        sound(voices[1][beat], beat == 0, is_inside, before[1]),
       ]
       place = "bar {bar + 1}, beat {bars[bar].first_beat + beat}"
       has_jumped = beat == 0 and step > 0 and order[step - 1] != bar - 1
@@ -250,11 +268,16 @@ fn model_faults(bars: [WrittenBar], order: [Int]) -> Set<Text> {
           faults.add("{place}, Soprano and Alto: crossed ")
         }
 
+        if high % 12 != low % 12 and now.any(voice => voice.is_struck and voice.is_inside) {
+          faults.add("{place}, Soprano and Alto: not ")
+        }
+
         if motion(before[0], now[0]) is some(up)
             and motion(before[1], now[1]) is some(down)
             and up * down > 0 {
           gaps = [high - low, (high - up) - (low - down)]
-          are_octaves = gaps.all(gap => gap % 12 == 0)
+          is_meant = before.all(voice => voice.is_inside) and now.all(voice => voice.is_inside)
+          are_octaves = gaps.all(gap => gap % 12 == 0) and not is_meant
           are_fifths = gaps[0] == gaps[1] and gaps[0].abs() == 7
           if are_octaves or are_fifths { faults.add("{place}, Soprano and Alto: parallel {from}") }
         }
@@ -271,7 +294,11 @@ fn model_faults(bars: [WrittenBar], order: [Int]) -> Set<Text> {
 fn printed_lines(result: Review) -> List<Text> {
   text = report.text(result)
   lines = text.lines()
-  lines[2..lines.size - 1].filter_map(line => if line.is_empty() { none } else { "{line}" })
+  lines[2 + result.passages.size..lines.size - 1].filter_map(line => if line.is_empty() {
+    none
+  } else {
+    "{line}"
+  })
 }
 
 // A line's place, its voices, the first word of its fault, and the bar that the choir comes from.
@@ -288,6 +315,63 @@ test "the report has exactly the faults of the piece as it's sung" (piece: Piece
 
   faults = printed_lines(result).map(line => outline(line))
   expected = model_faults(bars, order)
+  expect Set.of(faults) == expected and faults.size == expected.size
+}
+
+// The ends are counted along the written beats, and an end without its beat takes in its bar.
+data ModelPassage { ends: [u8; 2], gives_beats: [Bool; 2] }
+
+// Returns the value for --unison, and the written bars and beats that it takes in.
+fn ModelPassage.mark(self, bars: [WrittenBar]) -> (Text, List<(Int, Int)>) {
+  var beats = List<(Int, Int)>()
+  for at, bar in bars {
+    for beat in 0..bar.voices[0].size { beats.push((at, beat)) }
+  }
+
+  ends = @ends.map(end => beats[Int(end) % beats.size]).sorted()
+  places = [0, 1].map(side => {
+    (bar, beat) = ends[side]
+    if @gives_beats[side] { "{bar + 1}:{bars[bar].first_beat + beat}" } else { "{bar + 1}" }
+  })
+
+  beats.retain(place => {
+    (ends[0] <= place or (place.0 == ends[0].0 and not @gives_beats[0]))
+      and (place <= ends[1] or (place.0 == ends[1].0 and not @gives_beats[1]))
+  })
+
+  (places.join("-"), beats)
+}
+
+type ModelPassages = List<ModelPassage> where 1 <= it.size <= 3
+
+test "with unison passages too, the report has exactly the faults of the piece" (
+  piece: Piece,
+  form: Form,
+  passages: ModelPassages,
+  doubled: [Bool; 8],
+) {
+  (written, order) = write_out(piece, form)
+  var bars = copy written, unisons = List<Text>(), in_unison = Set<(Int, Int)>()
+  for one in passages {
+    (text, beats) = one.mark(bars)
+    unisons.push(text)
+    in_unison.extend(beats)
+  }
+
+  for at, edit bar in bars {
+    if not doubled[at % 8] { continue }
+    bar.voices[1] = bar.voices[0]
+    bar.is_single_line = true
+    for beat, sung in bar.voices[0] {
+      if sung is :sing(_) and not in_unison.has((at, beat)) { bar.is_single_line = false }
+    }
+  }
+
+  result = of(engrave(bars, form.shares_staff), Settings { unisons })
+  expect result.gaps.is_empty()
+
+  faults = printed_lines(result).map(line => outline(line))
+  expected = model_faults(bars, order, in_unison)
   expect Set.of(faults) == expected and faults.size == expected.size
 }
 
