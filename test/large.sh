@@ -23,6 +23,11 @@ def write(name, parts):
 # All six pairs of voices move in octaves or unisons, twice in each bar but the first.
 write("long.xml", [(voice, [note("C", octave) * 2 + note("D", octave) * 2] * 10_000)
                    for voice, octave in [("S", 5), ("A", 4), ("T", 4), ("B", 3)]])
+
+# After its first bar, each shared staff has single notes.
+BACKUP = "<backup><duration>4</duration></backup>"
+DIVIDED = note("C", 4) * 4 + BACKUP + note("C", 4, "<voice>2</voice>") * 4
+write("short.xml", [("SA", [DIVIDED] + [note("C", 4) * 2 + note("D", 4) * 2] * 9_999)] * 4)
 write("layers.xml", [("S", ["".join(note("C", 5, f"<voice>{n}</voice>") for n in range(160_000))])])
 
 def words(text):
@@ -37,6 +42,9 @@ code=0
 "$PROGRAM" . long.xml > out || code=$?
 test "$code" = 1
 test "$(tail -n 1 out)" = '119,994 faults.'
+
+"$PROGRAM" . long.xml --unison 1-10000 > out
+"$PROGRAM" . short.xml --unison 1:4-10000:4 > out
 
 code=0
 "$PROGRAM" . layers.xml > out || code=$?

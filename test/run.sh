@@ -74,6 +74,9 @@ for verses in 1-9 5-0 all ''; do
   expect_text err '--verses'
 done
 
+expect_exit 1 "$PROGRAM" scores plain.xml --unison 2:3-3:1=bass,Alto --unison 5-5=Tenor,Bass
+expect_text out 'Unison: 2:3-3:1, Alto and Bass'
+expect_text out 'bar 5, beat 1, Tenor and Bass: not in unison'
 for unison in 1 1-9 5-0 1-2:5 1-2=Soprano,Mezzo 1-2=Bass ''; do
   expect_exit 2 "$PROGRAM" scores plain.xml --unison 1-2 --unison "$unison"
   expect_text err "--unison $unison:"
