@@ -4,8 +4,8 @@ part proofs/faults
 import ./finding { Finding, Kind }
 import ./melody { Sung }
 import ./motion {
-  are_parallel_at, arrive_in_parallel, has_all_faults, is_borne_out, is_reported, leaps_at, move_to,
-  notes_in, sung_before,
+  are_parallel_at, arrive_in_parallel, arrive_in_unison, has_all_faults, is_borne_out, is_reported,
+  leaps_at, move_to, notes_in, sung_before,
 }
 import ./pitch { Move, Range }
 import ./route { Arrival }
@@ -28,7 +28,7 @@ pub fn check(
     (old found).has(one) or is_borne_out(score.voices, arrival, one)
   }
 
-  claim has_all_faults(found, score.voices, arrival)
+  claim has_all_faults(found, score.voices, spans, arrival)
   claim every one in old found { found.has(one) }
 
   singers =
@@ -38,7 +38,7 @@ pub fn check(
     invariant every done in 0..at { has_leaps(found, score.voices[done], arrival) }
     invariant every done in 0..at {
       every later in done + 1..singers.size {
-        has_parallel(found, score.voices[done], score.voices[later], arrival)
+        has_parallel(found, score.voices[done], score.voices[later], arrival, spans, (done, later))
       }
     }
 
@@ -48,7 +48,7 @@ pub fn check(
     for later in at + 1..singers.size {
       invariant adds_only_faults(old found, found, score.voices, arrival) and keeps(so_far, found)
       invariant every done in at + 1..later {
-        has_parallel(found, score.voices[at], score.voices[done], arrival)
+        has_parallel(found, score.voices[at], score.voices[done], arrival, spans, (at, done))
       }
 
       other = singers[later]
@@ -142,8 +142,7 @@ fn check_pair(
 ) {
   proved require upper.is_faithful(arrival) and lower.is_faithful(arrival)
   claim keeps(old found, found)
-  claim has_parallel(found, upper.voice, lower.voice, arrival)
-    and has_parallel(found, lower.voice, upper.voice, arrival)
+  claim has_parallel_between(found, upper, lower, spans, arrival)
   claim every one in found {
     (old found).has(one) or is_fault_between(upper.voice, lower.voice, arrival, one)
   }
@@ -155,9 +154,7 @@ fn check_pair(
       (old found).has(one) or is_fault_between(upper.voice, lower.voice, arrival, one)
     }
 
-    invariant upper_at + lower_at == 0
-      or (has_parallel(found, upper.voice, lower.voice, arrival)
-        and has_parallel(found, lower.voice, upper.voice, arrival))
+    invariant upper_at + lower_at == 0 or has_parallel_between(found, upper, lower, spans, arrival)
 
     prove high.move() == move_to(upper.voice, arrival, upper_at)
     prove low.move() == move_to(lower.voice, arrival, lower_at)

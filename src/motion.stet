@@ -5,6 +5,7 @@ import ./pitch { Move }
 import ./route { Arrival }
 import ./score { Voice }
 import ./staff { Note }
+import ./unison { Span }
 
 pub spec fn notes_in(voice: Voice, bar: Size) -> [Note] {
   if voice.cells.get(bar) is some(:clear(line)) { line.notes } else { [] }
@@ -79,6 +80,35 @@ pub spec fn arrive_in_parallel(one: Voice, other: Voice, arrival: Arrival) -> Bo
     and pitch.parallel(move, other_move) is not none
 }
 
+// Whether a note that starts there is in a passage that names the voices at both positions.
+pub spec fn is_inside(spans: [Span], pair: (Size, Size), bar: Size, time: Int) -> Bool {
+  any span in spans {
+    span.voices.has(pair.0)
+      and span.voices.has(pair.1)
+      and (span.first_bar < bar or (span.first_bar == bar and span.first_time <= time))
+      and (bar < span.last_bar or (bar == span.last_bar and time <= span.last_time))
+  }
+}
+
+// Whether they cross the barline in octaves or unisons, with all four notes inside such passages.
+pub spec fn arrive_in_unison(
+  one: Voice,
+  other: Voice,
+  arrival: Arrival,
+  spans: [Span],
+  pair: (Size, Size),
+) -> Bool {
+  from = arrival.from else return false
+  before = sung_before(one, arrival, 0) else return false
+  other_before = sung_before(other, arrival, 0) else return false
+  move_to(one, arrival, 0) is some(move)
+    and move_to(other, arrival, 0) is some(other_move)
+    and pitch.parallel(move, other_move) is some(:octaves | :unisons)
+    and is_inside(spans, pair, from, before.start)
+    and is_inside(spans, pair, from, other_before.start)
+    and is_inside(spans, pair, arrival.bar, 0)
+}
+
 // Whether a finding is of this kind and at this time, and names the jump that brings it about.
 pub spec fn reports(found: Finding, kind: Kind, arrival: Arrival, time: Int) -> Bool {
   is_after_jump = time == 0 and arrival.from is some(from) and from + 1 != arrival.bar
@@ -92,8 +122,14 @@ pub spec fn is_reported(all: Set<Finding>, kind: Kind, arrival: Arrival, time: I
   any found in all { reports(found, kind, arrival, time) }
 }
 
-// Whether every awkward leap into or within the bar is there, and every parallel into it.
-pub spec fn has_all_faults(all: Set<Finding>, voices: [Voice], arrival: Arrival) -> Bool {
+// Whether every awkward leap into or within the bar is there, and every parallel into it that
+// isn't meant as a unison.
+pub spec fn has_all_faults(
+  all: Set<Finding>,
+  voices: [Voice],
+  spans: [Span],
+  arrival: Arrival,
+) -> Bool {
   has_leaps = every voice in voices {
     every note in notes_in(voice, arrival.bar) {
       if leaps_at(voice, arrival, note.start) { is_reported(all, :leap, arrival, note.start) }
@@ -102,7 +138,10 @@ pub spec fn has_all_faults(all: Set<Finding>, voices: [Voice], arrival: Arrival)
 
   has_leaps and every at, one in voices {
     every later in at + 1..voices.size {
-      if arrive_in_parallel(one, voices[later], arrival) { is_reported(all, :parallel, arrival, 0) }
+      if arrive_in_parallel(one, voices[later], arrival) {
+        is_reported(all, :parallel, arrival, 0)
+          or arrive_in_unison(one, voices[later], arrival, spans, (at, later))
+      }
     }
   }
 }

@@ -81,11 +81,12 @@ spec fn is_sung_fault(voices: [Voice], route: Route, found: Finding) -> Bool {
 }
 
 pub fn of(root: Element, settings: Settings) -> Review {
-  // A leap or a parallel is caught on every way into a bar, by a jump or otherwise.
+  // A leap or a parallel is caught on every way into a bar, by a jump or otherwise. Calling a
+  // passage unison hides only the octaves and unisons inside it, between its own voices.
   claim if succeeds {
     every arrival: Arrival {
       if arrival.from is not none and is_on_route(result.route, arrival) {
-        has_all_faults(Set.of(result.findings), result.score.voices, arrival)
+        has_all_faults(Set.of(result.findings), result.score.voices, result.spans, arrival)
       }
     }
   }
@@ -226,7 +227,7 @@ fn check_notes(
 
   claim every arrival: Arrival {
     if arrival.from is not none and is_on_route(route, arrival) {
-      has_all_faults(found, grid.voices, arrival)
+      has_all_faults(found, grid.voices, spans, arrival)
     }
   }
 
@@ -237,7 +238,9 @@ fn check_notes(
       (old found).has(one) or (one.kind is not :length and is_sung_fault(grid.voices, route, one))
     }
 
-    invariant every done in arrivals { _rest.has(done) or has_all_faults(found, grid.voices, done) }
+    invariant every done in arrivals {
+      _rest.has(done) or has_all_faults(found, grid.voices, spans, done)
+    }
 
     faults.check(grid, ranges, spans, arrival, edit found)
   }

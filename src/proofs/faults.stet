@@ -24,7 +24,7 @@ spec fn is_fault_of(voice: Voice, arrival: Arrival, found: Finding) -> Bool {
 
 spec fn is_fault_between(one: Voice, other: Voice, arrival: Arrival, found: Finding) -> Bool {
   is_at(found, arrival)
-    and (found.kind is :crossing
+    and (found.kind is :crossing | :wrong_note
       or (found.kind is :parallel and are_parallel_at(one, other, arrival, found.time)))
 }
 
@@ -34,8 +34,28 @@ spec fn has_leaps(all: Set<Finding>, voice: Voice, arrival: Arrival) -> Bool {
   }
 }
 
-spec fn has_parallel(all: Set<Finding>, one: Voice, other: Voice, arrival: Arrival) -> Bool {
-  not arrive_in_parallel(one, other, arrival) or is_reported(all, :parallel, arrival, 0)
+spec fn has_parallel(
+  all: Set<Finding>,
+  one: Voice,
+  other: Voice,
+  arrival: Arrival,
+  spans: [Span],
+  pair: (Size, Size),
+) -> Bool {
+  not arrive_in_parallel(one, other, arrival)
+    or is_reported(all, :parallel, arrival, 0)
+    or arrive_in_unison(one, other, arrival, spans, pair)
+}
+
+spec fn has_parallel_between(
+  all: Set<Finding>,
+  one: Singer,
+  other: Singer,
+  spans: [Span],
+  arrival: Arrival,
+) -> Bool {
+  has_parallel(all, one.voice, other.voice, arrival, spans, (one.position, other.position))
+    and has_parallel(all, other.voice, one.voice, arrival, spans, (other.position, one.position))
 }
 
 spec fn adds_only_faults(
