@@ -4,6 +4,7 @@ part proofs/faults
 import ./finding { Finding, Kind }
 import ./melody { Sung }
 import ./motion {
+  are_in_order, blames_note, clashes, has_wrong_notes, has_wrong_notes_of, is_inside,
   are_parallel_at, arrive_in_parallel, arrive_in_unison, has_all_faults, is_borne_out, is_reported,
   leaps_at, move_to, notes_in, sung_before,
 }
@@ -29,6 +30,7 @@ pub fn check(
   }
 
   claim has_all_faults(found, score.voices, spans, arrival)
+  claim has_wrong_notes(found, score.voices, spans, arrival)
   claim every one in old found { found.has(one) }
 
   singers =
@@ -39,6 +41,7 @@ pub fn check(
     invariant every done in 0..at {
       every later in done + 1..singers.size {
         has_parallel(found, score.voices[done], score.voices[later], arrival, spans, (done, later))
+          and has_wrong_notes_between(found, singers[done], singers[later], spans, arrival)
       }
     }
 
@@ -49,6 +52,7 @@ pub fn check(
       invariant adds_only_faults(old found, found, score.voices, arrival) and keeps(so_far, found)
       invariant every done in at + 1..later {
         has_parallel(found, score.voices[at], score.voices[done], arrival, spans, (at, done))
+          and has_wrong_notes_between(found, singer, singers[done], spans, arrival)
       }
 
       other = singers[later]
@@ -143,6 +147,7 @@ fn check_pair(
   proved require upper.is_faithful(arrival) and lower.is_faithful(arrival)
   claim keeps(old found, found)
   claim has_parallel_between(found, upper, lower, spans, arrival)
+  claim has_wrong_notes_between(found, upper, lower, spans, arrival)
   claim every one in found {
     (old found).has(one) or is_fault_between(upper.voice, lower.voice, arrival, one)
   }
@@ -155,6 +160,17 @@ fn check_pair(
     }
 
     invariant upper_at + lower_at == 0 or has_parallel_between(found, upper, lower, spans, arrival)
+
+    invariant if are_in_order(notes_in(upper.voice, arrival.bar))
+        and are_in_order(notes_in(lower.voice, arrival.bar)) {
+      every at, one in upper.notes {
+        every other_at, other in lower.notes {
+          if at < upper_at or other_at < lower_at {
+            is_settled(found, one, other, spans, (upper.position, lower.position), arrival.bar)
+          }
+        }
+      }
+    }
 
     prove high.move() == move_to(upper.voice, arrival, upper_at)
     prove low.move() == move_to(lower.voice, arrival, lower_at)

@@ -145,3 +145,66 @@ pub spec fn has_all_faults(
     }
   }
 }
+
+// Whether the note is sung afresh, and isn't the rest of a tied one.
+pub spec fn strikes(voice: Voice, arrival: Arrival, at: Int) -> Bool {
+  note = notes_in(voice, arrival.bar).get(at) else return false
+  before = sung_before(voice, arrival, at) else return true
+  not (before.tone.ties_forward
+    and note.tone.ties_back
+    and before.tone.pitch.height() == note.tone.pitch.height())
+}
+
+// Whether the other note is sounding as the first starts, and isn't the same one at any octave.
+pub spec fn clashes(note: Note, other: Note) -> Bool {
+  other.start <= note.start < min(note.end, other.end)
+    and (note.tone.pitch.height() - other.tone.pitch.height()) % 12 != 0
+}
+
+pub spec fn are_in_order(notes: [Note]) -> Bool {
+  every at, note in notes {
+    every later in at + 1..notes.size { note.end <= notes[later].start }
+  }
+}
+
+pub spec fn blames_note(all: Set<Finding>, bar: Size, time: Int) -> Bool {
+  any found in all {
+    found.kind is :wrong_note and found.bar == bar and found.time == time
+  }
+}
+
+// Whether every note is there that one voice strikes inside a passage, against the other's.
+pub spec fn has_wrong_notes_of(
+  all: Set<Finding>,
+  one: Voice,
+  other: Voice,
+  arrival: Arrival,
+  spans: [Span],
+  pair: (Size, Size),
+) -> Bool {
+  notes = notes_in(one, arrival.bar)
+  other_notes = notes_in(other, arrival.bar)
+  not (are_in_order(notes) and are_in_order(other_notes)) or every at, note in notes {
+    every other_note in other_notes {
+      if strikes(one, arrival, at)
+          and clashes(note, other_note)
+          and is_inside(spans, pair, arrival.bar, note.start) {
+        blames_note(all, arrival.bar, note.start)
+      }
+    }
+  }
+}
+
+pub spec fn has_wrong_notes(
+  all: Set<Finding>,
+  voices: [Voice],
+  spans: [Span],
+  arrival: Arrival,
+) -> Bool {
+  every at, one in voices {
+    every later in at + 1..voices.size {
+      has_wrong_notes_of(all, one, voices[later], arrival, spans, (at, later))
+        and has_wrong_notes_of(all, voices[later], one, arrival, spans, (later, at))
+    }
+  }
+}

@@ -3,7 +3,7 @@ import ./faults
 import ./finding { Finding, Findings, Gap }
 import ./jumps
 import ./lengths { Timing, blames_length, is_overfull }
-import ./motion { has_all_faults, is_borne_out }
+import ./motion { has_all_faults, has_wrong_notes, is_borne_out }
 import ./part_bars { full_length, is_excused }
 import ./passage { Passage }
 import ./pitch { Range }
@@ -80,6 +80,45 @@ spec fn is_sung_fault(voices: [Voice], route: Route, found: Finding) -> Bool {
   }
 }
 
+spec fn catches_wrong_notes(
+  all: Set<Finding>,
+  voices: [Voice],
+  spans: [Span],
+  route: Route,
+) -> Bool {
+  in_every_bar = every bar in route.bars {
+    any arrival: Arrival {
+      arrival.bar == bar
+        and is_on_route(route, arrival)
+        and has_wrong_notes(all, voices, spans, arrival)
+    }
+  }
+
+  in_every_bar and every arrival: Arrival {
+    if arrival.from is not none and is_on_route(route, arrival) {
+      has_wrong_notes(all, voices, spans, arrival)
+    }
+  }
+}
+
+proof fn still_catches_wrong_notes(
+  some_found: Set<Finding>,
+  all: Set<Finding>,
+  voices: [Voice],
+  spans: [Span],
+  route: Route,
+) {
+  require every found in some_found { all.has(found) }
+  require catches_wrong_notes(some_found, voices, spans, route)
+  claim catches_wrong_notes(all, voices, spans, route)
+
+  prove every arrival: Arrival {
+    if has_wrong_notes(some_found, voices, spans, arrival) {
+      has_wrong_notes(all, voices, spans, arrival)
+    }
+  }
+}
+
 pub fn of(root: Element, settings: Settings) -> Review {
   // A leap or a parallel is caught on every way into a bar, by a jump or otherwise. Calling a
   // passage unison hides only the octaves and unisons inside it, between its own voices.
@@ -89,6 +128,11 @@ pub fn of(root: Element, settings: Settings) -> Review {
         has_all_faults(Set.of(result.findings), result.score.voices, result.spans, arrival)
       }
     }
+  }
+
+  // A wrong note in a unison passage is caught in every bar that's sung, and on every way into it.
+  claim if succeeds {
+    catches_wrong_notes(Set.of(result.findings), result.score.voices, result.spans, result.route)
   }
 
   // Notes that are never sung in succession are never blamed.
@@ -175,6 +219,7 @@ pub fn of(root: Element, settings: Settings) -> Review {
 
   // Sorting loses nothing.
   prove every found in findings.found { Set.of(in_order).has(found) }
+  proof still_catches_wrong_notes(findings.found, Set.of(in_order), grid.voices, spans, route)
   prove every bar in route.bars {
     if blames_length(findings.found, bar) { blames_length(Set.of(in_order), bar) }
   }
@@ -231,6 +276,8 @@ fn check_notes(
     }
   }
 
+  claim catches_wrong_notes(found, grid.voices, spans, route)
+
   arrivals = route.arrivals()
   for arrival in arrivals {
     invariant every one in old found { found.has(one) }
@@ -239,7 +286,9 @@ fn check_notes(
     }
 
     invariant every done in arrivals {
-      _rest.has(done) or has_all_faults(found, grid.voices, spans, done)
+      _rest.has(done)
+        or (has_all_faults(found, grid.voices, spans, done)
+          and has_wrong_notes(found, grid.voices, spans, done))
     }
 
     faults.check(grid, ranges, spans, arrival, edit found)

@@ -67,3 +67,36 @@ spec fn adds_only_faults(
   keeps(earlier, later)
     and every one in later { earlier.has(one) or is_borne_out(voices, arrival, one) }
 }
+
+spec fn has_wrong_notes_between(
+  all: Set<Finding>,
+  one: Singer,
+  other: Singer,
+  spans: [Span],
+  arrival: Arrival,
+) -> Bool {
+  has_wrong_notes_of(all, one.voice, other.voice, arrival, spans, (one.position, other.position))
+    and has_wrong_notes_of(
+      all,
+      other.voice,
+      one.voice,
+      arrival,
+      spans,
+      (other.position, one.position),
+    )
+}
+
+// Whether two notes are in unison where they have to be, or else have been blamed.
+spec fn is_settled(
+  all: Set<Finding>,
+  high: Sung,
+  low: Sung,
+  spans: [Span],
+  pair: (Size, Size),
+  bar: Size,
+) -> Bool {
+  time = max(high.note.start, low.note.start)
+  is_wrong = (clashes(high.note, low.note) and not high.is_held())
+    or (clashes(low.note, high.note) and not low.is_held())
+  not (is_wrong and is_inside(spans, pair, bar, time)) or blames_note(all, bar, time)
+}
