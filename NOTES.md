@@ -60,8 +60,9 @@
   refused. A voice's name may have commas, and the longest name that fits is taken.
 - The heading joins the voices that she named with "and", even if they're all of them.
 - A note that's struck inside a passage has to match one that's held from before it.
-- A wrong note's line never says where the choir comes from. Both halves of a divided section get one
-  line for a written note that they share.
+- A wrong note's line never says where the choir comes from.
+- The two voices of a divided part, such as "Choir upper" and "Choir lower", go by the part's name and
+  get one line while they share a written note.
 - A voice that has a bar's notes only because of a passage has no say in how long that bar should be,
   unless no other voice has. Its own length is still checked.
 
