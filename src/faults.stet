@@ -4,8 +4,8 @@ part proofs/faults
 import ./finding { Finding, Kind }
 import ./melody { Sung }
 import ./motion {
-  are_in_order, blames_note, clashes, has_wrong_notes, has_wrong_notes_of, is_inside,
-  are_parallel_at, arrive_in_parallel, arrive_in_unison, has_all_faults, is_borne_out, is_reported,
+  are_in_order, are_parallel_at, arrive_in_parallel, arrive_in_unison, blames_note, clashes,
+  has_all_faults, has_wrong_notes, has_wrong_notes_of, is_borne_out, is_inside, is_reported,
   leaps_at, move_to, notes_in, sung_before,
 }
 import ./pitch { Move, Range }
@@ -161,6 +161,7 @@ fn check_pair(
 
     invariant upper_at + lower_at == 0 or has_parallel_between(found, upper, lower, spans, arrival)
 
+    // No note that's been passed is still sounding against one that's to come.
     invariant if are_in_order(notes_in(upper.voice, arrival.bar))
         and are_in_order(notes_in(lower.voice, arrival.bar)) {
       every at, one in upper.notes {
