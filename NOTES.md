@@ -1,10 +1,13 @@
 # Notes
 
 ## Open questions
-- **Should a unison passage carry on a second voice that just stops early in a bar?** The single notes
-  after it have nothing printed against them, so both voices might sing them. But today that bar
-  doesn't add up, and rule 9 says that no such fault is hidden, so it's still reported. A hidden rest
-  or a `<forward>` to the end of the bar mends it.
+- **Should a short line be able to pick one way into a bar?** It dismisses its parallels wherever the
+  choir comes from, so one that she meant takes with it one of the same kind, voices and beat that
+  comes only on a jump. For now, only whole lines tell those apart.
+- **Does a voice "stop early" if it already adds up?** Say that the altos and tenors have a pickup of
+  one beat, and the sopranos have two. Filling out the altos would shift the blame, and hide the
+  faults of voices that are checked today, against rule 9. So the sopranos' bar is still too long.
+- **Is a staff's "second voice" always the lower?** It's taken to be whichever of the two stops first.
 
 ## Rules that must always hold
 1. A fault that appears only when the choir jumps back, or skips to an ending or a coda, is caught.
@@ -19,8 +22,10 @@
 8. A hymn never passes with the step between its verses unchecked, unless she has said there's none.
    README.md gives the limit on telling that it has verses.
 9. Calling a passage unison hides no fault but the octaves and unisons inside it, between the voices
-   that she named.
+   that she named. A voice that the passage carries on has no fault of length to hide.
 10. A score never passes if one of those voices strikes a different note from another there.
+11. A file of short lines dismisses the same parallels in whatever key she puts the piece.
+12. A whole line dismisses only the parallel that the report prints it for.
 
 ## Other rules
 **Voices**
@@ -65,6 +70,10 @@
   get one line while they share a written note.
 - A voice that has a bar's notes only because of a passage has no say in how long that bar should be,
   unless no other voice has. Its own length is still checked.
+- A voice that stops early is carried on as far as the other voice on its staff goes, even if that
+  leaves both too short or too long. Only the notes after it have to be inside, and not the rests.
+- A whole-bar rest doesn't stop early, and nor does a voice that's as long as its bar should be. In
+  settling that length, a voice counts as it's written, unless carrying it on makes all voices agree.
 
 **Bars**
 - A beat is the time signature's lower number, so 6/8 has six. A pickup's beats count from the end.
@@ -82,7 +91,7 @@
   the short bar ends a section.
 - A bar that's split in three, as by an ending that starts inside it, is unchecked.
 - A second voice on a staff that just stops early, with no rest or chords after it, doesn't add up,
-  even in a unison passage.
+  unless a unison passage carries it on.
 - A voice whose bar doesn't add up is otherwise unchecked there, unless all the voices agree.
 - The limit of 200 characters goes for every part, sung or not, and for the id of one with no name.
 - A bar number that comes again is shown as "7 (2)". A bar with no number goes by its position.
