@@ -1,5 +1,6 @@
 // Dismisses the parallels that the arranger meant. She copies their lines from the report into a
-// file. A line names the place and the notes, so it stops applying if she changes either.
+// file. A whole line names the place and the notes, so it stops applying if she changes either. A
+// short line leaves the notes off, so it still applies in another key.
 import ./finding { Finding }
 import ./report
 import ./review { Review }
@@ -13,12 +14,13 @@ pub fn dismiss(edit review: Review, file: Str) {
 
   claim review.gaps == old review.gaps
 
-  // A parallel goes if its own line is in the file, and otherwise it stays.
+  // A parallel goes if its own line is in the file, whole or short, and otherwise it stays.
   claim every found in old review.findings {
     if found.kind is :parallel
         and report.line(old review, found) returns line
+        and report.short_line(old review, found) returns short_line
         and entries(file) returns lines {
-      review.findings.has(found) == not lines.has(line)
+      review.findings.has(found) == not (lines.has(line) or lines.has(short_line))
     }
   }
 
@@ -35,11 +37,16 @@ pub fn dismiss(edit review: Review, file: Str) {
   listed = Set.of(entries(file))
   var kept = List<Finding>(), used = Set<Text>()
   for found in review.findings {
-    if found.kind is :parallel and listed.has(report.line(review, found)) {
-      used.add(report.line(review, found))
-    } else {
-      kept.push(found)
+    if found.kind is :parallel {
+      line = report.line(review, found)
+      short_line = report.short_line(review, found)
+      if listed.has(line) or listed.has(short_line) {
+        used.extend([line, short_line])
+        continue
+      }
     }
+
+    kept.push(found)
   }
 
   review.dismissed = review.findings.size - kept.size

@@ -36,7 +36,7 @@ test "a line for notes that have since changed dismisses nothing, and is pointed
   expect report.text(dismissing(outdated)).contains("remark: no parallel matches \"{outdated}\"")
 }
 
-test "a line has to be copied whole" {
+test "a line that's neither whole nor short dismisses nothing" {
   part = each(
     "parallel fifths",
     "bar 1",
@@ -64,4 +64,68 @@ test "a parallel can be dismissed in a bar whose number is blank" {
   var result = review.of(root, Settings {})
   dismiss(edit result, report.line(result, result.findings[0]))
   expect result.findings.is_empty()
+}
+
+const short = "bar 1, beat 2, S and A: parallel fifths"
+
+test "a short line dismisses a parallel whatever its notes are" {
+  in_old_key = "{short}, Bb4/Eb4 to C5/F4"
+  file = "# the open fifths\n{in_old_key}\n  {short.replace(", ", ",  ")} \n"
+  expect remaining(file) == [on_repeat, second, leap]
+  expect dismissing(file).stale_dismissals == [in_old_key]
+}
+
+test "a line that's cut off elsewhere, or is short and fits nothing, is pointed out" {
+  line: Text = each(
+    "bar 1, beat 2, S and A",
+    "bar 1, beat 2, S and A: parallel",
+    "bar 1, beat 2, S and A: parallel fifth",
+    "bar 1, beat 2, S and A: parallel fifths,",
+    "bar 1, beat 2, S and A: parallel fifths, C5/F4",
+    "bar 1, beat 2, S and A: parallel octaves",
+    "bar 1, beat 2, A and S: parallel fifths",
+    "bar 2, beat 2, S and A: parallel fifths",
+    "bar 2, beat 3, S: leap of a diminished fifth",
+  )
+  expect remaining(line) == remaining("")
+  expect dismissing(line).stale_dismissals == [line]
+}
+
+test "a parallel that several lines match is counted once, and they all match" {
+  parts = [
+    ("Soprano", "G4:2 A4:0.5 B4:1.5 | G4:4 ."),
+    ("Tenor", "C4:2 D4:0.5 D4:1.5 | E4:4 ."),
+    ("Bass", "C3:2 D3:0.5 E3:1.5 | E3:4 ."),
+  ]
+  file = """
+    bar 1, beat 3, Soprano and Bass: parallel fifths
+    bar 1, beat 3, Soprano and Bass: parallel fifths, G4/C3 to A4/D3
+    bar 1, beat 3, Tenor and Bass: parallel octaves
+    """
+  var result = review.of(shorthand.score(parts), Settings {})
+  dismiss(edit result, file)
+  expect report.text(result).lines()[3..] == [
+    "bar 1, beat 3, Soprano and Tenor: parallel fifths, G4/C4 to A4/D4",
+    "bar 1, beat 3.5, Soprano and Bass: parallel fifths, A4/D3 to B4/E3",
+    "",
+    "2 parallels dismissed as intended.",
+    "",
+    "2 faults.",
+  ]
+}
+
+test "a short line goes for every way into its bar, and can't name one" {
+  parts = [("S", "C5:4 | ( D5:4 | E5:4 )"), ("A", "F4:4 | ( G4:4 | A4:4 )")]
+  (ending, dismissed) = each(("", 2), (", coming from bar 3", 0))
+  var result = review.of(shorthand.score(parts), Settings {})
+  dismiss(edit result, "bar 2, beat 1, S and A: parallel fifths{ending}")
+  expect result.dismissed == dismissed
+  expect result.findings.count(found => found.bar == 1) == 2 - dismissed
+}
+
+test "a short line may name a voice that has a comma" {
+  parts = [("Tenor, solo", "G3:2 A3:2"), ("Bass", "G3:2 A3:2")]
+  var result = review.of(shorthand.score(parts), Settings {})
+  dismiss(edit result, "bar 1, beat 3, Tenor, solo and Bass: parallel unisons")
+  expect result.dismissed == 1 and result.findings.is_empty()
 }

@@ -18,7 +18,7 @@ import ./words { Harmless }
 data Options {
   folder: cli.File,      // the score folder, which is all that the XML parser can read
   score: Text,           // the name of a .musicxml, .xml or .mxl file in it
-  intended: cli.File?,   // the report's lines for parallels that are meant
+  intended: cli.File?,   // the report's lines for parallels that are meant, with or without notes
   ranges: List<Text>,    // what a voice or a section can sing, as in Alto=F3-E5
   voices: List<Text>,    // who sings a part, as in Choir=SATB
   skip: List<Text>,      // a part that isn't sung
@@ -91,8 +91,10 @@ fn run(options: Options) -> u8 {
         and every found in whole.findings {
           shown.findings.has(found)
             or (found.kind is :parallel and any io.read_text(_, _) returned listed {
-              if report.line(whole, found) returns line and intended.entries(listed) returns lines {
-                lines.has(line)
+              if report.line(whole, found) returns line
+                  and report.short_line(whole, found) returns short_line
+                  and intended.entries(listed) returns lines {
+                lines.has(line) or lines.has(short_line)
               }
             })
         }

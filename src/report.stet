@@ -65,6 +65,12 @@ pub fn line(review: Review, found: Finding) -> Text {
   "{remark}bar {bar.label}, beat {beat}, {found.voices}: {found.detail}{jump}"
 }
 
+// A parallel's line as far as "fifths", "octaves" or "unisons", which is the same in any key. Only
+// the detail is cut, since the name of a bar or a voice may have commas too.
+pub fn short_line(review: Review, parallel: Finding) -> Text {
+  line(review, Finding { ..parallel, detail: parallel.detail.cut(',').0, from: none })
+}
+
 // Bars that are written one after the other.
 data Run { first: Size, last: Size }
 
