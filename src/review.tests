@@ -387,6 +387,50 @@ test "each parallel's line dismisses it and nothing else" (piece: Piece, form: F
   }
 }
 
+fn in_another_key(take root: Element, steps: Int, semitones: Int) -> Element {
+  by = "<diatonic>{steps}</diatonic><chromatic>{semitones}</chromatic>"
+  for edit part in root.children[1..] {
+    edit first_bar = part.children[0]
+    first_bar.children =
+      shorthand.xml("<attributes><transpose>{by}</transpose></attributes>") + first_bar.children
+  }
+
+  root
+}
+
+fn parallel_lines(result: Review) -> List<Text> {
+  printed_lines(result).filter(line => line.contains(": parallel "))
+}
+
+fn without_notes(line: Str) -> Text { line.split_text(", ")[..3].join(", ") }
+
+// A key is so many sharps away, or flats if it's negative.
+type Sharps = Int where -7 <= it <= 7
+
+test "short lines dismiss just their own parallels, in every key" (
+  piece: Piece,
+  form: Form,
+  is_meant: [Bool; 4],
+  sharps: Sharps,
+) {
+  root = engrave(write_out(piece, form).0, form.shares_staff)
+  parallels = parallel_lines(of(root, Settings {}))
+  var file = List<Text>()
+  for at, line in parallels {
+    if is_meant[at % 4] { file.push(without_notes(line)) }
+  }
+
+  octaves = sharps / 2
+  moved = in_another_key(root, 4 * sharps - 7 * octaves, 7 * sharps - 12 * octaves)
+  var result = of(moved, Settings {})
+  intended.dismiss(edit result, file.join("\n"))
+
+  left = parallels.filter(line => not file.has(without_notes(line)))
+  expect parallel_lines(result).map(line => (without_notes(line), outline(line)))
+    == left.map(line => (without_notes(line), outline(line)))
+  expect result.dismissed == parallels.size - left.size and result.stale_dismissals.is_empty()
+}
+
 test "--verses is just a segno and a D.S. con rep." (piece: Piece, form: Form, ends: [u8; 2]) {
   // The score has no segno of its own, since a second printed one would be ambiguous.
   jump = if form.jump is :dal_segno { Return.straight_on } else { form.jump }

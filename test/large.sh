@@ -43,6 +43,10 @@ code=0
 test "$code" = 1
 test "$(tail -n 1 out)" = '119,994 faults.'
 
+cut -d , -f 1-3 out | grep parallel > intended.txt
+"$PROGRAM" . long.xml --intended intended.txt > out
+grep -q '^119,994 parallels dismissed' out
+
 "$PROGRAM" . long.xml --unison 1-10000 > out
 "$PROGRAM" . short.xml --unison 1:4-10000:4 > out
 

@@ -50,6 +50,15 @@ expect_text out '2 faults.'
 expect_exit 2 "$PROGRAM" scores plain.xml --intended absent.txt
 expect_text err 'no such file'
 
+# An octave higher, only the short lines still match.
+sed 's/<octave>5/<octave>6/g; s/<octave>4/<octave>5/g; s/<octave>3/<octave>4/g; s/<octave>2/<octave>3/g' \
+  scores/plain.xml > scores/higher.xml
+grep -o '.*parallel fifths' expected >> intended.txt
+expect_exit 1 "$PROGRAM" scores higher.xml --intended intended.txt
+expect_text out '3 parallels dismissed as intended.'
+expect_text out 'bar 3, beat 1, Alto and Bass: parallel octaves, C5/C4 to D5/D4'
+test "$(grep -c 'no parallel matches' out)" = 3
+
 sed 's/<step>D<\/step><octave>5/<step>C<\/step><octave>5/' scores/plain.xml > scores/mended.xml
 expect_exit 0 "$PROGRAM" scores mended.xml --skip Tenor/Bass
 expect_exit 3 "$PROGRAM" scores mended.xml --skip Tenor/Bass --voices Soprano/Alto=Children
