@@ -3,13 +3,15 @@ import ./faults
 import ./finding { Finding, Findings, Gap }
 import ./jumps
 import ./lengths { Timing, blames_length, is_overfull }
+import ./meter
 import ./motion { has_all_faults, has_wrong_notes, is_borne_out }
 import ./part_bars { full_length, is_excused }
 import ./passage { Passage }
 import ./pitch { Range }
 import ./route { Arrival, Route, is_doubted }
-import ./score { Casting, Score, Voice }
+import ./score { Bar, Casting, Score, Voice }
 import ./signs { Signs }
+import ./staff { Due }
 import ./tree { Element }
 import ./unison { Span }
 import ./verses { Verses, has_spare_verse, has_unsung_verse }
@@ -32,6 +34,7 @@ pub data Review {
   verses: Verses,
   passages: List<Passage>,
   spans: List<Span>,  // Which notes each of those takes in.
+  dues: List<Due>,    // What tells whether a voice stops early in them.
   route: Route,
   timings: List<Timing>,
   findings: List<Finding>,
@@ -142,14 +145,15 @@ pub fn of(root: Element, settings: Settings) -> Review {
 
   // A pickup or a split bar isn't called a mistake, but a bar with too many beats is.
   claim if succeeds
-      and score.read(root, settings.castings, result.spans) returns written
+      and score.read(root, settings.castings, result.spans, result.dues) returns written
       and signs.read(root, written.bars.size, settings.harmless, result.verses) returns read_signs {
     every found in result.findings {
       if found.kind is :length { not is_excused(written, read_signs, result.route, found.bar) }
     }
   }
 
-  claim if succeeds and score.read(root, settings.castings, result.spans) returns written {
+  claim if succeeds
+      and score.read(root, settings.castings, result.spans, result.dues) returns written {
     every bar in result.route.bars {
       if is_overfull(written, bar) { blames_length(Set.of(result.findings), bar) }
     }
@@ -185,7 +189,8 @@ pub fn of(root: Element, settings: Settings) -> Review {
   }
 
   // The voices and the route that those speak of are the ones that were read from the score.
-  claim if succeeds and score.read(root, settings.castings, result.spans) returns written {
+  claim if succeeds
+      and score.read(root, settings.castings, result.spans, result.dues) returns written {
     lengths.only_marks_unclear(written, result.score)
   }
 
@@ -208,8 +213,8 @@ pub fn of(root: Element, settings: Settings) -> Review {
   passages = settings.unisons.map(text => passage.read(text, grid))
   marks = signs.read(root, grid.bars.size, settings.harmless, said)
   route = jumps.unfold(marks)
-  spans = place(passages, root, settings.castings, marks, route)
-  if not spans.is_empty() { grid = score.read(root, settings.castings, spans) }
+  (spans, dues) = place(passages, root, settings.castings, grid.bars, marks, route)
+  if not spans.is_empty() { grid = score.read(root, settings.castings, spans, dues) }
 
   ranges = grid.voices.map(voice => range_of(voice, settings.ranges))
   timings = lengths.check(edit grid, marks, route, edit findings)
@@ -234,6 +239,7 @@ pub fn of(root: Element, settings: Settings) -> Review {
     verses: said,
     passages,
     spans,
+    dues,
     route,
     timings,
     findings: in_order,
@@ -241,21 +247,29 @@ pub fn of(root: Element, settings: Settings) -> Review {
   }
 }
 
-// A note's beat depends on its bar's length, which may depend on who sings it. So the bars are
-// timed as if each passage took in the whole of them.
+// A note's beat, and whether a voice stops early, depend on the bar's length, which may depend on
+// who sings it. So the bars are timed as if each passage took in the whole of them.
 fn place(
   passages: [Passage],
   root: Element,
   castings: [Casting],
+  bars: [Bar],
   marks: [Signs],
   route: Route,
-) -> List<Span> {
-  whole_bars = passages.map(one => one.whole_bars())
-  if passages.all(one => one.first.beat is none and one.last.beat is none) { return whole_bars }
+) -> (List<Span>, List<Due>) {
+  if passages.is_empty() { return ([], []) }
 
-  var draft = score.read(root, castings, whole_bars), unused = Findings {}
+  whole_bars = passages.map(one => one.whole_bars())
+  var dues = bars.map(bar => Due { length: bar.meter?.bar else meter.max_ticks })
+  var draft = score.read(root, castings, whole_bars, dues), unused = Findings {}
+  usual = List.filled_by(bars.size, bar => lengths.usual_length(draft, bar))
   timings = lengths.check(edit draft, marks, route, edit unused)
-  passages.map(one => one.span(draft.bars, timings))
+  for bar, edit due in dues {
+    length = timings[bar].length else continue
+    due = Due { length: min(due.length, length), usual: usual[bar] }
+  }
+
+  (passages.map(one => one.span(bars, timings)), dues)
 }
 
 fn check_notes(

@@ -4,7 +4,7 @@ import unicode
 import ./meter { Meter }
 import ./notation { PartBar }
 import ./section { Section }
-import ./staff { Cell }
+import ./staff { Cell, Due }
 import ./tree { Element }
 import ./unison { Span }
 
@@ -72,7 +72,7 @@ pub fn Voice.closeness(self, name: Str) -> Int {
   if @section is some(section) and is_same_name(name, section.title) { 1 } else { 0 }
 }
 
-pub fn read(root: Element, castings: [Casting], spans: [Span] = []) -> Score {
+pub fn read(root: Element, castings: [Casting], spans: [Span] = [], dues: [Due] = []) -> Score {
   if root.tag != "score-partwise" { fail ScoreError.not_partwise }
   (parts, unsung) = read_parts(root, castings)
 
@@ -85,7 +85,7 @@ pub fn read(root: Element, castings: [Casting], spans: [Span] = []) -> Score {
   if bar_count == 0 { fail ScoreError.no_voices }
 
   var voices = List<Voice>()
-  for part in parts { add_voices(edit voices, part, bar_count, spans) }
+  for part in parts { add_voices(edit voices, part, bar_count, spans, dues) }
   var bars = List<Bar>(), labels = Names {}
   for at, written in usual.bars {
     meters =
@@ -213,7 +213,7 @@ fn sections_on(part: Part, index: Size) -> List<Section> {
   if sections.size == 1 { sections } else { [] }
 }
 
-fn add_voices(edit voices: List<Voice>, part: Part, bar_count: Size, spans: [Span]) {
+fn add_voices(edit voices: List<Voice>, part: Part, bar_count: Size, spans: [Span], dues: [Due]) {
   for index in 0..part.staves {
     staff_number = voices.size
     bars = part.bars.map(bar => bar.staves[index])
@@ -224,6 +224,7 @@ fn add_voices(edit voices: List<Voice>, part: Part, bar_count: Size, spans: [Spa
         bars,
         if sections.size == 1 or not is_divided { :both } else { :own_voice },
         spans.filter(span => span.names_both(staff_number, staff_number + 1)),
+        dues,
       )
     } else {
       List.filled(bar_count, staff.Pair {

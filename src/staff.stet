@@ -9,12 +9,14 @@ import ./unison { Span }
 pub data Note { start: Ticks, end: Ticks, tone: Tone, is_shared: Bool = false }
 
 // What one voice sings in one bar. The notes are in order, and the gaps between them are rests.
-// `is_borrowed` means that it has some of them only because they're in a unison passage.
+// `is_borrowed` means that it has some of them only because they're in a unison passage, and
+// `stops_at` is where it ends as it's written, if a passage carries it on from there.
 pub data Line {
   notes: List<Note> = [],
   length: Ticks,
   is_bar_rest: Bool = false,
   is_borrowed: Bool = false,
+  stops_at: Ticks? = none,
 }
 
 pub type Cell = clear(Line) | unclear(Obstacle)
@@ -58,18 +60,37 @@ fn usual_top(bars: [StaffBar]) -> (Int, Text)? {
   if lead < 0 { reversed_top } else { bars.flat_map(bar => bar.layers.map(rank)).min() }
 }
 
+// How long a bar should be, and the length that most voices give it. Until the bar has been timed,
+// `length` is the most that it could be.
+pub data Due { length: Ticks, usual: Ticks? = none }
+
 // Who sings the lone notes of one bar.
-data Sharing { lone_notes: LoneNotes, bar: Size, spans: [Span] }
+data Sharing { lone_notes: LoneNotes, bar: Size, spans: [Span], dues: [Due] }
 
 fn Sharing.is_in_unison(self, event: Event) -> Bool {
   @spans.any(span => span.holds(@bar, event.start))
 }
 
-// `spans` has the unison passages that name both of the staff's voices.
-pub fn separate(bars: [StaffBar], lone_notes: LoneNotes, spans: [Span] = []) -> List<Pair> {
+// Whether the line stops early, and the other layer goes on with notes that are all in unison.
+fn Sharing.carries_on(self, line: Line, other: Layer) -> Bool {
+  after = other.events.filter(event => event.start >= line.length and not event.tones.is_empty())
+  not after.is_empty()
+    and after.all(event => @is_in_unison(event))
+    and not line.is_bar_rest
+    and line.length < @dues[@bar].length
+}
+
+// `spans` has the unison passages that name both of the staff's voices. If there are any, `dues`
+// has to have an entry for each bar.
+pub fn separate(
+  bars: [StaffBar],
+  lone_notes: LoneNotes,
+  spans: [Span] = [],
+  dues: [Due] = [],
+) -> List<Pair> {
   top = usual_top(bars)
   List.filled_by(bars.size, bar => {
-    separate_bar(bars[bar], Sharing { lone_notes, bar, spans }, top) catch obstacle {
+    separate_bar(bars[bar], Sharing { lone_notes, bar, spans, dues }, top) catch obstacle {
       Pair { upper: :unclear(obstacle), lower: :unclear(obstacle) }
     }
   })
@@ -96,12 +117,31 @@ fn separate_bar(bar: StaffBar, sharing: Sharing, top: (Int, Text)?) -> Pair {
 
 fn divide(upper: Layer, lower: Layer, sharing: Sharing) -> Pair {
   Pair {
-    upper: voice_in(upper, lower, :upper, sharing),
-    lower: voice_in(lower, upper, :lower, sharing),
+    upper: carried_on(upper, lower, :upper, sharing),
+    lower: carried_on(lower, upper, :lower, sharing),
   }
 }
 
 type Side = upper | lower
+
+// A voice that stops early for a unison is read as if a hidden rest filled it out.
+fn carried_on(own: Layer, other: Layer, side: Side, sharing: Sharing) -> Cell {
+  as_written = voice_in(own, other, side, sharing)
+  :clear(short) = as_written else return as_written
+  if not sharing.carries_on(short, other) { return as_written }
+
+  filled = voice_in(Layer { ..own, end: other.end }, other, side, sharing)
+  if filled is :clear(line) {
+    return :clear(Line { ..line, is_borrowed: short.is_borrowed, stops_at: short.length })
+  }
+
+  // A voice that's left with a blank has no say in the bar's length, and that mustn't change it.
+  if sharing.dues[sharing.bar].usual is some(usual) and usual != short.length {
+    filled
+  } else {
+    as_written
+  }
+}
 
 // What one voice sings: its own layer, and its share of the other wherever its own has a gap.
 fn voice_in(own: Layer, other: Layer, side: Side, sharing: Sharing) -> Cell {

@@ -1,5 +1,7 @@
 import ./finding { Finding }
 import ./intended
+import ./lengths { Timing }
+import ./meter
 import ./report
 import ./review { Review, Settings }
 import ./shorthand
@@ -228,10 +230,68 @@ test "a bar of shared notes has to add up for both voices" {
     == ["bar 2, beat 4, all voices: the bar has 3 beats, not 4", "1 fault."]
 }
 
-test "a second voice that just stops early still doesn't add up" {
-  parts = [("S/A", "C5:2 G4:2 & E4:2")]
+test "a verse in unison may start where the second voice stops" {
+  music = "C5:3{up} G4{up} & E4:3{down} | C5:2{up} B4{up} C5{up} ."
+  expect lines([("S/A", music)], [each("1:4-2", "1:3.5-2")]) == [all_clear]
+}
+
+test "a voice that's carried on has its own steps and range" {
+  expect lines([("S/A", "C5:3{up} E5{up} & F4:3{down} | C5:4{up} .")], ["1:4-2"]) == [
+    "bar 1, beat 4, Alto: leap of a seventh, F4 to E5",
+    "bar 1, beat 4, Alto: E5 is above the range G3-D5",
+    "2 faults.",
+  ]
+}
+
+test "it's carried on only if every note after it is in a passage that names both voices" {
+  parts = [("S/A", "C5:2 A4 G4 & E4:2 | C5:4 & E4:4"), ("Tenor", "R:4 | R:4")]
+  expect lines(parts, ["1:3-1:3", "1:4-1=Soprano,Alto"]) == [all_clear]
+
+  unisons: List<Text> = each(["1:4-1"], ["1:3-1:3"], ["1:3-1=Soprano,Tenor", "1:3-1=Alto,Tenor"])
+  expect lines(parts, unisons) == [
+    "bar 1, beat 3, Alto: the bar has 2 beats, not 4",
+    "unchecked: bar 1, Alto: its notes can't be lined up until the bar adds up",
+    "1 fault, and 1 passage couldn't be checked.",
+  ]
+}
+
+test "rests alone don't carry a voice on" {
+  parts = [("S/A", each("C5:2 r:2 & E4:2", "C5:4 & E4:2"))]
   expect lines(parts, ["1:3-1"])[0] == "bar 1, beat 3, Alto: the bar has 2 beats, not 4"
   expect lines(parts, ["1:3-1"]) == lines(parts, [])
+}
+
+test "a voice that stops early is read as if it were filled out" {
+  (music, filling, unison) = each(
+    ("C5:2 G4 r & E4:2 FILL", "_:2", "1:3-1:3"),  // The rest is outside.
+    ("C5:2 FILL & E4:2 G4 A4", "_:2", "1:3-1"),   // It's the upper voice that stops.
+    ("G4:2 A4:2 & G4:2 FILL", "_:2", "1-1"),
+    ("C5 G4 & E4 FILL | C5:4", "_", "1:4-2"),  // It's a pickup.
+    ("_ A4 & G4 FILL | C5:4", "_", "1:3-2"),   // Neither voice has all of the pickup.
+    ("C5:4 & E4:4 | _:2 A4:2 & G4:2 FILL", "_:2", "2-2"),
+    ("C5:4 & E4:4 | C5:2 G4 & E4:2 FILL | C5:4", "_", "2:3-3"),  // Both are too short.
+    ("C5:3 G4:2 & E4:3 FILL", "_:2", "1:4-1"),                   // Both are too long.
+    ("C5:3 G4 & E4:2 FILL", "_:2", "1:4-1"),                     // The lower has nothing on beat 3.
+  )
+  name = each("S/A", "Alto")
+  expect lines([(name, music.replace("FILL", "")[..])], [unison])
+    == lines([(name, music.replace("FILL", filling)[..])], [unison])
+}
+
+test "a voice that already adds up isn't carried on by one that's too long" {
+  (women, men, unison) = each(
+    ("C5:4 C5 & F4:2 B4:2", "R:4", "1:4-1=Soprano,Alto"),
+    ("C5:2 C5 & F4 B4", "F3 B2", "1:4.5-1=Soprano,Alto"),
+    ("C5:3 C5 & F4 B4", "F3 B2", "1:4.5-1=Soprano,Alto"),
+    ("C5:2 E5:2 & R:2", "C4:4", "1:3-1=Soprano,Alto"),
+  )
+  parts = [("S/A", women), ("Tenor", men)]
+  expect lines(parts, [unison]) == lines(parts, [])
+}
+
+test "a voice isn't filled out with a blank, if that would change how long its bar should be" {
+  parts = [("S/A", "r | r & C5:2 B4"), ("Tenor", "F3 | F3")]
+  expect lines(parts, ["2:3-2"]) == lines(parts, [])
 }
 
 test "a voice that only shares its notes can't shift the blame for a bar's length" {
@@ -252,6 +312,13 @@ test "nor can it hide the faults in a short bar by being longer" {
   ]
 }
 
+test "a line for a short bar also names a voice that shares notes there" {
+  parts = [("S/A", "C5:4 & E4:4 | _ G4 & F4 _"), ("Tenor", "A3:4 | F3 F3")]
+  expect lines(parts, [])[0] == "bar 2, beat 3, Tenor: the bar has 2 beats, not 4"
+  expect lines(parts, ["2-2:1"])[0]
+    == "bar 2, beat 3, Soprano and Tenor: the bar has 2 beats, not 4"
+}
+
 table Scrap | text: Str {
   low       | "F4"
   high      | "B4"
@@ -269,6 +336,24 @@ type Muddles = List<Muddle> where 1 <= it.size <= 4
 
 fn joined(scraps: [Scrap]) -> Text { scraps.map(scrap => scrap.text).join(" ") }
 
+fn beats(scraps: [Scrap]) -> Int { scraps.size + scraps.count(scrap => scrap is :long) }
+
+// Whether a voice stops short of four beats, and is followed by single notes that are all inside.
+fn Muddle.stops_for_unison(self, is_inside: fn(Int) -> Bool) -> Bool {
+  [short, long] = [@upper, @lower].sorted_by(scraps => beats(scraps)) else panic("there are two")
+  if short.all(scrap => scrap is :gap) or beats(short) >= 4 { return false }
+
+  var has_note = false
+  for at, scrap in long {
+    start = beats(long[..at])
+    if start < beats(short) or scrap is :rest | :gap { continue }
+    if scrap is :chord or not is_inside(start * meter.ticks_per_quarter) { return false }
+    has_note = true
+  }
+
+  has_note
+}
+
 test "however muddled the bars, a passage hides no fault but octaves and unisons" (
   bars: Muddles,
   ends: [u8; 2],
@@ -280,13 +365,31 @@ test "however muddled the bars, a passage hides no fault but octaves and unisons
   [first, last] = ends.map(end => Int(end) % (bars.size * 4)).sorted() else panic("there are two")
   before = checked(parts, [])
   after = checked(parts, ["{first / 4 + 1}:{first % 4 + 1}-{last / 4 + 1}:{last % 4 + 1}"])
-  expect after.timings == before.timings
+  is_carried_on = List.filled_by(bars.size, at => {
+    bars[at].stops_for_unison(time => after.spans[0].holds(at, time))
+  })
+
+  for at, timing in before.timings {
+    // The voices may now agree on a wrong length, and then that's the bar's.
+    length = if is_carried_on[at] { after.timings[at].length } else { timing.length }
+    expect after.timings[at] == Timing { ..timing, length }
+  }
+
   for found in before.findings {
     if found.kind is :parallel and not found.detail.contains("fifths") { continue }
+    if after.findings.has(found) { continue }
+    expect found.kind is :length
 
-    // A line for a bar's length may now name the other voice too.
-    expect after.findings.has(found)
-      or (found.kind is :length
-        and after.findings.any(other => { other == Finding { ..found, voices: "all voices" } }))
+    // The voice that's carried on is no longer blamed where it stopped.
+    stop = min(beats(bars[found.bar].upper), beats(bars[found.bar].lower)) * meter.ticks_per_quarter
+    if is_carried_on[found.bar] and found.voices is "Soprano" | "Alto" and found.time == stop {
+      continue
+    }
+
+    // A line for a bar's length may now name other voices too.
+    expect after.findings.any(other => {
+      other == Finding { ..found, voices: other.voices }
+        and (other.voices == "all voices" or other.voices.contains(found.voices))
+    })
   }
 }
