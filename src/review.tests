@@ -57,13 +57,13 @@ data Form { jump: Return, exit: Exit, is_con_rep: Bool, has_pickups: Bool, share
 // The segno starts the verse, the Fine or To Coda ends it, and the D.C. or D.S. ends the bridge.
 data Piece { intro: Sections, verse: Sections, bridge: Sections, coda: Sections }
 
-// With `is_single_line`, a shared staff has just the soprano's notes.
+// From the beat `single_from`, a shared staff has just the soprano's notes.
 data WrittenBar {
   voices: List<List<Beat>>,
   first_beat: Int,
   before: Text,
   after: Text,
-  is_single_line: Bool = false,
+  single_from: Size? = none,
 }
 
 data Written { has_pickups: Bool, bars: List<WrittenBar> = [] }
@@ -200,7 +200,7 @@ fn WrittenBar.fits_chords(self) -> Bool {
 fn engrave(bars: [WrittenBar], shares_staff: Bool) -> Element {
   var upper = List<Text>(), lower = List<Text>()
   for bar in bars {
-    notes = if not shares_staff or bar.is_single_line {
+    notes = if not shares_staff or bar.single_from is not none {
       music(bar.voices[..1])
     } else if bar.fits_chords() {
       music(bar.voices)
@@ -208,7 +208,14 @@ fn engrave(bars: [WrittenBar], shares_staff: Bool) -> Element {
       "{music(bar.voices[..1])} & {music(bar.voices[1..])}"
     }
 
-    upper.push("3/4 {bar.before} {notes} {bar.after}")
+    // A voice that stops early comes after the signs, or they'd be printed inside the bar.
+    short_alto = if shares_staff and bar.single_from is some(beat) and beat > 0 {
+      "& {music([copy bar.voices[1][..beat]])}"
+    } else {
+      ""
+    }
+
+    upper.push("3/4 {bar.before} {notes} {bar.after} {short_alto}")
     lower.push("3/4 {music(bar.voices[1..])}")
   }
 
@@ -343,12 +350,13 @@ fn ModelPassage.mark(self, bars: [WrittenBar]) -> (Text, List<(Int, Int)>) {
 }
 
 type ModelPassages = List<ModelPassage> where 1 <= it.size <= 3
+type BeatIndex = Int where 0 <= it <= 2
 
 test "with unison passages too, the report has exactly the faults of the piece" (
   piece: Piece,
   form: Form,
   passages: ModelPassages,
-  doubled: [Bool; 8],
+  doubled_from: [BeatIndex?; 8],
 ) {
   (written, order) = write_out(piece, form)
   var bars = copy written, unisons = List<Text>(), in_unison = Set<(Int, Int)>()
@@ -359,11 +367,15 @@ test "with unison passages too, the report has exactly the faults of the piece" 
   }
 
   for at, edit bar in bars {
-    if not doubled[at % 8] { continue }
-    bar.voices[1] = bar.voices[0]
-    bar.is_single_line = true
-    for beat, sung in bar.voices[0] {
-      if sung is :sing(_) and not in_unison.has((at, beat)) { bar.is_single_line = false }
+    wanted = doubled_from[at % 8] else continue
+    soprano = bar.voices[0]
+
+    // The alto joins in at a note, or else has the whole bar.
+    from = if soprano.get(wanted) is some(:sing(_)) { wanted } else { 0 }
+    bar.voices[1] = bar.voices[1][..from] + soprano[from..]
+    bar.single_from = from
+    for beat in from..soprano.size {
+      if soprano[beat] is :sing(_) and not in_unison.has((at, beat)) { bar.single_from = none }
     }
   }
 

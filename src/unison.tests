@@ -278,6 +278,11 @@ test "a voice that stops early is read as if it were filled out" {
     == lines([(name, music.replace("FILL", filling)[..])], [unison])
 }
 
+test "where a voice stops early, a barline is still at the bar's end, and words are inside it" {
+  expect lines([("S/A", "C5:2 G4 A4 & E4:2 )")], ["1:3-1"]) == [all_clear]
+  expect checked([("S/A", "C5:2 G4 A4 & E4:2 !D.C.")], ["1:3-1"]).verdict() == :incomplete
+}
+
 test "a voice that already adds up isn't carried on by one that's too long" {
   (women, men, unison) = each(
     ("C5:4 C5 & F4:2 B4:2", "R:4", "1:4-1=Soprano,Alto"),
@@ -317,6 +322,33 @@ test "a line for a short bar also names a voice that shares notes there" {
   expect lines(parts, [])[0] == "bar 2, beat 3, Tenor: the bar has 2 beats, not 4"
   expect lines(parts, ["2-2:1"])[0]
     == "bar 2, beat 3, Soprano and Tenor: the bar has 2 beats, not 4"
+}
+
+type Beats = Int where 1 <= it <= 5
+
+test "whatever the lengths of four voices, carrying some on leaves no more of them unchecked" (
+  beat_counts: [Beats; 4],
+  has_long_note: [Bool; 4],
+) {
+  layers = List.filled_by(4, at => {
+    count = beat_counts[at]
+    if has_long_note[at] and count > 1 { "C4:{count - 1} C4" } else { "C4 ".repeat(count) }
+  })
+
+  // The bar may be a pickup, one in the middle, or a last one that can leave out a pickup's beat.
+  (music, bar) = each(("BAR | C4+E4:4", 0), ("C4+E4:4 | BAR | C4+E4:4", 1), ("C4+E4 | BAR", 1))
+  women = music.replace("BAR", "{layers[0]} & {layers[1]}")
+  men = music.replace("BAR", "{layers[2]} & {layers[3]}")
+  parts = [("S/A", women[..]), ("Bass", men[..])]
+  before = checked(parts, [])
+  after = checked(parts, ["1-2{each("", "=Soprano,Alto", "=Bass")}"])
+  for at, voice in before.score.voices {
+    if voice.cells[bar] is :clear(_) { expect after.score.voices[at].cells[bar] is :clear(_) }
+  }
+
+  if max(beat_counts[0], beat_counts[1]) != max(beat_counts[2], beat_counts[3]) {
+    expect after.findings.any(found => found.kind is :length and found.bar == bar)
+  }
 }
 
 table Scrap | text: Str {

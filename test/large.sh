@@ -28,6 +28,10 @@ write("long.xml", [(voice, [note("C", octave) * 2 + note("D", octave) * 2] * 10_
 BACKUP = "<backup><duration>4</duration></backup>"
 DIVIDED = note("C", 4) * 4 + BACKUP + note("C", 4, "<voice>2</voice>") * 4
 write("short.xml", [("SA", [DIVIDED] + [note("C", 4) * 2 + note("D", 4) * 2] * 9_999)] * 4)
+
+# The second voice stops a beat early in every bar.
+STOPPED = note("C", 4) * 4 + BACKUP + note("C", 4, "<voice>2</voice>") * 3
+write("stopped.xml", [("SA", [STOPPED] * 10_000)] * 2)
 write("layers.xml", [("S", ["".join(note("C", 5, f"<voice>{n}</voice>") for n in range(160_000))])])
 
 def words(text):
@@ -49,6 +53,7 @@ grep -q '^119,994 parallels dismissed' out
 
 "$PROGRAM" . long.xml --unison 1-10000 > out
 "$PROGRAM" . short.xml --unison 1:4-10000:4 > out
+"$PROGRAM" . stopped.xml --unison 1:4-10000 > out
 
 code=0
 "$PROGRAM" . layers.xml > out || code=$?
