@@ -74,6 +74,8 @@
   leaves both too short or too long. Only the notes after it have to be inside, and not the rests.
 - A whole-bar rest doesn't stop early, and nor does a voice that's as long as its bar should be. In
   settling that length, a voice counts as it's written, unless carrying it on makes all voices agree.
+- If carrying a voice on leaves it a beat with no note or rest, it's unchecked there. But it's judged
+  as it's written if the bar takes its length from that voice, or from others as short.
 
 **Bars**
 - A beat is the time signature's lower number, so 6/8 has six. A pickup's beats count from the end.
