@@ -129,3 +129,16 @@ test "a short line may name a voice that has a comma" {
   dismiss(edit result, "bar 1, beat 3, Tenor, solo and Bass: parallel unisons")
   expect result.dismissed == 1 and result.findings.is_empty()
 }
+
+test "dismissing the fifths that are sung straight on leaves those on the repeat" {
+  parts = [("Soprano", "G4:4 | ( A4:4 | C5:4 | B4:4 )"), ("Bass", "C3:4 | ( D3:4 | C3:4 | E3:4 )")]
+  var result = review.of(shorthand.score(parts), Settings {})
+  dismiss(edit result, "bar 2, beat 1, Soprano and Bass: parallel fifths")
+  expect report.text(result).lines()[3..] == [
+    "bar 2, beat 1, Soprano and Bass: parallel fifths, B4/E3 to A4/D3, coming from bar 4",
+    "",
+    "1 parallel dismissed as intended.",
+    "",
+    "1 fault.",
+  ]
+}
