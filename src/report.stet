@@ -68,7 +68,32 @@ pub fn line(review: Review, found: Finding) -> Text {
 // A parallel's line as far as "fifths", "octaves" or "unisons", which is the same in any key. Only
 // the detail is cut, since the name of a bar or a voice may have commas too.
 pub fn short_line(review: Review, parallel: Finding) -> Text {
+  // It's the whole line, less only the notes.
+  claim if line(review, parallel) returns whole {
+    jump = way_in(review, parallel)
+    notes = parallel.detail.bytes[parallel.detail.cut(',').0.size..]
+    result.bytes.ends_with(jump)
+      and whole.bytes == result.bytes[..result.size - jump.size] + notes + jump
+  }
+
   line(review, Finding { ..parallel, detail: parallel.detail.cut(',').0, from: none })
+}
+
+// The words that name the jump, if one brings the finding about.
+spec fn way_in(review: Review, found: Finding) -> [u8] {
+  from = found.from else return []
+  bar = review.score.bars.get(from) else return []
+  ", coming from bar ".bytes + bar.label.bytes
+}
+
+// Whatever their notes, the short line for one way into a bar is never that for another.
+pub proof fn short_lines_tell_ways_apart(review: Review, one: Finding, other: Finding) {
+  require one.bar == other.bar and one.time == other.time and one.voices == other.voices
+  require one.kind == other.kind and one.detail.cut(',').0 == other.detail.cut(',').0
+  require way_in(review, one) != way_in(review, other)
+  claim if short_line(review, one) returns first and short_line(review, other) returns second {
+    first != second
+  }
 }
 
 // Bars that are written one after the other.

@@ -387,15 +387,20 @@ test "with unison passages too, the report has exactly the faults of the piece" 
   expect Set.of(faults) == expected and faults.size == expected.size
 }
 
-test "each parallel's line dismisses it and nothing else" (piece: Piece, form: Form) {
+test "each parallel's line, whole or short, dismisses it and nothing else" (
+  piece: Piece,
+  form: Form,
+) {
   whole = of(engrave(write_out(piece, form).0, form.shares_staff), Settings {})
   lines = printed_lines(whole)
   for at, line in lines {
     if not line.contains("parallel") { continue }
-    var result = copy whole
-    intended.dismiss(edit result, line)
-    expect printed_lines(result)
-      == lines[..at] + lines[at + 1..] + ["1 parallel dismissed as intended."]
+    for entry in [line, without_notes(line)] {
+      var result = copy whole
+      intended.dismiss(edit result, entry)
+      expect printed_lines(result)
+        == lines[..at] + lines[at + 1..] + ["1 parallel dismissed as intended."]
+    }
   }
 }
 
@@ -414,7 +419,9 @@ fn parallel_lines(result: Review) -> List<Text> {
   printed_lines(result).filter(line => line.contains(": parallel "))
 }
 
-fn without_notes(line: Str) -> Text { line.split_text(", ")[..3].join(", ") }
+fn without_notes(line: Str) -> Text {
+  line.split_text(", ").filter(piece => not piece.contains("/")).join(", ")
+}
 
 // A key is so many sharps away, or flats if it's negative.
 type Sharps = Int where -7 <= it <= 7
