@@ -1,13 +1,8 @@
 # Notes
 
 ## Open questions
-- **Should a short line be able to pick one way into a bar?** It dismisses its parallels wherever the
-  choir comes from, so one that she meant takes with it one of the same kind, voices and beat that
-  comes only on a jump. For now, only whole lines tell those apart.
-- **Does a voice "stop early" if it already adds up?** Say that the altos and tenors have a pickup of
-  one beat, and the sopranos have two. Filling out the altos would shift the blame, and hide the
-  faults of voices that are checked today, against rule 9. So the sopranos' bar is still too long.
-- **Is a staff's "second voice" always the lower?** It's taken to be whichever of the two stops first.
+- **Can a short line tell apart parallels within a hundredth of a beat?** It can't, since beats are
+  printed to two places. That takes 256th notes or shorter.
 
 ## Rules that must always hold
 1. A fault that appears only when the choir jumps back, or skips to an ending or a coda, is caught.
@@ -25,7 +20,8 @@
    that she named. A voice that the passage carries on has no fault of length to hide.
 10. A score never passes if one of those voices strikes a different note from another there.
 11. A file of short lines dismisses the same parallels in whatever key she puts the piece.
-12. A whole line dismisses only the parallel that the report prints it for.
+12. A line, whole or short, dismisses only the parallel that the report prints it for. One that names
+    no jump dismisses none that comes on a jump.
 
 ## Other rules
 **Voices**
@@ -93,7 +89,7 @@
   the short bar ends a section.
 - A bar that's split in three, as by an ending that starts inside it, is unchecked.
 - A second voice on a staff that just stops early, with no rest or chords after it, doesn't add up,
-  unless a unison passage carries it on.
+  unless a unison passage carries it on. The second voice is whichever stops first.
 - A voice whose bar doesn't add up is otherwise unchecked there, unless all the voices agree.
 - The limit of 200 characters goes for every part, sung or not, and for the id of one with no name.
 - A bar number that comes again is shown as "7 (2)". A bar with no number goes by its position.

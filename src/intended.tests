@@ -114,13 +114,17 @@ test "a parallel that several lines match is counted once, and they all match" {
   ]
 }
 
-test "a short line goes for every way into its bar, and can't name one" {
-  parts = [("S", "C5:4 | ( D5:4 | E5:4 )"), ("A", "F4:4 | ( G4:4 | A4:4 )")]
-  (ending, dismissed) = each(("", 2), (", coming from bar 3", 0))
+test "a short line goes for just the way into its bar that it names" {
+  parts = [
+    ("S", "F#4:4 | ( $ B4:4 | C#5:4 ) | D5:4 !Fine | A4:4 !D.S._al_Fine"),
+    ("B", "D3:4 | ( $ E3:4 | F#3:4 ) | B2:4 !Fine | D3:4 !D.S._al_Fine"),
+  ]
+  straight_on = "bar 2, beat 1, S and B: parallel fifths"
   var result = review.of(shorthand.score(parts), Settings {})
-  dismiss(edit result, "bar 2, beat 1, S and A: parallel fifths{ending}")
-  expect result.dismissed == dismissed
-  expect result.findings.count(found => found.bar == 1) == 2 - dismissed
+  dismiss(edit result, "{straight_on}\n{straight_on}, coming from bar 5")
+  expect result.findings.filter(found => found.bar == 1).map(found => report.line(result, found))
+    == ["{straight_on}, C#5/F#3 to B4/E3, coming from bar 3"]
+  expect result.dismissed == 1 and result.stale_dismissals == [straight_on]
 }
 
 test "a short line may name a voice that has a comma" {

@@ -65,8 +65,8 @@ pub fn line(review: Review, found: Finding) -> Text {
   "{remark}bar {bar.label}, beat {beat}, {found.voices}: {found.detail}{jump}"
 }
 
-// A parallel's line as far as "fifths", "octaves" or "unisons", which is the same in any key. Only
-// the detail is cut, since the name of a bar or a voice may have commas too.
+// A parallel's line without its notes, which is the same in any key. Only the detail is cut, since
+// the name of a bar or a voice may have commas too.
 pub fn short_line(review: Review, parallel: Finding) -> Text {
   // It's the whole line, less only the notes.
   claim if line(review, parallel) returns whole {
@@ -76,7 +76,7 @@ pub fn short_line(review: Review, parallel: Finding) -> Text {
       and whole.bytes == result.bytes[..result.size - jump.size] + notes + jump
   }
 
-  line(review, Finding { ..parallel, detail: parallel.detail.cut(',').0, from: none })
+  line(review, Finding { ..parallel, detail: parallel.detail.cut(',').0 })
 }
 
 // The words that name the jump, if one brings the finding about.

@@ -53,7 +53,7 @@ expect_text err 'no such file'
 # An octave higher, only the short lines still match.
 sed 's/<octave>5/<octave>6/g; s/<octave>4/<octave>5/g; s/<octave>3/<octave>4/g; s/<octave>2/<octave>3/g' \
   scores/plain.xml > scores/higher.xml
-grep -o '.*parallel fifths' expected >> intended.txt
+sed -n 's/parallel fifths, [^,]*/parallel fifths/p' expected >> intended.txt
 expect_exit 1 "$PROGRAM" scores higher.xml --intended intended.txt
 expect_text out '3 parallels dismissed as intended.'
 expect_text out 'bar 3, beat 1, Alto and Bass: parallel octaves, C5/C4 to D5/D4'
