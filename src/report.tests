@@ -427,3 +427,32 @@ test "the heading has each passage as it was typed, with its voices in the score
     "Unison: 2-2, all voices",
   ]
 }
+
+test "a coda sign at a barline inside a bar isn't moved to the bar's end" {
+  sign = "`<barline location='middle'><bar-style>light-light</bar-style><coda/></barline>`"
+  bar = each("F4:3 {sign} G4", "G4:3 {sign} F4")
+  expect text(checked([("Soprano", "G4:4 | {bar} | A4:4 !D.C._al_Coda | @ B4:4")])) == """
+    Voices: Soprano C4-A5
+    Sung order: 1-4
+
+    unchecked: bar 2, all voices: {not_followed}
+    unchecked: bar 3, all voices: there's no telling where this jump's Fine or To Coda is
+    unchecked: bar 4, all voices: no jump that was understood uses the segno, coda or Fine here
+
+    No faults in what was checked, but 3 passages couldn't be.
+
+    """
+}
+
+test "nor is a D.C. that's attached before such a barline" {
+  barline = "`<barline location='middle'><bar-style>light-light</bar-style></barline>`"
+  expect text(checked([("Soprano", "F4:4 | A4:4 | !D.C. B4:3 {barline} A4 | G4:4")])) == """
+    Voices: Soprano C4-A5
+    Sung order: 1-4
+
+    unchecked: bar 3, all voices: {not_followed}: "D.C."
+
+    No faults in what was checked, but 1 passage couldn't be.
+
+    """
+}
