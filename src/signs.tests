@@ -128,3 +128,80 @@ test "harmless words aren't, and nor is a bracket that's labeled with its own nu
   expect order("| {first} | {ending("stop", "1, 2, 3")} ) | [4 | {ending("discontinue", "4")}")
     == "1 2 3 1 2 3 1 2 3 1 4 5"
 }
+
+// A bar of four notes, with something after so many of them.
+fn four_notes(extras: [(Int, Str)]) -> Text {
+  List
+    .filled_by(5, at => extras.filter(extra => extra.0 == at).map(extra => extra.1).join(" "))
+    .join(" C4 ")
+}
+
+// Each sign that the choir leaves from, and a piece that needs it in the bar marked BAR.
+const departures: List<(Str, Str)> = [
+  ("!D.C.", "C4:4 | BAR | C4:4"),
+  ("`<sound dacapo='yes'/>`", "C4:4 | BAR | C4:4"),
+  ("!D.S.", "$ C4:4 | BAR | C4:4"),
+  ("!Fine", "C4:4 | BAR | C4:4 !D.C."),
+  ("`<sound fine='yes'/>`", "C4:4 | BAR | C4:4 !D.C._al_Fine"),
+  ("!To_Coda", "C4:4 | BAR | C4:4 !D.C. | @ C4:4"),
+  ("`<sound tocoda='a'/>`", "C4:4 | BAR | C4:4 !D.C. | @ C4:4"),
+  ("@", "C4:4 | BAR | C4:4 !D.C._al_Coda | @ C4:4"),
+]
+
+const inner_barline = "`<barline location='middle'><bar-style>light-light</bar-style></barline>`"
+
+test "the choir is never taken to leave from beyond the barline that follows a sign" {
+  (sign, piece) = each(departures)
+  barline = each(inner_barline, "`<barline location='middle'/>`", "=")
+  sign_at = each(0..=4)
+  barline_at = each(1..=3)
+  with_sign = piece.replace("BAR", four_notes([(sign_at, sign)]))
+  with_barline = piece.replace("BAR", four_notes([(barline_at, barline)]))
+  for sung in [
+    order(piece.replace("BAR", four_notes([(sign_at, sign), (barline_at, barline)]))),
+    order(piece.replace("BAR", four_notes([(barline_at, barline), (sign_at, sign)]))),
+    together(with_sign, with_barline),
+  ] {
+    // A coda sign that starts a bar is one that the choir arrives at.
+    if sign_at > barline_at or (sign == "@" and sign_at == 0) {
+      expect sung == order(with_sign)
+    } else {
+      expect sung == order(piece.replace("BAR", four_notes([(2, "!To_Coda")])))
+      expect sung.starts_with("1 2 / 3 ") and sung.contains("unclear_direction@2")
+    }
+  }
+}
+
+test "a barline that isn't printed, or is at its bar's edge, holds no sign back" {
+  (sign, piece) = each(departures)
+  unprinted = inner_barline.replace("light-light", "none")
+  barline = each((3, unprinted[..]), (0, inner_barline), (4, inner_barline))
+  placed = (each(0..=4), sign)
+  expect order(piece.replace("BAR", four_notes([placed, barline])))
+    == order(piece.replace("BAR", four_notes([placed])))
+}
+
+test "a coda sign that's dragged gets past a barline only if it's printed at the bar's end" {
+  attached = each(1..=4)
+  printed = each(1..=4)
+  barline_at = each(1..=3)
+  moved = offset_sign("coda", (printed - attached) * 12 + each(-1, 0, 1))
+  sung = order("{four_notes([(attached, moved), (barline_at, inner_barline)])} | !D.C. | @")
+  if printed == 4 or (printed == 3 and min(attached, printed) > barline_at) {
+    expect sung == "1 2 1 3"
+  } else {
+    expect sung == "1 / 2 / 3 no_exit@2 unclear_direction@1 unused_sign@3"
+  }
+}
+
+test "a barline is at the same beat in a part with other divisions" {
+  halved = "`<attributes><divisions>6</divisions></attributes>`"
+  doubled = "`<attributes><divisions>24</divisions></attributes>`"
+  expect together("| C4:3 !D.C. C4", "{halved} | C4:1.5 {inner_barline} C4:0.5")
+    == "1 2 unclear_direction@2"
+  expect together("| C4:3 !D.C. C4", "{doubled} | C4:4 {inner_barline} C4:4") == "1 2 1 2"
+}
+
+test "a coda may start in a bar that has a barline inside it" {
+  expect order("!To_Coda | !D.C. | @ C4:3 {inner_barline} C4") == "1 2 1 3"
+}
