@@ -98,6 +98,10 @@
 - A repeat sign or a jump in any part applies to all of them. One that's only in a part with a
   different number of bars is unchecked, and isn't followed.
 - A segno, a coda or a repeat sign counts where it's printed. Inside a bar, it's unchecked.
+- A barline inside a bar holds back the signs of every part, whichever part it's in. Any style but
+  "none" counts, and so does a barline that's written among the notes with no location.
+- A coda sign that starts such a bar still starts the coda. One that's dragged from before the barline
+  gets past it only if it's printed at the bar's end.
 - A D.C. or D.S. is taken once, the last time that it's reached. After it, repeats are left out and
   the last endings are sung, unless the score says "con rep.".
 - A jump is unchecked if another one leads the choir past it. A `:|` that would go back over a jump

@@ -100,6 +100,44 @@ fn Reader.read_bar(edit self, measure: Element, index: Size) -> PartBar {
   }
 }
 
+// When each of a bar's children starts, and when the bar ends.
+pub data Timeline { starts: List<Ticks> = [], end: Ticks = 0 }
+
+// Gives one for each bar, even in a part that isn't sung or whose notes aren't understood.
+pub fn timelines(part: Element) -> List<Timeline> {
+  var reader = Reader { states: [] }, found = List<Timeline>()
+  for measure in part.children {
+    if measure.tag == "measure" { found.push(reader.time_bar(measure)) }
+  }
+
+  found
+}
+
+fn Reader.time_bar(edit self, measure: Element) -> Timeline {
+  @cursor = 0
+  @drift = 0
+  var timeline = Timeline {}, onset: Ticks = 0
+  for element in measure.children {
+    if element.tag == "note" and not element.has("chord") { onset = @cursor }
+    timeline.starts.push(if element.tag == "note" { onset } else { @cursor })
+
+    // What can't be read takes no time here. In a part that's sung, read_bar marks it unclear.
+    @pass_over(element) catch _ {}
+    timeline.end = max(timeline.end, @cursor)
+  }
+
+  timeline
+}
+
+fn Reader.pass_over(edit self, element: Element) {
+  if element.tag != "note" { return @read(element) }
+  if element.has("chord") or element.has("grace") { return }
+  duration = @length_of(element)
+  length = @unrounded(element, duration)
+  @cursor = Ticks.of(@cursor + length) else fail Obstacle.bad_length
+  @drift += duration - length
+}
+
 // The most lines of lyrics that any of a bar's notes has.
 pub fn lyric_lines(measure: Element) -> Size {
   var most = 0

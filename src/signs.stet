@@ -1,6 +1,8 @@
 // Reads the signs that decide the order of the bars. They're often written in only one part, so
 // those of all the parts are put together.
 import ./directions { Jump, Reading, Source }
+import ./meter { Ticks }
+import ./notation { Timeline }
 import ./tree { Element }
 import ./verses { Stretch, Verses }
 import ./words { Harmless, Words, wording }
@@ -63,10 +65,15 @@ pub fn read(
   claim result.size == bar_count
   claim if verses is :sung_again(stretch) { leads_back(result, stretch) }
 
+  var surveys = List.filled(bar_count, Survey {})
+  for part in root.children {
+    if part.tag == "part" and count_bars(part) == bar_count { survey_part(edit surveys, part) }
+  }
+
   var signs = List.filled(bar_count, Signs {})
   for part in root.children {
     if part.tag == "part" and count_bars(part) == bar_count {
-      read_part(edit signs, part, harmless)
+      read_part(edit signs, part, surveys, harmless)
     }
   }
 
@@ -79,7 +86,9 @@ pub fn read(
   for part in root.children {
     if part.tag != "part" or count_bars(part) == bar_count { continue }
     var own = List.filled(count_bars(part), Signs {})
-    read_part(edit own, part, harmless)
+    var own_surveys = List.filled(own.size, Survey {})
+    survey_part(edit own_surveys, part)
+    read_part(edit own, part, own_surveys, harmless)
     doubt_headings(edit own)
     for at, here in own {
       edit known = signs[min(at, bar_count - 1)]
@@ -167,16 +176,55 @@ fn Signs.has_sign_missing_from(self, other: Signs) -> Bool {
 
 fn count_bars(part: Element) -> Size { part.children.count(measure => measure.tag == "measure") }
 
-fn read_part(edit signs: List<Signs>, part: Element, harmless: Harmless) {
+// What has to be known of a bar, from all the parts, before any part's signs in it can be read.
+data Survey {
+  inner_barline: Ticks? = none,  // This is the last, if several are printed inside the bar.
+}
+
+fn survey_part(edit surveys: List<Survey>, part: Element) {
+  for_each_bar(part, (at, measure, timeline) => surveys[at].add(measure, timeline))
+}
+
+fn Survey.add(edit self, measure: Element, timeline: Timeline) {
+  last_note = measure.children.find_last_where(element => element.tag == "note") else 0
+  for index, element in measure.children {
+    time = timeline.starts[index]
+    if 0 < time < timeline.end and is_inner_barline(element, index < last_note) {
+      @inner_barline = max(time, @inner_barline else 0)
+    }
+  }
+}
+
+fn is_inner_barline(element: Element, has_notes_after: Bool) -> Bool {
+  if element.tag != "barline" or element.text_of("bar-style") == "none" { return false }
+  location = element.attribute("location") else return has_notes_after
+  location is not ("left" | "right")
+}
+
+fn for_each_bar(part: Element, visit: fn(Size, Element, Timeline)) {
+  timelines = notation.timelines(part)
   var at = 0
   for measure in part.children {
     if measure.tag != "measure" { continue }
-    read_bar(edit signs, at, measure, harmless)
+    visit(at, measure, timelines[at])
     at += 1
   }
 }
 
-fn read_bar(edit signs: List<Signs>, at: Size, measure: Element, harmless: Harmless) {
+fn read_part(edit signs: List<Signs>, part: Element, surveys: [Survey], harmless: Harmless) {
+  for_each_bar(part, (at, measure, timeline) => {
+    read_bar(edit signs, at, measure, timeline, surveys[at], harmless)
+  })
+}
+
+fn read_bar(
+  edit signs: List<Signs>,
+  at: Size,
+  measure: Element,
+  timeline: Timeline,
+  survey: Survey,
+  harmless: Harmless,
+) {
   var cursor = 0, span = Span {}, marks = List<Mark>()
   for index, element in measure.children {
     if element.tag is "direction" | "sound" | "barline" | "attributes" {
@@ -206,11 +254,15 @@ fn read_bar(edit signs: List<Signs>, at: Size, measure: Element, harmless: Harml
       open_repeat(edit signs, at, span.place_of(mark.time, 0))
     }
 
+    to_barline = survey.inner_barline.map(time => time - timeline.starts[mark.index])
     for reading in directions.read(element, harmless) {
       // Words are shifted to make them fit, so only a symbol's offset says where it applies.
       is_symbol = reading.direction is :segno(_) | :coda(_) | :coda_symbol
       offset = if is_symbol { offset_of(element) else 0 } else { 0 }
-      add_direction(edit signs, at, reading, span.place_of(mark.time, offset))
+      place = span.place_of(mark.time, offset)
+      is_held_back = to_barline is some(distance)
+        and ((distance >= 0 and place is not :end) or span.is_within(offset, distance, timeline))
+      add_direction(edit signs, at, reading, place, is_held_back)
     }
   }
 }
@@ -221,9 +273,18 @@ data Mark { index: Size, time: Int }
 // Where a bar's last note starts, and where the bar ends.
 data Span { last_onset: Int = 0, end: Int = 0 }
 
+// Offsets come from dragging a sign, so they're a little out.
+fn Span.slack(self, offset: Int) -> Int {
+  if offset == 0 { 0 } else { @end / 20 }
+}
+
+// Whether an offset, which is in divisions, takes a sign no further than `distance` ticks.
+fn Span.is_within(self, offset: Int, distance: Int, timeline: Timeline) -> Bool {
+  i128(offset - @slack(offset)) * timeline.end <= i128(distance) * @end
+}
+
 fn Span.place_of(self, attached: Int, offset: Int) -> Place {
-  // Offsets come from dragging a sign, so they're a little out.
-  slack = if offset == 0 { 0 } else { @end / 20 }
+  slack = @slack(offset)
   time = attached + offset
   if time <= slack { return :start }
   if time + slack >= @end { return :end }
@@ -242,12 +303,19 @@ fn duration_of(element: Element) -> u32? {
 type Place = start | middle | last_note | end
 
 // A sign that the choir leaves from is often attached to the start of its bar, or its last note.
-fn add_direction(edit signs: List<Signs>, at: Size, reading: Reading, place: Place) {
-  can_leave = place is not :middle
+// But it's held back from the bar's end if a barline lies on the way, where the choir may leave.
+fn add_direction(
+  edit signs: List<Signs>,
+  at: Size,
+  reading: Reading,
+  place: Place,
+  is_held_back: Bool,
+) {
+  can_leave = place is not :middle and not is_held_back
   arrival = if place is :end { at + 1 } else { at }
   can_arrive = place is :start | :end and arrival < signs.size
   match reading.direction {
-    :fine => signs[at].has_fine = true
+    :fine if not is_held_back => signs[at].has_fine = true
     :jump(jump) if can_leave => signs[at].add_jump(jump)
     :to_coda(name) if can_leave => add_name(edit signs[at].to_coda, name)
     :segno(name) if can_arrive => add_name(edit signs[arrival].segno, name)
