@@ -456,3 +456,23 @@ test "nor is a D.C. that's attached before such a barline" {
 
     """
 }
+
+test "a jump that's typed as two directions needs its To Coda or its Fine" {
+  music =
+    each("$ G4:4 | F4:4 | A4:4 !D.S. !al_Coda = | @ B4:4", "G4:4 | F4:4 | A4:4 !al_Fine !D.C.")
+  expect unchecked_lines(checked([("Soprano", music)])).first()
+    == "unchecked: bar 3, all voices: there's no telling where this jump's Fine or To Coda is"
+}
+
+test "with its To Coda, such a jump is followed" {
+  music = "$ G4:4 | G4:3 !To_Coda F4 | A4:4 !D.S. !al_Coda = | @ B4:4"
+  expect text(checked([("Soprano", music)])) == """
+    Voices: Soprano C4-A5
+    Sung order: 1-3, 1-2, 4
+
+    bar 4, beat 1, Soprano: leap of an augmented fourth, F4 to B4, coming from bar 2
+
+    1 fault.
+
+    """
+}
