@@ -157,3 +157,30 @@ test "however a jump says where it ends, it needs the signs that it speaks of" {
   expect order("{top} !To_Coda | {jump} | @") == "1 2 1 3"
   expect order("{top} {each("", "!Fine")} | {jump}").contains("no_exit@2")
 }
+
+fn played(words: Str, sound: Str) -> Text {
+  "`<direction><direction-type><words>{words}</words></direction-type><sound {sound}/></direction>`"
+}
+
+test "the end of a jump's words belongs to it, however either is played back" {
+  jump: Text = each(
+    "!D.C. {played("al Coda", "dacapo='yes'")}",
+    "!D.C. {played("al Coda", "tocoda='a'")}",
+    "!D.C. !al_Coda `<sound dacapo='yes'/>`",
+    "!al_Coda `<sound dacapo='yes'/>`",
+    "!D.C. `<direction><direction-type><words>al</words><coda/></direction-type></direction>`",
+  )
+  expect order("!To_Coda | {jump} | @") == "1 2 1 3"
+  expect order("| {jump} | @") == "1 2 / 3 no_exit@2 unused_sign@3"
+  expect order("| !D.C. {played("al Fine", "fine='yes'")}") == "1 2 no_exit@2"
+}
+
+test "in a bar with no jump, \"al Coda\" is a To Coda and \"al Fine\" changes nothing" {
+  expect order("!al_Coda | !D.C. | @") == "1 2 1 3"
+  expect order("!al_Fine | !D.C.") == "1 2 1 2"
+}
+
+test "other words beside a jump aren't part of it" {
+  expect order("| !rit._al_fine !D.C.") == "1 2 1 2"
+  expect order("| !To_Coda !D.C. | @") == "1 2 1 2 3"
+}

@@ -476,3 +476,29 @@ test "with its To Coda, such a jump is followed" {
 
     """
 }
+
+fn beside_piano(soprano: Str, piano: Str) -> Text {
+  text(checked([("Soprano", soprano), ("Piano", "R:4 | R:4 | R:4 {piano} | R:4")]))
+}
+
+test "a jump gets the report of a single direction, wherever in its bar its end is typed" {
+  (start, sound) = each(
+    ("D.C.", ""),
+    ("Dal Segno", ""),
+    ("D.S.", " dalsegno='a'"),
+    ("D.C. con rep.", ""),
+    ("D.C. twice", ""),
+  )
+  end = each("al Coda", "al fine", "al 𝄌")
+  (exit, coda) = each(("", ""), ("", "@"), ("!To_Coda", "@"), ("!Fine", ""))
+  bar = each("A4:4 JUMP END", "A4:4 END JUMP", "JUMP A4 END A4 A4:2", "A4 JUMP A4 A4:2 END")
+  music = "$ G4:4 ) | F4:4 {exit} | {bar} | {coda} B4:4"
+  as_one = music.replace("JUMP", direction("<words>{start} {end}</words>", sound))
+  expected = beside_piano(as_one.replace("END", ""), "")
+
+  with_start = music.replace("JUMP", direction("<words>{start}</words>", sound))
+  second = direction("<words>{end}</words>")
+  expect beside_piano(with_start.replace("END", second), "") == expected
+  expect beside_piano(with_start.replace("END", ""), second) == expected
+  expect beside_piano(as_one.replace("END", second), second) == expected
+}
