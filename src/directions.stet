@@ -24,15 +24,83 @@ pub type Source = Text?
 
 pub data Reading { direction: Direction, source: Source = none }
 
-// `element` is a <direction>, a <sound>, a <barline> or an <attributes>.
-pub fn read(element: Element, harmless: Harmless = Harmless.of([])) -> List<Reading> {
-  marks = element.children.flat_map(child => {
-    if child.tag == "direction-type" { child.children } else { [child] }
-  })
+// What one bar says of a D.C. or a D.S. A tail is an "al Coda" or an "al Fine" that's a direction
+// by itself, and it belongs to the bar's jump if there is one.
+pub type JumpWords { has_jump: Bool = false, tails: Map<Until, Text> = Map() }
 
+pub fn JumpWords.new() -> JumpWords { JumpWords {} }
+
+// A tail is quoted with each jump in its bar, so one that's padded out beyond this is put plainly.
+const max_tail_bytes = 200
+
+pub fn JumpWords.add(edit self, element: Element) {
+  marks = marks_in(element)
   text = marks.filter_map(text_in).join(" ")
   words = Words.of(text)
-  var said = read_words(words)
+  if read_tail(marks, text, words) is some(until) {
+    typed = if has_symbol(marks, "coda") { "{text} 𝄌" } else { text }
+    _ = @tails.get_or_insert(
+      until,
+      if typed.size > max_tail_bytes { "al {until.name}" } else { typed },
+    )
+  } else if starts_jump(words) or read_sound(element, words).any(setting => setting is :jump(_)) {
+    @has_jump = true
+  }
+}
+
+// Adds the tails that a jump's text doesn't have already.
+fn JumpWords.complete(self, text: Str) -> Text {
+  var whole: Text = text
+  for until, tail in @tails {
+    if until != until_in(Words.of(text)) { whole.add(" {tail}") }
+  }
+
+  whole
+}
+
+fn read_tail(marks: [Element], text: Str, words: Words) -> Until? {
+  if words.are("al fine") { return :fine }
+  if words.are("al coda") or (words.are("al") and has_coda(marks, text)) { :coda } else { none }
+}
+
+fn starts_jump(words: Words) -> Bool { words.start_with(da_capo) or words.start_with(dal_segno) }
+
+fn marks_in(element: Element) -> List<Element> {
+  element.children.flat_map(child => {
+    if child.tag == "direction-type" { child.children } else { [child] }
+  })
+}
+
+pub fn may_hold_signs(element: Element) -> Bool {
+  element.tag is "direction" | "sound" | "barline" | "attributes"
+}
+
+// `element` is one that may hold signs, and `bar` has had all those of its bar added.
+pub fn read(
+  element: Element,
+  harmless: Harmless = Harmless.of([]),
+  bar: JumpWords = JumpWords(),
+) -> List<Reading> {
+  marks = marks_in(element)
+  own_text = marks.filter_map(text_in).join(" ")
+  own_words = Words.of(own_text)
+  whole_text = bar.complete(own_text)
+  whole_words = if whole_text == own_text { own_words } else { Words.of(whole_text) }
+
+  // A tail completes a jump's playback setting too, but no text except a jump's.
+  (text, words) = if starts_jump(own_words) {
+    (whole_text, whole_words)
+  } else {
+    (own_text, own_words)
+  }
+
+  var said = read_words(words), played = read_sound(element, whole_words)
+
+  // A tail is read with its jump. It isn't the To Coda or the Fine that it speaks of.
+  if bar.has_jump and read_tail(marks, text, words) is not none {
+    said = []
+    played.retain(setting => setting is not (:to_coda(_) | :fine))
+  }
 
   // Unclear words may change what a symbol beside them means, but harmless ones don't.
   if said is some([:unclear]) and harmless.has(text) { said = none }
@@ -48,7 +116,6 @@ pub fn read(element: Element, harmless: Harmless = Harmless.of([])) -> List<Read
     }
   }
 
-  played = read_sound(element.child("sound") else element, words)
   if played.is_empty() { return printed }
 
   // The playback settings are followed, but the choir has only what's printed.
@@ -157,9 +224,9 @@ const jump_details: List<Str> = [
   "without repeats",
 ]
 
-fn jump_to(target: Target, words: Words) -> Direction {
-  until = if words.mention(["coda"]) {
-    Until.coda
+fn until_in(words: Words) -> Until {
+  if words.mention(["coda"]) {
+    :coda
   } else if words.mention(["fine"]) {
     :fine
   } else if words.mention(["al"]) {
@@ -167,11 +234,14 @@ fn jump_to(target: Target, words: Words) -> Direction {
   } else {
     :unsaid
   }
-
-  :jump(Jump { target, until, with_repeats: words.mention(with_repeats) })
 }
 
-fn read_sound(sound: Element, words: Words) -> List<Direction> {
+fn jump_to(target: Target, words: Words) -> Direction {
+  :jump(Jump { target, until: until_in(words), with_repeats: words.mention(with_repeats) })
+}
+
+fn read_sound(element: Element, words: Words) -> List<Direction> {
+  sound = element.child("sound") else element
   var found = List<Direction>()
   for (name, value) in sound.attributes {
     match name {

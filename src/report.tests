@@ -460,8 +460,8 @@ test "nor is a D.C. that's attached before such a barline" {
 test "a jump that's typed as two directions needs its To Coda or its Fine" {
   music =
     each("$ G4:4 | F4:4 | A4:4 !D.S. !al_Coda = | @ B4:4", "G4:4 | F4:4 | A4:4 !al_Fine !D.C.")
-  expect unchecked_lines(checked([("Soprano", music)])).first()
-    == "unchecked: bar 3, all voices: there's no telling where this jump's Fine or To Coda is"
+  expect unchecked_lines(checked([("Soprano", music)]))
+    .has("unchecked: bar 3, all voices: there's no telling where this jump's Fine or To Coda is")
 }
 
 test "with its To Coda, such a jump is followed" {
@@ -501,4 +501,9 @@ test "a jump gets the report of a single direction, wherever in its bar its end 
   expect beside_piano(with_start.replace("END", second), "") == expected
   expect beside_piano(with_start.replace("END", ""), second) == expected
   expect beside_piano(as_one.replace("END", second), second) == expected
+}
+
+test "the end of a jump's words isn't quoted at length with every jump" {
+  expect doubts("C5:4 !D.C._twice !D.C._bis !al_Fine{".".repeat(200)}")
+    == "{not_understood}: \"D.C. twice al fine\"; {not_understood}: \"D.C. bis al fine\""
 }

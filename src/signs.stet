@@ -1,6 +1,6 @@
 // Reads the signs that decide the order of the bars. They're often written in only one part, so
 // those of all the parts are put together.
-import ./directions { Jump, Reading, Source }
+import ./directions { Jump, JumpWords, Reading, Source }
 import ./meter { Ticks }
 import ./notation { Timeline }
 import ./tree { Element }
@@ -179,6 +179,7 @@ fn count_bars(part: Element) -> Size { part.children.count(measure => measure.ta
 // What has to be known of a bar, from all the parts, before any part's signs in it can be read.
 data Survey {
   inner_barline: Ticks? = none,  // This is the last, if several are printed inside the bar.
+  jump_words: JumpWords = JumpWords(),
 }
 
 fn survey_part(edit surveys: List<Survey>, part: Element) {
@@ -188,6 +189,8 @@ fn survey_part(edit surveys: List<Survey>, part: Element) {
 fn Survey.add(edit self, measure: Element, timeline: Timeline) {
   last_note = measure.children.find_last_where(element => element.tag == "note") else 0
   for index, element in measure.children {
+    if not directions.may_hold_signs(element) { continue }
+    @jump_words.add(element)
     time = timeline.starts[index]
     if 0 < time < timeline.end and is_inner_barline(element, index < last_note) {
       @inner_barline = max(time, @inner_barline else 0)
@@ -227,7 +230,7 @@ fn read_bar(
 ) {
   var cursor = 0, span = Span {}, marks = List<Mark>()
   for index, element in measure.children {
-    if element.tag is "direction" | "sound" | "barline" | "attributes" {
+    if directions.may_hold_signs(element) {
       marks.push(Mark {
         index,
         time: if element.attribute("location") == "left" { 0 } else { cursor },
@@ -255,7 +258,7 @@ fn read_bar(
     }
 
     to_barline = survey.inner_barline.map(time => time - timeline.starts[mark.index])
-    for reading in directions.read(element, harmless) {
+    for reading in directions.read(element, harmless, survey.jump_words) {
       // Words are shifted to make them fit, so only a symbol's offset says where it applies.
       is_symbol = reading.direction is :segno(_) | :coda(_) | :coda_symbol
       offset = if is_symbol { offset_of(element) else 0 } else { 0 }
