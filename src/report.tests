@@ -507,3 +507,15 @@ test "the end of a jump's words isn't quoted at length with every jump" {
   expect doubts("C5:4 !D.C._twice !D.C._bis !al_Fine{".".repeat(200)}")
     == "{not_understood}: \"D.C. twice al fine\"; {not_understood}: \"D.C. bis al fine\""
 }
+
+test "a hymn doesn't pass if each verse is attached to a different voice" {
+  one = "`<lyric number='1'><text>O</text></lyric>`"
+  two = "`<lyric number='2'><text>We</text></lyric>`"
+  bars = [
+    "F4:2{one} G4:2{one} & D4:2{two} E4:2{two}",
+    "A4:2{one} B4:2{one} & F4:2{two} G4:2{two}",
+    "C5:4{one} & E4:4{one}",
+  ]
+  expect unchecked_lines(checked([("Soprano/Alto", bars.join("|"))]))
+    == ["unchecked: bar 2, all voices: it has several verses and is sung once, so give --verses"]
+}
