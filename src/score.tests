@@ -182,3 +182,63 @@ test "a skipped part's verses count however many bars it has" {
   bars = read(root, [Casting { part: "Melody", voices: none }]).bars
   expect bars.map(bar => Int(bar.lyric_lines)) == expected
 }
+
+// Which of three numbered lines are attached to a note, and to a second one if it's a chord.
+data Worded { is_long: Bool, lines: [Bool; 3], chord_lines: [Bool; 3]? }
+type WordedVoice = List<Worded> where it.size <= 3
+
+fn lyric(number: Int) -> Text { "<lyric number='{number}'><text>la</text></lyric>" }
+
+fn numbers_of(lines: [Bool]) -> List<Int> { [1, 2, 3].filter(number => lines[number - 1]) }
+
+fn lyrics(lines: [Bool]) -> Text { numbers_of(lines).map(lyric).join("") }
+
+// The verses in a part's first bar, which are the same whether it's sung or skipped.
+fn verses_in(music: Str) -> Int {
+  root = shorthand.score([("Choir", music), ("A", "E4")])
+  count = read(root, []).bars[0].lyric_lines
+  expect read(root, [Casting { part: "Choir", voices: none }]).bars[0].lyric_lines == count
+  count
+}
+
+test "a bar has as many verses as the page shows under one beat of one staff" (
+  staves: [[WordedVoice; 2]; 2],
+) {
+  var page = Map<(Int, Int), Set<Int>>(), music = ""
+  for staff_at, voices in staves {
+    for voice_at, voice in voices {
+      var beat = 0
+      for note in voice {
+        length = if note.is_long { 2 } else { 1 }
+        edit printed = page.get_or_insert((staff_at, beat), Set())
+        printed.extend(numbers_of(note.lines))
+        music.add(" C4:{length}`{lyrics(note.lines)}`")
+        if note.chord_lines is some(lines) {
+          printed.extend(numbers_of(lines))
+          pitch = "<pitch><step>E</step><octave>4</octave></pitch>"
+          place = "<duration>{12 * length}</duration><staff>{staff_at + 1}</staff>"
+          music.add(" `<note><chord/>{pitch}{place}{lyrics(lines)}</note>`")
+        }
+
+        beat += length
+      }
+
+      music.add(if voice_at == 0 { " &" } else { " &&" })
+    }
+  }
+
+  expect verses_in(music) == (page.values().map(printed => printed.size).max() else 0)
+}
+
+test "notes start together after a tuplet whose durations are rounded" {
+  ratio = "<actual-notes>5</actual-notes><normal-notes>4</normal-notes>"
+  note = "G4:0.2`<type>16th</type><time-modification>{ratio}</time-modification>` "
+  expect verses_in("E4 E4`{lyric(2)}` & {note.repeat(5)} G4`{lyric(1)}`") == 2
+}
+
+test "a line with no number goes by its place, and those under one note always count" {
+  unnumbered = "<lyric><text>la</text></lyric>"
+  expect verses_in("C5`{unnumbered}` & E4`{lyric(1)}`") == 1
+  expect verses_in("C5`{unnumbered.repeat(each(1, 2))}` & E4`{lyric(2)}`") == 2
+  expect verses_in("C5`{lyric(1)}{lyric(1)}` & E4`{lyric(1)}`") == 2
+}
