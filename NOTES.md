@@ -126,6 +126,8 @@
 - Verses are counted under the notes of sung and skipped parts, and not under rests. A line that only
   extends a syllable counts, and an empty one doesn't. If a skipped part has a different number of
   bars, they go by position, and any extra ones count as the last.
+- A line of lyrics with no number goes by its place under its note. Lines under one note all count,
+  even if they have the same number.
 - The last bar with too many verses is the last as it's written, and not as it's sung.
 - The score's own D.S. never goes to the first bar of `--verses` for want of a segno. If the last bar
   already has a jump, it's unchecked, unless that's a D.S. to a segno in the first.

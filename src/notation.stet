@@ -25,13 +25,7 @@ const max_layers = 16
 
 pub data StaffBar { layers: List<Layer> = [], obstacle: Obstacle? = none }
 
-pub data PartBar {
-  number: Text,
-  is_implicit: Bool,
-  lyric_lines: Size,
-  meter: Meter?,
-  staves: List<StaffBar>,
-}
+pub data PartBar { number: Text, is_implicit: Bool, meter: Meter?, staves: List<StaffBar> }
 
 // What carries over from one bar to the next on a staff. A transposition of none is unreadable.
 data StaffState {
@@ -94,7 +88,6 @@ fn Reader.read_bar(edit self, measure: Element, index: Size) -> PartBar {
   PartBar {
     number: if measure.attribute("number") is some(number) { number } else { "{index + 1}" },
     is_implicit: measure.attribute("implicit") == "yes",
-    lyric_lines: lyric_lines(measure),
     meter: @meter,
     staves: replace(edit @staves, []),
   }
@@ -103,14 +96,14 @@ fn Reader.read_bar(edit self, measure: Element, index: Size) -> PartBar {
 // When each of a bar's children starts, and when the bar ends.
 pub data Timeline { starts: List<Ticks> = [], end: Ticks = 0 }
 
-// Gives one for each bar, even in a part that isn't sung or whose notes aren't understood.
-pub fn timelines(part: Element) -> List<Timeline> {
-  var reader = Reader { states: [] }, found = List<Timeline>()
+// This works even for a part that isn't sung, or whose notes aren't understood.
+pub fn for_each_bar(part: Element, visit: fn(Size, Element, Timeline)) {
+  var reader = Reader { states: [] }, at = 0
   for measure in part.children {
-    if measure.tag == "measure" { found.push(reader.time_bar(measure)) }
+    if measure.tag != "measure" { continue }
+    visit(at, measure, reader.time_bar(measure))
+    at += 1
   }
-
-  found
 }
 
 fn Reader.time_bar(edit self, measure: Element) -> Timeline {
@@ -138,15 +131,41 @@ fn Reader.pass_over(edit self, element: Element) {
   @drift += duration - length
 }
 
-// The most lines of lyrics that any of a bar's notes has.
-pub fn lyric_lines(measure: Element) -> Size {
-  var most = 0
-  for note in measure.children {
-    if not note.has("rest") { most = max(most, note.children.count(is_lyric)) }
+// For each bar, the most lines of lyrics under notes that start together on one staff.
+pub fn lyric_lines(part: Element) -> List<Size> {
+  var counts = List<Size>()
+  for_each_bar(part, (_, measure, timeline) => counts.push(most_lines(measure, timeline)))
+  counts
+}
+
+// Lines under one note all count, so `earlier` says how many there already have this number.
+data LyricLine { number: Text, earlier: Int }
+
+fn most_lines(measure: Element, timeline: Timeline) -> Size {
+  var lines_by_place = Map<(Int?, Ticks), Set<LyricLine>>()
+  for index, note in measure.children {
+    if note.has("rest") or not note.has("lyric") { continue }
+    place = (staff_number(note), timeline.starts[index])
+    lines_by_place.get_or_insert(place, Set()).extend(lines_under(note))
   }
 
-  most
+  lines_by_place.map((_, lines) => lines.size).max() else 0
 }
+
+// A line with no number goes by its place.
+fn lines_under(note: Element) -> List<LyricLine> {
+  var lines = List<LyricLine>(), counts = Map<Text, Int>()
+  for lyric in note.children {
+    if not is_lyric(lyric) { continue }
+    number: Text = if lyric.attribute("number") is some(given) { given } else { "{lines.size + 1}" }
+    lines.push(LyricLine { number, earlier: counts.get(number) else 0 })
+    counts.increment(number)
+  }
+
+  lines
+}
+
+fn staff_number(note: Element) -> Int? { (note.text_of("staff") else "1").to_int() }
 
 // Some programs leave an empty <lyric> where a syllable was deleted.
 fn is_lyric(element: Element) -> Bool {
@@ -303,7 +322,7 @@ fn read_transposition(transpose: Element) -> Transposition? {
 }
 
 fn Reader.read_note(edit self, note: Element) {
-  number = (note.text_of("staff") else "1").to_int() else fail Obstacle.unknown_markup
+  number = staff_number(note) else fail Obstacle.unknown_markup
   if not (1 <= number <= @staves.size) { fail Obstacle.unknown_markup }
   staff = number - 1
   if note.has("grace") { return @staves[staff].block(:grace) }

@@ -16,7 +16,7 @@ const max_bars = 10_000
 const max_name_chars = 200
 
 // `label` is the bar's number, made unique. An unnumbered bar isn't counted in the printed score.
-// `lyric_lines` is the most that one note has. They may be verses or translations.
+// `lyric_lines` is the most at one beat of one staff. They may be verses or translations.
 pub data Bar { label: Text, meter: Meter?, is_unnumbered: Bool, lyric_lines: Size }
 
 pub data Voice {
@@ -53,7 +53,7 @@ pub fn ScoreError.message(self) -> Text {
   }
 }
 
-data Part { name: Text, staves: Size, bars: List<PartBar> }
+data Part { name: Text, staves: Size, bars: List<PartBar>, lyric_lines: List<Size> }
 
 // A part that isn't sung may still be the one that has the words. `lyric_lines` goes by bar.
 data Unsung { name: Text, lyric_lines: List<Size> }
@@ -106,7 +106,7 @@ pub fn read(root: Element, castings: [Casting], spans: [Span] = [], dues: [Due] 
   }
 
   for part in parts {
-    if part.bars.size == bar_count { add_lyrics(edit bars, part.bars.map(bar => bar.lyric_lines)) }
+    if part.bars.size == bar_count { add_lyrics(edit bars, part.lyric_lines) }
   }
 
   for part in unsung { add_lyrics(edit bars, part.lyric_lines) }
@@ -146,12 +146,8 @@ fn read_parts(root: Element, castings: [Casting]) -> (List<Part>, List<Unsung>) 
       castings.filter(casting => is_same_name(casting.part, printed_name) or casting.part == id)
     unused.retain(casting => not applies.has(casting))
 
+    lyric_lines = notation.lyric_lines(element)
     name = sung_name(element, printed_name, applies.last()) else {
-      var lyric_lines = List<Size>()
-      for measure in element.children {
-        if measure.tag == "measure" { lyric_lines.push(notation.lyric_lines(measure)) }
-      }
-
       unsung.push(Unsung { name: printed_name, lyric_lines })
       continue
     }
@@ -160,7 +156,7 @@ fn read_parts(root: Element, castings: [Casting]) -> (List<Part>, List<Unsung>) 
     if staves > staves_left { fail ScoreError.too_many_staves }
     if element.children.size > max_bars { fail ScoreError.too_many_bars }
     staves_left -= staves
-    parts.push(Part { name, staves, bars: notation.read_part(element, staves) })
+    parts.push(Part { name, staves, bars: notation.read_part(element, staves), lyric_lines })
   }
 
   if unused.first() is some(casting) { fail ScoreError.no_part(casting.part) }

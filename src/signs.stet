@@ -2,7 +2,7 @@
 // those of all the parts are put together.
 import ./directions { Jump, JumpWords, Reading, Source }
 import ./meter { Ticks }
-import ./notation { Timeline }
+import ./notation { Timeline, for_each_bar }
 import ./tree { Element }
 import ./verses { Stretch, Verses }
 import ./words { Harmless, Words, wording }
@@ -202,16 +202,6 @@ fn is_inner_barline(element: Element, has_notes_after: Bool) -> Bool {
   if element.tag != "barline" or element.text_of("bar-style") == "none" { return false }
   location = element.attribute("location") else return has_notes_after
   location is not ("left" | "right")
-}
-
-fn for_each_bar(part: Element, visit: fn(Size, Element, Timeline)) {
-  timelines = notation.timelines(part)
-  var at = 0
-  for measure in part.children {
-    if measure.tag != "measure" { continue }
-    visit(at, measure, timelines[at])
-    at += 1
-  }
 }
 
 fn read_part(edit signs: List<Signs>, part: Element, surveys: [Survey], harmless: Harmless) {
