@@ -519,3 +519,19 @@ test "a hymn doesn't pass if each verse is attached to a different voice" {
   expect unchecked_lines(checked([("Soprano/Alto", bars.join("|"))]))
     == ["unchecked: bar 2, all voices: it has several verses and is sung once, so give --verses"]
 }
+
+test "a tie that changes voice between chords leaves both voices unchecked" {
+  women = "G4~+D5:4 | E4+~G4:4 | E4~+G4:2 ~E4+A4:2 | F4~+B4:2 D4+~F4:2"
+  expect text(checked([("S/A", women), ("Bass", "G2:4 | C3:4 | C3:4 | F3:2 B2:2")])) == """
+    Voices: Soprano C4-A5, Alto G3-D5, Bass E2-D4
+    Sung order: 1-4
+
+    bar 4, beat 3, Bass: leap of a diminished fifth, F3 to B2
+
+    unchecked: bar 2, Soprano and Alto: a tie passes from one voice to the other
+    unchecked: bar 4, Soprano and Alto: a tie passes from one voice to the other
+
+    1 fault, and 2 passages couldn't be checked.
+
+    """
+}
