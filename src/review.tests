@@ -247,10 +247,45 @@ fn motion(before: Sound, now: Sound) -> Int? {
   if now.is_struck { (try now.semitone) - (try before.semitone) } else { none }
 }
 
+// The bars in which a tie ends, having gone from one note of a chord to the other note of the next.
+fn with_passed_ties(bars: [WrittenBar], order: [Int], form: Form) -> Set<Int> {
+  var found = Set<Int>(), before = List<Note>()
+  for at in order {
+    bar = bars[at]
+    has_chords = form.shares_staff and bar.single_from is none and bar.fits_chords()
+    for beat, upper in bar.voices[0] {
+      if upper is :hold and beat > 0 { continue }
+      var chord = List<Note>()
+      if has_chords and upper is :sing(high) and bar.voices[1][beat] is :sing(low) {
+        chord = [high, low]
+      }
+
+      for voice, note in chord {
+        other = before.get(1 - voice) else continue
+        if other.ties_forward and note.ties_back and other.key == note.key { found.add(at) }
+      }
+
+      before = chord
+    }
+  }
+
+  found
+}
+
 // Each fault is the outline of its line in the report. `in_unison` has written bars and beats.
-fn model_faults(bars: [WrittenBar], order: [Int], in_unison: Set<(Int, Int)> = Set()) -> Set<Text> {
+fn model_faults(
+  bars: [WrittenBar],
+  order: [Int],
+  unchecked: Set<Int>,
+  in_unison: Set<(Int, Int)> = Set(),
+) -> Set<Text> {
   var faults = Set<Text>(), before = [Sound {}, Sound {}]
   for step, bar in order {
+    if unchecked.has(bar) {
+      before = [Sound {}, Sound {}]
+      continue
+    }
+
     voices = bars[bar].voices
     for beat in 0..voices[0].size {
       is_inside = in_unison.has((bar, beat))
@@ -314,15 +349,24 @@ fn outline(line: Str) -> Text {
   "{place}: {(fault else "").cut(' ').0} {line.cut_text("coming from bar ").1 else ""}"
 }
 
+// Nothing is unchecked but both voices in the bars with passed ties.
+fn expect_report(result: Review, expected: Set<Text>, passed_ties: Set<Int>) {
+  reason = "a tie passes from one voice to the other"
+  gaps = passed_ties.keys()
+    .flat_map(bar => [Gap { bar, voice: 0, reason }, Gap { bar, voice: 1, reason }])
+  expect Set.of(result.gaps) == Set.of(gaps)
+
+  faults =
+    printed_lines(result).filter(line => not line.ends_with(reason)).map(line => outline(line))
+  expect Set.of(faults) == expected and faults.size == expected.size
+}
+
 test "the report has exactly the faults of the piece as it's sung" (piece: Piece, form: Form) {
   (bars, order) = write_out(piece, form)
   result = of(engrave(bars, form.shares_staff), Settings {})
   expect result.route.bars.map(bar => Int(bar)) == order
-  expect result.gaps.is_empty()
-
-  faults = printed_lines(result).map(line => outline(line))
-  expected = model_faults(bars, order)
-  expect Set.of(faults) == expected and faults.size == expected.size
+  unchecked = with_passed_ties(bars, order, form)
+  expect_report(result, model_faults(bars, order, unchecked), unchecked)
 }
 
 // The ends are counted along the written beats, and an end without its beat takes in its bar.
@@ -380,11 +424,8 @@ test "with unison passages too, the report has exactly the faults of the piece" 
   }
 
   result = of(engrave(bars, form.shares_staff), Settings { unisons })
-  expect result.gaps.is_empty()
-
-  faults = printed_lines(result).map(line => outline(line))
-  expected = model_faults(bars, order, in_unison)
-  expect Set.of(faults) == expected and faults.size == expected.size
+  unchecked = with_passed_ties(bars, order, form)
+  expect_report(result, model_faults(bars, order, unchecked, in_unison), unchecked)
 }
 
 test "each parallel's line, whole or short, dismisses it and nothing else" (
