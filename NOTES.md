@@ -50,6 +50,8 @@
   and fifths by contrary motion, aren't.
 - Any two voices can cross. Their sections say which belongs on top, or else the score's order does.
 - A tie needs both of its ends, on the same pitch. Otherwise the second note is sung afresh.
+- A tie that passes between voices counts even from an unchecked bar, or over a step that's in doubt.
+  The bar where it ends still has to add up. A chord of two equal pitches has no upper or lower note.
 - A fault is reported once, at the note that's arrived at, however often it's sung.
 
 **Unison**

@@ -60,9 +60,7 @@ pub fn Sung.is_held(self) -> Bool {
   claim if result { @move() is some(move) and move.semitones() == 0 }
 
   previous = @previous else return false
-  previous.tone.ties_forward
-    and @note.tone.ties_back
-    and previous.tone.pitch.height() == @pitch().height()
+  previous.tone.is_tied_to(@note.tone)
 }
 
 pub fn Sung.move(self) -> Move? { Move { from: (try @previous).tone.pitch, to: @pitch() } }

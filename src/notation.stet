@@ -452,3 +452,7 @@ fn Tone.add_tie(edit self, tie: Element) {
   if tie.attribute("type") == "start" { @ties_forward = true }
   if tie.attribute("type") == "stop" { @ties_back = true }
 }
+
+pub fn Tone.is_tied_to(self, next: Tone) -> Bool {
+  @ties_forward and next.ties_back and @pitch.height() == next.pitch.height()
+}

@@ -21,6 +21,7 @@ pub table Obstacle | reason: Str {
   blank            | "some of its beats have no note or rest printed"
   crowded          | "its staff has more than two voices at once"
   unwritten        | "only the other voice on its staff is written"
+  passed_tie       | "a tie passes from one voice to the other"
   misaligned       | "its part doesn't have as many bars as the others"
   mixed_meters     | "the parts have time signatures of different lengths"
   wrong_length     | "its notes can't be lined up until the bar adds up"

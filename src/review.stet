@@ -1,4 +1,5 @@
 // Runs every check on a score, and accounts for whatever they couldn't look at.
+import ./chords
 import ./faults
 import ./finding { Finding, Findings, Gap }
 import ./jumps
@@ -218,6 +219,7 @@ pub fn of(root: Element, settings: Settings) -> Review {
 
   ranges = grid.voices.map(voice => range_of(voice, settings.ranges))
   timings = lengths.check(edit grid, marks, route, edit findings)
+  mark_passed_ties(edit grid, route)
   check_notes(grid, ranges, spans, route, edit findings.found)
 
   in_order = findings.found.keys().sorted_by(found => (found.bar, found.time, Int(found.kind)))
@@ -270,6 +272,26 @@ fn place(
   }
 
   (passages.map(one => one.span(bars, timings)), dues)
+}
+
+// This comes after the bars are timed, since a tie casts no doubt on their lengths.
+fn mark_passed_ties(edit grid: Score, route: Route) {
+  claim lengths.only_marks_unclear(old grid, grid)
+
+  // A step that's been cut may still be sung, so its ties count too.
+  arrivals = Route { bars: route.bars }.arrivals()
+  for edit voice in grid.voices {
+    tied_into = Set.of(arrivals.filter_map(arrival => {
+      from = voice.chords[try arrival.from].last
+      if chords.passes_tie(from, voice.chords[arrival.bar].first) { arrival.bar } else { none }
+    }))
+
+    for bar, edit cell in voice.cells {
+      if cell is :clear(_) and (voice.chords[bar].has_passed_tie or tied_into.has(bar)) {
+        cell = :unclear(:passed_tie)
+      }
+    }
+  }
 }
 
 fn check_notes(

@@ -544,19 +544,20 @@ test "verses that the order has no room for are marked, at their end, and hide n
     if times > 0 and lines > times { sung_too_seldom.push(bar) }
   }
 
-  expect printed_lines(of(root, Settings {}))
-    == without_lyrics
-      + if sung_once.max() is some(bar) {
-        [
-          "unchecked: bar {bar + 1}, all voices: it has several verses and is sung once, so give --verses",
-        ]
-      } else if sung_too_seldom.max() is some(bar) {
-        [
-          "unchecked: bar {bar + 1}, all voices: it has more verses than times it's sung, so give --verses",
-        ]
-      } else {
-        []
-      }
+  printed = printed_lines(of(root, Settings {}))
+  expect printed.filter(line => not line.ends_with("--verses")) == without_lyrics
+  expect printed.filter(line => line.ends_with("--verses"))
+    == if sung_once.max() is some(bar) {
+      [
+        "unchecked: bar {bar + 1}, all voices: it has several verses and is sung once, so give --verses",
+      ]
+    } else if sung_too_seldom.max() is some(bar) {
+      [
+        "unchecked: bar {bar + 1}, all voices: it has more verses than times it's sung, so give --verses",
+      ]
+    } else {
+      []
+    }
 }
 
 table Scrap     | text: Str {

@@ -1,6 +1,7 @@
 // A score as a grid, with a cell for each voice in each bar.
 import printf
 import unicode
+import ./chords { Chords }
 import ./meter { Meter }
 import ./notation { PartBar }
 import ./section { Section }
@@ -25,6 +26,7 @@ pub data Voice {
   section: Section?,
   staff: Size,
   cells: List<Cell>,
+  chords: List<Chords>,  // Those of its staff, for each bar.
 }
 
 pub data Score { bars: List<Bar>, voices: List<Voice>, accompaniment: List<Text> }
@@ -229,6 +231,12 @@ fn add_voices(edit voices: List<Voice>, part: Part, bar_count: Size, spans: [Spa
       })
     }
 
+    staff_chords = if bars.size == bar_count {
+      bars.map(chords.read)
+    } else {
+      List.filled(bar_count, Chords {})
+    }
+
     var names = Names {
       taken: Set.of(voices.flat_map(voice => [voice.name, voice.undivided_name])),
     }
@@ -240,6 +248,7 @@ fn add_voices(edit voices: List<Voice>, part: Part, bar_count: Size, spans: [Spa
         section: sections.get(at) else sections.first(),
         staff: staff_number,
         cells: pairs.map(pair => if at == 0 { pair.upper } else { pair.lower }),
+        chords: staff_chords,
       })
     }
   }
