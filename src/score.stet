@@ -75,6 +75,8 @@ pub fn Voice.closeness(self, name: Str) -> Int {
 }
 
 pub fn read(root: Element, castings: [Casting], spans: [Span] = [], dues: [Due] = []) -> Score {
+  claim if succeeds { result.bars.size > 0 }
+
   if root.tag != "score-partwise" { fail ScoreError.not_partwise }
   (parts, unsung) = read_parts(root, castings)
 
