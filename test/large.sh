@@ -40,6 +40,15 @@ def words(text):
 LYRICS = "<lyric><text>O</text></lyric>" * 2
 write("words.xml", [("S", ["".join(words(f"word {n}") for n in range(300_000)) + note("C", 5) * 4])])
 write("verses.xml", [("S", [words("Prayerfully") + note("C", 5, LYRICS) * 4] * 10_000)])
+
+# Each chord's two notes have a verse each, and every other chord takes over a tie.
+def tied(kind, verse):
+    return f'<tie type="{kind}"/><lyric number="{verse}"><text>O</text></lyric>'
+
+CHORDS = (note("G", 4, tied("start", 1)) + note("D", 5, "<chord/>" + tied("start", 2))
+          + note("E", 4, tied("stop", 1)) + note("G", 4, "<chord/>" + tied("stop", 2)))
+SPLIT = CHORDS + words("D.C.") + words("al Fine") + '<barline location="middle"/>' + CHORDS
+write("ties.xml", [("SA", [SPLIT] * 10_000)])
 END
 
 code=0
@@ -67,3 +76,10 @@ test "$(grep -c '"word [0-9]*"$' out)" = 299999
 
 "$PROGRAM" . verses.xml --harmless prayerfully --verses 1-10000 > out
 grep -q '^Sung order: 1-10000, 1-10000$' out
+
+code=0
+"$PROGRAM" . ties.xml > out || code=$?
+test "$code" = 3
+grep -q 'bars 1-10000, all voices: a tie passes from one voice to the other' out
+grep -q 'bars 1-10000, all voices: .* followed: "D.C. al Fine"' out
+grep -q 'bar 10000, all voices: it has several verses' out
