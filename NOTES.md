@@ -1,6 +1,10 @@
 # Notes
 
 ## Open questions
+- **Should `--harmless` silence a jump that's unchecked for where it stands in its bar?** It does, both
+  in mid-bar and before a barline inside the bar. The jump then isn't followed, and the score can pass.
+- **Does a bare "Coda" or coda sign belong to a "D.S. al" at the same bar's end?** Only "al Coda" and
+  "al Fine" are joined to a jump. So that one is still a To Coda, and can hide a forgotten one.
 - **Can a short line tell apart parallels within a hundredth of a beat?** It can't, since beats are
   printed to two places. That takes 256th notes or shorter.
 
