@@ -1,10 +1,11 @@
+import ./checking { checked }
 import ./review { Settings }
 import ./shorthand
 
 // The same fifths come twice, and the soprano ends with a leap.
 fn dismissing(file: Str) -> Review {
   parts = [("S", "( C5 D5 C5:2 | D5:2 G#4:2 )"), ("A", "( F4 G4 E4 F4 | G4:2 E4:2 )")]
-  var result = review.of(shorthand.score(parts), Settings {})
+  var result = checked(parts)
   dismiss(edit result, file)
   result
 }
@@ -51,7 +52,7 @@ test "the same notes are told apart by the way that the choir comes to them" {
   parts = [("S", "C5:4 | ( D5:4 | C5:4 )"), ("A", "F4:4 | ( G4:4 | F4:4 )")]
   on_the_way_back = "{second}, coming from bar 3"
   (meant, left) = each((second, on_the_way_back[..]), (on_the_way_back[..], second))
-  var result = review.of(shorthand.score(parts), Settings {})
+  var result = checked(parts)
   dismiss(edit result, meant)
   expect result.findings.filter(found => found.bar == 1).map(found => report.line(result, found))
     == [left]
@@ -102,7 +103,7 @@ test "a parallel that several lines match is counted once, and they all match" {
     bar 1, beat 3, Soprano and Bass: parallel fifths, G4/C3 to A4/D3
     bar 1, beat 3, Tenor and Bass: parallel octaves
     """
-  var result = review.of(shorthand.score(parts), Settings {})
+  var result = checked(parts)
   dismiss(edit result, file)
   expect report.text(result).lines()[3..] == [
     "bar 1, beat 3, Soprano and Tenor: parallel fifths, G4/C4 to A4/D4",
@@ -120,7 +121,7 @@ test "a short line goes for just the way into its bar that it names" {
     ("B", "D3:4 | ( $ E3:4 | F#3:4 ) | B2:4 !Fine | D3:4 !D.S._al_Fine"),
   ]
   straight_on = "bar 2, beat 1, S and B: parallel fifths"
-  var result = review.of(shorthand.score(parts), Settings {})
+  var result = checked(parts)
   dismiss(edit result, "{straight_on}\n{straight_on}, coming from bar 5")
   expect result.findings.filter(found => found.bar == 1).map(found => report.line(result, found))
     == ["{straight_on}, C#5/F#3 to B4/E3, coming from bar 3"]
@@ -129,14 +130,14 @@ test "a short line goes for just the way into its bar that it names" {
 
 test "a short line may name a voice that has a comma" {
   parts = [("Tenor, solo", "G3:2 A3:2"), ("Bass", "G3:2 A3:2")]
-  var result = review.of(shorthand.score(parts), Settings {})
+  var result = checked(parts)
   dismiss(edit result, "bar 1, beat 3, Tenor, solo and Bass: parallel unisons")
   expect result.dismissed == 1 and result.findings.is_empty()
 }
 
 test "dismissing the fifths that are sung straight on leaves those on the repeat" {
   parts = [("Soprano", "G4:4 | ( A4:4 | C5:4 | B4:4 )"), ("Bass", "C3:4 | ( D3:4 | C3:4 | E3:4 )")]
-  var result = review.of(shorthand.score(parts), Settings {})
+  var result = checked(parts)
   dismiss(edit result, "bar 2, beat 1, Soprano and Bass: parallel fifths")
   expect report.text(result).lines()[3..] == [
     "bar 2, beat 1, Soprano and Bass: parallel fifths, B4/E3 to A4/D3, coming from bar 4",

@@ -1,10 +1,6 @@
+import ./checking { order, show_route, signs_in }
 import ./shorthand
 import ./signs
-
-fn order(music: Str) -> Text {
-  route = unfold(signs.read(shorthand.score([("Soprano", music)]), music.count("|") + 1))
-  shorthand.show_route(route)
-}
 
 test order {
   "| !D.C."                                => "1 2 1 2"
@@ -82,18 +78,17 @@ test "a section's name is a heading only where a section could start" {
 
 test "a jump that's only in a part of another length is doubted" {
   root = shorthand.score([("Soprano", "| !D.C."), ("Alto", "| |")])
-  expect shorthand.show_route(unfold(signs.read(root, 3))) == "1 2 / 3 unclear_direction@2"
+  expect show_route(unfold(signs.read(root, 3))) == "1 2 / 3 unclear_direction@2"
 }
 
 test "so is any other sign that's only there, unless the other parts have it too" {
   sign = each("(", ")", "[1", "$", "@", "!Fine", "!To_Coda", "!tacet", "!bis", "!Refrain =")
   longer = "| {sign} | |"
-  alone = unfold(signs.read(shorthand.score([("Soprano", "| |"), ("Piano", longer)]), 3))
+  alone = unfold(signs_in([("Soprano", "| |"), ("Piano", longer)]))
   expect alone.doubts.map(doubt => doubt.bar) == [1]
 
   music = "| {sign} |"
-  expect signs.read(shorthand.score([("Soprano", music), ("Piano", longer)]), 3)
-    == signs.read(shorthand.score([("Soprano", music)]), 3)
+  expect signs_in([("Soprano", music), ("Piano", longer)]) == signs_in([("Soprano", music)])
 }
 
 test "a repeat sign doesn't send the choir back over a jump" {
@@ -114,9 +109,7 @@ const markings: List<Str> = [
 ]
 
 test "whatever the signs, the choir is never sure to run on where the score says to stop" {
-  marked = markings.map(marking => {
-    signs.read(shorthand.score([("Soprano", "{marking} |")]), 2)[0]
-  })
+  marked = markings.map(marking => signs_in([("Soprano", "{marking} |")])[0])
 
   var bars = List.filled(5, Signs {})
   for choice in 0..marked.size.pow(4) {

@@ -1,12 +1,9 @@
+import ./checking { checked }
 import ./pitch { Range }
 import ./review { NoSuchVoice, OwnRange, Settings }
 import ./score { Casting }
 import ./shorthand
 import ./words { Harmless }
-
-fn checked(parts: [(Str, Str)], settings: Settings = Settings {}) -> Review {
-  review.of(shorthand.score(parts), settings)
-}
 
 test "a clean score says so" {
   result = checked([("Soprano", "C5:4 | B4:4 )"), ("Piano", "C4:4 | D4:4")])

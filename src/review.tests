@@ -1,4 +1,5 @@
 // Compares the whole review with a slow model, which writes the performance out beat by beat.
+import ./checking { details }
 import ./intended
 import ./report
 import ./shorthand
@@ -332,17 +333,6 @@ fn model_faults(
   faults
 }
 
-// The report's lines between its heading and its summary.
-fn printed_lines(result: Review) -> List<Text> {
-  text = report.text(result)
-  lines = text.lines()
-  lines[2 + result.passages.size..lines.size - 1].filter_map(line => if line.is_empty() {
-    none
-  } else {
-    "{line}"
-  })
-}
-
 // A line's place, its voices, the first word of its fault, and the bar that the choir comes from.
 fn outline(line: Str) -> Text {
   (place, fault) = line.cut_text(": ")
@@ -356,8 +346,7 @@ fn expect_report(result: Review, expected: Set<Text>, passed_ties: Set<Int>) {
     .flat_map(bar => [Gap { bar, voice: 0, reason }, Gap { bar, voice: 1, reason }])
   expect Set.of(result.gaps) == Set.of(gaps)
 
-  faults =
-    printed_lines(result).filter(line => not line.ends_with(reason)).map(line => outline(line))
+  faults = details(result).filter(line => not line.ends_with(reason)).map(line => outline(line))
   expect Set.of(faults) == expected and faults.size == expected.size
 }
 
@@ -433,13 +422,13 @@ test "each parallel's line, whole or short, dismisses it and nothing else" (
   form: Form,
 ) {
   whole = of(engrave(write_out(piece, form).0, form.shares_staff), Settings {})
-  lines = printed_lines(whole)
+  lines = details(whole)
   for at, line in lines {
     if not line.contains("parallel") { continue }
     for entry in [line, without_notes(line)] {
       var result = copy whole
       intended.dismiss(edit result, entry)
-      expect printed_lines(result)
+      expect details(result)
         == lines[..at] + lines[at + 1..] + ["1 parallel dismissed as intended."]
     }
   }
@@ -457,7 +446,7 @@ fn in_another_key(take root: Element, steps: Int, semitones: Int) -> Element {
 }
 
 fn parallel_lines(result: Review) -> List<Text> {
-  printed_lines(result).filter(line => line.contains(": parallel "))
+  details(result).filter(line => line.contains(": parallel "))
 }
 
 fn without_notes(line: Str) -> Text {
@@ -504,8 +493,8 @@ test "--verses is just a segno and a D.S. con rep." (piece: Piece, form: Form, e
   expect told.route.bars == printed.route.bars and told.verdict() == printed.verdict()
 
   // If the jump can't be followed, only a printed segno is left over.
-  expect printed_lines(told).filter(line => not line.contains("uses the segno"))
-    == printed_lines(printed).filter(line => not line.contains("uses the segno"))
+  expect details(told).filter(line => not line.contains("uses the segno"))
+    == details(printed).filter(line => not line.contains("uses the segno"))
 }
 
 // The lines of lyrics under the first note or rest of one bar, in the top or the bottom part.
@@ -536,7 +525,7 @@ test "verses that the order has no room for are marked, at their end, and hide n
 ) {
   (bars, order) = write_out(piece, form)
   var root = engrave(bars, form.shares_staff)
-  without_lyrics = printed_lines(of(root, Settings {}))
+  without_lyrics = details(of(root, Settings {}))
   var sung_once = List<Int>(), sung_too_seldom = List<Int>()
   for (bar, lines) in add_lyrics(edit root, underlays) {
     times = order.count(other => other == bar)
@@ -544,7 +533,7 @@ test "verses that the order has no room for are marked, at their end, and hide n
     if times > 0 and lines > times { sung_too_seldom.push(bar) }
   }
 
-  printed = printed_lines(of(root, Settings {}))
+  printed = details(of(root, Settings {}))
   expect printed.filter(line => not line.ends_with("--verses")) == without_lyrics
   expect printed.filter(line => line.ends_with("--verses"))
     == if sung_once.max() is some(bar) {
@@ -595,7 +584,7 @@ test "however muddled the score, each bar is sung or is marked unchecked" (
   }
 
   expect report.text(result).contains("\nunchecked: ") == not result.gaps.is_empty()
-  lines = printed_lines(result)
+  lines = details(result)
   for gap in result.gaps {
     voice = if gap.voice is some(at) { result.score.voices[at].name[..] } else { "all voices" }
     expect lines.any(line => covers(line, gap.bar + 1, voice, gap.reason))

@@ -9,7 +9,6 @@
 // double barline, and `.` a final one. `!` starts a direction, as in `!D.C._al_Fine`, and `$` and
 // `@` are the segno and coda symbols.
 import scan
-import ./route { Route }
 import ./tree { Element }
 
 // Parses the little XML that tests need, with attributes in single quotes.
@@ -179,17 +178,4 @@ pub fn ways_to_print() -> List<Text> {
     "<dynamics><other-dynamics>TEXT</other-dynamics></dynamics>",
   ].map(mark => "[1 r`<notations>{mark}</notations>`")
   directions + notations + [ending("start", "1", "TEXT")]
-}
-
-// The bar numbers in sung order, with a slash at each cut, and then the doubts.
-pub fn show_route(route: Route) -> Text {
-  var words = List<Text>()
-  for step, bar in route.bars {
-    words.push("{bar + 1}")
-    if route.cuts.has(bar) and route.bars.get(step + 1) is some(next) and next > bar {
-      words.push("/")
-    }
-  }
-
-  (words + route.doubts.map(doubt => "{doubt.confusion.name}@{doubt.bar + 1}")).join(" ")
 }

@@ -1,11 +1,5 @@
-import ./jumps
+import ./checking { order, order_of }
 import ./shorthand { ending, ways_to_print }
-
-fn order_of(parts: [(Str, Str)]) -> Text {
-  shorthand.show_route(jumps.unfold(read(shorthand.score(parts), parts[0].1.count("|") + 1)))
-}
-
-fn order(music: Str) -> Text { order_of([("Soprano", music)]) }
 
 test "a sign counts at the edges of its bar, and is doubted in the middle" {
   expect order("C4 C4 !D.C. C4") == "1 1"

@@ -1,24 +1,13 @@
+import ./checking { body, checked }
 import ./finding { Finding }
 import ./intended
 import ./lengths { Timing }
 import ./meter
-import ./report
-import ./review { Review, Settings }
-import ./shorthand
+import ./review { Settings }
 
-fn checked(parts: [(Str, Str)], unisons: [Text]) -> Review {
-  review.of(shorthand.score(parts), Settings { unisons })
+fn lines(parts: [(Str, Str)], unisons: [Text]) -> List<Text> {
+  body(checked(parts, Settings { unisons }))
 }
-
-// The report's lines after its heading.
-fn body(result: Review) -> List<Text> {
-  text = report.text(result)
-  (text.cut_text("\n\n").1 else "").lines()
-    .filter(line => not line.is_empty())
-    .map(line => "{line}")
-}
-
-fn lines(parts: [(Str, Str)], unisons: [Text]) -> List<Text> { body(checked(parts, unisons)) }
 
 const all_clear = "No faults. Every bar of every voice was checked."
 
@@ -52,7 +41,7 @@ test "a jump from one passage to another is inside, and a line for what's left o
     ("Bass", "( G3:2 A3:2 | [1 E3:2 F3:2 ) | [2 C4:4 ."),
   ]
   left_out = "bar 1, beat 3, Soprano and Bass: parallel octaves, G4/G3 to A4/A3"
-  var result = checked(parts, ["1-1", "3-3"])
+  var result = checked(parts, Settings { unisons: ["1-1", "3-3"] })
   intended.dismiss(edit result, left_out)
   expect body(result) == [
     "bar 1, beat 1, Soprano and Bass: parallel octaves, F4/F3 to G4/G3, coming from bar 2",
@@ -131,7 +120,7 @@ test "a note that's struck inside has to match one that's held from outside, and
 test "a wrong note comes after its beat's other faults, and can't be dismissed" {
   parts = [("Bass", "F3:2 B3:2"), ("Soprano", "C4:2 F#4:2"), ("Alto", "r:2")]
   wrong = "bar 1, beat 3, Soprano and Bass: not in unison, F#4 against B3"
-  var result = checked(parts, ["1:3-1=Soprano,Bass"])
+  var result = checked(parts, Settings { unisons: ["1:3-1=Soprano,Bass"] })
   intended.dismiss(edit result, wrong)
   expect body(result)[..5] == [
     "bar 1, beat 3, Soprano and Bass: parallel fifths, C4/F3 to F#4/B3",
@@ -165,7 +154,7 @@ test "both halves of a section are named together while they share a note" {
 
 test "a bar that isn't understood is still unchecked inside a passage" {
   parts = [("S", "G4:4 | !unis. G4:4"), ("A", "F4:4`<cue/>` | G4:4")]
-  expect checked(parts, ["1-2"]).verdict() == :incomplete
+  expect checked(parts, Settings { unisons: ["1-2"] }).verdict() == :incomplete
   expect lines(parts, ["1-2"]) == lines(parts, [])
 }
 
@@ -280,7 +269,8 @@ test "a voice that stops early is read as if it were filled out" {
 
 test "where a voice stops early, a barline is still at the bar's end, and words are inside it" {
   expect lines([("S/A", "C5:2 G4 A4 & E4:2 )")], ["1:3-1"]) == [all_clear]
-  expect checked([("S/A", "C5:2 G4 A4 & E4:2 !D.C.")], ["1:3-1"]).verdict() == :incomplete
+  expect checked([("S/A", "C5:2 G4 A4 & E4:2 !D.C.")], Settings { unisons: ["1:3-1"] }).verdict()
+    == :incomplete
 }
 
 test "a voice that already adds up isn't carried on by one that's too long" {
@@ -340,8 +330,8 @@ test "whatever the lengths of four voices, carrying some on leaves no more of th
   women = music.replace("BAR", "{layers[0]} & {layers[1]}")
   men = music.replace("BAR", "{layers[2]} & {layers[3]}")
   parts = [("S/A", women[..]), ("Bass", men[..])]
-  before = checked(parts, [])
-  after = checked(parts, ["1-2{each("", "=Soprano,Alto", "=Bass")}"])
+  before = checked(parts)
+  after = checked(parts, Settings { unisons: ["1-2{each("", "=Soprano,Alto", "=Bass")}"] })
   for at, voice in before.score.voices {
     if voice.cells[bar] is :clear(_) { expect after.score.voices[at].cells[bar] is :clear(_) }
   }
@@ -395,8 +385,11 @@ test "however muddled the bars, a passage hides no fault but octaves and unisons
   men = tenor.join(" | ")
   parts = [("S/A", women[..]), ("Tenor", men[..])]
   [first, last] = ends.map(end => Int(end) % (bars.size * 4)).sorted() else panic("there are two")
-  before = checked(parts, [])
-  after = checked(parts, ["{first / 4 + 1}:{first % 4 + 1}-{last / 4 + 1}:{last % 4 + 1}"])
+  before = checked(parts)
+  after = checked(parts, Settings {
+    unisons: ["{first / 4 + 1}:{first % 4 + 1}-{last / 4 + 1}:{last % 4 + 1}"],
+  })
+
   is_carried_on = List.filled_by(bars.size, at => {
     bars[at].stops_for_unison(time => after.spans[0].holds(at, time))
   })
