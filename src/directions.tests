@@ -2,7 +2,7 @@ import ./shorthand
 
 // What a <direction> with this content says. `sound` is its playback settings.
 fn meaning(content: Str, sound: Str = "") -> Text {
-  xml = "<direction><direction-type>{content}</direction-type><sound{sound}/></direction>"
+  xml = shorthand.direction_xml(content, "<sound{sound}/>")
   read(shorthand.xml(xml)[0]).map(reading => name_of(reading.direction)).join(" ")
 }
 

@@ -1,5 +1,5 @@
 import ./checking { order, show_route, signs_in }
-import ./shorthand
+import ./shorthand { direction }
 import ./signs
 
 test order {
@@ -145,27 +145,23 @@ test "however a jump says where it ends, it needs the signs that it speaks of" {
     " al</words><symbol>coda</symbol>",
     " e poi la coda</words>",
   )
-  jump = "`<direction><direction-type><words>{start}{until}</direction-type></direction>`"
+  jump = direction("<words>{start}{until}")
   top = if start == "D.S." { "$" } else { "" }
   expect order("{top} !To_Coda | {jump} | @") == "1 2 1 3"
   expect order("{top} {each("", "!Fine")} | {jump}").contains("no_exit@2")
 }
 
-fn played(words: Str, sound: Str) -> Text {
-  "`<direction><direction-type><words>{words}</words></direction-type><sound {sound}/></direction>`"
-}
-
 test "the end of a jump's words belongs to it, however either is played back" {
   jump: Text = each(
-    "!D.C. {played("al Coda", "dacapo='yes'")}",
-    "!D.C. {played("al Coda", "tocoda='a'")}",
+    "!D.C. {direction("<words>al Coda</words>", "dacapo='yes'")}",
+    "!D.C. {direction("<words>al Coda</words>", "tocoda='a'")}",
     "!D.C. !al_Coda `<sound dacapo='yes'/>`",
     "!al_Coda `<sound dacapo='yes'/>`",
-    "!D.C. `<direction><direction-type><words>al</words><coda/></direction-type></direction>`",
+    "!D.C. {direction("<words>al</words><coda/>")}",
   )
   expect order("!To_Coda | {jump} | @") == "1 2 1 3"
   expect order("| {jump} | @") == "1 2 / 3 no_exit@2 unused_sign@3"
-  expect order("| !D.C. {played("al Fine", "fine='yes'")}") == "1 2 no_exit@2"
+  expect order("| !D.C. {direction("<words>al Fine</words>", "fine='yes'")}") == "1 2 no_exit@2"
 }
 
 test "in a bar with no jump, \"al Coda\" is a To Coda and \"al Fine\" changes nothing" {

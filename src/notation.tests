@@ -191,8 +191,7 @@ test "a tuplet's notes fall where they're printed, however their durations are r
     :adding_up => (at + 1) * divisions / count - at * divisions / count
   })
 
-  ratio = "<actual-notes>{count}</actual-notes><normal-notes>4</normal-notes>"
-  printed = "<type>16th</type><time-modification>{ratio}</time-modification>"
+  printed = shorthand.tuplet("16th", count, 4)
   layers = [1, 2].map(voice => {
     durations
       .map(duration => {

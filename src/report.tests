@@ -2,7 +2,7 @@ import ./checking { checked }
 import ./pitch { Range }
 import ./review { NoSuchVoice, OwnRange, Settings }
 import ./score { Casting }
-import ./shorthand
+import ./shorthand { direction, lyric, lyrics, tuplet }
 import ./words { Harmless }
 
 test "a clean score says so" {
@@ -119,8 +119,7 @@ test "a whole rest by itself fills any bar, so the pickup beside it isn't blamed
 }
 
 test "a quintuplet adds up, though its durations are rounded" {
-  ratio = "<actual-notes>5</actual-notes><normal-notes>4</normal-notes>"
-  note = "G4:0.2`<type>16th</type><time-modification>{ratio}</time-modification>` "
+  note = "G4:0.2`{tuplet("16th", 5, 4)}` "
   expect checked([("S", "G4:4 | {note.repeat(5)} G4:3")]).verdict() == :clean
 }
 
@@ -203,10 +202,6 @@ fn doubts(music: Str) -> Text {
   lines.map(line => line.trim_prefix("unchecked: bar 1, all voices: ")).join("; ")
 }
 
-fn direction(content: Str, sound: Str = "") -> Text {
-  "`<direction><direction-type>{content}</direction-type><sound{sound}/></direction>`"
-}
-
 test "words are named whatever is wrong with them, and aren't blamed for a sign" {
   cases: List<(Text, Text)> = [
     ("!Men_only C5:4", "{not_followed}: \"Men only\""),
@@ -219,8 +214,8 @@ test "words are named whatever is wrong with them, and aren't blamed for a sign"
       "{direction("<words>Sing</words><words>twice</words>")} C5:4",
       "{not_understood}: \"Sing twice\"",
     ),
-    ("C5:4 {direction("<words>D.S.</words>", " dacapo='yes'")}", "{not_understood}: \"D.S.\""),
-    ("C5:4 {direction("<words>dolce</words><segno/>", " dacapo='yes'")}", not_understood),
+    ("C5:4 {direction("<words>D.S.</words>", "dacapo='yes'")}", "{not_understood}: \"D.S.\""),
+    ("C5:4 {direction("<words>dolce</words><segno/>", "dacapo='yes'")}", not_understood),
     ("{direction("<words>dolce</words><image/>")} C5:4", not_understood),
     ("C5:4`<notations><other-notation smufl='x'/></notations>`", not_understood),
     (
@@ -253,12 +248,8 @@ test "harmless words don't hide the step out of their bar, and others still do" 
 }
 
 test "a wording is matched as a whole, whatever its case and spacing" {
-  parts = [
-    (
-      "Soprano",
-      "!Très_doux,_lié C5:4 | `<direction><direction-type><image/></direction-type></direction>` C5:4",
-    ),
-  ]
+  music = "!Très_doux,_lié C5:4 | {direction("<image/>")} C5:4"
+  parts = [("Soprano", music[..])]
   same = each("TRÈS DOUX, LIÉ", " très\tdoux,\u{a0} lié ", "Très doux,lié", "Tre\u{300}s doux, lié")
   expect word_lines(checked(parts, calling_harmless([same])))
     == ["unchecked: bar 2, all voices: {not_understood}"]
@@ -291,8 +282,8 @@ fn settings_for_words() -> List<Text> {
     "B4 {direction("<words>WORDS</words><segno/>")} B4:3",
     "B4:4 {direction("<words>WORDS</words><coda/>")}",
     "{direction("<words>WORDS</words><image/>")} B4:4",
-    "B4:4 {direction("<words>WORDS</words>", " dacapo='yes'")}",
-    "B4:4 {direction("<words>WORDS</words>", " dacapo='yes' time-only='2'")}",
+    "B4:4 {direction("<words>WORDS</words>", "dacapo='yes'")}",
+    "B4:4 {direction("<words>WORDS</words>", "dacapo='yes' time-only='2'")}",
     "B4:4`<notations><other-notation smufl='x'>WORDS</other-notation></notations>`",
   ]
 }
@@ -320,13 +311,13 @@ test "a jump in harmless words is followed if it was before, and only then" {
   expect after_dismissing("D.S. prayerfully").contains("no telling which segno")
 }
 
-const two_lines =
-  "`<lyric number='1'><text>O</text></lyric><lyric number='2'><text>We</text></lyric>`"
-
-const hymn = "F4:4{two_lines} | G4:4{two_lines} | B4:4{two_lines}"
+fn hymn() -> Text {
+  two_lines = "`{lyric(1)}{lyric(2)}`"
+  "F4:4{two_lines} | G4:4{two_lines} | B4:4{two_lines}"
+}
 
 test "a hymn with several verses, and no sign to go back, doesn't pass" {
-  result = checked([("Soprano", "{hymn} .")])
+  result = checked([("Soprano", "{hymn()} .")])
   expect result.verdict() == :incomplete
   expect text(result) == """
     Voices: Soprano C4-A5
@@ -340,7 +331,7 @@ test "a hymn with several verses, and no sign to go back, doesn't pass" {
 }
 
 test "--verses sends the choir back, and the step is checked" {
-  music = "{hymn} = | C5:2`<lyric><text>A</text></lyric>` C5:2 ."
+  music = "{hymn()} = | C5:2{lyrics(1)} C5:2 ."
   expect text(checked([("Soprano", music)], Settings { verses: "1-3" })) == """
     Voices: Soprano C4-A5
     Sung order: 1-3, 1-4
@@ -353,7 +344,7 @@ test "--verses sends the choir back, and the step is checked" {
 }
 
 test "--verses none says that nobody goes back" {
-  expect text(checked([("Soprano", "{hymn} .")], Settings { verses: "none" })) == """
+  expect text(checked([("Soprano", "{hymn()} .")], Settings { verses: "none" })) == """
     Voices: Soprano C4-A5
     Sung order: 1-3
 
@@ -364,7 +355,7 @@ test "--verses none says that nobody goes back" {
 
 test "verses that --verses leaves out are still marked" {
   (verses, bar) = each(("1-2", 3), ("2-3", 1), ("3-3", 2))
-  expect unchecked_lines(checked([("Soprano", hymn)], Settings { verses })) == [
+  expect unchecked_lines(checked([("Soprano", hymn())], Settings { verses })) == [
     "unchecked: bar {bar}, all voices: it has several verses and is sung once, so give --verses",
   ]
 }
@@ -383,8 +374,6 @@ test "a jump that's written where the verses end has to go where they start" {
   expect text(checked(parts, Settings { verses: "2-3" })) == text(checked(parts))
   expect checked(parts, Settings { verses: each("1-3", "3-3") }).verdict() == :incomplete
 }
-
-fn lyrics(lines: Size) -> Text { "`{"<lyric><text>la</text></lyric>".repeat(lines)}`" }
 
 test "a repeat with more verses than passes is marked, though its words are in a skipped part" {
   melody = "( F4:4{lyrics(4)} | G4:4{lyrics(4)} ) | B4:4{lyrics(1)} ."
@@ -482,7 +471,7 @@ test "a jump gets the report of a single direction, wherever in its bar its end 
   (start, sound) = each(
     ("D.C.", ""),
     ("Dal Segno", ""),
-    ("D.S.", " dalsegno='a'"),
+    ("D.S.", "dalsegno='a'"),
     ("D.C. con rep.", ""),
     ("D.C. twice", ""),
   )
@@ -506,8 +495,8 @@ test "the end of a jump's words isn't quoted at length with every jump" {
 }
 
 test "a hymn doesn't pass if each verse is attached to a different voice" {
-  one = "`<lyric number='1'><text>O</text></lyric>`"
-  two = "`<lyric number='2'><text>We</text></lyric>`"
+  one = "`{lyric(1)}`"
+  two = "`{lyric(2)}`"
   bars = [
     "F4:2{one} G4:2{one} & D4:2{two} E4:2{two}",
     "A4:2{one} B4:2{one} & F4:2{two} G4:2{two}",

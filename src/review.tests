@@ -509,7 +509,7 @@ fn add_lyrics(edit root: Element, underlays: [Underlay]) -> List<(Int, Int)> {
     bar = Int(underlay.bar) % part.children.size
     edit note = part.children[bar].children.first_where(child => child.tag == "note")
       else panic("each bar has a note or a rest")
-    note.children += shorthand.xml("<lyric><text>la</text></lyric>".repeat(underlay.lines))
+    note.children += shorthand.xml(shorthand.lyric().repeat(underlay.lines))
     if note.has("pitch") {
       with_lyrics.push((bar, note.children.count(child => child.tag == "lyric")))
     }

@@ -1,4 +1,4 @@
-import ./shorthand
+import ./shorthand { down, lyric, lyrics, tuplet, up }
 
 fn names(parts: [(Str, Str)], castings: [Casting] = []) -> Text {
   read(shorthand.score(parts), castings).voices.map(voice => voice.name).join(", ")
@@ -79,9 +79,6 @@ test "what isn't a choral score is refused" {
   expect names(List.filled(65, ("S", "C5"))) fails :too_many_staves
   expect names([("S", "|".repeat(10_000))]) fails :too_many_bars
 }
-
-const up = "`<stem>up</stem>`"
-const down = "`<stem>down</stem>`"
 
 // The pitches that the voice with this name has in the bars that are understood.
 fn sung_by(name: Str, part: (Str, Str)) -> List<Text> {
@@ -172,11 +169,10 @@ test "verses are lines of lyrics that are printed under one note, even in a skip
 }
 
 test "a skipped part's verses count however many bars it has" {
-  line = "<lyric><text>la</text></lyric>"
   (melody, expected) = each(
-    ("G4`{line.repeat(3)}`", [3, 0]),
-    ("G4`{line}` | G4`{line.repeat(2)}` G4`{line}`", [1, 2]),
-    ("G4 | G4 | G4`{line.repeat(3)}` | G4`{line}`", [0, 3]),
+    ("G4{lyrics(3)}", [3, 0]),
+    ("G4{lyrics(1)} | G4{lyrics(2)} G4{lyrics(1)}", [1, 2]),
+    ("G4 | G4 | G4{lyrics(3)} | G4{lyrics(1)}", [0, 3]),
   )
   root = shorthand.score([("Melody", melody), ("A", "E4 | E4")])
   bars = read(root, [Casting { part: "Melody", voices: none }]).bars
@@ -187,11 +183,9 @@ test "a skipped part's verses count however many bars it has" {
 data Worded { is_long: Bool, lines: [Bool; 3], chord_lines: [Bool; 3]? }
 type WordedVoice = List<Worded> where it.size <= 3
 
-fn lyric(number: Int) -> Text { "<lyric number='{number}'><text>la</text></lyric>" }
-
 fn numbers_of(lines: [Bool]) -> List<Int> { [1, 2, 3].filter(number => lines[number - 1]) }
 
-fn lyrics(lines: [Bool]) -> Text { numbers_of(lines).map(lyric).join("") }
+fn lines_xml(lines: [Bool]) -> Text { numbers_of(lines).map(number => lyric(number)).join("") }
 
 // The verses in a part's first bar, which are the same whether it's sung or skipped.
 fn verses_in(music: Str) -> Int {
@@ -212,12 +206,12 @@ test "a bar has as many verses as the page shows under one beat of one staff" (
         length = if note.is_long { 2 } else { 1 }
         edit printed = page.get_or_insert((staff_at, beat), Set())
         printed.extend(numbers_of(note.lines))
-        music.add(" C4:{length}`{lyrics(note.lines)}`")
+        music.add(" C4:{length}`{lines_xml(note.lines)}`")
         if note.chord_lines is some(lines) {
           printed.extend(numbers_of(lines))
           pitch = "<pitch><step>E</step><octave>4</octave></pitch>"
           place = "<duration>{12 * length}</duration><staff>{staff_at + 1}</staff>"
-          music.add(" `<note><chord/>{pitch}{place}{lyrics(lines)}</note>`")
+          music.add(" `<note><chord/>{pitch}{place}{lines_xml(lines)}</note>`")
         }
 
         beat += length
@@ -231,14 +225,12 @@ test "a bar has as many verses as the page shows under one beat of one staff" (
 }
 
 test "notes start together after a tuplet whose durations are rounded" {
-  ratio = "<actual-notes>5</actual-notes><normal-notes>4</normal-notes>"
-  note = "G4:0.2`<type>16th</type><time-modification>{ratio}</time-modification>` "
+  note = "G4:0.2`{tuplet("16th", 5, 4)}` "
   expect verses_in("E4 E4`{lyric(2)}` & {note.repeat(5)} G4`{lyric(1)}`") == 2
 }
 
 test "a line with no number goes by its place, and those under one note always count" {
-  unnumbered = "<lyric><text>la</text></lyric>"
-  expect verses_in("C5`{unnumbered}` & E4`{lyric(1)}`") == 1
-  expect verses_in("C5`{unnumbered.repeat(each(1, 2))}` & E4`{lyric(2)}`") == 2
+  expect verses_in("C5{lyrics(1)} & E4`{lyric(1)}`") == 1
+  expect verses_in("C5{lyrics(each(1, 2))} & E4`{lyric(2)}`") == 2
   expect verses_in("C5`{lyric(1)}{lyric(1)}` & E4`{lyric(1)}`") == 2
 }

@@ -70,13 +70,14 @@ fn notes(chord: Str, common: Str) -> Text {
   text
 }
 
-fn direction(content: Str) -> Text {
-  "<direction><direction-type>{content}</direction-type></direction>"
+// `extra` is what follows the printed marks: playback settings or an offset.
+pub fn direction_xml(marks: Str, extra: Str = "") -> Text {
+  "<direction><direction-type>{marks}</direction-type>{extra}</direction>"
 }
 
 fn sign_for(word: Str) -> Text? {
   if word.strip_prefix("!") is some(words) {
-    return direction("<words>{words.replace("_", " ")}</words>")
+    return direction_xml("<words>{words.replace("_", " ")}</words>")
   }
 
   if word.strip_prefix("[") is some(numbers) {
@@ -90,8 +91,8 @@ fn sign_for(word: Str) -> Text? {
 
   match word {
     "(" => "<barline location='left'><repeat direction='forward'/></barline>"
-    "$" => direction("<segno/>")
-    "@" => direction("<coda/>")
+    "$" => direction_xml("<segno/>")
+    "@" => direction_xml("<coda/>")
     "=" => "<barline><bar-style>light-light</bar-style></barline>"
     "." => "<barline><bar-style>light-heavy</bar-style></barline>"
     else => none
@@ -158,6 +159,29 @@ pub fn score(parts: [(Str, Str)]) -> Element {
   Element { tag: "score-partwise", children: [list] + bodies }
 }
 
+// A direction, with any playback settings, such as "dacapo='yes'".
+pub fn direction(marks: Str, sound: Str = "") -> Text {
+  "`{direction_xml(marks, if sound.is_empty() { "" } else { "<sound {sound}/>" })}`"
+}
+
+// These go straight after a note.
+pub const up = "`<stem>up</stem>`"
+pub const down = "`<stem>down</stem>`"
+
+pub fn lyrics(lines: Size) -> Text { "`{lyric().repeat(lines)}`" }
+
+// The XML for one line of lyrics.
+pub fn lyric(number: Int? = none) -> Text {
+  attribute = if number is some(given) { " number='{given}'" } else { "" }
+  "<lyric{attribute}><text>la</text></lyric>"
+}
+
+// The XML that prints a note as one of `count` in the time of `normal`.
+pub fn tuplet(value: Str, count: Int, normal: Int) -> Text {
+  ratio = "<actual-notes>{count}</actual-notes><normal-notes>{normal}</normal-notes>"
+  "<type>{value}</type><time-modification>{ratio}</time-modification>"
+}
+
 pub fn ending(kind: Str, number: Str, label: Str = "") -> Text {
   location = if kind == "start" { "left" } else { "right" }
   "`<barline location='{location}'><ending type='{kind}' number='{number}'>{label}</ending></barline>`"
@@ -170,7 +194,7 @@ pub fn ways_to_print() -> List<Text> {
     "<rehearsal>TEXT</rehearsal>",
     "<other-direction>TEXT</other-direction>",
     "<dynamics><other-dynamics>TEXT</other-dynamics></dynamics>",
-  ].map(mark => "[1 `<direction><direction-type>{mark}</direction-type></direction>`")
+  ].map(mark => "[1 {direction(mark)}")
   notations = [
     "<other-notation type='single'>TEXT</other-notation>",
     "<articulations><other-articulation>TEXT</other-articulation></articulations>",

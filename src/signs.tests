@@ -1,5 +1,5 @@
 import ./checking { order, order_of }
-import ./shorthand { ending, ways_to_print }
+import ./shorthand { direction, direction_xml, ending, ways_to_print }
 
 test "a sign counts at the edges of its bar, and is doubted in the middle" {
   expect order("C4 C4 !D.C. C4") == "1 1"
@@ -10,7 +10,7 @@ test "a sign counts at the edges of its bar, and is doubted in the middle" {
 }
 
 test "signs may be playback settings or a music font's symbols" {
-  segno = "`<direction><direction-type><symbol>segno</symbol></direction-type></direction>`"
+  segno = direction("<symbol>segno</symbol>")
   expect order("| {segno} | !D.S.") == "1 2 3 2 3"
   expect order("`<sound fine='yes'/>` | `<sound dacapo='yes'/>`") == "1 2 1"
   expect order("`<sound fine='no'/>` | `<sound dacapo='no'/>`") == "1 2"
@@ -49,7 +49,7 @@ test "parts that contradict each other are doubted" {
 }
 
 fn offset_sign(sign: Str, offset: Int) -> Text {
-  "`<direction><direction-type><{sign}/></direction-type><offset>{offset}</offset></direction>`"
+  "`{direction_xml("<{sign}/>", "<offset>{offset}</offset>")}`"
 }
 
 test "a segno that's offset into the middle of its bar isn't taken to start it" {
@@ -105,7 +105,7 @@ test "a bracket that ends, and never started, is doubted" {
 }
 
 test "a boxed 2x isn't a rehearsal letter" {
-  boxed = "`<direction><direction-type><rehearsal>2x</rehearsal></direction-type></direction>`"
+  boxed = direction("<rehearsal>2x</rehearsal>")
   expect order(boxed) == "1 unknown_words@1"
 }
 

@@ -4,6 +4,7 @@ import ./intended
 import ./lengths { Timing }
 import ./meter
 import ./review { Settings }
+import ./shorthand { down, tuplet, up }
 
 fn lines(parts: [(Str, Str)], unisons: [Text]) -> List<Text> {
   body(checked(parts, Settings { unisons }))
@@ -68,8 +69,7 @@ test "each of the four notes has to be in a passage that names both voices" {
 }
 
 test "a passage's beats are the ones that the report prints" {
-  ratio = "<actual-notes>3</actual-notes><normal-notes>2</normal-notes>"
-  third = ":0.34`<type>eighth</type><time-modification>{ratio}</time-modification>`"
+  third = ":0.34`{tuplet("eighth", 3, 2)}`"
   pickup = "C4{third} D4{third} E4{third} | F4:4"
   parts = [("S", pickup[..]), ("A", pickup[..])]
   expect places(parts, []) == ["bar 1, beat 4.33", "bar 1, beat 4.67", "bar 2, beat 1"]
@@ -158,8 +158,6 @@ test "a bar that isn't understood is still unchecked inside a passage" {
   expect lines(parts, ["1-2"]) == lines(parts, [])
 }
 
-const up = "`<stem>up</stem>`"
-const down = "`<stem>down</stem>`"
 const unwritten = "only the other voice on its staff is written"
 
 test "both voices sing a single note inside a passage, each with its own range and steps" {
