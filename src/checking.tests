@@ -25,6 +25,13 @@ pub fn details(result: Review) -> List<Text> {
   lines
 }
 
+pub fn unchecked(result: Review) -> List<Text> {
+  body(result).filter(line => line.starts_with("unchecked: "))
+}
+
+pub const not_understood = "words or a sign here aren't understood, and may change what's sung"
+pub const not_followed = "a direction here may change what's sung, and can't be followed"
+
 // The first part says how many bars there are.
 pub fn signs_in(parts: [(Str, Str)]) -> List<Signs> {
   signs.read(shorthand.score(parts), parts[0].1.count("|") + 1)
