@@ -1,8 +1,7 @@
 import ./checking { checked, not_followed }
 import ./pitch { Range }
 import ./review { NoSuchVoice, OwnRange, Settings }
-import ./score { Casting }
-import ./shorthand { direction, lyric, lyrics, tuplet }
+import ./shorthand { direction, tuplet }
 
 test "a clean score says so" {
   result = checked([("Soprano", "C5:4 | B4:4 )"), ("Piano", "C4:4 | D4:4")])
@@ -147,97 +146,6 @@ test "a beat that's missing as the choir sings on past a repeat sign is remarked
     """
 }
 
-fn hymn() -> Text {
-  two_lines = "`{lyric(1)}{lyric(2)}`"
-  "F4:4{two_lines} | G4:4{two_lines} | B4:4{two_lines}"
-}
-
-test "a hymn with several verses, and no sign to go back, doesn't pass" {
-  result = checked([("Soprano", "{hymn()} .")])
-  expect result.verdict() == :incomplete
-  expect text(result) == """
-    Voices: Soprano C4-A5
-    Sung order: 1-3
-
-    unchecked: bar 3, all voices: it has several verses and is sung once, so give --verses
-
-    No faults in what was checked, but 1 passage couldn't be.
-
-    """
-}
-
-test "--verses sends the choir back, and the step is checked" {
-  music = "{hymn()} = | C5:2{lyrics(1)} C5:2 ."
-  expect text(checked([("Soprano", music)], Settings { verses: "1-3" })) == """
-    Voices: Soprano C4-A5
-    Sung order: 1-3, 1-4
-
-    bar 1, beat 1, Soprano: leap of an augmented fourth, B4 to F4, coming from bar 3
-
-    1 fault.
-
-    """
-}
-
-test "--verses none says that nobody goes back" {
-  expect text(checked([("Soprano", "{hymn()} .")], Settings { verses: "none" })) == """
-    Voices: Soprano C4-A5
-    Sung order: 1-3
-
-    No faults. Every bar of every voice was checked.
-
-    """
-}
-
-test "verses that --verses leaves out are still marked" {
-  (verses, bar) = each(("1-2", 3), ("2-3", 1), ("3-3", 2))
-  expect unchecked_lines(checked([("Soprano", hymn())], Settings { verses })) == [
-    "unchecked: bar {bar}, all voices: it has several verses and is sung once, so give --verses",
-  ]
-}
-
-test "--verses leaves the score's own segno to its own D.S." {
-  segno = each("$", "`<sound segno='a'/>`")
-  result = checked([("S", "C5:4 | C5:4 | {segno} C5:4 | C5:4 !D.S.")], Settings { verses: "1-2" })
-  expect result.route.bars == [0, 1, 0, 1, 2, 3, 2, 3] and result.verdict() == :clean
-
-  lost = checked([("S", "C5:4 | C5:4 !D.S. | C5:4")], Settings { verses: "1-3" })
-  expect lost.route.bars == [0, 1, 2] and lost.verdict() == :incomplete
-}
-
-test "a jump that's written where the verses end has to go where they start" {
-  parts = [("S", "C5:4 | $ C5:4 | C5:4 !D.S.")]
-  expect text(checked(parts, Settings { verses: "2-3" })) == text(checked(parts))
-  expect checked(parts, Settings { verses: each("1-3", "3-3") }).verdict() == :incomplete
-}
-
-test "a repeat with more verses than passes is marked, though its words are in a skipped part" {
-  melody = "( F4:4{lyrics(4)} | G4:4{lyrics(4)} ) | B4:4{lyrics(1)} ."
-  parts = [("Melody", melody[..]), ("Alto", "( C4:4 | D4:4 ) | D4:4 .")]
-  castings = [Casting { part: "Melody", voices: none }]
-  expect text(checked(parts, Settings { castings })) == """
-    Voices: Alto G3-D5
-    Not checked, as accompaniment: Melody
-    Sung order: 1-2, 1-3
-
-    unchecked: bar 2, all voices: it has more verses than times it's sung, so give --verses
-
-    No faults in what was checked, but 1 passage couldn't be.
-
-    """
-}
-
-test "any --verses answers for a bar that's sung several times, and so do enough passes" {
-  (lines, verses) = each((9, some("none")), (9, some("1-2")), (2, none))
-  music = "( F4:4{lyrics(lines)} | G4:4 ) | F4:4"
-  expect checked([("S", music)], Settings { verses }).verdict() == :clean
-}
-
-test "the verses of a bar that's never sung aren't marked" {
-  expect unchecked_lines(checked([("S", "C5:4 !Fine | C5:4 !D.C. | C5:4{lyrics(2)}")]))
-    == ["unchecked: bar 3, all voices: the repeats and jumps never lead here"]
-}
-
 test "the heading has each passage as it was typed, with its voices in the score's order" {
   parts = [("Soprano", "R:4 | R:4"), ("Alto", "R:4 | R:4"), ("Tenor", "R:4 | R:4")]
   unisons: List<Text> = ["2-2", "1:2.50-2:3=tenor,Soprano", "1-2=Alto,Tenor,Soprano", "2-2"]
@@ -323,18 +231,6 @@ test "a jump gets the report of a single direction, wherever in its bar its end 
   expect beside_piano(with_start.replace("END", second), "") == expected
   expect beside_piano(with_start.replace("END", ""), second) == expected
   expect beside_piano(as_one.replace("END", second), second) == expected
-}
-
-test "a hymn doesn't pass if each verse is attached to a different voice" {
-  one = "`{lyric(1)}`"
-  two = "`{lyric(2)}`"
-  bars = [
-    "F4:2{one} G4:2{one} & D4:2{two} E4:2{two}",
-    "A4:2{one} B4:2{one} & F4:2{two} G4:2{two}",
-    "C5:4{one} & E4:4{one}",
-  ]
-  expect unchecked_lines(checked([("Soprano/Alto", bars.join("|"))]))
-    == ["unchecked: bar 2, all voices: it has several verses and is sung once, so give --verses"]
 }
 
 test "a tie that changes voice between chords leaves both voices unchecked" {

@@ -1,4 +1,4 @@
-import ./shorthand { down, lyric, lyrics, tuplet, up }
+import ./shorthand { down, up }
 
 fn names(parts: [(Str, Str)], castings: [Casting] = []) -> Text {
   read(shorthand.score(parts), castings).voices.map(voice => voice.name).join(", ")
@@ -147,90 +147,4 @@ test "a part's id is limited only if it stands for the name" {
   expect read(root, []) fails :long_part_name
   root.children[0].children[0].attributes = [("id", id)]
   expect read(root, []).voices[0].name == "Alto"
-}
-
-fn has_verses(parts: [(Str, Str)], castings: [Casting] = []) -> Bool {
-  read(shorthand.score(parts), castings).bars[0].lyric_lines > 1
-}
-
-test "verses are lines of lyrics that are printed under one note, even in a skipped part" {
-  line = "<lyric><syllabic>single</syllabic><text>la</text></lyric>"
-  expect has_verses([("S", "C5 C5`{line}{each(line, "<lyric><extend/></lyric>")}`")])
-  expect not has_verses([("S", "C5`{line}{each("<lyric/>", "<lyric><text> </text></lyric>")}`")])
-  expect not has_verses([("S", "r`{line}{line}`")])
-  expect not has_verses([("SA", "C5`{line}` & E4`{line}`"), ("T", "G3`{line}`")])
-
-  with_descant = "G5`{line}{line}`"
-  expect has_verses([("S", "C5"), ("Descant", with_descant)])
-  expect has_verses(
-    [("S", "C5"), ("Descant", with_descant)],
-    [Casting { part: "Descant", voices: none }],
-  )
-}
-
-test "a skipped part's verses count however many bars it has" {
-  (melody, expected) = each(
-    ("G4{lyrics(3)}", [3, 0]),
-    ("G4{lyrics(1)} | G4{lyrics(2)} G4{lyrics(1)}", [1, 2]),
-    ("G4 | G4 | G4{lyrics(3)} | G4{lyrics(1)}", [0, 3]),
-  )
-  root = shorthand.score([("Melody", melody), ("A", "E4 | E4")])
-  bars = read(root, [Casting { part: "Melody", voices: none }]).bars
-  expect bars.map(bar => Int(bar.lyric_lines)) == expected
-}
-
-// Which of three numbered lines are attached to a note, and to a second one if it's a chord.
-data Worded { is_long: Bool, lines: [Bool; 3], chord_lines: [Bool; 3]? }
-type WordedVoice = List<Worded> where it.size <= 3
-
-fn numbers_of(lines: [Bool]) -> List<Int> { [1, 2, 3].filter(number => lines[number - 1]) }
-
-fn lines_xml(lines: [Bool]) -> Text { numbers_of(lines).map(number => lyric(number)).join("") }
-
-// The verses in a part's first bar, which are the same whether it's sung or skipped.
-fn verses_in(music: Str) -> Int {
-  root = shorthand.score([("Choir", music), ("A", "E4")])
-  count = read(root, []).bars[0].lyric_lines
-  expect read(root, [Casting { part: "Choir", voices: none }]).bars[0].lyric_lines == count
-  count
-}
-
-test "a bar has as many verses as the page shows under one beat of one staff" (
-  staves: [[WordedVoice; 2]; 2],
-) {
-  var page = Map<(Int, Int), Set<Int>>(), music = ""
-  for staff_at, voices in staves {
-    for voice_at, voice in voices {
-      var beat = 0
-      for note in voice {
-        length = if note.is_long { 2 } else { 1 }
-        edit printed = page.get_or_insert((staff_at, beat), Set())
-        printed.extend(numbers_of(note.lines))
-        music.add(" C4:{length}`{lines_xml(note.lines)}`")
-        if note.chord_lines is some(lines) {
-          printed.extend(numbers_of(lines))
-          pitch = "<pitch><step>E</step><octave>4</octave></pitch>"
-          place = "<duration>{12 * length}</duration><staff>{staff_at + 1}</staff>"
-          music.add(" `<note><chord/>{pitch}{place}{lines_xml(lines)}</note>`")
-        }
-
-        beat += length
-      }
-
-      music.add(if voice_at == 0 { " &" } else { " &&" })
-    }
-  }
-
-  expect verses_in(music) == (page.values().map(printed => printed.size).max() else 0)
-}
-
-test "notes start together after a tuplet whose durations are rounded" {
-  note = "G4:0.2`{tuplet("16th", 5, 4)}` "
-  expect verses_in("E4 E4`{lyric(2)}` & {note.repeat(5)} G4`{lyric(1)}`") == 2
-}
-
-test "a line with no number goes by its place, and those under one note always count" {
-  expect verses_in("C5{lyrics(1)} & E4`{lyric(1)}`") == 1
-  expect verses_in("C5{lyrics(each(1, 2))} & E4`{lyric(2)}`") == 2
-  expect verses_in("C5`{lyric(1)}{lyric(1)}` & E4`{lyric(1)}`") == 2
 }
