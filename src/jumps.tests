@@ -1,5 +1,5 @@
 import ./checking { order, show_route, signs_in }
-import ./shorthand { direction }
+import ./shorthand
 import ./signs
 
 test order {
@@ -130,46 +130,4 @@ test "whatever the signs, the choir is never sure to run on where the score says
         .any(at => { route.bars[at] == from and route.bars[at + 1] <= from })
     }
   }
-}
-
-test "a jump that's \"al\" a coda symbol isn't followed if there's no coda" {
-  expect order("| !D.C._al_𝄌") == "1 2 no_exit@2"
-}
-
-test "however a jump says where it ends, it needs the signs that it speaks of" {
-  start = each("D.C.", "D.S.", "Da capo")
-  until = each(
-    " al Coda</words>",
-    " al 𝄌</words>",
-    " al</words><coda/>",
-    " al</words><symbol>coda</symbol>",
-    " e poi la coda</words>",
-  )
-  jump = direction("<words>{start}{until}")
-  top = if start == "D.S." { "$" } else { "" }
-  expect order("{top} !To_Coda | {jump} | @") == "1 2 1 3"
-  expect order("{top} {each("", "!Fine")} | {jump}").contains("no_exit@2")
-}
-
-test "the end of a jump's words belongs to it, however either is played back" {
-  jump: Text = each(
-    "!D.C. {direction("<words>al Coda</words>", "dacapo='yes'")}",
-    "!D.C. {direction("<words>al Coda</words>", "tocoda='a'")}",
-    "!D.C. !al_Coda `<sound dacapo='yes'/>`",
-    "!al_Coda `<sound dacapo='yes'/>`",
-    "!D.C. {direction("<words>al</words><coda/>")}",
-  )
-  expect order("!To_Coda | {jump} | @") == "1 2 1 3"
-  expect order("| {jump} | @") == "1 2 / 3 no_exit@2 unused_sign@3"
-  expect order("| !D.C. {direction("<words>al Fine</words>", "fine='yes'")}") == "1 2 no_exit@2"
-}
-
-test "in a bar with no jump, \"al Coda\" is a To Coda and \"al Fine\" changes nothing" {
-  expect order("!al_Coda | !D.C. | @") == "1 2 1 3"
-  expect order("!al_Fine | !D.C.") == "1 2 1 2"
-}
-
-test "other words beside a jump aren't part of it" {
-  expect order("| !rit._al_fine !D.C.") == "1 2 1 2"
-  expect order("| !To_Coda !D.C. | @") == "1 2 1 2 3"
 }

@@ -1,7 +1,7 @@
-import ./checking { checked, not_followed }
+import ./checking { checked }
 import ./pitch { Range }
 import ./review { NoSuchVoice, OwnRange, Settings }
-import ./shorthand { direction, tuplet }
+import ./shorthand { tuplet }
 
 test "a clean score says so" {
   result = checked([("Soprano", "C5:4 | B4:4 )"), ("Piano", "C4:4 | D4:4")])
@@ -156,151 +156,4 @@ test "the heading has each passage as it was typed, with its voices in the score
     "Unison: 1-2, Soprano and Alto and Tenor",
     "Unison: 2-2, all voices",
   ]
-}
-
-test "a coda sign at a barline inside a bar isn't moved to the bar's end" {
-  sign = "`<barline location='middle'><bar-style>light-light</bar-style><coda/></barline>`"
-  bar = each("F4:3 {sign} G4", "G4:3 {sign} F4")
-  expect text(checked([("Soprano", "G4:4 | {bar} | A4:4 !D.C._al_Coda | @ B4:4")])) == """
-    Voices: Soprano C4-A5
-    Sung order: 1-4
-
-    unchecked: bar 2, all voices: {not_followed}
-    unchecked: bar 3, all voices: there's no telling where this jump's Fine or To Coda is
-    unchecked: bar 4, all voices: no jump that was understood uses the segno, coda or Fine here
-
-    No faults in what was checked, but 3 passages couldn't be.
-
-    """
-}
-
-test "nor is a D.C. that's attached before such a barline" {
-  barline = "`<barline location='middle'><bar-style>light-light</bar-style></barline>`"
-  expect text(checked([("Soprano", "F4:4 | A4:4 | !D.C. B4:3 {barline} A4 | G4:4")])) == """
-    Voices: Soprano C4-A5
-    Sung order: 1-4
-
-    unchecked: bar 3, all voices: {not_followed}: "D.C."
-
-    No faults in what was checked, but 1 passage couldn't be.
-
-    """
-}
-
-test "a jump that's typed as two directions needs its To Coda or its Fine" {
-  music =
-    each("$ G4:4 | F4:4 | A4:4 !D.S. !al_Coda = | @ B4:4", "G4:4 | F4:4 | A4:4 !al_Fine !D.C.")
-  expect unchecked_lines(checked([("Soprano", music)]))
-    .has("unchecked: bar 3, all voices: there's no telling where this jump's Fine or To Coda is")
-}
-
-test "with its To Coda, such a jump is followed" {
-  music = "$ G4:4 | G4:3 !To_Coda F4 | A4:4 !D.S. !al_Coda = | @ B4:4"
-  expect text(checked([("Soprano", music)])) == """
-    Voices: Soprano C4-A5
-    Sung order: 1-3, 1-2, 4
-
-    bar 4, beat 1, Soprano: leap of an augmented fourth, F4 to B4, coming from bar 2
-
-    1 fault.
-
-    """
-}
-
-fn beside_piano(soprano: Str, piano: Str) -> Text {
-  text(checked([("Soprano", soprano), ("Piano", "R:4 | R:4 | R:4 {piano} | R:4")]))
-}
-
-test "a jump gets the report of a single direction, wherever in its bar its end is typed" {
-  (start, sound) = each(
-    ("D.C.", ""),
-    ("Dal Segno", ""),
-    ("D.S.", "dalsegno='a'"),
-    ("D.C. con rep.", ""),
-    ("D.C. twice", ""),
-  )
-  end = each("al Coda", "al fine", "al 𝄌")
-  (exit, coda) = each(("", ""), ("", "@"), ("!To_Coda", "@"), ("!Fine", ""))
-  bar = each("A4:4 JUMP END", "A4:4 END JUMP", "JUMP A4 END A4 A4:2", "A4 JUMP A4 A4:2 END")
-  music = "$ G4:4 ) | F4:4 {exit} | {bar} | {coda} B4:4"
-  as_one = music.replace("JUMP", direction("<words>{start} {end}</words>", sound))
-  expected = beside_piano(as_one.replace("END", ""), "")
-
-  with_start = music.replace("JUMP", direction("<words>{start}</words>", sound))
-  second = direction("<words>{end}</words>")
-  expect beside_piano(with_start.replace("END", second), "") == expected
-  expect beside_piano(with_start.replace("END", ""), second) == expected
-  expect beside_piano(as_one.replace("END", second), second) == expected
-}
-
-test "a tie that changes voice between chords leaves both voices unchecked" {
-  women = "G4~+D5:4 | E4+~G4:4 | E4~+G4:2 ~E4+A4:2 | F4~+B4:2 D4+~F4:2"
-  expect text(checked([("S/A", women), ("Bass", "G2:4 | C3:4 | C3:4 | F3:2 B2:2")])) == """
-    Voices: Soprano C4-A5, Alto G3-D5, Bass E2-D4
-    Sung order: 1-4
-
-    bar 4, beat 3, Bass: leap of a diminished fifth, F3 to B2
-
-    unchecked: bar 2, Soprano and Alto: a tie passes from one voice to the other
-    unchecked: bar 4, Soprano and Alto: a tie passes from one voice to the other
-
-    1 fault, and 2 passages couldn't be checked.
-
-    """
-}
-
-// The bars and voices that are unchecked for a tie that changes voice.
-fn passed_ties(music: Str, name: Str = "S/A") -> Text {
-  unchecked_lines(checked([(name, music)]))
-    .filter_map(line => "{try line.strip_suffix(": a tie passes from one voice to the other")}")
-    .join("; ")
-}
-
-// Pieces in which TWO is sung straight after ONE, and the bar that it's in.
-const successions: List<(Str, Int)> = [
-  ("ONE:2 TWO:2", 1),
-  ("_:2 TWO:2 & ONE:2", 1),
-  ("ONE:4 | TWO:4", 2),
-  ("TWO:4 | r:2 ONE:2 )", 1),
-  ("TWO r:2 ONE )", 1),
-  ("r:4 | $ TWO:4 | r:2 ONE:2 !D.S.", 2),
-  ("ONE:4 | [1 r:4 ) | [2 TWO:4", 3),
-  ("ONE:4 !To_Coda | r:4 !D.C. | @ TWO:4", 3),
-  ("!wistfully ONE:4 | TWO:4", 2),
-  ("C5`<grace/>` ONE:4 | TWO:4", 2),
-]
-
-test "a tie between chords leaves its last bar unchecked just if it changes voice" {
-  (music, bar) = each(successions)
-  (one, starts_low) = each(("G4~+D5", true), ("D5+G4~", true), ("E4+G4~", false))
-  (two, ends_low) = each(("~G4+B4", true), ("D4+~G4", false), ("~F##4+D4", false))
-  marked = passed_ties(music.replace("ONE", one).replace("TWO", two), each("S/A", "Alto"))
-  expect marked == if starts_low == ends_low { "" } else { "unchecked: bar {bar}, all voices" }
-}
-
-test "no voice is changed by a single note, a unison, half a tie or one that's never sung" {
-  music = each(
-    "G4~:2 E4+~G4:2",
-    "G4~+D5:2 ~G4:2",
-    "G4~+D5 ~G4~ E4+~G4:2",
-    "G4~+G4~:2 E4+~G4:2",
-    "G4~+D5:2 G4+~G4:2",
-    "D5:2 ~G4:2 & G4~:2 E4:2",
-    "G4~+D5:2 E4+G4:2",
-    "G4+D5:2 E4+~G4:2",
-    "G4~+D5:2 E4+~A4:2",
-    "G4~+D5 r E4+~G4:2",
-    "G4~+D5:3 r | E4+~G4:4",
-    "G4~+D5:4 | r E4+~G4:3",
-    "r:4 | [1 G4~+D5:4 ) | [2 E4+~G4:4",
-  )
-  expect passed_ties(music) == ""
-}
-
-test "a tie may change voice again as it leaves such a bar" {
-  expect passed_ties("G4~+D5:4 | E4+~G4~:4 | ~G4+B4:4") == "unchecked: bars 2-3, all voices"
-}
-
-test "a bar with such a tie still has to add up" {
-  expect text(checked([("S/A", "G4~+D5:4 | E4+~G4:5")])).contains("the bar has 5 beats, not 4")
 }

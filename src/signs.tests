@@ -1,4 +1,5 @@
-import ./checking { order, order_of }
+import ./checking { checked, not_followed, order, order_of }
+import ./report
 import ./shorthand { direction, direction_xml, ending, ways_to_print }
 
 test "a sign counts at the edges of its bar, and is doubted in the middle" {
@@ -198,4 +199,33 @@ test "a barline is at the same beat in a part with other divisions" {
 
 test "a coda may start in a bar that has a barline inside it" {
   expect order("!To_Coda | !D.C. | @ C4:3 {inner_barline} C4") == "1 2 1 3"
+}
+
+test "a coda sign at a barline inside a bar isn't moved to the bar's end" {
+  sign = "`<barline location='middle'><bar-style>light-light</bar-style><coda/></barline>`"
+  bar = each("F4:3 {sign} G4", "G4:3 {sign} F4")
+  expect report.text(checked([("Soprano", "G4:4 | {bar} | A4:4 !D.C._al_Coda | @ B4:4")])) == """
+    Voices: Soprano C4-A5
+    Sung order: 1-4
+
+    unchecked: bar 2, all voices: {not_followed}
+    unchecked: bar 3, all voices: there's no telling where this jump's Fine or To Coda is
+    unchecked: bar 4, all voices: no jump that was understood uses the segno, coda or Fine here
+
+    No faults in what was checked, but 3 passages couldn't be.
+
+    """
+}
+
+test "nor is a D.C. that's attached before such a barline" {
+  barline = "`<barline location='middle'><bar-style>light-light</bar-style></barline>`"
+  expect report.text(checked([("Soprano", "F4:4 | A4:4 | !D.C. B4:3 {barline} A4 | G4:4")])) == """
+    Voices: Soprano C4-A5
+    Sung order: 1-4
+
+    unchecked: bar 3, all voices: {not_followed}: "D.C."
+
+    No faults in what was checked, but 1 passage couldn't be.
+
+    """
 }
