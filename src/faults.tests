@@ -1,5 +1,8 @@
+import ./checking { checked }
 import ./jumps
 import ./meter
+import ./report
+import ./review { NoSuchVoice, OwnRange, Settings }
 import ./score
 import ./shorthand
 import ./signs
@@ -94,4 +97,17 @@ test "a divided section's unison is one line" {
 
 test "each half of a divided section has its own way into a unison" {
   expect solo("F4+D5 B4") == "1.2 S lower: leap of an augmented fourth, F4 to B4"
+}
+
+fn own(voice: Str, range: Str) -> OwnRange {
+  OwnRange { voice, range: Range.parse(range) else panic("not a range") }
+}
+
+test "her own ranges replace the usual ones, and the most exact name wins" {
+  parts = [("Alto 1", "F3:4"), ("Alto 2", "F3:4")]
+  ranges = [own("Alto 2", "C3-C4"), own("alto", "E3-E5"), own("Alto", "A3-E5")]
+  expect report.text(checked(parts, Settings { ranges }))
+    .starts_with("Voices: Alto 1 A3-E5, Alto 2 C3-C4")
+  expect checked(parts, Settings { ranges }).findings.map(found => found.voices) == ["Alto 1"]
+  expect checked(parts, Settings { ranges: [own("Tenor", "C3-C4")] }) fails NoSuchVoice { .. }
 }

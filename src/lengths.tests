@@ -1,6 +1,9 @@
+import ./checking { checked }
 import ./jumps
+import ./report
+import ./review { Settings }
 import ./score
-import ./shorthand
+import ./shorthand { tuplet }
 import ./signs
 import ./tree { Element }
 
@@ -273,4 +276,57 @@ test "singing on isn't remarked on from a whole bar, or from one that just ends 
     "U | W | D !Fine | W | D !D.C.",
   )
   expect results(engrave(music.split('|').list(), 4, 1, false)) == ""
+}
+
+test "a bar whose length can't be judged doesn't pass" {
+  result = checked([("S", "C5:4 | `<attributes><time><senza-misura/></time></attributes>` C5:7")])
+  expect result.verdict() == :incomplete
+  expect report.text(result).lines()[3]
+    == "unchecked: bar 2, all voices: the bar's length can't be judged without a time signature"
+}
+
+test "a whole rest by itself fills any bar, so the pickup beside it isn't blamed" {
+  rest = "r:4`<type>whole</type>`"
+  expect checked([("S", "3/4 G4 | G4:3"), ("A", "3/4 {rest} | {rest}")]).verdict() == :clean
+}
+
+test "a quintuplet adds up, though its durations are rounded" {
+  note = "G4:0.2`{tuplet("16th", 5, 4)}` "
+  expect checked([("S", "G4:4 | {note.repeat(5)} G4:3")]).verdict() == :clean
+}
+
+test "a bar that adds up only in playback doesn't pass" {
+  expect checked([("S", "G4:4 | G4:4`<type>half</type>`")]).verdict() == :incomplete
+}
+
+// The report on a soprano part that starts with a pickup, in bar 0.
+fn with_pickup(music: Str) -> Text {
+  var root = shorthand.score([("Soprano", music)])
+  for at, edit measure in root.children[1].children { measure.attributes = [("number", "{at}")] }
+  root.children[1].children[0].attributes.push(("implicit", "yes"))
+  report.text(review.of(root, Settings {}))
+}
+
+test "a half-bar first ending starts on the downbeat, and the pickup completes it" {
+  expect with_pickup("{each("4/4", "2/2")} G4:2 | C4:4 | [1 B4:2 ) | [2 D4:4 | C4:2 .") == """
+    Voices: Soprano C4-A5
+    Sung order: 0-2, 0-1, 3-4
+
+    bar 2, beat 1, Soprano: leap of a seventh, C4 to B4
+
+    1 fault.
+
+    """
+}
+
+test "a beat that's missing as the choir sings on past a repeat sign is remarked on" {
+  expect with_pickup("G4 | C4:4 | E4:3 ) | D4:4 .") == """
+    Voices: Soprano C4-A5
+    Sung order: 0-2, 0-3
+
+    remark: bar 2, beat 4, all voices: singing on to bar 3 makes a bar of 3 beats, not 4
+
+    No faults. Every bar of every voice was checked.
+
+    """
 }

@@ -1,3 +1,5 @@
+import ./checking { checked }
+import ./report
 import ./shorthand
 
 fn read(music: Str) -> List<PartBar> {
@@ -236,4 +238,14 @@ test "a note is understood only if its accidental is the one that's played" {
   ] {
     expect (obstacle("{played}`{markup}`") is none) == (played == meant)
   }
+}
+
+test "a spoken or cue note is unchecked, and isn't blamed for its leap" {
+  (markup, reason) = each(
+    ("<notehead>x</notehead>", "it has spoken or unpitched notes"),
+    ("<type size='cue'>whole</type>", "it has cue notes"),
+  )
+  result = checked([("S", "C4:4 | B4:4`{markup}` | C4:4")])
+  expect result.verdict() == :incomplete
+  expect report.text(result).lines()[3] == "unchecked: bar 2, S: {reason}"
 }

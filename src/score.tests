@@ -1,3 +1,5 @@
+import ./checking { checked }
+import ./report
 import ./shorthand { down, up }
 
 fn names(parts: [(Str, Str)], castings: [Casting] = []) -> Text {
@@ -40,6 +42,16 @@ test "an instrument is left out, unless it has words" {
   score = read(shorthand.score([("Alto", "E4"), ("Piano", closed)]), [])
   expect score.voices.size == 1 and score.accompaniment == ["Piano"]
   expect names([("Piano", "C5`<lyric/>`")]) == "Piano"
+}
+
+test "a part without lyrics is checked, even if its name has a word that an instrument's might" {
+  result = checked([("Soprano", "C5:4 | C5:4"), ("Bass (double choir)", "C3:4 | B3:4")])
+  expect report.text(result).lines()[..4] == [
+    "Voices: Soprano C4-A5, Bass (double choir) E2-D4",
+    "Sung order: 1-2",
+    "",
+    "bar 2, beat 1, Bass (double choir): leap of a seventh, C3 to B3",
+  ]
 }
 
 test "the user can say who sings a part" {
