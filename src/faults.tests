@@ -3,7 +3,7 @@ import ./jumps
 import ./meter
 import ./report
 import ./review { NoSuchVoice, OwnRange, Settings }
-import ./score
+import ./score { Casting }
 import ./shorthand
 import ./signs
 
@@ -110,4 +110,41 @@ test "her own ranges replace the usual ones, and the most exact name wins" {
     .starts_with("Voices: Alto 1 A3-E5, Alto 2 C3-C4")
   expect checked(parts, Settings { ranges }).findings.map(found => found.voices) == ["Alto 1"]
   expect checked(parts, Settings { ranges: [own("Tenor", "C3-C4")] }) fails NoSuchVoice { .. }
+}
+
+test "a part that she has cast has its sections' order, and takes her ranges for them" {
+  settings = Settings {
+    castings: [Casting { part: "Choir", voices: "SATB" }],
+    ranges: [own("Alto", "F3-E5"), own("bass", "E2-C3")],
+  }
+
+  music = "G3+E4:4 && C3+E3:4 | F3+D4:4 && D3+A3:4"
+  expect report.text(checked([("Choir", music)], settings)) == """
+    Voices: Soprano C4-A5, Alto F3-E5, Tenor C3-G4, Bass E2-C3
+    Sung order: 1-2
+
+    bar 2, beat 1, Alto and Tenor: crossed voices, A3 in Tenor is above F3
+    bar 2, beat 1, Bass: D3 is above the range E2-C3
+
+    2 faults.
+
+    """
+}
+
+test "a transposed part is compared as it sounds, even inside a triplet" {
+  by = "<diatonic>0</diatonic><chromatic>0</chromatic><octave-change>-1</octave-change>"
+  octave_down = "`<attributes><transpose>{by}</transpose></attributes>`"
+  tenor = "{octave_down} G4:0.33 A4:0.33 A4:0.33 C5:3 | C5:4"
+  bass = "C3:0.33 D3:0.33 F3:0.33 F3:3 | D3`<grace/>` B2:4"
+  expect report.text(checked([("Tenor", tenor[..]), ("Bass", bass)])) == """
+    Voices: Tenor C3-G4, Bass E2-D4
+    Sung order: 1-2
+
+    bar 1, beat 1.33, Tenor and Bass: parallel fifths, G3/C3 to A3/D3
+
+    unchecked: bar 2, Bass: it has grace notes
+
+    1 fault, and 1 passage couldn't be checked.
+
+    """
 }

@@ -330,3 +330,27 @@ test "a beat that's missing as the choir sings on past a repeat sign is remarked
 
     """
 }
+
+test "the beats of a section's numbered pickup count from the end" {
+  expect report.text(checked([("Soprano", "G4:4 | F4:4 = | B4 | C5:4 | C5:3")])) == """
+    Voices: Soprano C4-A5
+    Sung order: 1-5
+
+    bar 3, beat 4, Soprano: leap of an augmented fourth, F4 to B4
+
+    1 fault.
+
+    """
+}
+
+test "a short bar that the next one completes still has to fit the pickup that it goes back to" {
+  expect with_pickup("G4 | A4:4 | G4:2 ) | G4:2") == """
+    Voices: Soprano C4-A5
+    Sung order: 0-2, 0-3
+
+    bar 2, beat 3, all voices: the jump to bar 0 makes a bar of 3 beats, not 4
+
+    1 fault.
+
+    """
+}

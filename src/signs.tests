@@ -229,3 +229,30 @@ test "nor is a D.C. that's attached before such a barline" {
 
     """
 }
+
+test "a coda sign that's dragged from an inner barline to the bar's end is followed" {
+  bar = "G4:3 {offset_sign("coda", 11)} {inner_barline} F4"
+  expect report.text(checked([("Soprano", "G4:4 | {bar} | A4:4 !D.C._al_Coda | @ B4:4")])) == """
+    Voices: Soprano C4-A5
+    Sung order: 1-3, 1-2, 4
+
+    bar 4, beat 1, Soprano: leap of an augmented fourth, F4 to B4, coming from bar 2
+
+    1 fault.
+
+    """
+}
+
+test "a sign is known to be in the middle of its bar, even in a part with no divisions" {
+  piano = "`<attributes><divisions/></attributes>` C4:4 | C4 C4 !D.C. C4 C4"
+  expect report.text(checked([("Soprano", "F4:4 | A4:2 B4:2"), ("Piano", piano)])) == """
+    Voices: Soprano C4-A5
+    Not checked, as accompaniment: Piano
+    Sung order: 1-2
+
+    unchecked: bar 2, all voices: {not_followed}: "D.C."
+
+    No faults in what was checked, but 1 passage couldn't be.
+
+    """
+}

@@ -288,11 +288,14 @@ test "a voice isn't filled out with a blank, if that would change how long its b
 }
 
 test "a voice that only shares its notes can't shift the blame for a bar's length" {
-  parts = [("S/A", "G4 | C5:4 & E4:4"), ("Tenor", "F3 B3 | C4:4")]
-  expect lines(parts, ["1-1=Soprano,Alto"])[..3] == [
+  women: Text = each("G4 | C5:4 & E4:4", "G4{up} | C5:4{up} & E4:4{down}")
+  parts = [("S/A", women[..]), ("Tenor", "F3 B3 | C4:4")]
+  expect lines(parts, ["1-1=Soprano,Alto"]) == [
     "bar 1, beat 4, Tenor: leap of an augmented fourth, F3 to B3",
     "bar 1, beat 4, Soprano: the bar has 1 beat, not 2",
     "bar 1, beat 4, Alto: the bar has 1 beat, not 2",
+    "unchecked: bar 1, Soprano and Alto: its notes can't be lined up until the bar adds up",
+    "3 faults, and 1 passage couldn't be checked.",
   ]
 }
 

@@ -167,3 +167,20 @@ test "a jump in harmless words is followed if it was before, and only then" {
     == "Sung order: 1-3; No faults. Every bar of every voice was checked."
   expect after_dismissing("D.S. prayerfully").contains("no telling which segno")
 }
+
+test "a jump's wording takes in an \"al Fine\" that's in another part" {
+  parts = [
+    ("Soprano", "F4:4 | A4:4 !Fine | B4:4 !D.C._prayerfully"),
+    ("Organ", "F3:4 | F3:4 !Fine | G3:4 !al_Fine"),
+  ]
+  expect report.text(checked(parts, calling_harmless(["d.c. prayerfully al fine"]))) == """
+    Voices: Soprano C4-A5
+    Not checked, as accompaniment: Organ
+    Sung order: 1-3, 1-2
+
+    bar 1, beat 1, Soprano: leap of an augmented fourth, B4 to F4, coming from bar 3
+
+    1 fault.
+
+    """
+}
