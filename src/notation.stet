@@ -3,7 +3,8 @@
 import ./meter { Meter, Ticks }
 import ./obstacle { Obstacle }
 import ./pitch { Pitch, Transposition }
-import ./tree { Element }
+import ./timeline { Cursor, Timeline, for_each_bar, printed_length }
+import ./tree { Element, whole_number }
 
 pub data Tone { pitch: Pitch, ties_back: Bool = false, ties_forward: Bool = false }
 
@@ -40,11 +41,9 @@ data Latest { staff: Size, layer: Size }
 
 type Reader {
   states: List<StaffState>,
-  divisions: Int? = none,
   meter: Meter? = none,
   staves: List<StaffBar> = [],
-  cursor: Ticks = 0,
-  drift: Int = 0,  // How far the file's rounded durations are ahead of the cursor.
+  cursor: Cursor = Cursor(),
   latest: Latest? = none,
 }
 
@@ -72,8 +71,7 @@ pub fn read_part(part: Element, staves: Size) -> List<PartBar> {
 
 fn Reader.read_bar(edit self, measure: Element, index: Size) -> PartBar {
   @staves = List.filled(@states.size, StaffBar {})
-  @cursor = 0
-  @drift = 0
+  @cursor.start_bar()
   @latest = none
   for element in measure.children {
     @read(element) catch obstacle {
@@ -91,44 +89,6 @@ fn Reader.read_bar(edit self, measure: Element, index: Size) -> PartBar {
     meter: @meter,
     staves: replace(edit @staves, []),
   }
-}
-
-// When each of a bar's children starts, and when the bar ends.
-pub data Timeline { starts: List<Ticks> = [], end: Ticks = 0 }
-
-// This works even for a part that isn't sung, or whose notes aren't understood.
-pub fn for_each_bar(part: Element, visit: fn(Size, Element, Timeline)) {
-  var reader = Reader { states: [] }, at = 0
-  for measure in part.children {
-    if measure.tag != "measure" { continue }
-    visit(at, measure, reader.time_bar(measure))
-    at += 1
-  }
-}
-
-fn Reader.time_bar(edit self, measure: Element) -> Timeline {
-  @cursor = 0
-  @drift = 0
-  var timeline = Timeline {}, onset: Ticks = 0
-  for element in measure.children {
-    if element.tag == "note" and not element.has("chord") { onset = @cursor }
-    timeline.starts.push(if element.tag == "note" { onset } else { @cursor })
-
-    // What can't be read takes no time here. In a part that's sung, read_bar marks it unclear.
-    @pass_over(element) catch _ {}
-    timeline.end = max(timeline.end, @cursor)
-  }
-
-  timeline
-}
-
-fn Reader.pass_over(edit self, element: Element) {
-  if element.tag != "note" { return @read(element) }
-  if element.has("chord") or element.has("grace") { return }
-  duration = @length_of(element)
-  length = @unrounded(element, duration)
-  @cursor = Ticks.of(@cursor + length) else fail Obstacle.bad_length
-  @drift += duration - length
 }
 
 // For each bar, the most lines of lyrics under notes that start together on one staff.
@@ -185,18 +145,14 @@ fn Reader.read(edit self, element: Element) {
     "note" => @read_note(element)
     "attributes" => @read_attributes(element)
     "backup" => {
-      // Some programs go back by the rounded durations, and some by the bar's true length.
-      length = @length_of(element)
-      @cursor = if length == @cursor { 0 } else { @moved_by(-length) else fail Obstacle.overlap }
-      @drift = 0
+      @cursor.go_back(element)
       @latest = none
     }
     "forward" => {
-      @cursor = @moved_by(@length_of(element)) else fail Obstacle.bad_length
-      @drift = 0
+      @cursor.go_forward(element)
       if @latest is some(latest) {
         edit layer = @staves[latest.staff].layers[latest.layer]
-        if (element.text_of("voice") else layer.id[..]) == layer.id { layer.end = @cursor }
+        if (element.text_of("voice") else layer.id[..]) == layer.id { layer.end = @cursor.time }
       }
     }
     // These don't change the notes.
@@ -206,52 +162,8 @@ fn Reader.read(edit self, element: Element) {
   }
 }
 
-fn Reader.moved_by(self, length: Int) -> Ticks? { Ticks.of(@cursor + @drift + length) }
-
-// MusicXML's numbers are decimals, and some programs write 1 as 1.0.
-fn whole_number(text: Str?) -> Int? {
-  (whole, fraction) = (try text).cut('.')
-  if (fraction else "").trim_chars("0").is_empty() { whole.to_int() } else { none }
-}
-
 fn number_or_zero(element: Element, tag: Str) -> Int? {
   whole_number(element.text_of(tag) else "0")
-}
-
-fn Reader.length_of(self, element: Element) -> Ticks {
-  duration = whole_number(element.text_of("duration")) else fail Obstacle.bad_length
-  divisions = @divisions else fail Obstacle.bad_length
-  meter.to_ticks(duration, divisions) else fail Obstacle.bad_length
-}
-
-// From the longest down, each half of the one before.
-const note_values: List<Str> = [
-  "maxima", "long", "breve", "whole", "half", "quarter", "eighth", "16th", "32nd", "64th", "128th",
-  "256th", "512th", "1024th",
-]
-
-// Returns none if the note's value isn't given, or isn't a whole number of ticks.
-fn printed_length(note: Element) -> Ticks? {
-  halvings = try note_values.find(try note.text_of("type"))
-  dots = note.children.count(child => child.tag == "dot")
-  if dots > 4 { return none }
-
-  // A maxima is 32 quarter notes.
-  var quarters = 32 * (2.pow(dots + 1) - 1), parts = 2.pow(halvings + dots)
-  if note.child("time-modification") is some(tuplet) {
-    quarters *= try u8.of(try whole_number(tuplet.text_of("normal-notes")))
-    parts *= try u8.of(try whole_number(tuplet.text_of("actual-notes")))
-  }
-
-  meter.to_ticks(quarters, parts)
-}
-
-// A tuplet's notes may not fit the file's divisions, and then their durations are rounded.
-fn Reader.unrounded(self, note: Element, duration: Ticks) -> Ticks {
-  printed = printed_length(note) else return duration
-  is_close =
-    @divisions is some(count) and (printed - duration).abs() < meter.ticks_per_quarter / count
-  if note.has("time-modification") and is_close { printed } else { duration }
 }
 
 // A whole rest fills a bar of any length, if it's alone there.
@@ -266,7 +178,7 @@ fn is_hidden_rest(note: Element) -> Bool {
 }
 
 fn Reader.read_attributes(edit self, attributes: Element) {
-  if attributes.has("divisions") { @divisions = whole_number(attributes.text_of("divisions")) }
+  @cursor.read_divisions(attributes)
   for element in attributes.children {
     if element.tag is not ("transpose" | "measure-style" | "clef" | "staff-details") { continue }
     for at, edit state in @states {
@@ -280,7 +192,7 @@ fn Reader.read_attributes(edit self, attributes: Element) {
       for style in element.children {
         if style.tag is "measure-repeat" | "beat-repeat" | "slash" {
           state.is_shorthand = style.attribute("type") != "stop"
-          if state.is_shorthand or @cursor > 0 { @staves[at].block(:shorthand) }
+          if state.is_shorthand or @cursor.time > 0 { @staves[at].block(:shorthand) }
         }
       }
     }
@@ -289,7 +201,7 @@ fn Reader.read_attributes(edit self, attributes: Element) {
   meters = attributes.children.filter(element => element.tag == "time").map(read_meter)
   if meters.first() is some(first) {
     @meter = if meters.all(other => other == first) { first } else { none }
-    if @cursor > 0 { fail Obstacle.mid_bar_meter }
+    if @cursor.time > 0 { fail Obstacle.mid_bar_meter }
   }
 }
 
@@ -327,14 +239,13 @@ fn Reader.read_note(edit self, note: Element) {
   staff = number - 1
   if note.has("grace") { return @staves[staff].block(:grace) }
 
-  duration = @length_of(note)
-  length = @unrounded(note, duration)
+  start = @cursor.time
+  length = @cursor.pass_note(note)
   if length == 0 { fail Obstacle.bad_length }
-  if not note.has("chord") { @drift += duration - length }
   latest = if note.has("chord") {
     @continue_chord(staff, length)
   } else {
-    @start_event(note, staff, length)
+    @add_event(note, staff, start, @cursor.time)
   }
 
   fits_any_length = is_hidden_rest(note) or @staves[staff].layers[latest.layer].is_bar_rest
@@ -355,16 +266,14 @@ fn Reader.continue_chord(self, staff: Size, length: Ticks) -> Latest {
   latest = @latest else fail Obstacle.uneven_chord
   if latest.staff != staff { fail Obstacle.cross_staff }
   event = @staves[staff].layers[latest.layer].events.last() else fail Obstacle.uneven_chord
-  if event.end != @cursor or event.end - event.start != length or event.tones.is_empty() {
+  if event.end != @cursor.time or event.end - event.start != length or event.tones.is_empty() {
     fail Obstacle.uneven_chord
   }
 
   latest
 }
 
-fn Reader.start_event(edit self, note: Element, staff: Size, length: Ticks) -> Latest {
-  start = @cursor
-  @cursor = Ticks.of(start + length) else fail Obstacle.bad_length
+fn Reader.add_event(edit self, note: Element, staff: Size, start: Ticks, end: Ticks) -> Latest {
   id = note.text_of("voice") else "1"
   if @latest is some(latest) and latest.staff != staff {
     if @staves[latest.staff].layers[latest.layer].id == id { fail Obstacle.cross_staff }
@@ -377,8 +286,8 @@ fn Reader.start_event(edit self, note: Element, staff: Size, length: Ticks) -> L
   edit layer = layers[at]
   if start < layer.end { fail Obstacle.overlap }
   layer.is_bar_rest = start == 0 and may_fill_bar(note)
-  layer.end = @cursor
-  if not is_hidden_rest(note) { layer.events.push(Event { start, end: @cursor, tones: [] }) }
+  layer.end = end
+  if not is_hidden_rest(note) { layer.events.push(Event { start, end, tones: [] }) }
 
   latest = Latest { staff, layer: at }
   @latest = latest

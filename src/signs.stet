@@ -2,7 +2,7 @@
 // those of all the parts are put together.
 import ./directions { Jump, JumpWords, Reading, Source }
 import ./meter { Ticks }
-import ./notation { Timeline, for_each_bar }
+import ./timeline { Timeline, for_each_bar }
 import ./tree { Element }
 import ./verses { Stretch, Verses }
 import ./words { Harmless, Words, wording }

@@ -26,6 +26,12 @@ pub fn Element.has(self, tag: Str) -> Bool { @children.any(child => child.tag ==
 
 pub fn Element.text_of(self, tag: Str) -> Str? { (try @child(tag)).text.trim() }
 
+// MusicXML's numbers are decimals, and some programs write 1 as 1.0.
+pub fn whole_number(text: Str?) -> Int? {
+  (whole, fraction) = (try text).cut('.')
+  if (fraction else "").trim_chars("0").is_empty() { whole.to_int() } else { none }
+}
+
 pub type TreeError = too_large | too_deep | not_a_tree | too_slow | unreadable(Text)
 
 pub fn TreeError.message(self) -> Text {
