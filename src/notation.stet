@@ -3,7 +3,7 @@
 import ./meter { Meter, Ticks }
 import ./obstacle { Obstacle }
 import ./pitch { Pitch, Transposition }
-import ./timeline { Cursor, Timeline, for_each_bar, printed_length }
+import ./timeline { Cursor, printed_length }
 import ./tree { Element, whole_number }
 
 pub data Tone { pitch: Pitch, ties_back: Bool = false, ties_forward: Bool = false }
@@ -91,49 +91,7 @@ fn Reader.read_bar(edit self, measure: Element, index: Size) -> PartBar {
   }
 }
 
-// For each bar, the most lines of lyrics under notes that start together on one staff.
-pub fn lyric_lines(part: Element) -> List<Size> {
-  var counts = List<Size>()
-  for_each_bar(part, (_, measure, timeline) => counts.push(most_lines(measure, timeline)))
-  counts
-}
-
-// Lines under one note all count, so `earlier` says how many there already have this number.
-data LyricLine { number: Text, earlier: Int }
-
-fn most_lines(measure: Element, timeline: Timeline) -> Size {
-  var lines_by_place = Map<(Int?, Ticks), Set<LyricLine>>()
-  for index, note in measure.children {
-    if note.has("rest") or not note.has("lyric") { continue }
-    place = (staff_number(note), timeline.starts[index])
-    lines_by_place.get_or_insert(place, Set()).extend(lines_under(note))
-  }
-
-  lines_by_place.map((_, lines) => lines.size).max() else 0
-}
-
-// A line with no number goes by its place.
-fn lines_under(note: Element) -> List<LyricLine> {
-  var lines = List<LyricLine>(), counts = Map<Text, Int>()
-  for lyric in note.children {
-    if not is_lyric(lyric) { continue }
-    number: Text = if lyric.attribute("number") is some(given) { given } else { "{lines.size + 1}" }
-    lines.push(LyricLine { number, earlier: counts.get(number) else 0 })
-    counts.increment(number)
-  }
-
-  lines
-}
-
-fn staff_number(note: Element) -> Int? { (note.text_of("staff") else "1").to_int() }
-
-// Some programs leave an empty <lyric> where a syllable was deleted.
-fn is_lyric(element: Element) -> Bool {
-  element.tag == "lyric" and element.children.any(child => {
-    child.tag is "extend" | "humming" | "laughing"
-      or (child.tag == "text" and not child.text.is_blank())
-  })
-}
+pub fn staff_number(note: Element) -> Int? { (note.text_of("staff") else "1").to_int() }
 
 fn StaffBar.block(edit self, obstacle: Obstacle) {
   if @obstacle is none { @obstacle = obstacle }

@@ -8,6 +8,7 @@ import ./section { Section }
 import ./staff { Cell, Due }
 import ./tree { Element }
 import ./unison { Span }
+import ./verses
 
 // Every pair of voices is compared in every bar, so these keep a small file from taking hours.
 const max_staves = 64
@@ -110,19 +111,11 @@ pub fn read(root: Element, castings: [Casting], spans: [Span] = [], dues: [Due] 
   }
 
   for part in parts {
-    if part.bars.size == bar_count { add_lyrics(edit bars, part.lyric_lines) }
+    if part.bars.size == bar_count { verses.add_lines(edit bars, part.lyric_lines) }
   }
 
-  for part in unsung { add_lyrics(edit bars, part.lyric_lines) }
+  for part in unsung { verses.add_lines(edit bars, part.lyric_lines) }
   Score { bars, voices, accompaniment: unsung.map(part => part.name) }
-}
-
-// Nothing else marks a skipped part that's too long, so its extra bars count as the last.
-fn add_lyrics(edit bars: List<Bar>, lyric_lines: [Size]) {
-  for at, lines in lyric_lines {
-    edit bar = bars[min(at, bars.size - 1)]
-    bar.lyric_lines = max(bar.lyric_lines, lines)
-  }
 }
 
 // Returns the parts that are sung, and the rest.
@@ -150,7 +143,7 @@ fn read_parts(root: Element, castings: [Casting]) -> (List<Part>, List<Unsung>) 
       castings.filter(casting => is_same_name(casting.part, printed_name) or casting.part == id)
     unused.retain(casting => not applies.has(casting))
 
-    lyric_lines = notation.lyric_lines(element)
+    lyric_lines = verses.count_lines(element)
     name = sung_name(element, printed_name, applies.last()) else {
       unsung.push(Unsung { name: printed_name, lyric_lines })
       continue

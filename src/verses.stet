@@ -1,7 +1,12 @@
-// A hymn's verses may be printed one under another, with no sign to go back between them.
+// A hymn's verses may be printed one under another, with no sign to go back between them. This
+// counts them, reads what --verses says of them, and marks those that the order has no room for.
 import ./finding { Gap }
+import ./meter { Ticks }
+import ./notation
 import ./route { Route }
 import ./score { Bar }
+import ./timeline { Timeline, for_each_bar }
+import ./tree { Element }
 
 // The choir goes back from the end of the bar `last` to the start of `first`.
 pub data Stretch { first: Size, last: Size } where first <= last
@@ -37,6 +42,57 @@ pub fn read(text: Text?, bars: [Bar]) -> Verses {
     [] => fail VersesError.backward
     [(first, last)] => :sung_again(Stretch { first, last })
     else => fail VersesError.ambiguous
+  }
+}
+
+// For each of a part's bars, the most lines of lyrics under notes that start together on one staff.
+pub fn count_lines(part: Element) -> List<Size> {
+  var counts = List<Size>()
+  for_each_bar(part, (_, measure, timeline) => counts.push(most_lines(measure, timeline)))
+  counts
+}
+
+// Lines under one note all count, so `earlier` says how many there already have this number.
+data LyricLine { number: Text, earlier: Int }
+
+fn most_lines(measure: Element, timeline: Timeline) -> Size {
+  var lines_by_place = Map<(Int?, Ticks), Set<LyricLine>>()
+  for index, note in measure.children {
+    if note.has("rest") or not note.has("lyric") { continue }
+    place = (notation.staff_number(note), timeline.starts[index])
+    lines_by_place.get_or_insert(place, Set()).extend(lines_under(note))
+  }
+
+  lines_by_place.map((_, lines) => lines.size).max() else 0
+}
+
+// A line with no number goes by its place.
+fn lines_under(note: Element) -> List<LyricLine> {
+  var lines = List<LyricLine>(), counts = Map<Text, Int>()
+  for lyric in note.children {
+    if not is_lyric(lyric) { continue }
+    number: Text = if lyric.attribute("number") is some(given) { given } else { "{lines.size + 1}" }
+    lines.push(LyricLine { number, earlier: counts.get(number) else 0 })
+    counts.increment(number)
+  }
+
+  lines
+}
+
+// Some programs leave an empty <lyric> where a syllable was deleted.
+fn is_lyric(element: Element) -> Bool {
+  element.tag == "lyric" and element.children.any(child => {
+    child.tag is "extend" | "humming" | "laughing"
+      or (child.tag == "text" and not child.text.is_blank())
+  })
+}
+
+// Each bar keeps the highest count of any part. Nothing else marks a skipped part that's too long,
+// so its extra bars count as the last.
+pub fn add_lines(edit bars: List<Bar>, counts: [Size]) {
+  for at, lines in counts {
+    edit bar = bars[min(at, bars.size - 1)]
+    bar.lyric_lines = max(bar.lyric_lines, lines)
   }
 }
 
