@@ -41,6 +41,13 @@ pub fn order_of(parts: [(Str, Str)]) -> Text { show_route(jumps.unfold(signs_in(
 
 pub fn order(music: Str) -> Text { order_of([("Soprano", music)]) }
 
+// The order of two parts, which is the same whichever comes first.
+pub fn together(one: Str, other: Str) -> Text {
+  result = order_of([("Soprano", one), ("Alto", other)])
+  expect order_of([("Soprano", other), ("Alto", one)]) == result
+  result
+}
+
 // The bar numbers in sung order, with a slash at each cut, and then the doubts.
 pub fn show_route(route: Route) -> Text {
   var words = List<Text>()

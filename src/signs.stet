@@ -1,6 +1,7 @@
 // Reads the signs that decide the order of the bars. They're often written in only one part, so
 // those of all the parts are put together.
 import ./directions { Jump, JumpWords, Reading, Source }
+import ./layout { Layout, Location, Position }
 import ./meter { Ticks }
 import ./timeline { Timeline, for_each_bar }
 import ./tree { Element }
@@ -187,21 +188,13 @@ fn survey_part(edit surveys: List<Survey>, part: Element) {
 }
 
 fn Survey.add(edit self, measure: Element, timeline: Timeline) {
-  last_note = measure.children.find_last_where(element => element.tag == "note") else 0
-  for index, element in measure.children {
-    if not directions.may_hold_signs(element) { continue }
-    @jump_words.add(element)
-    time = timeline.starts[index]
-    if 0 < time < timeline.end and is_inner_barline(element, index < last_note) {
-      @inner_barline = max(time, @inner_barline else 0)
-    }
+  if layout.last_inner_barline(measure, timeline) is some(time) {
+    @inner_barline = max(time, @inner_barline else 0)
   }
-}
 
-fn is_inner_barline(element: Element, has_notes_after: Bool) -> Bool {
-  if element.tag != "barline" or element.text_of("bar-style") == "none" { return false }
-  location = element.attribute("location") else return has_notes_after
-  location is not ("left" | "right")
+  for element in measure.children {
+    if directions.may_hold_signs(element) { @jump_words.add(element) }
+  }
 }
 
 fn read_part(edit signs: List<Signs>, part: Element, surveys: [Survey], harmless: Harmless) {
@@ -218,82 +211,32 @@ fn read_bar(
   survey: Survey,
   harmless: Harmless,
 ) {
-  var cursor = 0, span = Span {}, marks = List<Mark>()
-  for index, element in measure.children {
-    if directions.may_hold_signs(element) {
-      marks.push(Mark {
-        index,
-        time: if element.attribute("location") == "left" { 0 } else { cursor },
-      })
-    }
-
+  for element in measure.children {
     directions.add_unknown_marks(edit signs[at].unknown, element)
-    if element.has("chord") { continue }
-    duration = duration_of(element) else continue
-    if element.tag == "note" { span.last_onset = max(span.last_onset, cursor) }
-    if element.tag is "note" | "forward" { cursor += duration }
-    if element.tag == "backup" { cursor -= duration }
-    span.end = max(span.end, cursor)
   }
 
-  last_note = measure.children.find_last_where(element => element.tag == "note") else 0
-  for mark in marks {
-    element = measure.children[mark.index]
+  if not measure.children.any(directions.may_hold_signs) { return }
+
+  bar = Layout(measure, timeline)
+  for index, element in measure.children {
+    if not directions.may_hold_signs(element) { continue }
     if element.tag == "barline" {
-      read_barline(edit signs, at, element, mark.index < last_note and mark.time < span.end)
+      read_barline(edit signs, at, element, bar.barline_location(index))
     }
 
     if (element.child("sound") else element).attribute("forward-repeat") == "yes" {
-      open_repeat(edit signs, at, span.place_of(mark.time, 0))
+      open_repeat(edit signs, at, bar.position(index))
     }
 
-    to_barline = survey.inner_barline.map(time => time - timeline.starts[mark.index])
     for reading in directions.read(element, harmless, survey.jump_words) {
       // Words are shifted to make them fit, so only a symbol's offset says where it applies.
       is_symbol = reading.direction is :segno(_) | :coda(_) | :coda_symbol
-      offset = if is_symbol { offset_of(element) else 0 } else { 0 }
-      place = span.place_of(mark.time, offset)
-      is_held_back = to_barline is some(distance)
-        and ((distance >= 0 and place is not :end) or span.is_within(offset, distance, timeline))
-      add_direction(edit signs, at, reading, place, is_held_back)
+      offset = if is_symbol { layout.offset_of(element) else 0 } else { 0 }
+      is_held_back = survey.inner_barline is some(time) and bar.is_held_back(index, offset, time)
+      add_direction(edit signs, at, reading, bar.position(index, offset), is_held_back)
     }
   }
 }
-
-// A child of a bar that may hold signs, and how far into the bar it's attached.
-data Mark { index: Size, time: Int }
-
-// Where a bar's last note starts, and where the bar ends.
-data Span { last_onset: Int = 0, end: Int = 0 }
-
-// Offsets come from dragging a sign, so they're a little out.
-fn Span.slack(self, offset: Int) -> Int {
-  if offset == 0 { 0 } else { @end / 20 }
-}
-
-// Whether an offset, which is in divisions, takes a sign no further than `distance` ticks.
-fn Span.is_within(self, offset: Int, distance: Int, timeline: Timeline) -> Bool {
-  i128(offset - @slack(offset)) * timeline.end <= i128(distance) * @end
-}
-
-fn Span.place_of(self, attached: Int, offset: Int) -> Place {
-  slack = @slack(offset)
-  time = attached + offset
-  if time <= slack { return :start }
-  if time + slack >= @end { return :end }
-  if time + slack >= @last_onset { :last_note } else { :middle }
-}
-
-fn offset_of(element: Element) -> i32? {
-  i32.of(try (try element.text_of("offset")).cut('.').0.to_int())
-}
-
-// In the part's own divisions, which is enough to say where in its bar a direction stands.
-fn duration_of(element: Element) -> u32? {
-  u32.of(try (try element.text_of("duration")).cut('.').0.to_int())
-}
-
-type Place = start | middle | last_note | end
 
 // A sign that the choir leaves from is often attached to the start of its bar, or its last note.
 // But it's held back from the bar's end if a barline lies on the way, where the choir may leave.
@@ -301,28 +244,28 @@ fn add_direction(
   edit signs: List<Signs>,
   at: Size,
   reading: Reading,
-  place: Place,
+  position: Position,
   is_held_back: Bool,
 ) {
-  can_leave = place is not :middle and not is_held_back
-  arrival = if place is :end { at + 1 } else { at }
-  can_arrive = place is :start | :end and arrival < signs.size
+  can_leave = position is not :middle and not is_held_back
+  arrival = if position is :end { at + 1 } else { at }
+  can_arrive = position is :start | :end and arrival < signs.size
   match reading.direction {
     :fine if not is_held_back => signs[at].has_fine = true
     :jump(jump) if can_leave => signs[at].add_jump(jump)
     :to_coda(name) if can_leave => add_name(edit signs[at].to_coda, name)
     :segno(name) if can_arrive => add_name(edit signs[arrival].segno, name)
     :coda(name) if can_arrive => add_name(edit signs[arrival].coda, name)
-    :coda_symbol if place is :start => add_name(edit signs[at].coda, "")
+    :coda_symbol if position is :start => add_name(edit signs[at].coda, "")
     :coda_symbol if can_leave => add_name(edit signs[at].to_coda, "")
-    :heading if place is :start => signs[at].headings.add(reading.source)
+    :heading if position is :start => signs[at].headings.add(reading.source)
     :heading | :unknown => signs[at].unknown.add(reading.source)
     else => signs[at].unclear.add(reading.source)
   }
 }
 
-fn open_repeat(edit signs: List<Signs>, at: Size, place: Place) {
-  match place {
+fn open_repeat(edit signs: List<Signs>, at: Size, position: Position) {
+  match position {
     :start => signs[at].opens_repeat = true
     :end if at + 1 < signs.size => signs[at + 1].opens_repeat = true
     else => signs[at].has_unclear_repeat = true
@@ -343,17 +286,14 @@ fn Signs.add_jump(edit self, jump: Jump) {
   @jump = merged
 }
 
-fn read_barline(edit signs: List<Signs>, at: Size, barline: Element, has_notes_after: Bool) {
-  // With no location it's meant to end the bar, so a repeat sign among the notes could be anywhere.
-  is_astray = has_notes_after and barline.has("repeat")
-  location = barline.attribute("location") else if is_astray { "middle" } else { "right" }
-  if location is not ("left" | "right") {
+fn read_barline(edit signs: List<Signs>, at: Size, barline: Element, location: Location) {
+  if location is :middle {
     if barline.has("repeat") or barline.has("ending") { signs[at].has_unclear_repeat = true }
     return
   }
 
   // A barline lies between two bars, and may be written in either.
-  next = if location == "left" { at } else { at + 1 }
+  next = if location is :left { at } else { at + 1 }
   if edit signs.get(next - 1) is some(before) {
     if barline.text_of("bar-style") == "light-light" { before.has_double_bar = true }
     if barline.text_of("bar-style") == "light-heavy" { before.has_final_bar = true }
