@@ -8,6 +8,7 @@ import ./part_bars {
 }
 import ./route { Arrival, Route }
 import ./score { Score }
+import ./sharing { votes }
 import ./signs { Signs, has_sign_after }
 import ./staff { Line }
 
@@ -184,16 +185,6 @@ fn lines_in(score: Score, bar: Size) -> List<read Line> {
   }
 
   lines
-}
-
-// The lengths that have a say in how long a bar should be. Borrowed notes don't get one, or calling
-// a passage unison could shift the blame from one voice to another. For the same reason, a voice
-// that's carried on counts as it's written, unless there's no disagreement left.
-fn votes(lines: [read Line]) -> List<Ticks> {
-  sung = lines.filter(line => not line.is_bar_rest).map(line => line.length)
-  if sung.all(length => length == sung[0]) { return sung }
-  own = lines.filter(line => not line.is_bar_rest and not line.is_borrowed)
-  if own.is_empty() { sung } else { own.map(line => line.stops_at else line.length) }
 }
 
 // The length that most voices give a bar. A whole-bar rest fits any, so it counts only if there's

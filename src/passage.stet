@@ -1,7 +1,12 @@
-// Reads the passages that the arranger says are in unison, such as 4:4.5-12:3=Soprano,Tenor.
+// Reads the passages that the arranger says are in unison, such as 4:4.5-12:3=Soprano,Tenor,
+// and works out which notes they take in.
+import ./finding { Findings }
 import ./lengths { Timing }
 import ./meter
+import ./route { Route }
 import ./score { Bar, Score, Voice }
+import ./sharing { Due, Plan }
+import ./signs { Signs }
 import ./unison { Span }
 
 // Without a beat, it takes in the whole bar.
@@ -141,11 +146,29 @@ fn called(name: Str, voices: [Voice]) -> List<Size> {
   found
 }
 
-pub fn Passage.whole_bars(self) -> Span {
+// A note's beat, and whether a voice stops early, depend on the bar's length, which may depend on
+// who sings it. So the bars are first timed as if each passage took in the whole of them.
+pub fn plan(passages: [Passage], score: Score, signs: [Signs], route: Route) -> Plan {
+  if passages.is_empty() { return Plan {} }
+
+  var draft = sharing.apply(score, Plan { spans: passages.map(one => one.whole_bars()) })
+  usual_lengths = List.filled_by(score.bars.size, bar => lengths.usual_length(draft, bar))
+  var unused = Findings {}, dues = Map<Size, Due>()
+  timings = lengths.check(edit draft, signs, route, edit unused)
+  for bar, timing in timings {
+    if timing.length is some(length) and usual_lengths[bar] is some(usual) {
+      dues[bar] = Due { length, usual }
+    }
+  }
+
+  Plan { spans: passages.map(one => one.span(score.bars, timings)), dues }
+}
+
+fn Passage.whole_bars(self) -> Span {
   Span { first_bar: @first.bar, last_bar: @last.bar, voices: @voices }
 }
 
-pub fn Passage.span(self, bars: [Bar], timings: [Timing]) -> Span {
+fn Passage.span(self, bars: [Bar], timings: [Timing]) -> Span {
   var span = @whole_bars()
   if @first.beat is some(beat) {
     span.first_time = time_while(bars[@first.bar], timings[@first.bar], shown => shown < beat)

@@ -4,15 +4,14 @@ import ./faults
 import ./finding { Finding, Findings, Gap }
 import ./jumps
 import ./lengths { Timing, blames_length, is_overfull }
-import ./meter
 import ./motion { has_all_faults, has_wrong_notes, is_borne_out }
 import ./part_bars { full_length, is_excused }
 import ./passage { Passage }
 import ./pitch { Range }
 import ./route { Arrival, Route, is_doubted }
-import ./score { Bar, Casting, Score, Voice }
-import ./signs { Signs }
-import ./staff { Due }
+import ./score { Casting, Score, Voice }
+import ./sharing { Plan }
+import ./signs
 import ./tree { Element }
 import ./unison { Span }
 import ./verses { Verses, has_spare_verse, has_unsung_verse }
@@ -34,8 +33,7 @@ pub data Review {
   ranges: List<Range?>,
   verses: Verses,
   passages: List<Passage>,
-  spans: List<Span>,  // Which notes each of those takes in.
-  dues: List<Due>,    // What tells whether a voice stops early in them.
+  plan: Plan,  // Which notes those take in, and which voices they fill out.
   route: Route,
   timings: List<Timing>,
   findings: List<Finding>,
@@ -129,14 +127,19 @@ pub fn of(root: Element, settings: Settings) -> Review {
   claim if succeeds {
     every arrival: Arrival {
       if arrival.from is not none and is_on_route(result.route, arrival) {
-        has_all_faults(Set.of(result.findings), result.score.voices, result.spans, arrival)
+        has_all_faults(Set.of(result.findings), result.score.voices, result.plan.spans, arrival)
       }
     }
   }
 
   // A wrong note in a unison passage is caught in every bar that's sung, and on every way into it.
   claim if succeeds {
-    catches_wrong_notes(Set.of(result.findings), result.score.voices, result.spans, result.route)
+    catches_wrong_notes(
+      Set.of(result.findings),
+      result.score.voices,
+      result.plan.spans,
+      result.route,
+    )
   }
 
   // Notes that are never sung in succession are never blamed.
@@ -146,7 +149,8 @@ pub fn of(root: Element, settings: Settings) -> Review {
 
   // A pickup or a split bar isn't called a mistake, but a bar with too many beats is.
   claim if succeeds
-      and score.read(root, settings.castings, result.spans, result.dues) returns written
+      and score.read(root, settings.castings) returns as_printed
+      and sharing.apply(as_printed, result.plan) returns written
       and signs.read(root, written.bars.size, settings.harmless, result.verses) returns read_signs {
     every found in result.findings {
       if found.kind is :length { not is_excused(written, read_signs, result.route, found.bar) }
@@ -154,7 +158,8 @@ pub fn of(root: Element, settings: Settings) -> Review {
   }
 
   claim if succeeds
-      and score.read(root, settings.castings, result.spans, result.dues) returns written {
+      and score.read(root, settings.castings) returns as_printed
+      and sharing.apply(as_printed, result.plan) returns written {
     every bar in result.route.bars {
       if is_overfull(written, bar) { blames_length(Set.of(result.findings), bar) }
     }
@@ -191,7 +196,8 @@ pub fn of(root: Element, settings: Settings) -> Review {
 
   // The voices and the route that those speak of are the ones that were read from the score.
   claim if succeeds
-      and score.read(root, settings.castings, result.spans, result.dues) returns written {
+      and score.read(root, settings.castings) returns as_printed
+      and sharing.apply(as_printed, result.plan) returns written {
     lengths.only_marks_unclear(written, result.score)
   }
 
@@ -203,30 +209,30 @@ pub fn of(root: Element, settings: Settings) -> Review {
     identical(result.route, unfolded)
   }
 
-  var grid = score.read(root, settings.castings), findings = Findings {}
+  printed = score.read(root, settings.castings)
   for own in settings.ranges {
-    if not grid.voices.any(voice => voice.closeness(own.voice) > 0) {
+    if not printed.voices.any(voice => voice.closeness(own.voice) > 0) {
       fail NoSuchVoice { name: own.voice }
     }
   }
 
-  said = verses.read(settings.verses, grid.bars)
-  passages = settings.unisons.map(text => passage.read(text, grid))
-  marks = signs.read(root, grid.bars.size, settings.harmless, said)
+  said = verses.read(settings.verses, printed.bars)
+  passages = settings.unisons.map(text => passage.read(text, printed))
+  marks = signs.read(root, printed.bars.size, settings.harmless, said)
   route = jumps.unfold(marks)
-  (spans, dues) = place(passages, root, settings.castings, grid.bars, marks, route)
-  if not spans.is_empty() { grid = score.read(root, settings.castings, spans, dues) }
+  plan = passage.plan(passages, printed, marks, route)
 
+  var grid = sharing.apply(printed, plan), findings = Findings {}
   ranges = grid.voices.map(voice => range_of(voice, settings.ranges))
   timings = lengths.check(edit grid, marks, route, edit findings)
   mark_passed_ties(edit grid, route)
-  check_notes(grid, ranges, spans, route, edit findings.found)
+  check_notes(grid, ranges, plan.spans, route, edit findings.found)
 
   in_order = findings.found.keys().sorted_by(found => (found.bar, found.time, Int(found.kind)))
 
   // Sorting loses nothing.
   prove every found in findings.found { Set.of(in_order).has(found) }
-  proof still_catches_wrong_notes(findings.found, Set.of(in_order), grid.voices, spans, route)
+  proof still_catches_wrong_notes(findings.found, Set.of(in_order), grid.voices, plan.spans, route)
   prove every bar in route.bars {
     if blames_length(findings.found, bar) { blames_length(Set.of(in_order), bar) }
   }
@@ -240,38 +246,12 @@ pub fn of(root: Element, settings: Settings) -> Review {
     ranges,
     verses: said,
     passages,
-    spans,
-    dues,
+    plan,
     route,
     timings,
     findings: in_order,
     gaps,
   }
-}
-
-// A note's beat, and whether a voice stops early, depend on the bar's length, which may depend on
-// who sings it. So the bars are timed as if each passage took in the whole of them.
-fn place(
-  passages: [Passage],
-  root: Element,
-  castings: [Casting],
-  bars: [Bar],
-  marks: [Signs],
-  route: Route,
-) -> (List<Span>, List<Due>) {
-  if passages.is_empty() { return ([], []) }
-
-  whole_bars = passages.map(one => one.whole_bars())
-  var dues = bars.map(bar => Due { length: bar.meter?.bar else meter.max_ticks })
-  var draft = score.read(root, castings, whole_bars, dues), unused = Findings {}
-  usual = List.filled_by(bars.size, bar => lengths.usual_length(draft, bar))
-  timings = lengths.check(edit draft, marks, route, edit unused)
-  for bar, edit due in dues {
-    length = timings[bar].length else continue
-    due = Due { length: min(due.length, length), usual: usual[bar] }
-  }
-
-  (passages.map(one => one.span(bars, timings)), dues)
 }
 
 // This comes after the bars are timed, since a tie casts no doubt on their lengths.

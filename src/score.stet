@@ -3,11 +3,10 @@ import printf
 import unicode
 import ./chords { Chords }
 import ./meter { Meter }
-import ./notation { PartBar }
+import ./notation { PartBar, StaffBar }
 import ./section { Section }
-import ./staff { Cell, Due }
+import ./staff { Cell, Staff }
 import ./tree { Element }
-import ./unison { Span }
 import ./verses
 
 // Every pair of voices is compared in every bar, so these keep a small file from taking hours.
@@ -30,7 +29,15 @@ pub data Voice {
   chords: List<Chords>,  // Those of its staff, for each bar.
 }
 
-pub data Score { bars: List<Bar>, voices: List<Voice>, accompaniment: List<Text> }
+// A staff with two voices is kept, for sharing.stet. `voice` is the position of its upper one.
+pub data SharedStaff { voice: Size, staff: Frozen<Staff> }
+
+pub data Score {
+  bars: List<Bar>,
+  voices: List<Voice> = [],
+  shared_staves: List<SharedStaff> = [],
+  accompaniment: List<Text>,
+}
 
 // What the user says of a part: the voices that sing it, as a name would list them, or nobody.
 pub data Casting { part: Text, voices: Text? }
@@ -75,7 +82,7 @@ pub fn Voice.closeness(self, name: Str) -> Int {
   if @section is some(section) and is_same_name(name, section.title) { 1 } else { 0 }
 }
 
-pub fn read(root: Element, castings: [Casting], spans: [Span] = [], dues: [Due] = []) -> Score {
+pub fn read(root: Element, castings: [Casting]) -> Score {
   claim if succeeds { result.bars.size > 0 }
 
   if root.tag != "score-partwise" { fail ScoreError.not_partwise }
@@ -89,16 +96,11 @@ pub fn read(root: Element, castings: [Casting], spans: [Span] = [], dues: [Due] 
   bar_count = usual.bars.size
   if bar_count == 0 { fail ScoreError.no_voices }
 
-  var voices = List<Voice>()
-  for part in parts { add_voices(edit voices, part, bar_count, spans, dues) }
-  var bars = List<Bar>(), labels = Names {}
+  var bars = List<Bar>(), labels = Names {}, mixed_meters = List<Size>()
   for at, written in usual.bars {
     meters =
       parts.filter_map(part => if part.bars.size == bar_count { part.bars[at].meter } else { none })
-    if meters.any(other => other.bar != meters[0].bar) {
-      for edit voice in voices { voice.cells[at] = :unclear(:mixed_meters) }
-    }
-
+    if meters.any(other => other.bar != meters[0].bar) { mixed_meters.push(at) }
     bars.push(Bar {
       label: labels.unique(
         if written.number.is_blank() { "{at + 1}" } else { tidy(written.number) }
@@ -115,7 +117,9 @@ pub fn read(root: Element, castings: [Casting], spans: [Span] = [], dues: [Due] 
   }
 
   for part in unsung { verses.add_lines(edit bars, part.lyric_lines) }
-  Score { bars, voices, accompaniment: unsung.map(part => part.name) }
+  var score = Score { bars, accompaniment: unsung.map(part => part.name) }
+  for part in parts { score.add_voices(part, mixed_meters) }
+  score
 }
 
 // Returns the parts that are sung, and the rest.
@@ -206,45 +210,39 @@ fn sections_on(part: Part, index: Size) -> List<Section> {
   if sections.size == 1 { sections } else { [] }
 }
 
-fn add_voices(edit voices: List<Voice>, part: Part, bar_count: Size, spans: [Span], dues: [Due]) {
+// `mixed_meters` has the bars whose time signatures differ in length from part to part.
+fn Score.add_voices(edit self, part: Part, mixed_meters: [Size]) {
   for index in 0..part.staves {
-    staff_number = voices.size
-    bars = part.bars.map(bar => bar.staves[index])
     sections = sections_on(part, index)
+    var bars = part.bars.map(bar => bar.staves[index])
     is_divided = bars.any(staff.is_divided)
-    pairs = if part.bars.size == bar_count {
-      staff.separate(
-        bars,
-        if sections.size == 1 or not is_divided { :both } else { :own_voice },
-        spans.filter(span => span.names_both(staff_number, staff_number + 1)),
-        dues,
-      )
-    } else {
-      List.filled(bar_count, staff.Pair {
-        upper: :unclear(:misaligned),
-        lower: :unclear(:misaligned),
-      })
+    if bars.size != @bars.size {
+      bars = List.filled(@bars.size, StaffBar { obstacle: :misaligned })
     }
 
-    staff_chords = if bars.size == bar_count {
-      bars.map(chords.read)
-    } else {
-      List.filled(bar_count, Chords {})
-    }
+    for at in mixed_meters { bars[at].obstacle = :mixed_meters }
 
+    staff_chords = bars.map(chords.read)
+    written = Staff(bars, if sections.size == 1 or not is_divided { :both } else { :own_voice })
+    pairs = List.filled_by(@bars.size, at => written.separate(at))
     var names = Names {
-      taken: Set.of(voices.flat_map(voice => [voice.name, voice.undivided_name])),
+      taken: Set.of(@voices.flat_map(voice => [voice.name, voice.undivided_name])),
     }
 
+    first_voice = @voices.size
     for at, name in voice_names(part, index, sections, is_divided, edit names) {
-      voices.push(Voice {
+      @voices.push(Voice {
         name: name.0,
         undivided_name: name.1,
         section: sections.get(at) else sections.first(),
-        staff: staff_number,
+        staff: first_voice,
         cells: pairs.map(pair => if at == 0 { pair.upper } else { pair.lower }),
         chords: staff_chords,
       })
+    }
+
+    if @voices.size == first_voice + 2 {
+      @shared_staves.push(SharedStaff { voice: first_voice, staff: Frozen.of(written) })
     }
   }
 }

@@ -16,7 +16,7 @@ fn show(cell: Cell) -> Text {
 
 fn voices(music: Str, lone_notes: LoneNotes) -> Text {
   bars = notation.read_part(shorthand.part("P1", music), 1).map(bar => bar.staves[0])
-  pair = separate(bars, lone_notes)[bars.size - 1]
+  pair = Staff(bars, lone_notes).separate(bars.size - 1)
   "{show(pair.upper)} / {show(pair.lower)}"
 }
 
@@ -73,7 +73,7 @@ test "a voice is silent only where a rest is printed, or the whole staff is blan
 ) {
   bar = two_layers(first, second)
   printed = bar.layers.flat_map(layer => layer.events)
-  pair = separate([bar], lone_notes)[0]
+  pair = Staff([bar], lone_notes).separate(0)
   for cell in [pair.upper, pair.lower] {
     :clear(line) = cell else continue
     for time in 0..line.length by meter.ticks_per_quarter {
@@ -90,7 +90,8 @@ test "no written note is lost, and no voice sings two at once" (
   lone_notes: LoneNotes,
 ) {
   bar = two_layers(first, second)
-  Pair { upper: :clear(upper), lower: :clear(lower) } = separate([bar], lone_notes)[0] else return
+  Pair { upper: :clear(upper), lower: :clear(lower) } =
+    Staff([bar], lone_notes).separate(0) else return
   sung = upper.notes + lower.notes
   for event in bar.layers.flat_map(layer => layer.events) {
     expect event.tones.all(

@@ -392,7 +392,7 @@ test "however muddled the bars, a passage hides no fault but octaves and unisons
   })
 
   is_carried_on = List.filled_by(bars.size, at => {
-    bars[at].stops_for_unison(time => after.spans[0].holds(at, time))
+    bars[at].stops_for_unison(time => after.plan.spans[0].holds(at, time))
   })
 
   for at, timing in before.timings {
