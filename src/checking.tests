@@ -18,6 +18,12 @@ pub fn body(result: Review) -> List<Text> {
     .map(line => "{line}")
 }
 
+pub fn in_unison(parts: [(Str, Str)], unisons: [Text]) -> List<Text> {
+  body(checked(parts, Settings { unisons }))
+}
+
+pub const all_clear = "No faults. Every bar of every voice was checked."
+
 // The body without its last line, which is the summary.
 pub fn details(result: Review) -> List<Text> {
   var lines = body(result)

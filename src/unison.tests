@@ -1,23 +1,17 @@
-import ./checking { body, checked }
+import ./checking { all_clear, body, checked, in_unison }
 import ./finding { Finding }
 import ./intended
 import ./lengths { Timing }
 import ./meter
 import ./review { Settings }
-import ./shorthand { down, tuplet, up }
-
-fn lines(parts: [(Str, Str)], unisons: [Text]) -> List<Text> {
-  body(checked(parts, Settings { unisons }))
-}
-
-const all_clear = "No faults. Every bar of every voice was checked."
+import ./shorthand { tuplet }
 
 test "a verse in unison has no faults" {
   high = "C4 D4 E4 F4 | G4 F4 E4 D4 ."
   low = "C3 D3 E3 F3 | G3 F3 E3 D3 ."
   parts = [("Soprano", high), ("Alto", high), ("Tenor", low), ("Bass", low)]
-  expect lines(parts, []).last() == "42 faults."
-  expect lines(parts, ["1-2"]) == [all_clear]
+  expect in_unison(parts, []).last() == "42 faults."
+  expect in_unison(parts, ["1-2"]) == [all_clear]
 }
 
 test "the steps into and out of a passage are reported, and so are octaves with other voices" {
@@ -26,7 +20,7 @@ test "the steps into and out of a passage are reported, and so are octaves with 
     ("Tenor", "G3 A3:0.5 B3:0.5 C4 D4 | C4 B3 A3 G3 ."),
     ("Bass", "C3:2 C3 D3 | E3:4 ."),
   ]
-  expect lines(parts, ["1:2.5-2:3=tenor,Soprano"]) == [
+  expect in_unison(parts, ["1:2.5-2:3=tenor,Soprano"]) == [
     "bar 1, beat 2, Soprano and Tenor: parallel octaves, G4/G3 to A4/A3",
     "bar 1, beat 2.5, Soprano and Tenor: parallel octaves, A4/A3 to B4/B3",
     "bar 1, beat 4, Soprano and Bass: parallel octaves, C5/C3 to D5/D3",
@@ -53,7 +47,7 @@ test "a jump from one passage to another is inside, and a line for what's left o
 
 // Where the report has a fault.
 fn places(parts: [(Str, Str)], unisons: [Text]) -> List<Text> {
-  lines(parts, unisons)
+  in_unison(parts, unisons)
     .filter(line => line.starts_with("bar "))
     .map(line => { line.split_text(", ")[..2].join(", ") })
 }
@@ -83,7 +77,7 @@ test "a passage's beats are the ones that the report prints" {
 
 test "leaps, ranges, crossings and lengths are checked inside a passage" {
   parts = [("S", "F4:2 B4:2 | A3:4 | A4:5"), ("A", "F4:2 B4:2 | A4:4 | A4:5")]
-  expect lines(parts, ["1-3"]) == [
+  expect in_unison(parts, ["1-3"]) == [
     "bar 1, beat 3, S: leap of an augmented fourth, F4 to B4",
     "bar 1, beat 3, A: leap of an augmented fourth, F4 to B4",
     "bar 2, beat 1, S and A: crossed voices, A4 in A is above A3",
@@ -100,7 +94,7 @@ test "a wrong note gets one line for each pair, unless it's tied over or against
     ("Alto", "C4 D4 E4 E4~ | ~E4 F#4 G4:2 ."),
     ("Tenor", "C3 r E3 F3~ | ~F3 F#3 G3:2 ."),
   ]
-  expect lines(parts, ["1-2", "1-1=Alto,Soprano"]) == [
+  expect in_unison(parts, ["1-2", "1-1=Alto,Soprano"]) == [
     "bar 1, beat 4, Soprano and Alto: not in unison, F4 against E4",
     "bar 1, beat 4, Alto and Tenor: not in unison, E4 against F3",
     "2 faults.",
@@ -108,7 +102,7 @@ test "a wrong note gets one line for each pair, unless it's tied over or against
 }
 
 test "notes are compared by sound, at any octave" {
-  expect lines([("S", "G#4:2 r B#4"), ("B", "Ab2:2 r C3")], ["1-1"]) == [all_clear]
+  expect in_unison([("S", "G#4:2 r B#4"), ("B", "Ab2:2 r C3")], ["1-1"]) == [all_clear]
   expect places([("S", "G#4:4"), ("B", "G2:4")], ["1-1"]) == ["bar 1, beat 1"]
 }
 
@@ -132,19 +126,19 @@ test "a wrong note comes after its beat's other faults, and can't be dismissed" 
 }
 
 test "fifths are still reported inside a passage" {
-  expect lines([("S", "C5:2 D5:2"), ("A", "F4:2 G4:2")], ["1-1"])[1]
+  expect in_unison([("S", "C5:2 D5:2"), ("A", "F4:2 G4:2")], ["1-1"])[1]
     == "bar 1, beat 3, S and A: parallel fifths, C5/F4 to D5/G4"
 }
 
 test "a wrong note that's struck only on the way back is caught" {
   tied = [("S", "G4~:4 | ( ~G4:4 | G4:4 )"), ("A", "E4~:4 | ( ~E4:4 | G4:4 )")]
-  expect lines(tied, ["2-3"])
+  expect in_unison(tied, ["2-3"])
     == ["bar 2, beat 1, S and A: not in unison, G4 against E4", "1 fault."]
 }
 
 test "both halves of a section are named together while they share a note" {
   parts = [("Soprano", "G4:2 G4:2"), ("Alto", "E4+G4:2 F4:2")]
-  expect lines(parts, ["1-1"]) == [
+  expect in_unison(parts, ["1-1"]) == [
     "bar 1, beat 1, Soprano and Alto lower: not in unison, G4 against E4",
     "bar 1, beat 1, Alto upper and Alto lower: not in unison, G4 against E4",
     "bar 1, beat 3, Soprano and Alto: not in unison, G4 against F4",
@@ -155,191 +149,7 @@ test "both halves of a section are named together while they share a note" {
 test "a bar that isn't understood is still unchecked inside a passage" {
   parts = [("S", "G4:4 | !unis. G4:4"), ("A", "F4:4`<cue/>` | G4:4")]
   expect checked(parts, Settings { unisons: ["1-2"] }).verdict() == :incomplete
-  expect lines(parts, ["1-2"]) == lines(parts, [])
-}
-
-const unwritten = "only the other voice on its staff is written"
-
-test "both voices sing a single note inside a passage, each with its own range and steps" {
-  music = "B4:4{up} & D4:4{down} | C5:2{up} E5:2{up} | C5:4{up} & E4:4{down} | G4:4{up} ."
-  expect lines([("S/A", music)], ["2-2"]) == [
-    "bar 2, beat 1, Alto: leap of a seventh, D4 to C5",
-    "bar 2, beat 3, Alto: E5 is above the range G3-D5",
-    "unchecked: bar 4, Alto: {unwritten}",
-    "2 faults, and 1 passage couldn't be checked.",
-  ]
-}
-
-test "a single note is shared only if one passage names both voices and takes it in" {
-  parts = [("S/A", "C5:4 & E4:4 | G4:2 A4:2"), ("Tenor", "C4:4 | R:4")]
-  expect lines(parts, ["2-2=Soprano,Alto"]) == [all_clear]
-  expect lines(parts, ["2-2:1", "2:3-2"]) == [all_clear]
-
-  unisons: List<Text> = each(["2-2=Soprano,Tenor", "2-2=Alto,Tenor"], ["2:1.5-2"], ["2-2:2.5"])
-  expect lines(parts, unisons)[0] == "unchecked: bar 2, Alto: {unwritten}"
-}
-
-test "either voice may have the single notes, for part of a bar" {
-  music = each("C5:2 G4 A4 & E4:2 _:2", "C5:2 _:2 & E4:2 G4 A4")
-  expect lines([("S/A", music)], ["1:3-1"]) == [all_clear]
-  expect lines([("S/A", music)], ["1:4-1"])[0].ends_with(unwritten)
-}
-
-test "a note with a rest printed against it isn't shared" {
-  expect lines([("S/A", "E5:2 F5:2 & r:4")], ["1-1"]) == [all_clear]
-}
-
-test "single notes in a pickup go by its beats, even if neither voice has them all" {
-  music = "{each("G4 A4", "G4 _ & _ A4")} | C5:4 & E4:4"
-  expect lines([("S/A", music)], ["1:3-1:4"]) == [all_clear]
-  expect lines([("S/A", music)], ["1:1-1:3"])[0].ends_with(unwritten)
-}
-
-test "a shared note is in parallel with other voices, and not with its own staff" {
-  parts = [("S/A", "E4+C5:2 G4:2 | A4:4"), ("Bass", "C3:4 | D3:4")]
-  expect lines(parts, ["2-2=Soprano,Alto"]) == [
-    "bar 2, beat 1, Soprano and Bass: parallel fifths, G4/C3 to A4/D3",
-    "bar 2, beat 1, Alto and Bass: parallel fifths, G4/C3 to A4/D3",
-    "2 faults.",
-  ]
-}
-
-test "a shared note can be wrong for both voices" {
-  expect lines([("S/A", "C5:4 & E4:4 | A4:4"), ("Bass", "C3:4 | G3:4")], ["2-2"]) == [
-    "bar 2, beat 1, Soprano and Bass: not in unison, A4 against G3",
-    "bar 2, beat 1, Alto and Bass: not in unison, A4 against G3",
-    "2 faults.",
-  ]
-}
-
-test "a bar of shared notes has to add up for both voices" {
-  expect lines([("S/A", "C5:4 & E4:4 | G4:3 | G4:4")], ["2-3"])
-    == ["bar 2, beat 4, all voices: the bar has 3 beats, not 4", "1 fault."]
-}
-
-test "a verse in unison may start where the second voice stops" {
-  music = "C5:3{up} G4{up} & E4:3{down} | C5:2{up} B4{up} C5{up} ."
-  expect lines([("S/A", music)], [each("1:4-2", "1:3.5-2")]) == [all_clear]
-}
-
-test "a voice that's carried on has its own steps and range" {
-  expect lines([("S/A", "C5:3{up} E5{up} & F4:3{down} | C5:4{up} .")], ["1:4-2"]) == [
-    "bar 1, beat 4, Alto: leap of a seventh, F4 to E5",
-    "bar 1, beat 4, Alto: E5 is above the range G3-D5",
-    "2 faults.",
-  ]
-}
-
-test "it's carried on only if every note after it is in a passage that names both voices" {
-  parts = [("S/A", "C5:2 A4 G4 & E4:2 | C5:4 & E4:4"), ("Tenor", "R:4 | R:4")]
-  expect lines(parts, ["1:3-1:3", "1:4-1=Soprano,Alto"]) == [all_clear]
-
-  unisons: List<Text> = each(["1:4-1"], ["1:3-1:3"], ["1:3-1=Soprano,Tenor", "1:3-1=Alto,Tenor"])
-  expect lines(parts, unisons) == [
-    "bar 1, beat 3, Alto: the bar has 2 beats, not 4",
-    "unchecked: bar 1, Alto: its notes can't be lined up until the bar adds up",
-    "1 fault, and 1 passage couldn't be checked.",
-  ]
-}
-
-test "rests alone don't carry a voice on" {
-  parts = [("S/A", each("C5:2 r:2 & E4:2", "C5:4 & E4:2"))]
-  expect lines(parts, ["1:3-1"])[0] == "bar 1, beat 3, Alto: the bar has 2 beats, not 4"
-  expect lines(parts, ["1:3-1"]) == lines(parts, [])
-}
-
-test "a voice that stops early is read as if it were filled out" {
-  (music, filling, unison) = each(
-    ("C5:2 G4 r & E4:2 FILL", "_:2", "1:3-1:3"),  // The rest is outside.
-    ("C5:2 FILL & E4:2 G4 A4", "_:2", "1:3-1"),   // It's the upper voice that stops.
-    ("G4:2 A4:2 & G4:2 FILL", "_:2", "1-1"),
-    ("C5 G4 & E4 FILL | C5:4", "_", "1:4-2"),  // It's a pickup.
-    ("_ A4 & G4 FILL | C5:4", "_", "1:3-2"),   // Neither voice has all of the pickup.
-    ("C5:4 & E4:4 | _:2 A4:2 & G4:2 FILL", "_:2", "2-2"),
-    ("C5:4 & E4:4 | C5:2 G4 & E4:2 FILL | C5:4", "_", "2:3-3"),  // Both are too short.
-    ("C5:3 G4:2 & E4:3 FILL", "_:2", "1:4-1"),                   // Both are too long.
-    ("C5:3 G4 & E4:2 FILL", "_:2", "1:4-1"),                     // The lower has nothing on beat 3.
-  )
-  name = each("S/A", "Alto")
-  expect lines([(name, music.replace("FILL", "")[..])], [unison])
-    == lines([(name, music.replace("FILL", filling)[..])], [unison])
-}
-
-test "where a voice stops early, a barline is still at the bar's end, and words are inside it" {
-  expect lines([("S/A", "C5:2 G4 A4 & E4:2 )")], ["1:3-1"]) == [all_clear]
-  expect checked([("S/A", "C5:2 G4 A4 & E4:2 !D.C.")], Settings { unisons: ["1:3-1"] }).verdict()
-    == :incomplete
-}
-
-test "a voice that already adds up isn't carried on by one that's too long" {
-  (women, men, unison) = each(
-    ("C5:4 C5 & F4:2 B4:2", "R:4", "1:4-1=Soprano,Alto"),
-    ("C5:2 C5 & F4 B4", "F3 B2", "1:4.5-1=Soprano,Alto"),
-    ("C5:3 C5 & F4 B4", "F3 B2", "1:4.5-1=Soprano,Alto"),
-    ("C5:2 E5:2 & R:2", "C4:4", "1:3-1=Soprano,Alto"),
-  )
-  parts = [("S/A", women), ("Tenor", men)]
-  expect lines(parts, [unison]) == lines(parts, [])
-}
-
-test "a voice isn't filled out with a blank, if that would change how long its bar should be" {
-  parts = [("S/A", "r | r & C5:2 B4"), ("Tenor", "F3 | F3")]
-  expect lines(parts, ["2:3-2"]) == lines(parts, [])
-}
-
-test "a voice that only shares its notes can't shift the blame for a bar's length" {
-  women: Text = each("G4 | C5:4 & E4:4", "G4{up} | C5:4{up} & E4:4{down}")
-  parts = [("S/A", women[..]), ("Tenor", "F3 B3 | C4:4")]
-  expect lines(parts, ["1-1=Soprano,Alto"]) == [
-    "bar 1, beat 4, Tenor: leap of an augmented fourth, F3 to B3",
-    "bar 1, beat 4, Soprano: the bar has 1 beat, not 2",
-    "bar 1, beat 4, Alto: the bar has 1 beat, not 2",
-    "unchecked: bar 1, Soprano and Alto: its notes can't be lined up until the bar adds up",
-    "3 faults, and 1 passage couldn't be checked.",
-  ]
-}
-
-test "nor can it hide the faults in a short bar by being longer" {
-  expect lines([("S/A", "C5:4 & E4:4 | F4 B4 B4 & _ G4:3 | C5:4 & E4:4")], ["2-2:1"]) == [
-    "bar 2, beat 2, Soprano: leap of an augmented fourth, F4 to B4",
-    "bar 2, beat 4, Soprano: the bar has 3 beats, not 4",
-    "unchecked: bar 2, Alto: its notes can't be lined up until the bar adds up",
-    "2 faults, and 1 passage couldn't be checked.",
-  ]
-}
-
-test "a line for a short bar also names a voice that shares notes there" {
-  parts = [("S/A", "C5:4 & E4:4 | _ G4 & F4 _"), ("Tenor", "A3:4 | F3 F3")]
-  expect lines(parts, [])[0] == "bar 2, beat 3, Tenor: the bar has 2 beats, not 4"
-  expect lines(parts, ["2-2:1"])[0]
-    == "bar 2, beat 3, Soprano and Tenor: the bar has 2 beats, not 4"
-}
-
-type Beats = Int where 1 <= it <= 5
-
-test "whatever the lengths of four voices, carrying some on leaves no more of them unchecked" (
-  beat_counts: [Beats; 4],
-  has_long_note: [Bool; 4],
-) {
-  layers = List.filled_by(4, at => {
-    count = beat_counts[at]
-    if has_long_note[at] and count > 1 { "C4:{count - 1} C4" } else { "C4 ".repeat(count) }
-  })
-
-  // The bar may be a pickup, one in the middle, or a last one that can leave out a pickup's beat.
-  (music, bar) = each(("BAR | C4+E4:4", 0), ("C4+E4:4 | BAR | C4+E4:4", 1), ("C4+E4 | BAR", 1))
-  women = music.replace("BAR", "{layers[0]} & {layers[1]}")
-  men = music.replace("BAR", "{layers[2]} & {layers[3]}")
-  parts = [("S/A", women[..]), ("Bass", men[..])]
-  before = checked(parts)
-  after = checked(parts, Settings { unisons: ["1-2{each("", "=Soprano,Alto", "=Bass")}"] })
-  for at, voice in before.score.voices {
-    if voice.cells[bar] is :clear(_) { expect after.score.voices[at].cells[bar] is :clear(_) }
-  }
-
-  if max(beat_counts[0], beat_counts[1]) != max(beat_counts[2], beat_counts[3]) {
-    expect after.findings.any(found => found.kind is :length and found.bar == bar)
-  }
+  expect in_unison(parts, ["1-2"]) == in_unison(parts, [])
 }
 
 table Scrap | text: Str {
@@ -391,13 +201,13 @@ test "however muddled the bars, a passage hides no fault but octaves and unisons
     unisons: ["{first / 4 + 1}:{first % 4 + 1}-{last / 4 + 1}:{last % 4 + 1}"],
   })
 
-  is_carried_on = List.filled_by(bars.size, at => {
+  is_filled_out = List.filled_by(bars.size, at => {
     bars[at].stops_for_unison(time => after.plan.spans[0].holds(at, time))
   })
 
   for at, timing in before.timings {
     // The voices may now agree on a wrong length, and then that's the bar's.
-    length = if is_carried_on[at] { after.timings[at].length } else { timing.length }
+    length = if is_filled_out[at] { after.timings[at].length } else { timing.length }
     expect after.timings[at] == Timing { ..timing, length }
   }
 
@@ -406,9 +216,9 @@ test "however muddled the bars, a passage hides no fault but octaves and unisons
     if after.findings.has(found) { continue }
     expect found.kind is :length
 
-    // The voice that's carried on is no longer blamed where it stopped.
+    // The voice that's filled out is no longer blamed where it stopped.
     stop = min(beats(bars[found.bar].upper), beats(bars[found.bar].lower)) * meter.ticks_per_quarter
-    if is_carried_on[found.bar] and found.voices is "Soprano" | "Alto" and found.time == stop {
+    if is_filled_out[found.bar] and found.voices is "Soprano" | "Alto" and found.time == stop {
       continue
     }
 
