@@ -141,7 +141,7 @@ pub fn add_unknown_marks(edit unknown: Set<Source>, note: Element) {
 fn add_if_unknown(edit unknown: Set<Source>, mark: Element) {
   if not mark.tag.starts_with("other-") { return }
   if mark.attribute("smufl") is not none { unknown.add(none) }
-  if not Words.of(mark.text).are_harmless() { unknown.add(wording(mark.text)) }
+  if not Words.of(mark.text).are_performance_marks() { unknown.add(wording(mark.text)) }
 }
 
 fn agrees(printed: Direction, played: Direction) -> Bool {
@@ -193,7 +193,7 @@ fn read_symbols(marks: [Element], text: Str, words: Words) -> List<Direction> {
 
   if words.are_heading() {
     found.push(:heading)
-  } else if not words.are_harmless() {
+  } else if not words.are_performance_marks() {
     found.push(:unknown)
   }
 

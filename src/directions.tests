@@ -81,7 +81,7 @@ test saying {
   "Verse 2"                   => "heading"
 }
 
-test "an order can't hide behind a harmless word" {
+test "an order can't hide behind a performance mark" {
   before = each(true, false)
   order = each("bis", "twice", "2", "to refrain", "8vb", "again", "tacet", "repeat")
   for word in ["dolce", "a tempo,", "rit. al fine", "with"] {

@@ -348,7 +348,10 @@ fn Signs.start_ending(edit self, numbers: Str, label: Str) {
 // Whether it lists just these passes, or gives them as a range, or says nothing of the order.
 fn is_label_for(label: Str, passes: [Pass]) -> Bool {
   words = Words.of(label)
-  if words.are_harmless() or words.are(passes.map(pass => "{pass}").join(" ")) { return true }
+  if words.are_performance_marks() or words.are(passes.map(pass => "{pass}").join(" ")) {
+    return true
+  }
+
   first = passes.first() else return false
   (label.contains("-") or label.contains("–")) and words.are("{first} {first + passes.size - 1}")
 }

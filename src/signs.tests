@@ -55,7 +55,7 @@ test "an order to sing something else is doubted wherever it's printed" {
   expect order("| {way.replace("TEXT", text)} ) | [2") == "1 2 1 3 unknown_words@2"
 }
 
-test "harmless words aren't, and nor is a bracket that's labeled with its own numbers" {
+test "performance marks aren't, and nor is a bracket that's labeled with its own numbers" {
   expect order("| {each(ways_to_print()).replace("TEXT", "dolce")} ) | [2") == "1 2 1 3"
 
   first = "{ending("start", "1, 2, 3", each("", "1. 2. 3.", "1.–3.", "1-3", "1, 2, 3"))}"

@@ -6,7 +6,7 @@ import unicode
 // The words as the report quotes them.
 pub fn wording(text: Str) -> Text { printf.replace_control_chars(unicode.words(text).join(" ")) }
 
-// Wordings that the arranger says leave the notes and their order alone.
+// Other wordings that the arranger says leave the notes and their order alone, by --harmless.
 pub type Harmless { keys: Set<Text> = Set() }
 
 pub fn Harmless.of(texts: [Text]) -> Harmless {
@@ -68,8 +68,8 @@ pub fn Words.without(self, phrases: [Str]) -> Words {
 }
 
 // Whether they only say how fast, how loud or in what manner to sing what's written.
-pub fn Words.are_harmless(self) -> Bool {
-  @without(harmless_phrases).spaced.words().all(word => harmless_words.has(word))
+pub fn Words.are_performance_marks(self) -> Bool {
+  @without(performance_phrases).spaced.words().all(word => performance_words.has(word))
 }
 
 // Whether they name a section of the piece.
@@ -80,13 +80,13 @@ const headings: List<Str> = [
 ]
 
 // Each of these has a word that could mean something else by itself.
-const harmless_phrases: List<Str> = [
+const performance_phrases: List<Str> = [
   "al fine", "come prima", "in time", "no breath", "l h", "r h", "l istesso", "g p", "tempo 1",
 ]
 
 // Leave out any word that could be part of an order to repeat, skip or change the notes, such as
 // "to", "time", "again", "only", "sing" or a section's name.
-const harmless_words = word_set([tempo_words, dynamic_words, manner_words, small_words])
+const performance_words = word_set([tempo_words, dynamic_words, manner_words, small_words])
 
 fn word_set(lists: [Str]) -> Set<Text> {
   var found = Set<Text>()
