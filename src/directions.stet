@@ -24,8 +24,36 @@ pub type Source = Text?
 
 pub data Reading { direction: Direction, source: Source = none }
 
-// What one bar says of a D.C. or a D.S. A tail is an "al Coda" or an "al Fine" that's a direction
-// by itself, and it belongs to the bar's jump if there is one.
+// The text and the symbols that one element prints.
+data Caption { text: Text, words: Words, has_segno_mark: Bool, has_coda_mark: Bool }
+
+fn Caption.of(element: Element) -> Caption {
+  marks = element.children.flat_map(child => {
+    if child.tag == "direction-type" { child.children } else { [child] }
+  })
+
+  text = marks.filter_map(text_in).join(" ")
+  Caption {
+    words: Words.of(text),
+    text,
+    has_segno_mark: has_symbol(marks, "segno"),
+    has_coda_mark: has_symbol(marks, "coda"),
+  }
+}
+
+fn Caption.has_segno(self) -> Bool { @has_segno_mark or @text.contains("𝄋") }
+
+fn Caption.has_coda(self) -> Bool { @has_coda_mark or @text.contains("𝄌") }
+
+fn Caption.starts_jump(self) -> Bool { @words.start_with(da_capo) or @words.start_with(dal_segno) }
+
+// A tail is an "al Coda" or an "al Fine" that's a direction by itself.
+fn Caption.as_tail(self) -> Until? {
+  if @words.are("al fine") { return :fine }
+  if @words.are("al coda") or (@words.are("al") and @has_coda()) { :coda } else { none }
+}
+
+// What one bar says of a D.C. or a D.S. Its tails belong to its jump, if it has one.
 pub type JumpWords { has_jump: Bool = false, tails: Map<Until, Text> = Map() }
 
 pub fn JumpWords.new() -> JumpWords { JumpWords {} }
@@ -34,41 +62,31 @@ pub fn JumpWords.new() -> JumpWords { JumpWords {} }
 const max_tail_bytes = 200
 
 pub fn JumpWords.add(edit self, element: Element) {
-  marks = marks_in(element)
-  text = marks.filter_map(text_in).join(" ")
-  words = Words.of(text)
-  if read_tail(marks, text, words) is some(until) {
-    typed = if has_symbol(marks, "coda") { "{text} 𝄌" } else { text }
+  caption = Caption.of(element)
+  if caption.as_tail() is some(until) {
+    typed = if caption.has_coda_mark { "{caption.text} 𝄌" } else { caption.text }
     _ = @tails.get_or_insert(
       until,
       if typed.size > max_tail_bytes { "al {until.name}" } else { typed },
     )
-  } else if starts_jump(words) or read_sound(element, words).any(setting => setting is :jump(_)) {
+  } else if caption.starts_jump()
+      or read_sound(element, caption.words).any(setting => setting is :jump(_)) {
     @has_jump = true
   }
 }
 
-// Adds the tails that a jump's text doesn't have already.
-fn JumpWords.complete(self, text: Str) -> Text {
-  var whole: Text = text
+// Whether it's a tail that's read with the bar's jump. If so, it isn't the To Coda or the Fine that
+// it speaks of.
+fn JumpWords.owns(self, caption: Caption) -> Bool { @has_jump and caption.as_tail() is not none }
+
+// Adds the tails that a jump's caption doesn't have already.
+fn JumpWords.complete(self, caption: Caption) -> Caption {
+  var text = copy caption.text
   for until, tail in @tails {
-    if until != until_in(Words.of(text)) { whole.add(" {tail}") }
+    if until != until_in(caption.words) { text.add(" {tail}") }
   }
 
-  whole
-}
-
-fn read_tail(marks: [Element], text: Str, words: Words) -> Until? {
-  if words.are("al fine") { return :fine }
-  if words.are("al coda") or (words.are("al") and has_coda(marks, text)) { :coda } else { none }
-}
-
-fn starts_jump(words: Words) -> Bool { words.start_with(da_capo) or words.start_with(dal_segno) }
-
-fn marks_in(element: Element) -> List<Element> {
-  element.children.flat_map(child => {
-    if child.tag == "direction-type" { child.children } else { [child] }
-  })
+  if text == caption.text { caption } else { Caption { ..caption, words: Words.of(text), text } }
 }
 
 pub fn may_hold_signs(element: Element) -> Bool {
@@ -81,44 +99,52 @@ pub fn read(
   harmless: Harmless = Harmless.of([]),
   bar: JumpWords = JumpWords(),
 ) -> List<Reading> {
-  marks = marks_in(element)
-  own_text = marks.filter_map(text_in).join(" ")
-  own_words = Words.of(own_text)
-  whole_text = bar.complete(own_text)
-  whole_words = if whole_text == own_text { own_words } else { Words.of(whole_text) }
+  caption = Caption.of(element)
+  printed = read_printed(caption, harmless, bar) + read_unknown_kinds(element)
+  reconcile(read_played(element, caption, bar), printed)
+}
 
-  // A tail completes a jump's playback setting too, but no text except a jump's.
-  (text, words) = if starts_jump(own_words) {
-    (whole_text, whole_words)
-  } else {
-    (own_text, own_words)
-  }
+// Tails complete a jump's words, and no others.
+fn read_printed(caption: Caption, harmless: Harmless, bar: JumpWords) -> List<Reading> {
+  if bar.owns(caption) { return [] }
+  if caption.starts_jump() { bar.complete(caption).read(harmless) } else { caption.read(harmless) }
+}
 
-  var said = read_words(words), played = read_sound(element, whole_words)
+fn Caption.read(self, harmless: Harmless) -> List<Reading> {
+  // Unclear words may change what a symbol beside them means, but harmless ones don't.
+  var said = read_words(@words)
+  if said is some([:unclear]) and harmless.has(@text) { said = none }
 
-  // A tail is read with its jump. It isn't the To Coda or the Fine that it speaks of.
-  if bar.has_jump and read_tail(marks, text, words) is not none {
-    said = []
+  has_sign = @has_segno() or @has_coda()
+  (said else read_symbols(self)).map(direction => {
+    is_worded = not has_sign or direction is :heading | :unclear | :unknown
+    Reading { direction, source: if is_worded { wording(@text) } else { none } }
+  })
+}
+
+// Marks such as pictures, which may mean anything.
+fn read_unknown_kinds(element: Element) -> List<Reading> {
+  count = element.children.count(child => {
+    child.tag == "direction-type" and not child.children.all(is_known)
+  })
+
+  List.filled(count, Reading { direction: :unknown })
+}
+
+// Tails complete a jump's playback setting, whatever is printed with it.
+fn read_played(element: Element, caption: Caption, bar: JumpWords) -> List<Direction> {
+  var played = read_sound(element, bar.complete(caption).words)
+  if bar.owns(caption) {
     played.retain(setting => setting is not (:to_coda(_) | :fine))
   }
 
-  // Unclear words may change what a symbol beside them means, but harmless ones don't.
-  if said is some([:unclear]) and harmless.has(text) { said = none }
-  has_sign = has_segno(marks, text) or has_coda(marks, text)
-  var printed = (said else read_symbols(marks, text, words)).map(direction => {
-    is_worded = not has_sign or direction is :heading | :unclear | :unknown
-    Reading { direction, source: if is_worded { wording(text) } else { none } }
-  })
+  played
+}
 
-  for child in element.children {
-    if child.tag == "direction-type" and not child.children.all(is_known) {
-      printed.push(Reading { direction: :unknown })
-    }
-  }
-
+// The playback settings are followed, but the choir has only what's printed. So anything there that
+// they don't account for is unknown.
+fn reconcile(played: [Direction], take printed: List<Reading>) -> List<Reading> {
   if played.is_empty() { return printed }
-
-  // The playback settings are followed, but the choir has only what's printed.
   printed.retain(reading => not played.any(setting => agrees(reading.direction, setting)))
   for edit reading in printed {
     if reading.direction is not :heading { reading.direction = :unknown }
@@ -183,10 +209,11 @@ fn is_known(mark: Element) -> Bool {
   }
 }
 
-fn read_symbols(marks: [Element], text: Str, words: Words) -> List<Direction> {
+fn read_symbols(caption: Caption) -> List<Direction> {
+  words = caption.words
   var found = List<Direction>()
-  if has_segno(marks, text) { found.push(:segno("")) }
-  if has_coda(marks, text) {
+  if caption.has_segno() { found.push(:segno("")) }
+  if caption.has_coda() {
     if words.are("to") or words.are("al") { return found + [:to_coda("")] }
     found.push(:coda_symbol)
   }
@@ -199,12 +226,6 @@ fn read_symbols(marks: [Element], text: Str, words: Words) -> List<Direction> {
 
   found
 }
-
-fn has_segno(marks: [Element], text: Str) -> Bool {
-  has_symbol(marks, "segno") or text.contains("𝄋")
-}
-
-fn has_coda(marks: [Element], text: Str) -> Bool { has_symbol(marks, "coda") or text.contains("𝄌") }
 
 fn has_symbol(marks: [Element], name: Str) -> Bool {
   marks.any(mark => mark.tag == name or (mark.tag == "symbol" and mark.text == name))
