@@ -16,38 +16,57 @@ import ./staff { Line }
 // of a split bar. The first half ends early.
 type Role = whole | starts_late | ends_early | unknown | wrong
 
-// The lengths of the bars that could make up the rest of this one. An unknown one is none.
+// What the signs and the route say of a bar, before any bar has a role.
 data Neighbors {
-  may_be_pickup: Bool = false,
-  prefers_downbeat: Bool = false,  // This settles it if the bar could be either half.
+  may_be_pickup: Bool,
+  is_section_pickup: Bool,  // Its section's last bar completes it.
+  is_placed_like_pickup: Bool,
+  comes_from: List<Size> = [],
+
+  // The lengths of the bars that could make up the rest of this one. An unknown one is none.
   before: List<Ticks?> = [],
   after: List<Ticks?> = [],
 }
 
-fn role_of(length: Ticks, full: Ticks, neighbors: Neighbors) -> Role {
+// `pickups` has the lengths of those whose beats the bar may leave out. `prefers_downbeat` settles
+// it if the bar could be either half.
+fn role_of(
+  length: Ticks,
+  full: Ticks,
+  neighbors: Neighbors,
+  pickups: [Ticks?],
+  prefers_downbeat: Bool,
+) -> Role {
   // Neither a pickup nor either half of a split bar is a mistake.
   claim if length < full and neighbors.may_be_pickup {
     result is :starts_late
       or (result is :ends_early
-        and neighbors.prefers_downbeat
-        and neighbors.after.has(full - length))
+        and prefers_downbeat
+        and (neighbors.after + pickups).has(full - length))
   }
 
-  claim every other in neighbors.before + neighbors.after {
+  claim every other in neighbors.before + neighbors.after + pickups {
     if length < full and other is some(rest) and length + rest == full { result is not :wrong }
   }
 
   // There's no excuse for a long bar, or for a short one in the middle of a phrase.
-  claim if length > full or (length < full and neighbors == Neighbors {}) { result is :wrong }
+  claim if length > full { result is :wrong }
+  claim if length < full
+      and not neighbors.may_be_pickup
+      and (neighbors.before + neighbors.after + pickups).is_empty() {
+    result is :wrong
+  }
+
   claim (result is :whole) == (length == full)
 
   if length == full { return :whole }
   if length > full { return :wrong }
+  after = neighbors.after + pickups
   may_start_late = neighbors.may_be_pickup or neighbors.before.has(full - length)
-  may_end_early = neighbors.after.has(full - length)
-  if may_end_early and (neighbors.prefers_downbeat or not may_start_late) { return :ends_early }
+  may_end_early = after.has(full - length)
+  if may_end_early and (prefers_downbeat or not may_start_late) { return :ends_early }
   if may_start_late { return :starts_late }
-  if neighbors.before.has(none) or neighbors.after.has(none) { :unknown } else { :wrong }
+  if neighbors.before.has(none) or after.has(none) { :unknown } else { :wrong }
 }
 
 // `offset` is the part of the bar that has gone by when its first note starts. `is_judged` means
@@ -240,53 +259,64 @@ fn roles_of(score: Score, signs: [Signs], route: Route, lengths: [Ticks?]) -> Li
     if completes_pickup(score, signs, lengths, result, bar) { role is not :wrong }
   }
 
-  all_neighbors = neighbors_of(score, signs, route, lengths)
-  in_three = split_in_three(score, signs, route, lengths, all_neighbors)
-  var roles = List<Role>(), first_pickup: Ticks? = none, latest_pickup: Ticks? = none
-  var section_pickup: Ticks? = none
-  next_bars = route.next_bars(signs.size)
-  var joins_midway = Set<Size>()  // The bars that are sung straight after one that ends early.
-  for bar, known in all_neighbors {
+  var roles = List<Role>(), pickups = Pickups {}
+  for bar, neighbors in neighbors_of(score, signs, route, lengths) {
     invariant roles.size == bar
     invariant every done, role in roles {
       if is_spared(score, signs, route, lengths, done) { role is not :wrong }
     }
 
     invariant every pickup in 0..bar {
-      if is_latest_pickup(roles, pickup, bar) { latest_pickup == lengths[pickup] }
+      if is_latest_pickup(roles, pickup, bar) { pickups.latest == pickup }
     }
 
-    invariant if bar > 0 and roles[0] is :starts_late { first_pickup == lengths[0] }
+    invariant if bar > 0 and roles[0] is :starts_late { pickups.opening == 0 }
 
-    var neighbors = copy known
-    if in_three.has(bar) { neighbors.after.push(none) }
-    may_open_section = is_section_pickup(score, signs, route, lengths, bar)
-    if may_open_section { neighbors.may_be_pickup = true }
-    neighbors.prefers_downbeat = bar > 0
-      and not joins_midway.has(bar)
-      and not is_placed_like_pickup(score, signs[bar], lengths, next_bars[bar])
-
-    // The last bar of a piece or a section may leave out the beats of its pickup.
-    if ends_section(signs, route, bar) {
-      if section_pickup.take() is some(pickup) { neighbors.after.push(pickup) }
-      if first_pickup is not none or lengths[0] is none { neighbors.after.push(first_pickup) }
-      if latest_pickup is not none { neighbors.after.push(latest_pickup) }
+    left_out: List<Ticks?> = if ends_section(signs, route, bar) {
+      pickups.end_section(lengths)
+    } else {
+      []
     }
 
     role = if lengths[bar] is some(length) and score.bars[bar].meter is some(time) {
-      role_of(length, time.bar, neighbors)
+      role_of(length, time.bar, neighbors, left_out, neighbors.prefers_downbeat(roles))
     } else {
       Role.unknown
     }
 
-    if role is :starts_late { latest_pickup = lengths[bar] }
-    if may_open_section and role is not :ends_early { section_pickup = lengths[bar] }
-    if role is :ends_early { joins_midway.extend(next_bars[bar]) }
-    if bar == 0 { first_pickup = latest_pickup }
+    pickups.add(bar, role, lengths[bar], neighbors)
     roles.push(role)
   }
 
   roles
+}
+
+// The bars so far whose beats the last bar of a piece or a section may leave out.
+data Pickups {
+  opening: Size? = none,  // The piece's first bar, if it's a pickup or wasn't understood.
+  latest: Size? = none,
+  section: Size? = none,  // This counts even if its own length couldn't be judged.
+}
+
+fn Pickups.add(edit self, bar: Size, role: Role, length: Ticks?, neighbors: Neighbors) {
+  if bar == 0 and (role is :starts_late or length is none) { @opening = bar }
+  if role is :starts_late { @latest = bar }
+  if neighbors.is_section_pickup and role is not :ends_early { @section = bar }
+}
+
+// Returns their lengths, and forgets the section's own.
+fn Pickups.end_section(edit self, lengths: [Ticks?]) -> List<Ticks?> {
+  var found = List<Ticks?>()
+  if @opening is some(bar) { found.push(lengths[bar]) }
+  if @latest is some(bar) { found.push(lengths[bar]) }
+  if @section.take() is some(bar) { found.push(lengths[bar]) }
+  found
+}
+
+// `earlier` has the roles of the bars that are written before this one.
+fn Neighbors.prefers_downbeat(self, earlier: [Role]) -> Bool {
+  follows_first_half = @comes_from.any(from => earlier.get(from) is some(:ends_early))
+  not @is_placed_like_pickup and not follows_first_half
 }
 
 fn ends_section(signs: [Signs], route: Route, bar: Size) -> Bool {
@@ -303,10 +333,18 @@ fn add_up(score: Score, lengths: [Ticks?], first: Size, second: Size) -> Bool {
     and score.bars[first].meter?.bar == length + rest
 }
 
-// Whether a bar leads on to a whole one, and isn't where a pass through a repeat ends.
-fn is_placed_like_pickup(score: Score, here: Signs, lengths: [Ticks?], next_bars: [Size]) -> Bool {
-  here.ending is none
-    and here.closes_repeat is none
+// Whether a bar is the first, or else leads on to a whole one and isn't where a pass through a
+// repeat ends.
+fn is_placed_like_pickup(
+  score: Score,
+  signs: [Signs],
+  lengths: [Ticks?],
+  bar: Size,
+  next_bars: [Size],
+) -> Bool {
+  if bar == 0 { return true }
+  signs[bar].ending is none
+    and signs[bar].closes_repeat is none
     and next_bars.any(next => lengths[next] == score.bars[next].meter?.bar)
 }
 
@@ -376,8 +414,16 @@ fn neighbors_of(score: Score, signs: [Signs], route: Route, lengths: [Ticks?]) -
   require lengths.size == signs.size
   claim marks_pickups(result, score, signs) and pairs_halves(result, score, signs, route, lengths)
 
-  var neighbors = List.filled_by(signs.size, bar => Neighbors {
-    may_be_pickup: bar == 0 or (score.bars[bar].is_unnumbered and has_sign_after(signs, bar - 1)),
+  next_bars = route.next_bars(signs.size)
+  var neighbors = List.filled_by(signs.size, bar => {
+    opens_section = is_section_pickup(score, signs, route, lengths, bar)
+    Neighbors {
+      may_be_pickup: bar == 0
+        or opens_section
+        or (score.bars[bar].is_unnumbered and has_sign_after(signs, bar - 1)),
+      is_section_pickup: opens_section,
+      is_placed_like_pickup: is_placed_like_pickup(score, signs, lengths, bar, next_bars[bar]),
+    }
   })
 
   arrivals = route.arrivals()
@@ -390,12 +436,17 @@ fn neighbors_of(score: Score, signs: [Signs], route: Route, lengths: [Ticks?]) -
       }
     }
 
+    if arrival.from is some(previous) { neighbors[arrival.bar].comes_from.push(previous) }
     from = part_before(score, signs, arrival) else continue
     neighbors[from].after.push(lengths[arrival.bar])
     neighbors[arrival.bar].before.push(lengths[from])
 
     // The second half may be under a new time signature, and then it's that section's pickup.
     if add_up(score, lengths, from, arrival.bar) { neighbors[arrival.bar].may_be_pickup = true }
+  }
+
+  for bar in split_in_three(score, signs, route, lengths, neighbors) {
+    neighbors[bar].after.push(none)
   }
 
   // Where the route is in doubt, the other half might be anywhere.
