@@ -28,9 +28,14 @@ pub data Reading { direction: Direction, source: Source = none }
 data Caption { text: Text, words: Words, has_segno_mark: Bool, has_coda_mark: Bool }
 
 fn Caption.of(element: Element) -> Caption {
-  marks = element.children.flat_map(child => {
-    if child.tag == "direction-type" { child.children } else { [child] }
-  })
+  var marks = List<read Element>()
+  for child in element.children {
+    if child.tag == "direction-type" {
+      for mark in child.children { marks.push(mark) }
+    } else {
+      marks.push(child)
+    }
+  }
 
   text = marks.filter_map(text_in).join(" ")
   Caption {
@@ -80,13 +85,14 @@ pub fn JumpWords.add(edit self, element: Element) {
 fn JumpWords.owns(self, caption: Caption) -> Bool { @has_jump and caption.as_tail() is not none }
 
 // Adds the tails that a jump's caption doesn't have already.
-fn JumpWords.complete(self, caption: Caption) -> Caption {
-  var text = copy caption.text
+fn JumpWords.complete(self, take caption: Caption) -> Caption {
+  own_size = caption.text.size
   for until, tail in @tails {
-    if until != until_in(caption.words) { text.add(" {tail}") }
+    if until != until_in(caption.words) { caption.text.add(" {tail}") }
   }
 
-  if text == caption.text { caption } else { Caption { ..caption, words: Words.of(text), text } }
+  if caption.text.size > own_size { caption.words = Words.of(caption.text) }
+  caption
 }
 
 pub fn may_hold_signs(element: Element) -> Bool {
@@ -132,9 +138,10 @@ fn read_unknown_kinds(element: Element) -> List<Reading> {
 }
 
 // Tails complete a jump's playback setting, whatever is printed with it.
-fn read_played(element: Element, caption: Caption, bar: JumpWords) -> List<Direction> {
+fn read_played(element: Element, take caption: Caption, bar: JumpWords) -> List<Direction> {
+  is_tail = bar.owns(caption)
   var played = read_sound(element, bar.complete(caption).words)
-  if bar.owns(caption) {
+  if is_tail {
     played.retain(setting => setting is not (:to_coda(_) | :fine))
   }
 
@@ -227,7 +234,7 @@ fn read_symbols(caption: Caption) -> List<Direction> {
   found
 }
 
-fn has_symbol(marks: [Element], name: Str) -> Bool {
+fn has_symbol(marks: [read Element], name: Str) -> Bool {
   marks.any(mark => mark.tag == name or (mark.tag == "symbol" and mark.text == name))
 }
 
