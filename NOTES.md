@@ -113,9 +113,9 @@ These rules hold within the known limits that README.md lists.
 - A wording is all the text of one direction, of one mark on a note or of one ending's bracket. It's
   quoted if it isn't understood or can't be followed where it stands. It isn't quoted for what a sign
   beside it causes, or where a jump, a Fine or a coda only lacks the signs that go with it.
-- An "al Coda", "al 𝄌" or "al Fine" belongs to a D.C. or D.S. in any part, even if it's set to play back
-  as a To Coda or a Fine. The two are one wording, which starts with the jump. With other words in its
-  direction, as in "rit. al fine", it doesn't belong to the jump.
+- An "al Coda", "al 𝄌" or "al Fine" belongs to a D.C. or D.S. in any part, even if it's set to play
+  back as a To Coda or a Fine. The two are one wording, which starts with the jump. With other words in
+  its direction, as in "rit. al fine", it doesn't belong to the jump.
 - A segno or a coda symbol that's printed with known or harmless words counts as it would by itself.
 - A D.C. or D.S. with unknown words after it is followed, and its bar is unchecked. One with words
   before it, as in "no D.C.", isn't followed.

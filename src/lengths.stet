@@ -506,8 +506,8 @@ fn check_bar(
   is_unanimous = votes(lines_in(score, bar)).all(length => length == usual)
   expected = if role is :wrong { full } else { usual }
   if role is :wrong and is_unanimous {
-    // The voices still line up with each other, so their notes can be checked. Only one with
-    // borrowed notes might not.
+    // The voices still line up with each other, so their notes can be checked. Only one that
+    // takes its notes from a unison passage might not.
     for edit voice in score.voices {
       if voice.cells[bar] is :clear(line) and not line.is_bar_rest and line.length != usual {
         voice.cells[bar] = :unclear(:wrong_length)
